@@ -1,0 +1,165 @@
+// The web as knots and strands, with the silk that's left to add to it. Everything here is a whole
+// number, and other modules can only change a Web through these methods, so its rules hold whatever
+// the spider, the insects and the naturalist do.
+
+// Silk is measured in tenths of a millimeter.
+pub type Silk = Size
+pub const silk_per_meter = 10_000
+
+// The scaffold is a dry, open spiral, which the spider eats again as the sticky one replaces it.
+pub type Kind = frame | spoke | hub | scaffold | spiral
+
+// A place to tie silk: an anchor on a twig, or some way along a line of the frame or the spokes.
+pub type Spot = twig(anchor: Int) | line(line: Int, along: Int)
+
+// `ties` is the number of strands that end here.
+pub data Knot { spot: Spot, ties: Int = 0 }
+
+// `from` and `to` are positions in the list of knots. `repair` says which repair laid the strand,
+// counting from 1, and is 0 for the first weaving.
+pub data Strand {
+  from: Size,
+  to: Size,
+  length: Silk,
+  kind: Kind,
+  repair: Int = 0,
+  laid_at_ms: Int = 0,
+}
+
+pub fn Strand.ends_at(self, knot: Int) -> Bool { @from == knot or @to == knot }
+
+// Whether there's anything here to tie a new strand to.
+pub fn Knot.is_held(self) -> Bool { @spot is :twig(_) or @ties > 0 }
+
+// Whether a strand ends here in midair.
+fn Knot.is_loose(self) -> Bool { @spot is not :twig(_) and @ties == 1 }
+
+// `torn` is silk that was laid and has since been torn away. It never returns to the reserve.
+pub type Web {
+  pub readonly supply: Silk,
+  pub readonly reserve: Silk,
+  pub readonly torn: Silk = 0,
+  pub readonly knots: List<Knot> = [],
+  pub readonly strands: List<Strand> = [],
+}
+  // Silk laid plus silk in reserve always equals the starting supply.
+  claim silk_in(@strands) + @torn + @reserve == @supply
+  // Every strand joins two different knots, and each knot knows how many strands end at it.
+  claim are_tied(@strands, @knots)
+  // A strand is never alone at a knot, unless the knot is on a twig.
+  claim every k in 0..@knots.size { not @knots[k].is_loose() }
+
+spec fn silk_in(strands: [Strand]) -> Int { strands.sum(strand => strand.length) }
+
+spec fn are_tied(strands: [Strand], knots: [Knot]) -> Bool {
+  (every strand in strands {
+    strand.from != strand.to and strand.from < knots.size and strand.to < knots.size
+  }) and (every k in 0..knots.size { knots[k].ties == strands.count(strand => strand.ends_at(k)) })
+}
+
+pub fn Web.new(supply: Silk) -> Web {
+  claim result.supply == supply and result.reserve == supply and result.strands.is_empty()
+
+  Web { supply, reserve: supply }
+}
+
+// The knot at a spot. If there's none yet, this makes one that has nothing tied to it.
+pub fn Web.knot_at(edit self, spot: Spot) -> Size {
+  claim result < @knots.size and @knots[result].spot == spot
+  claim identical(self, Web { ..old self, knots: @knots })
+
+  if @knots.find_where(knot => knot.spot == spot) is some(found) { return found }
+  @knots.push(Knot { spot })
+  @knots.size - 1
+}
+
+pub fn Web.holds(self, knot: Size) -> Bool { knot < @knots.size and @knots[knot].is_held() }
+
+// Lays a strand from the reserve, if there's enough, and both ends have something to hold them.
+pub fn Web.lay(edit self, strand: Strand) -> Bool {
+  spec has_holds = strand.from != strand.to and old @holds(strand.from) and old @holds(strand.to)
+  claim result == (has_holds and strand.length <= old @reserve)
+  claim if result { @strands == old @strands + [strand] } else { identical(self, old self) }
+  claim if result { @reserve == old @reserve - strand.length }
+  claim @supply == old @supply
+
+  if strand.from == strand.to or not @holds(strand.from) or not @holds(strand.to) { return false }
+  if strand.length > @reserve { return false }
+  @reserve -= strand.length
+  attach(edit @strands, edit @knots, strand)
+  true
+}
+
+// Divides a strand in two at an unused knot, `first_part` from its start, so that others can be
+// tied there.
+pub fn Web.split(edit self, index: Size, knot: Size, first_part: Silk) {
+  require index < @strands.size and first_part <= @strands[index].length
+  require knot < @knots.size and @knots[knot].ties == 0
+  claim @holds(knot)
+  claim @supply == old @supply and @reserve == old @reserve and @torn == old @torn
+
+  whole = detach(edit @strands, edit @knots, index)
+  attach(edit @strands, edit @knots, Strand { ..whole, to: knot, length: first_part })
+  attach(edit @strands, edit @knots, Strand {
+    ..whole,
+    from: knot,
+    length: whole.length - first_part,
+  })
+}
+
+// Tears out a strand, and then any that are left with a loose end. Returns all that were lost.
+pub fn Web.tear(edit self, index: Size) -> List<Strand> {
+  require index < @strands.size
+  claim @supply == old @supply and @reserve == old @reserve
+  claim @torn == old @torn + silk_in(result)
+  claim result.first() == (old @strands)[index]
+
+  lost = unravel(edit @strands, edit @knots, index)
+  @torn += lost.sum(strand => strand.length)
+  lost
+}
+
+// The spider eats a strand, which returns its silk to the reserve. She leaves one that another
+// strand hangs from.
+pub fn Web.eat(edit self, index: Size) -> Bool {
+  require index < @strands.size
+  claim @supply == old @supply and @torn == old @torn
+  claim if result { @reserve == old @reserve + (old @strands)[index].length }
+  claim if not result { identical(self, old self) }
+
+  if @knots[@strands[index].from].ties == 2 or @knots[@strands[index].to].ties == 2 { return false }
+  eaten = detach(edit @strands, edit @knots, index)
+  @reserve += eaten.length
+  true
+}
+
+fn unravel(edit strands: List<Strand>, edit knots: List<Knot>, index: Size) -> List<Strand> {
+  proved require are_tied(strands, knots)
+  claim are_tied(strands, knots) and not knots.any(knot => knot.is_loose())
+  claim silk_in(strands) + silk_in(result) == silk_in(old strands)
+  claim result.first() == (old strands)[index]
+
+  var lost: List<Strand> = [detach(edit strands, edit knots, index)]
+  while knots.find_where(knot => knot.is_loose()) is some(loose) {
+    invariant are_tied(strands, knots) and lost.first() == (old strands)[index]
+    invariant silk_in(strands) + silk_in(lost) == silk_in(old strands)
+
+    dangling = strands.find_where(strand => strand.ends_at(loose)) else panic("a knot miscounted")
+    lost.push(detach(edit strands, edit knots, dangling))
+  }
+
+  lost
+}
+
+fn attach(edit strands: List<Strand>, edit knots: List<Knot>, strand: Strand) {
+  knots[strand.from].ties += 1
+  knots[strand.to].ties += 1
+  strands.push(strand)
+}
+
+fn detach(edit strands: List<Strand>, edit knots: List<Knot>, index: Size) -> Strand {
+  strand = strands.swap_remove(index)
+  knots[strand.from].ties -= 1
+  knots[strand.to].ties -= 1
+  strand
+}
