@@ -1,0 +1,132 @@
+// Finds anchors for a frame: points on the twigs that make a roomy, convex ring with no twig in it.
+import math { tau }
+import shading { Camera2d, Vec2, vec2 }
+import ./geometry { area, bearing, centroid, clearance, depth_inside, distance }
+import ./twigs { Twig }
+
+const most_anchors = 6
+const directions = 40
+
+// A frame needs this much room on every side of its middle, in millimeters.
+const least_room: F32 = 20
+const usual_reach: F32 = 175
+const longest_reach: F32 = 300
+
+// A place that the naturalist has asked to have spanned.
+pub data Gap { center: Vec2, radius: F32 }
+
+// The gap that a loop was drawn around, or a line across.
+pub fn Gap.drawn(stroke: [Vec2]) -> Gap? {
+  first = try stroke.first()
+  var low = first, high = first
+  for point in stroke { (low, high) = (low.min(point), high.max(point)) }
+  radius = max(high.x - low.x, high.y - low.y) / 2
+  Gap { center: (low + high) / 2, radius: if radius < least_room { usual_reach } else { radius } }
+}
+
+// The anchors, clockwise, for the gap that was asked for, or else for the roomiest one in view.
+pub fn find(twigs: [Twig], view: Camera2d, gap: Gap?) -> List<Vec2>? {
+  holds = twigs.flat_map(twig => twig.joints.filter(joint => is_in_view(joint, view)))
+  var reach = min(gap?.radius else usual_reach, longest_reach)
+  loop {
+    found = if gap is some(asked) {
+      around(holds, asked.center, reach)
+    } else {
+      roomiest(holds, view, reach)
+    }
+
+    if found is not none or reach >= longest_reach { return found }
+    reach = min(reach * 1.35, longest_reach)
+  }
+}
+
+fn is_in_view(point: Vec2, view: Camera2d) -> Bool {
+  uv = (point - view.top_left) / view.size
+  0 < uv.x < 1 and 0.03 < uv.y < 0.95
+}
+
+fn roomiest(holds: [Vec2], view: Camera2d, reach: F32) -> List<Vec2>? {
+  var frames = List<List<Vec2>>()
+  for column in 1..12 {
+    for row in 1..8 {
+      center = view.top_left + view.size * vec2(F32(column) / 12, F32(row) / 8)
+      if around(holds, center, reach) is some(frame) { frames.push(frame) }
+    }
+  }
+
+  // Of two gaps that are much alike, the one nearer the middle is better to watch.
+  frames.max_by(frame => clearance(centroid(frame), frame) - centroid(frame).length() * 0.15)
+}
+
+// Starts from the largest triangle, and adds corners for as long as they add much room.
+fn around(holds: [Vec2], center: Vec2, reach: F32) -> List<Vec2>? {
+  ring = Ring.seen_from(center, holds, reach)
+  var chosen = try ring.largest_triangle()
+  while chosen.size < most_anchors and ring.widened(chosen) is some(wider) {
+    if ring.area(wider) < ring.area(chosen) * 1.05 { break }
+    chosen = wider
+  }
+
+  chosen.map(k => ring.points[k])
+}
+
+// The nearest hold in each direction, clockwise, and which pairs of them a thread could join.
+type Ring { points: List<Vec2>, can_span: List<List<Bool>> }
+
+fn Ring.seen_from(center: Vec2, holds: [Vec2], reach: F32) -> Ring {
+  var nearest: List<Vec2?> = List.filled(directions, none)
+  for hold in holds {
+    away = distance(hold, center)
+    if away > reach { continue }
+    k = (bearing(hold - center) / tau * F32(directions)).to_int_clamped(0, directions - 1)
+    if nearest[k] is some(other) and distance(other, center) <= away { continue }
+    nearest[k] = hold
+  }
+
+  points = nearest.filter_map(point => point)
+  can_span = List.filled_by(
+    points.size,
+    from => List.filled_by(points.size, to => is_clear(points, from, to, center)),
+  )
+  Ring { points, can_span }
+}
+
+// Whether a thread would leave room around the center, and keep the twigs that it passes outside.
+fn is_clear(points: [Vec2], from: Int, to: Int, center: Vec2) -> Bool {
+  if depth_inside(center, points[from], points[to]) < least_room { return false }
+  (to - from).floor_mod(points.size)
+    .all_below(k => depth_inside(points[(from + k) % points.size], points[from], points[to]) < 2)
+}
+
+fn Ring.area(self, chosen: [Int]) -> F32 { area(chosen.map(k => @points[k])) }
+
+fn Ring.largest_triangle(self) -> List<Int>? {
+  var best: List<Int>? = none, largest: F32 = 0
+  for a in 0..@points.size {
+    for b in a + 1..@points.size {
+      if not @can_span[a][b] { continue }
+      for c in b + 1..@points.size {
+        if not @can_span[b][c] or not @can_span[c][a] { continue }
+        size = (@points[b] - @points[a]).cross(@points[c] - @points[a])
+        if size > largest { (best, largest) = ([a, b, c], size) }
+      }
+    }
+  }
+
+  best
+}
+
+// The largest frame that has these corners and one more.
+fn Ring.widened(self, chosen: [Int]) -> List<Int>? {
+  List
+    .filled_by(@points.size, k => (chosen + [k]).sorted())
+    .filter(corners => @is_frame(corners))
+    .max_by(corners => @area(corners))
+}
+
+fn Ring.is_frame(self, chosen: [Int]) -> Bool {
+  chosen.size.all_below(k => {
+    (a, b, c) = (chosen[k], chosen[(k + 1) % chosen.size], chosen[(k + 2) % chosen.size])
+    @can_span[a][b] and depth_inside(@points[c], @points[a], @points[b]) > 5
+  })
+}

@@ -1,0 +1,35 @@
+import ./helpers { scribbles, window, wire }
+import ./scenes { Scene }
+
+fn upright(x: F32) -> Twig { wire(vec2(x, -120), vec2(x, 120)) }
+
+test "every scene but the empty one has a gap" {
+  for scene in Scene.all {
+    expect (find(scene.twigs(), window, none) is none) == (scene == :empty)
+  }
+}
+
+test "one straight wire can't hold a frame, and two can, even far apart" {
+  expect find([upright(0)], window, none) is none
+  expect find([upright(-50), upright(50)], window, none) is not none
+  expect find([upright(-220), upright(220)], window, none) is not none
+}
+
+test "the roomiest gap is chosen, unless another is asked for" {
+  fence = [upright(-200), upright(-100), upright(120)]
+  chosen = find(fence, window, none) else panic("no frame")
+  expect chosen.all(anchor => anchor.x > -101)
+
+  asked = find(fence, window, Gap.drawn([vec2(-190, 0), vec2(-110, 0)])) else panic("no frame")
+  expect asked.all(anchor => anchor.x < -99)
+}
+
+test "anchors are on twigs, and no twig pokes far into the frame" {
+  for seed in 0..60 {
+    twigs = scribbles(seed)
+    frame = find(twigs, window, none) else continue
+    joints = twigs.flat_map(twig => twig.joints)
+    expect 3 <= frame.size <= 6 and frame.all(anchor => joints.has(anchor))
+    expect joints.all(joint => clearance(joint, frame) < 8)
+  }
+}

@@ -1,0 +1,24 @@
+// What the tests of several modules share.
+import random
+import shading { Camera2d, Vec2, vec2 }
+import ./twigs { Twig }
+
+pub const window = Camera2d { top_left: vec2(-240, -150), size: vec2(480, 300) }
+
+pub fn wire(from: Vec2, to: Vec2) -> Twig { Twig.drawn(:wire, [from, to]) else panic("too short") }
+
+// A few bent twigs, scribbled anywhere in the window.
+pub fn scribbles(seed: Int) -> List<Twig> {
+  var rng = random.new(seed), twigs = List<Twig>()
+  for _ in 0..rng.between(2, 6) {
+    var stroke = List<Vec2>()
+    for _ in 0..3 {
+      (x, y) = rng.float32_pair()
+      stroke.push(window.top_left + window.size * vec2(x, y))
+    }
+
+    if Twig.drawn(:wood, stroke) is some(twig) { twigs.push(twig) }
+  }
+
+  twigs
+}
