@@ -1,6 +1,7 @@
 // What the tests of several modules share.
 import random
 import shading { Camera2d, Vec2, vec2 }
+import ./design { Design }
 import ./twigs { Twig }
 
 pub const window = Camera2d { top_left: vec2(-240, -150), size: vec2(480, 300) }
@@ -21,4 +22,10 @@ pub fn scribbles(seed: Int) -> List<Twig> {
   }
 
   twigs
+}
+
+pub const square: List<Vec2> = [vec2(-100, -100), vec2(100, -100), vec2(100, 100), vec2(-100, 100)]
+
+pub fn square_design(supply: Size = 200_000) -> Design {
+  Design.fitted(square, supply, 1) else panic("too little silk")
 }

@@ -1,0 +1,172 @@
+// The plan of a web's skeleton: the frame between its anchors, the hub and the spokes.
+import math { pi, tau }
+import random { Rng }
+import shading { Vec2, direction, modulo, vec2 }
+import ./geometry { distance }
+import ./web { Kind, Silk, Spot }
+
+const fewest_spokes = 10
+const most_spokes = 31
+
+// One straight run of the frame or the spokes. Its ends are on twigs or on earlier lines.
+pub data Line { from: Spot, to: Spot, start: Vec2, end: Vec2, length: Silk, kind: Kind }
+
+// A hub has nothing to hang from until it has two spokes, so the first line goes right across, and
+// one of its two spokes runs backward along it.
+pub data Spoke {
+  angle: F32,
+  length: Silk,
+  line: Int,
+  hub_along: Int = 0,
+  is_backward: Bool = false,
+}
+
+// A place on a spoke, `radius` from the hub.
+pub data Peg { spoke: Int, radius: Int }
+
+// A strand that's yet to be laid.
+pub data Thread { from: Spot, to: Spot, length: Silk, kind: Kind, repair: Int = 0 }
+
+// `lines` are in the order that they're laid, and `spokes` run clockwise.
+pub type Design {
+  pub readonly anchors: List<Vec2>,
+  pub readonly hub: Vec2,
+  pub readonly lines: List<Line> = [],
+  pub readonly spokes: List<Spoke> = [],
+}
+
+pub fn to_silk(millimeters: F32) -> Silk { (millimeters * 10).round().to_int_clamped(1, 1_000_000) }
+
+pub fn cost_of(threads: [Thread]) -> Silk { threads.sum(thread => thread.length) }
+
+// Returns none if the supply wouldn't cover even the frame and the fewest spokes.
+pub fn Design.fitted(anchors: [Vec2], supply: Silk, seed: Int) -> Design? {
+  claim if result is some(design) { design.lines.sum(line => line.length) <= supply }
+
+  design = sketch(anchors, supply, seed)
+  if design.cost() <= supply { design } else { none }
+}
+
+fn sketch(anchors: [Vec2], supply: Silk, seed: Int) -> Design {
+  var rng = random.new(seed)
+  var design = Design { anchors, hub: place_hub(anchors, edit rng) }
+  design.add_frame(edit rng)
+  design.add_first_spokes(between(edit rng, 1.2, 1.9))
+
+  // Spokes are only left out when they would leave next to nothing for a spiral.
+  while design.spokes.size < most_spokes {
+    if design.spokes.size >= fewest_spokes and design.cost() > supply * 3 / 4 { break }
+    (start, width) = widest_angle(design.spokes)
+    design.add_spoke(modulo(start + width * between(edit rng, 0.46, 0.54), tau))
+  }
+
+  design
+}
+
+fn between(edit rng: Rng, low: F32, high: F32) -> F32 { low + (high - low) * F32(rng.float()) }
+
+// A spider runs down faster than up, so she sits above the middle. That makes the web lopsided.
+fn place_hub(anchors: [Vec2], edit rng: Rng) -> Vec2 {
+  middle = geometry.centroid(anchors)
+  lean = vec2(between(edit rng, -0.1, 0.1), between(edit rng, -0.2, -0.12))
+  middle + lean * geometry.clearance(middle, anchors)
+}
+
+// Joins the anchors in a ring, and then braces each corner, which rounds the space inside.
+fn Design.add_frame(edit self, edit rng: Rng) {
+  count = @anchors.size
+  for k in 0..count { @add_line(:twig(k), :twig((k + 1) % count), :frame) }
+  for side in 0..count {
+    next = (side + 1) % count
+    before = @spot_at(side, between(edit rng, 0.66, 0.74))
+    after = @spot_at(next, between(edit rng, 0.26, 0.34))
+    if @lines[side].heading().dot(@lines[next].heading()) < 0.7 { @add_line(before, after, :frame) }
+  }
+}
+
+fn Line.heading(self) -> Vec2 { (@end - @start).normalize_or_zero() }
+
+fn Design.add_line(edit self, from: Spot, to: Spot, kind: Kind) {
+  (start, end) = (@place(from), @place(to))
+  @lines.push(Line { from, to, start, end, length: to_silk(distance(start, end)), kind })
+}
+
+fn Design.add_first_spokes(edit self, angle: F32) {
+  line = @lines.size
+  @add_line(@rim(angle + pi), @rim(angle), :spoke)
+  hub_along = to_silk(distance(@lines[line].start, @hub))
+  @spokes = [
+    Spoke { angle, length: @lines[line].length - hub_along, line, hub_along },
+    Spoke { angle: angle + pi, length: hub_along, line, hub_along, is_backward: true },
+  ]
+}
+
+fn Design.add_spoke(edit self, angle: F32) {
+  line = @lines.size
+  @add_line(@hub_spot(), @rim(angle), :spoke)
+  @spokes.push(Spoke { angle, length: @lines[line].length, line })
+  @spokes.sort_by(spoke => spoke.angle)
+}
+
+// Where the widest angle between neighboring spokes starts, and how wide it is.
+fn widest_angle(spokes: [Spoke]) -> (F32, F32) {
+  angles = List.filled_by(spokes.size, k => {
+    (spokes[k].angle, modulo(spokes[(k + 1) % spokes.size].angle - spokes[k].angle, tau))
+  })
+
+  angles.max_by(((_, width)) => width) else panic("there are no spokes yet")
+}
+
+// Where a ray from the hub first meets the frame.
+fn Design.rim(self, angle: F32) -> Spot {
+  var nearest = F32.infinity(), found: Spot? = none
+  for k, line in @lines {
+    (span, offset) = (line.end - line.start, line.start - @hub)
+    facing = direction(angle).cross(span)
+    if line.kind != :frame or facing <= 0 or offset.cross(span) / facing >= nearest { continue }
+    nearest = offset.cross(span) / facing
+    found = @spot_at(k, offset.cross(direction(angle)) / facing)
+  }
+
+  found else panic("the frame doesn't surround the hub")
+}
+
+fn Design.spot_at(self, line: Int, fraction: F32) -> Spot {
+  length = @lines[line].length
+  :line(line, (F32(length) * fraction).to_int_clamped(1, length - 1))
+}
+
+// ## Reading a design
+
+// The silk in the frame and the spokes.
+pub fn Design.cost(self) -> Silk { @lines.sum(line => line.length) }
+
+pub fn Design.place(self, spot: Spot) -> Vec2 {
+  match spot {
+    :twig(anchor) => @anchors[anchor]
+    :line(k, along) => @lines[k].start.mix(@lines[k].end, F32(along) / F32(@lines[k].length))
+  }
+}
+
+pub fn Design.hub_spot(self) -> Spot { @spot_of(Peg { spoke: 0, radius: 0 }) }
+
+pub fn Design.spot_of(self, peg: Peg) -> Spot {
+  spoke = @spokes[peg.spoke]
+  :line(spoke.line, spoke.hub_along + (if spoke.is_backward { -peg.radius } else { peg.radius }))
+}
+
+// The reverse of `spot_of`, for a spot that's partway along a spoke.
+pub fn Design.peg_of(self, spot: Spot) -> Peg? {
+  :line(line, along) = spot else return none
+  for k, spoke in @spokes {
+    radius = if spoke.is_backward { spoke.hub_along - along } else { along - spoke.hub_along }
+    if spoke.line == line and radius > 0 { return Peg { spoke: k, radius } }
+  }
+
+  none
+}
+
+pub fn Design.thread(self, start: Peg, end: Peg, kind: Kind) -> Thread {
+  (from, to) = (@spot_of(start), @spot_of(end))
+  Thread { from, to, length: to_silk(distance(@place(from), @place(to))), kind }
+}
