@@ -148,7 +148,10 @@ pub fn Design.place(self, spot: Spot) -> Vec2 {
   }
 }
 
-pub fn Design.hub_spot(self) -> Spot { @spot_of(Peg { spoke: 0, radius: 0 }) }
+pub fn Design.hub_spot(self) -> Spot {
+  across = @spokes.first_where(spoke => spoke.is_backward) else panic("there are no spokes yet")
+  :line(across.line, across.hub_along)
+}
 
 pub fn Design.spot_of(self, peg: Peg) -> Spot {
   spoke = @spokes[peg.spoke]

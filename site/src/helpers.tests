@@ -3,6 +3,8 @@ import random
 import shading { Camera2d, Vec2, vec2 }
 import ./design { Design }
 import ./twigs { Twig }
+import ./weaver { Weaver }
+import ./web { Kind, Web }
 
 pub const window = Camera2d { top_left: vec2(-240, -150), size: vec2(480, 300) }
 
@@ -28,4 +30,16 @@ pub const square: List<Vec2> = [vec2(-100, -100), vec2(100, -100), vec2(100, 100
 
 pub fn square_design(supply: Size = 200_000) -> Design {
   Design.fitted(square, supply, 1) else panic("too little silk")
+}
+
+// Lays strands until there's nothing left to do, or `most` have been laid.
+pub fn weave(edit weaver: Weaver, edit web: Web, most: Int = 100_000) {
+  for _ in 0..most {
+    strand = weaver.next(edit web) else return
+    weaver.lay(edit web, strand)
+  }
+}
+
+pub fn silk_of(web: Web, kind: Kind) -> Int {
+  web.strands.filter(strand => strand.kind == kind).sum(strand => strand.length)
 }

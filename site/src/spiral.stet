@@ -68,6 +68,8 @@ pub fn Winding.new(design: Design) -> Winding {
 
 pub fn Winding.is_doubling_back(self) -> Bool { @heading < 0 }
 
+pub fn Winding.is_nearly_done(self, spacing: F32) -> Bool { @least_room() < spacing }
+
 // The closest spacing at which the allowance pays for the rest of the spiral.
 pub fn Winding.spacing_for(self, design: Design, allowance: Silk) -> F32 {
   costs = spacings.map(spacing => cost_of(@rest(design, spacing)))

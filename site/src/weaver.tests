@@ -1,0 +1,46 @@
+import ./anchors
+import ./geometry { distance }
+import ./helpers { scribbles, silk_of, square_design, weave, window }
+
+test "the frame comes first, then the spokes, the hub, the scaffold and the spiral" {
+  var web = Web(200_000), stages = List<Text>()
+  var weaver = Weaver(square_design(), web)
+  while weaver.next(edit web) is some(strand) {
+    if stages.last() != strand.kind.name { stages.push(strand.kind.name) }
+    weaver.lay(edit web, strand)
+  }
+
+  expect stages == ["frame", "spoke", "hub", "scaffold", "spiral"]
+  expect silk_of(web, :scaffold) == 0 and web.torn == 0
+}
+
+test "short silk widens the spiral, and leaves the frame and spokes as they were" {
+  var closer: F32 = 0
+  for supply in [200_000, 120_000, 80_000] {
+    var web = Web(supply)
+    var weaver = Weaver(square_design(supply: supply), web)
+    weave(edit weaver, edit web)
+    expect silk_of(web, :frame) + silk_of(web, :spoke) == square_design().cost()
+    expect weaver.spacing > closer * 1.2
+    closer = weaver.spacing
+  }
+}
+
+test "among any twigs, the web is finished with silk to spare, and is charged its true length" {
+  for seed in 0..30 {
+    supply = 80_000 + seed % 4 * 70_000
+    frame = anchors.find(scribbles(seed), window, none) else continue
+    design = Design.fitted(frame, supply, seed) else panic("too little silk")
+    var web = Web(supply)
+    var weaver = Weaver(design, web)
+    weave(edit weaver, edit web)
+    expect not weaver.has_run_out and web.reserve > 0
+    expect silk_of(web, :frame) + silk_of(web, :spoke) == design.cost()
+    expect silk_of(web, :spiral) > 0 and silk_of(web, :scaffold) == 0
+    for strand in web.strands {
+      span =
+        distance(design.place(web.knots[strand.from].spot), design.place(web.knots[strand.to].spot))
+      expect (to_silk(span) - strand.length).abs() <= 1
+    }
+  }
+}
