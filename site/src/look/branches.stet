@@ -7,7 +7,7 @@ import shading {
 import ../twigs { Twig, joint_spacing }
 import ./light { Light, dice, skylight, sunshine }
 
-pub fn draw(edit pass: RenderPass, twigs: [Twig], light: Light) {
+pub fn draw_leaves(edit pass: RenderPass, twigs: [Twig], light: Light) {
   leaves = twigs.flat_map(twig => leaves_of(twig, light.time))
   pass.draw_quads(
     gpu.Buffer.of(leaves),
@@ -15,6 +15,9 @@ pub fn draw(edit pass: RenderPass, twigs: [Twig], light: Light) {
     leaf => leaf.quad(),
     (pixel, leaf) => leaf.color_at(pixel, light),
   )
+}
+
+pub fn draw_twigs(edit pass: RenderPass, twigs: [Twig], light: Light) {
   pass.draw_quads(
     gpu.Buffer.of(twigs.flat_map(pieces_of)),
     :alpha,
@@ -71,9 +74,7 @@ fn Piece.color_at(self, at: Vec2, light: Light) -> Rgba {
 fn bark(surface: Vec2, at: Vec2) -> Rgb {
   grain = noise(surface * vec2(0.12, 4)) * 0.6 + noise(at * 1.1) * 0.4
   lichen = smoothstep(0.68, 0.76, noise(at * 0.07 + 9) * 0.75 + noise(at * 0.8) * 0.25)
-  rgb(0.03, 0.012, 0.007)
-    .mix(rgb(0.19, 0.085, 0.035), grain)
-    .mix(rgb(0.2, 0.25, 0.09), lichen * 0.8)
+  rgb(0.03, 0.012, 0.007).mix(rgb(0.14, 0.075, 0.04), grain).mix(rgb(0.2, 0.25, 0.09), lichen * 0.5)
 }
 
 fn steel(surface: Vec2) -> Rgb {
@@ -127,7 +128,7 @@ fn Leaf.color_at(self, pixel: Fragment, light: Light) -> Rgba {
   veins = max(smoothstep(0.05, 0.01, abs(side)), smoothstep(0.14, 0, min(ribs, 1 - ribs)) * 0.5)
   mottle = noise(pixel.uv * 5 + @foot) * 0.5 + ribs * 0.2 + smoothstep(-0.1, 0.1, side) * 0.3
   glow = (0.1 + light.glare(@foot) * 1.1) * (0.35 + mottle) + smoothstep(-1.2, 0, outside) * 0.12
-  color = rgb(0.17, 0.4, 0.025).mix(rgb(0.7, 0.36, 0.02), @age) * glow * (1 - veins * 0.5)
+  color = rgb(0.22, 0.38, 0.035).mix(rgb(0.7, 0.36, 0.02), @age) * glow * (1 - veins * 0.5)
   (color + rgb(0.002, 0.014, 0.01)).with_alpha(
     light.coverage(outside) * smoothstep(1, 0.97, pixel.uv.x)
   )

@@ -36,8 +36,9 @@ fn haze(at: Vec2, light: Light) -> Rgb {
 
   shade
     + rgb(0.012, 0.06, 0.055) * gaps
-    + rgb(0.045, 0.1, 0.085).mix(rgb(0.5, 0.45, 0.12), glare) * mist
-    + sunshine * (glare.powi(3) * (0.5 + gaps * 0.9) + glare.powi(2) * beams * 0.8)
+    + rgb(0.025, 0.075, 0.06).mix(rgb(0.9, 0.85, 0.1), glare * glare) * mist
+    + rgb(1.0, 0.62, 0.13) * (glare.powi(4) * (0.6 + gaps) + glare.powi(3) * beams * 1.5)
+    + rgb(0.01, 0.07, 0.02) * glare
     + rgb(2.4, 2.0, 1.3) * glare.powi(11)
 }
 
@@ -93,7 +94,7 @@ fn sparkles(light: Light) -> List<Sparkle> {
     at = light.view.top_left
       + uv * light.view.size
       + vec2(sin(light.time * 0.5 + roll.x * 9) * 1.5, 0)
-    radius = if is_on_grass { 2 + place.z * place.z * 6 } else { 7 + place.z * 11 }
+    radius = if is_on_grass { 3.5 + place.z * place.z * 6 } else { 7 + place.z * 11 }
     twinkle = 0.55 + 0.45 * sin(light.time * (0.3 + roll.y) + roll.z * 40)
     tint = skylight.mix(sunshine, smoothstep(0.2, 0.6, light.glare(at) + roll.x * 0.35))
     Sparkle {
@@ -109,5 +110,5 @@ fn sparkles(light: Light) -> List<Sparkle> {
 
 fn Sparkle.color_at(self, pixel: Fragment) -> Rgba {
   out = (pixel.uv - 0.5).length() * 2
-  @color.with_alpha(smoothstep(1, 0.86, out) * (0.7 + 0.3 * smoothstep(0.5, 0.9, out)))
+  @color.with_alpha(smoothstep(1, 1 - 2 / @radius, out) * (0.7 + 0.3 * smoothstep(0.5, 0.9, out)))
 }

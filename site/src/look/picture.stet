@@ -1,14 +1,14 @@
 // Puts the picture together, from the meadow at the back to the glow over it all.
 import browser
 import graphics { Fragment, Frame, Texture }
-import shading { Rgb, Vec2, black, direction, exp, smoothstep, sqrt, transparent }
+import shading { Rgb, Vec2, black, direction, exp, transparent, vec2 }
 import ../world { World }
 import ./branches
 import ./light { Light }
 import ./meadow
+import ./threads { Filament }
 
-const glow_samples = 24
-const glow_radius: F32 = 6
+const glow_samples = 20
 
 // Turning by this much each time spreads samples evenly around a point.
 const golden_angle: F32 = 2.4
@@ -29,30 +29,43 @@ pub fn draw(world: World, canvas: HTMLCanvasElement) {
   scene = frame.render_to_texture(width, height, transparent, (edit pass) => {
     pass.camera = light.view
     pass.fill(pixel => pixel.sample(backdrop, pixel.uv).rgb())
-    branches.draw(edit pass, world.twigs, light)
+    branches.draw_leaves(edit pass, world.twigs, light)
+    if world.orb is some(orb) {
+      threads.draw(
+        edit pass,
+        orb.web.strands.map(strand => Filament.of(strand, orb.sway, light.time)),
+        light,
+      )
+    }
+
+    branches.draw_twigs(edit pass, world.twigs, light)
+  })
+
+  highlights = frame.render_to_texture(small_width, small_height, transparent, (edit pass) => {
+    pass.fill(pixel => blur(scene, pixel.uv, vec2(1.5, 1.5) / light.view.size, 0.7))
   })
 
   glow = frame.render_to_texture(small_width, small_height, transparent, (edit pass) => {
-    pass.fill(pixel => highlights_near(pixel.uv, scene, light))
+    pass.fill(pixel => blur(highlights, pixel.uv, vec2(6, 6) / light.view.size, 0))
   })
 
   frame.render_to_screen(black, (edit pass) => pass.fill(pixel => develop(pixel, scene, glow)))
 }
 
-fn highlights_near(uv: Vec2, scene: Texture, light: Light) -> Rgb {
+// The average around `uv` of the light that's brighter than `threshold`.
+fn blur(picture: Texture, uv: Vec2, radius: Vec2, threshold: F32) -> Rgb {
   var sum = black
   for k in 0..glow_samples {
-    offset = direction(F32(k) * golden_angle) * (glow_radius * F32(k) / F32(glow_samples))
-    color = scene.sample(uv + offset / light.view.size).rgb()
-    sum += color * smoothstep(0.8, 3, color.r + color.g + color.b)
+    offset = direction(F32(k) * golden_angle) * radius * (F32(k) / F32(glow_samples))
+    sum += (picture.sample(uv + offset).rgb() - threshold).max(black)
   }
 
   sum / F32(glow_samples)
 }
 
-// Darkens the corners, and lets bright light fade gently to white, as film does.
+// Deepens the shadows and the corners, and lets bright light fade gently to white, as film does.
 fn develop(pixel: Fragment, scene: Texture, glow: Texture) -> Rgb {
-  exposure = 1.45 - (pixel.uv - 0.5).length_squared() * 0.9
-  color = pixel.sample(scene, pixel.uv).rgb() + pixel.sample(glow, pixel.uv).rgb() * 0.35
-  color.map(amount => 1 - exp(-amount * exposure))
+  exposure = 2.0 - (pixel.uv - 0.5).length_squared() * 1.1
+  color = pixel.sample(scene, pixel.uv).rgb() + pixel.sample(glow, pixel.uv).rgb() * 0.6
+  color.map(amount => max(1 - exp(-amount * exposure), 0).pow(1.35))
 }

@@ -1,0 +1,34 @@
+import ./helpers { square_design, weave }
+import ./weaver { Weaver }
+
+fn run(edit sway: Sway, steps: Int) {
+  for _ in 0..steps { sway.step(1.0 / 60.0, 0) }
+}
+
+fn settled() -> Sway {
+  var web = Web(120_000), sway = Sway()
+  var weaver = Weaver(square_design(), web)
+  weave(edit weaver, edit web)
+  sway.follow(web, weaver.design)
+  run(edit sway, 240)
+  sway
+}
+
+test "the spokes bow the frame inward, and the anchors stay on their twigs" {
+  points = settled().points
+  expect points.all(
+    point => distance(point.at, point.rest) <= (if point.is_pinned { 0 } else { 25 })
+  )
+  bottom = points.min_by(point => distance(point.rest, vec2(0, 100))) else panic("no knots")
+  expect bottom.at.y < 97
+}
+
+test "a hard knock shakes the web, and then dies away" {
+  calm = settled()
+  var shaken = settled()
+  shaken.nudge(vec2(30, 30), 40, vec2(900, 0))
+  run(edit shaken, 4)
+  expect calm.points.size.any_below(k => distance(calm.at(k), shaken.at(k)) > 5)
+  run(edit shaken, 300)
+  expect calm.points.size.all_below(k => distance(calm.at(k), shaken.at(k)) < 0.5)
+}
