@@ -5,7 +5,7 @@ import ./geometry { area, bearing, centroid, clearance, depth_inside, distance }
 import ./twigs { Twig }
 
 const most_anchors = 6
-const directions = 40
+const directions = 64
 
 // A frame needs this much room on every side of its middle, in millimeters.
 const least_room: F32 = 20
@@ -54,8 +54,14 @@ fn roomiest(holds: [Vec2], view: Camera2d, reach: F32) -> List<Vec2>? {
     }
   }
 
-  // Of two gaps that are much alike, the one nearer the middle is better to watch.
-  frames.max_by(frame => clearance(centroid(frame), frame) - centroid(frame).length() * 0.15)
+  frames.max_by(frame => appeal(frame))
+}
+
+// A frame should be large and not narrow. Of two that are alike, the one nearer the middle of the
+// scene is better to watch.
+fn appeal(frame: [Vec2]) -> F32 {
+  middle = centroid(frame)
+  area(frame).sqrt() * 0.5 + clearance(middle, frame) - middle.length() * 0.25
 }
 
 // Starts from the largest triangle, and adds corners for as long as they add much room.
@@ -63,8 +69,8 @@ fn around(holds: [Vec2], center: Vec2, reach: F32) -> List<Vec2>? {
   ring = Ring.seen_from(center, holds, reach)
   var chosen = try ring.largest_triangle()
   while chosen.size < most_anchors and ring.widened(chosen) is some(wider) {
-    if ring.area(wider) < ring.area(chosen) * 1.05 { break }
-    chosen = wider
+    if ring.area(wider) < ring.area(chosen) * 1.03 { break }
+    chosen = ring.adjusted(wider)
   }
 
   chosen.map(k => ring.points[k])
@@ -122,6 +128,16 @@ fn Ring.widened(self, chosen: [Int]) -> List<Int>? {
     .filled_by(@points.size, k => (chosen + [k]).sorted())
     .filter(corners => @is_frame(corners))
     .max_by(corners => @area(corners))
+}
+
+// Unties each corner in turn, and ties it again wherever it makes the most room.
+fn Ring.adjusted(self, chosen: [Int]) -> List<Int> {
+  var best: List<Int> = chosen
+  for corner in chosen {
+    if @widened(best.filter(other => other != corner)) is some(better) { best = better }
+  }
+
+  best
 }
 
 fn Ring.is_frame(self, chosen: [Int]) -> Bool {

@@ -33,3 +33,8 @@ test "anchors are on twigs, and no twig pokes far into the frame" {
     expect joints.all(joint => clearance(joint, frame) < 8)
   }
 }
+
+test "a frame between two wires takes nearly all the room between them" {
+  frame = find([upright(-90), upright(90)], window, none) else panic("no frame")
+  expect area(frame) > 180 * 240 * 0.85
+}
