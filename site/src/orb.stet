@@ -1,21 +1,103 @@
-// An orb web as it hangs in the world: its silk, its motion and its maker.
+// An orb web as it hangs in the world, with its spider going about her errands.
+import shading { Vec2 }
 import ./design { Design }
+import ./route
+import ./spider { Spider }
 import ./sway { Sway }
 import ./weaver { Weaver }
-import ./web { Silk, Web }
+import ./web { Silk, Strand, Web }
 
-pub type Orb { pub readonly web: Web, pub readonly weaver: Weaver, pub readonly sway: Sway }
+// Speeds are in millimeters a second. A real web takes an hour, so these are far beyond life.
+const running_speed: F32 = 380
+const winding_speed: F32 = 260
+const casting_speed: F32 = 240
 
-pub fn Orb.new(design: Design, supply: Silk) -> Orb {
+// To cast is to let a line drift across a gap that she can't walk around.
+pub type Errand =
+  | resting
+  | going_to(Strand)
+  | spinning(Strand)
+  | casting(strand: Strand, progress: F32)
+
+pub type Orb {
+  pub readonly web: Web,
+  pub readonly weaver: Weaver,
+  pub readonly sway: Sway,
+  pub readonly spider: Spider,
+  pub readonly errand: Errand = :resting,
+}
+
+pub fn Orb.new(design: Design, supply: Silk, spider_at: Vec2) -> Orb {
   web = Web(supply)
-  Orb { web, weaver: Weaver(design, web), sway: Sway() }
+  var orb = Orb { web, weaver: Weaver(design, web), sway: Sway(), spider: Spider(spider_at) }
+  orb.choose_errand()
+  orb
 }
 
 pub fn Orb.step(edit self, seconds: F32, time: F32) {
-  if @weaver.next(edit @web) is some(strand) {
-    @sway.follow(@web, @weaver.design)
-    @weaver.lay(edit @web, strand)
-  }
-
   @sway.step(seconds, time)
+  @work(seconds, time)
+}
+
+// Moves the spider on, and leaves the silk still.
+pub fn Orb.work(edit self, seconds: F32, time: F32) {
+  @spider.walk(@sway, @speed(), seconds)
+  if not @spider.has_arrived() { return }
+
+  match @errand {
+    :resting => {}
+    :going_to(strand) => @start_spinning(strand)
+    :casting(strand, progress) if progress < 1 => {
+      @errand =
+        :casting(strand, min(progress + seconds * casting_speed * 10 / F32(strand.length), 1))
+    }
+    :spinning(strand) | :casting(strand, _) => {
+      @weaver.lay(edit @web, Strand { ..strand, laid_at_ms: (time * 1000).to_int_clamped() })
+      @choose_errand()
+    }
+  }
+}
+
+// She slows down for short threads, or she'd be a blur around the hub.
+fn Orb.speed(self) -> F32 {
+  match @errand {
+    :spinning(strand) if not strand.kind.is_skeleton() =>
+      min(F32(strand.length) * 4 + 20, winding_speed)
+    :resting => running_speed / 3
+    else => running_speed
+  }
+}
+
+fn Orb.choose_errand(edit self) {
+  next = @weaver.next(edit @web)
+  @sway.follow(@web, @weaver.design)
+  if next is some(strand) {
+    @errand = :going_to(strand)
+    @spider.head_for(@web, strand.from)
+  } else {
+    @errand = :resting
+    if @sway.nearest_hold(@weaver.design.hub) is some(knot) { @spider.head_for(@web, knot) }
+  }
+}
+
+// She steps straight from one spoke to the next, but carries a long line around by the silk that's
+// already there.
+fn Orb.start_spinning(edit self, strand: Strand) {
+  @errand = :spinning(strand)
+  if not strand.kind.is_skeleton() or strand.length < 250 {
+    @spider.reach_for(strand.to)
+  } else if route.between(@web, strand.from, strand.to) is none {
+    @errand = :casting(strand, 0)
+  } else {
+    @spider.head_for(@web, strand.to)
+  }
+}
+
+// The two ends of the line that she's paying out, which isn't part of the web until it's tied.
+pub fn Orb.dragline(self) -> (Vec2, Vec2)? {
+  match @errand {
+    :spinning(strand) => (@sway.at(strand.from), @spider.at)
+    :casting(strand, progress) => (@spider.at, @spider.at.mix(@sway.at(strand.to), progress))
+    else => none
+  }
 }

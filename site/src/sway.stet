@@ -34,6 +34,14 @@ pub fn Sway.distance_to(self, strand: Strand, point: Vec2) -> F32 {
   distance_to_segment(point, @at(strand.from), @at(strand.to))
 }
 
+// The nearest knot to a place in the design that would bear the spider.
+pub fn Sway.nearest_hold(self, place: Vec2) -> Size? {
+  List
+    .filled_by(@points.size, k => Size(k))
+    .filter(k => @points[k].is_pinned or @points[k].mass > 0)
+    .min_by(k => distance(@points[k].rest, place))
+}
+
 // Call this after each change to the web.
 pub fn Sway.follow(edit self, web: Web, design: Design) {
   for knot in web.knots[@points.size..] {

@@ -9,6 +9,8 @@ pub const silk_per_meter = 10_000
 // The scaffold is a dry, open spiral, which the spider eats again as the sticky one replaces it.
 pub type Kind = frame | spoke | hub | scaffold | spiral
 
+pub fn Kind.is_skeleton(self) -> Bool { self is :frame | :spoke }
+
 // A place to tie silk: an anchor on a twig, or some way along a line of the frame or the spokes.
 pub type Spot = twig(anchor: Int) | line(line: Int, along: Int)
 

@@ -24,7 +24,7 @@ pub fn World.new(scene: Scene, aspect: F32) -> World {
 fn World.start_web(edit self) {
   frame = anchors.find(@twigs, @view, none) else return
   design = Design.fitted(frame, 200_000, 1) else return
-  @orb = Orb(design, 200_000)
+  @orb = Orb(design, 200_000, frame[0])
 }
 
 // `aspect` is the window's width over its height. The view is a little low, which lifts the scene

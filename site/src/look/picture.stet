@@ -1,8 +1,10 @@
 // Puts the picture together, from the meadow at the back to the glow over it all.
 import browser
-import graphics { Fragment, Frame, Texture }
+import graphics { Fragment, Frame, RenderPass, Texture }
 import shading { Rgb, Vec2, black, direction, exp, transparent, vec2 }
 import ../world { World }
+import ./animals
+import ./bodies { Part }
 import ./branches
 import ./light { Light }
 import ./meadow
@@ -29,16 +31,7 @@ pub fn draw(world: World, canvas: HTMLCanvasElement) {
   scene = frame.render_to_texture(width, height, transparent, (edit pass) => {
     pass.camera = light.view
     pass.fill(pixel => pixel.sample(backdrop, pixel.uv).rgb())
-    branches.draw_leaves(edit pass, world.twigs, light)
-    if world.orb is some(orb) {
-      threads.draw(
-        edit pass,
-        orb.web.strands.map(strand => Filament.of(strand, orb.sway, light.time)),
-        light,
-      )
-    }
-
-    branches.draw_twigs(edit pass, world.twigs, light)
+    draw_foreground(edit pass, world, light)
   })
 
   highlights = frame.render_to_texture(small_width, small_height, transparent, (edit pass) => {
@@ -50,6 +43,19 @@ pub fn draw(world: World, canvas: HTMLCanvasElement) {
   })
 
   frame.render_to_screen(black, (edit pass) => pass.fill(pixel => develop(pixel, scene, glow)))
+}
+
+fn draw_foreground(edit pass: RenderPass, world: World, light: Light) {
+  var silk = List<Filament>(), parts = List<Part>()
+  if world.orb is some(orb) {
+    silk.append(threads.of_orb(orb, light.time))
+    parts.append(animals.spider(orb.spider, light.time))
+  }
+
+  branches.draw_leaves(edit pass, world.twigs, light)
+  threads.draw(edit pass, silk, light)
+  branches.draw_twigs(edit pass, world.twigs, light)
+  bodies.draw(edit pass, parts, light)
 }
 
 // The average around `uv` of the light that's brighter than `threshold`.

@@ -4,6 +4,7 @@ import graphics { RenderPass }
 import shading {
   Quad, Rgb, Rgba, Vec2, abs, cos, floor, fract, noise, rgb, saturate, smoothstep, vec2,
 }
+import ../orb { Orb }
 import ../sway { Sway }
 import ../web { Kind, Strand }
 import ./light { Light, sunshine }
@@ -29,6 +30,16 @@ table width_of(kind: Kind) -> F32 {
   :hub      => 0.15
   :scaffold => 0.08
   :spiral   => 0.11
+}
+
+pub fn of_orb(orb: Orb, time: F32) -> List<Filament> {
+  var filaments = orb.web.strands.map(strand => Filament.of(strand, orb.sway, time))
+  if orb.dragline() is some((from, to)) {
+    sag = abs(to.x - from.x) * 0.04
+    filaments.push(Filament { from, to, width: 0.25, color: silver * 2, sag })
+  }
+
+  filaments
 }
 
 pub fn Filament.of(strand: Strand, sway: Sway, time: F32) -> Filament {
