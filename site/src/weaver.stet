@@ -1,9 +1,10 @@
 // What the spider knows: which thread comes next, and how far the silk has to stretch.
 import ./budget
 import ./design { Design, Peg, Thread, cost_of, to_silk }
+import ./patch
 import ./skeleton
 import ./spiral { Winding }
-import ./web { Strand, Web }
+import ./web { Spot, Strand, Web }
 
 // `queue` has all that's left to lay, in order, apart from the sticky spiral, which comes last and
 // is worked out a thread at a time. `has_run_out` says that she had to leave a thread out.
@@ -12,6 +13,7 @@ pub type Weaver {
   pub readonly winding: Winding,
   pub readonly spacing: F32,
   pub readonly has_run_out: Bool = false,
+  pub readonly repairs: Int = 0,
   queue: List<Thread>,
 }
 
@@ -50,18 +52,75 @@ pub fn Weaver.lay(edit self, edit web: Web, strand: Strand) {
   if not web.lay(strand) { panic("the web changed while a strand was being spun") }
   thread = @queue.remove(0)
   if thread.kind == :spiral and thread.repair == 0 and @design.peg_of(thread.to) is some(peg) {
-    @eat_scaffold(edit web, peg)
+    @clear_the_way(edit web, peg)
   }
 }
 
 // Eats the scaffold on this spoke that the spiral's next rows would reach.
-fn Weaver.eat_scaffold(self, edit web: Web, reached: Peg) {
+fn Weaver.clear_the_way(self, edit web: Web, reached: Peg) {
   is_last_row = @winding.is_nearly_done(@spacing)
+  eat_scaffold(edit web, spot => {
+    peg = @design.peg_of(spot) else panic("the scaffold isn't on a spoke")
+    is_last_row
+      or (peg.spoke == reached.spoke and peg.radius > reached.radius - to_silk(@spacing * 2))
+  })
+}
+
+fn eat_scaffold(edit web: Web, starts_at: fn(Spot) -> Bool) {
   for index in reverse 0..web.strands.size {
-    if web.strands[index].kind != :scaffold { continue }
-    peg = @design.peg_of(web.knots[web.strands[index].from].spot) else continue
-    is_in_the_way =
-      peg.spoke == reached.spoke and peg.radius > reached.radius - to_silk(@spacing * 2)
-    if is_in_the_way or is_last_row { _ = web.eat(index) }
+    strand = web.strands[index]
+    if strand.kind == :scaffold and starts_at(web.knots[strand.from].spot) { _ = web.eat(index) }
   }
+}
+
+// ## Repairs
+
+// Plans again after a tear. The frame and spokes come first, then the patch, and then whatever she
+// was doing, with the spiral spaced wider if it no longer fits.
+pub fn Weaver.mend(edit self, edit web: Web, lost: [Strand]) {
+  if lost.all(strand => strand.kind == :scaffold) { return }
+
+  @repairs += 1
+  holes = threads_of(web, lost) + @queue.filter(thread => thread.repair > 0)
+  first = @skeleton_to_lay(web) + @as_repair(holes.filter(thread => thread.kind == :hub))
+  var last = @queue.filter(thread => thread.repair == 0 and not thread.kind.is_skeleton())
+
+  // When silk is very short, she does without a scaffold.
+  if cost_of(first + last) * 2 > web.reserve {
+    last.retain(thread => thread.kind != :scaffold)
+    eat_scaffold(edit web, _ => true)
+  }
+
+  darning = patch.plan(
+    @design,
+    holes.filter(thread => thread.kind == :spiral),
+    threads_of(web, web.strands.filter(strand => strand.kind == :spiral)),
+    budget.for_patch(web.reserve, cost_of(first + last)),
+  )
+
+  @queue = first + @as_repair(darning) + last
+  if cost_of(@winding.rest(@design, @spacing)) > budget.spare(web.reserve, cost_of(@queue)) {
+    @spacing = @winding.spacing_for(@design, budget.for_spiral(web.reserve, cost_of(@queue)))
+  }
+}
+
+// A line is laid whole, so anything that's missing from one she has laid before is a repair.
+fn Weaver.skeleton_to_lay(self, web: Web) -> List<Thread> {
+  missing = skeleton.missing(web, @design)
+  laid = missing.size - @queue.count(thread => thread.repair == 0 and thread.kind.is_skeleton())
+  missing[..laid].flat_map(threads => @as_repair(threads))
+    + missing[laid..].flat_map(threads => threads)
+}
+
+fn Weaver.as_repair(self, threads: [Thread]) -> List<Thread> {
+  threads.map(thread => Thread { ..thread, repair: @repairs })
+}
+
+fn threads_of(web: Web, strands: [Strand]) -> List<Thread> {
+  strands.map(strand => Thread {
+    from: web.knots[strand.from].spot,
+    to: web.knots[strand.to].spot,
+    length: strand.length,
+    kind: strand.kind,
+  })
 }

@@ -1,0 +1,38 @@
+// Tears holes in a web.
+import ./web { Strand, Web }
+
+// Tears out the strands that are hit, those that this leaves dangling, and any scrap that no longer
+// hangs from a twig. Returns them all.
+pub fn rip(edit web: Web, is_hit: fn(Strand) -> Bool) -> List<Strand> {
+  lost = tear_each(edit web, is_hit)
+  if lost.is_empty() { return lost }
+
+  hangs = hanging_knots(web)
+  lost + tear_each(edit web, strand => not hangs[strand.from])
+}
+
+fn tear_each(edit web: Web, is_hit: fn(Strand) -> Bool) -> List<Strand> {
+  var lost = List<Strand>()
+  while web.strands.find_where(is_hit) is some(index) { lost.append(web.tear(index)) }
+  lost
+}
+
+// For each knot, whether silk leads from it to a twig.
+fn hanging_knots(web: Web) -> List<Bool> {
+  var neighbors = List.filled(web.knots.size, List<Int>())
+  for strand in web.strands {
+    neighbors[strand.from].push(strand.to)
+    neighbors[strand.to].push(strand.from)
+  }
+
+  var hangs = List.filled(web.knots.size, false), to_visit = List<Int>()
+  for k, knot in web.knots {
+    if knot.spot is :twig(_) { to_visit.push(k) }
+  }
+
+  while to_visit.pop() is some(knot) {
+    if not replace(edit hangs[knot], true) { to_visit.extend(neighbors[knot]) }
+  }
+
+  hangs
+}
