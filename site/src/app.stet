@@ -2,11 +2,17 @@
 import browser
 import gpu
 import graphics
+import shading { Vec2, vec2 }
 import ./look/picture
-import ./world { World, step_seconds }
+import ./world { Input, World, step_seconds }
 
 var screen: HTMLCanvasElement? = none
 var has_gpu: Bool? = none
+var inputs: List<Input> = []
+
+fn place_of(event: PointerEvent) -> Vec2 {
+  vec2(F32(event.x / max(event.width, 1.0)), F32(event.y / max(event.height, 1.0)))
+}
 
 // A browser may take its GPU away, as after a long sleep, and then have none for a while.
 task find_gpu {
@@ -34,6 +40,7 @@ task play {
     last_frame = now
     graphics.resize_to_display(canvas)
     world.resize(F32(max(canvas.width, 1)) / F32(max(canvas.height, 1)))
+    for input in replace(edit @inputs, []) { world.handle(input) }
     while unspent >= step_seconds {
       world.step()
       unspent -= step_seconds
@@ -45,7 +52,15 @@ task play {
 
 view Page() {
   <main>
-    <canvas role="img" aria-label="Twigs on a dewy morning" on.mount={@screen = element}></canvas>
+    <canvas
+      role="img"
+      aria-label="Twigs on a dewy morning"
+      on.mount={@screen = element}
+      on.pointerdown={@inputs.push(:press(place_of(event)))}
+      on.pointermove={@inputs.push(:move(place_of(event)))}
+      on.pointerup={@inputs.push(:release)}
+      on.pointercancel={@inputs.push(:release)}
+    ></canvas>
     if @has_gpu == false { <p>"This page needs WebGPU."</p> }
   </main>
 }

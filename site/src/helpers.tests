@@ -2,6 +2,7 @@
 import random
 import shading { Camera2d, Vec2, vec2 }
 import ./design { Design }
+import ./orb { Orb }
 import ./twigs { Twig }
 import ./weaver { Weaver }
 import ./web { Kind, Web }
@@ -42,4 +43,15 @@ pub fn weave(edit weaver: Weaver, edit web: Web, most: Int = 100_000) {
 
 pub fn silk_of(web: Web, kind: Kind) -> Int {
   web.strands.filter(strand => strand.kind == kind).sum(strand => strand.length)
+}
+
+pub fn run_orb(edit orb: Orb, seconds: Int) {
+  for _ in 0..seconds * 60 { orb.step(1.0 / 60.0, 0) }
+}
+
+pub fn finished_orb() -> Orb {
+  var orb = Orb(square_design(), 160_000, Vec2.zero())
+  while orb.errand is not :resting { orb.work(1.0 / 60.0, 0) }
+  run_orb(edit orb, 3)
+  orb
 }

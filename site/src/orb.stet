@@ -1,9 +1,11 @@
 // An orb web as it hangs in the world, with its spider going about her errands.
 import shading { Vec2 }
 import ./design { Design }
+import ./litter { Wisp }
 import ./route
 import ./spider { Spider }
 import ./sway { Sway }
+import ./tearing
 import ./weaver { Weaver }
 import ./web { Silk, Strand, Web }
 
@@ -15,16 +17,19 @@ const casting_speed: F32 = 240
 // To cast is to let a line drift across a gap that she can't walk around.
 pub type Errand =
   | resting
+  | startled(seconds_left: F32)
   | going_to(Strand)
   | spinning(Strand)
   | casting(strand: Strand, progress: F32)
 
+// `lost` has the strands that were torn since she last took stock.
 pub type Orb {
   pub readonly web: Web,
   pub readonly weaver: Weaver,
   pub readonly sway: Sway,
   pub readonly spider: Spider,
   pub readonly errand: Errand = :resting,
+  lost: List<Strand> = [],
 }
 
 pub fn Orb.new(design: Design, supply: Silk, spider_at: Vec2) -> Orb {
@@ -46,6 +51,12 @@ pub fn Orb.work(edit self, seconds: F32, time: F32) {
 
   match @errand {
     :resting => {}
+    :startled(left) if left > 0 => @errand = :startled(left - seconds)
+    :startled(_) => {
+      lost = replace(edit @lost, [])
+      @weaver.mend(edit @web, lost)
+      @choose_errand()
+    }
     :going_to(strand) => @start_spinning(strand)
     :casting(strand, progress) if progress < 1 => {
       @errand =
@@ -100,4 +111,26 @@ pub fn Orb.dragline(self) -> (Vec2, Vec2)? {
     :casting(strand, progress) => (@spider.at, @spider.at.mix(@sway.at(strand.to), progress))
     else => none
   }
+}
+
+// ## Disturbances
+
+// Tears the silk within `radius` of a place, and returns what came away.
+pub fn Orb.tear(edit self, at: Vec2, radius: F32) -> List<Wisp> {
+  lost = tearing.rip(edit @web, strand => @sway.distance_to(strand, at) < radius)
+  if lost.is_empty() { return [] }
+
+  @lost.extend(lost)
+  @sway.follow(@web, @weaver.design)
+  @errand = :startled(0.8)
+  if @sway.nearest_hold(@spider.at) is some(knot) { @spider.reach_for(knot) }
+  @wisps_of(lost)
+}
+
+pub fn Orb.wisps_of(self, strands: [Strand]) -> List<Wisp> {
+  strands.map(strand => Wisp { from: @sway.at(strand.from), to: @sway.at(strand.to) })
+}
+
+pub fn Orb.nudge(edit self, at: Vec2, radius: F32, velocity: Vec2) {
+  @sway.nudge(at, radius, velocity)
 }

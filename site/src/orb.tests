@@ -1,9 +1,6 @@
+import shading { vec2 }
 import ./geometry { distance }
-import ./helpers { silk_of, square_design }
-
-fn run(edit orb: Orb, seconds: Int) {
-  for _ in 0..seconds * 60 { orb.step(1.0 / 60.0, 0) }
-}
+import ./helpers { finished_orb, run_orb, silk_of, square_design }
 
 test "she casts the first line across the gap" {
   var orb = Orb(square_design(), 90_000, square_design().anchors[0])
@@ -14,7 +11,28 @@ test "she casts the first line across the gap" {
 
 test "she finishes the web, and goes to rest at its hub" {
   var orb = Orb(square_design(), 90_000, Vec2.zero())
-  run(edit orb, 90)
+  run_orb(edit orb, 90)
   expect orb.errand is :resting and silk_of(orb.web, :spiral) > 30_000
   expect distance(orb.spider.at, square_design().hub) < 8
+}
+
+test "she waits for the tearing to stop, and mends it all as one repair" {
+  var orb = finished_orb()
+  for k in 0..20 {
+    _ = orb.tear(vec2(F32(k) * 3, 40), 6)
+    orb.step(1.0 / 60.0, 0)
+  }
+
+  expect orb.errand is :startled(_) and orb.web.torn > 0
+  run_orb(edit orb, 15)
+  expect orb.errand is :resting and orb.weaver.repairs == 1
+}
+
+test "the silk can be torn from under her again and again, at any stage of the work" {
+  var orb = Orb(square_design(), 120_000, Vec2.zero())
+  for _ in 0..40 {
+    run_orb(edit orb, 3)
+    _ = orb.tear(orb.spider.at, 4)
+    expect orb.web.strands.all(strand => orb.sway.at(strand.from).length() < 200)
+  }
 }

@@ -1,6 +1,5 @@
 import random
 import shading { Vec2, vec2 }
-import ./design { Design }
 import ./geometry { depth_inside, distance_to_segment }
 import ./helpers { silk_of, square_design, weave }
 import ./route

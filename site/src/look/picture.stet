@@ -6,9 +6,10 @@ import ../world { World }
 import ./animals
 import ./bodies { Part }
 import ./branches
+import ./dew
 import ./light { Light }
 import ./meadow
-import ./threads { Filament }
+import ./threads
 
 const glow_samples = 20
 
@@ -31,7 +32,7 @@ pub fn draw(world: World, canvas: HTMLCanvasElement) {
   scene = frame.render_to_texture(width, height, transparent, (edit pass) => {
     pass.camera = light.view
     pass.fill(pixel => pixel.sample(backdrop, pixel.uv).rgb())
-    draw_foreground(edit pass, world, light)
+    draw_foreground(edit pass, world, backdrop, light)
   })
 
   highlights = frame.render_to_texture(small_width, small_height, transparent, (edit pass) => {
@@ -45,16 +46,19 @@ pub fn draw(world: World, canvas: HTMLCanvasElement) {
   frame.render_to_screen(black, (edit pass) => pass.fill(pixel => develop(pixel, scene, glow)))
 }
 
-fn draw_foreground(edit pass: RenderPass, world: World, light: Light) {
-  var silk = List<Filament>(), parts = List<Part>()
+fn draw_foreground(edit pass: RenderPass, world: World, backdrop: Texture, light: Light) {
+  var silk = world.litter.wisps.map(threads.adrift), beads = world.litter.drops.map(dew.falling)
+  var parts = List<Part>()
   if world.orb is some(orb) {
     silk.append(threads.of_orb(orb, light.time))
+    beads.append(dew.on_repairs(orb, light.time))
     parts.append(animals.spider(orb.spider, light.time))
   }
 
   branches.draw_leaves(edit pass, world.twigs, light)
   threads.draw(edit pass, silk, light)
   branches.draw_twigs(edit pass, world.twigs, light)
+  dew.draw(edit pass, beads, backdrop, light)
   bodies.draw(edit pass, parts, light)
 }
 

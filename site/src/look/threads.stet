@@ -4,6 +4,7 @@ import graphics { RenderPass }
 import shading {
   Quad, Rgb, Rgba, Vec2, abs, cos, floor, fract, noise, rgb, saturate, smoothstep, vec2,
 }
+import ../litter { Wisp }
 import ../orb { Orb }
 import ../sway { Sway }
 import ../web { Kind, Strand }
@@ -54,6 +55,11 @@ pub fn Filament.of(strand: Strand, sway: Sway, time: F32) -> Filament {
     mist,
     droplets: F32(strand.length / 17 + 1),
   }
+}
+
+pub fn adrift(wisp: Wisp) -> Filament {
+  sag = abs(wisp.to.x - wisp.from.x) * 0.2 * (1 - wisp.life)
+  Filament { from: wisp.from, to: wisp.to, width: 0.2 * wisp.life, color: silver, sag }
 }
 
 pub fn age_of(strand: Strand, time: F32) -> F32 { time - F32(strand.laid_at_ms) / 1000 }
