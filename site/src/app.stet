@@ -30,7 +30,7 @@ task find_gpu {
 task play {
   run while @has_gpu == true and @screen is some(canvas)
 
-  var world = World(:hedge, 1.6)
+  var world = World(:hedge, 200_000, 1.6)
   var last_frame = await Window.next_frame(), unspent = step_seconds / 4
   loop {
     now = await Window.next_frame()
@@ -56,7 +56,7 @@ view Page() {
       role="img"
       aria-label="Twigs on a dewy morning"
       on.mount={@screen = element}
-      on.pointerdown={@inputs.push(:press(place_of(event)))}
+      on.pointerdown={@inputs.push(:press(:twig, place_of(event)))}
       on.pointermove={@inputs.push(:move(place_of(event)))}
       on.pointerup={@inputs.push(:release)}
       on.pointercancel={@inputs.push(:release)}

@@ -10,7 +10,7 @@ import ./web { Web }
 // how busy her legs are, from 0 to 1.
 pub type Spider {
   pub readonly at: Vec2,
-  pub readonly heading: F32 = 0,
+  pub readonly heading: F32 = pi / 2,
   pub readonly bustle: F32 = 0,
   foothold: Size? = none,
   route: List<Size> = [],

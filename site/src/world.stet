@@ -1,51 +1,61 @@
-// One morning in the hedge: the twigs, and all that happens among them.
-import shading { Camera2d, Vec2, vec2 }
-import ./anchors
+// One morning in the hedge: the twigs, the web among them, and what the naturalist does to both.
+import shading { Camera2d, Vec2, sin, vec2 }
+import ./anchors { Gap }
 import ./design { Design }
-import ./geometry
+import ./geometry { distance }
 import ./litter { Litter }
 import ./orb { Orb }
 import ./scenes { Scene }
+import ./spider { Spider }
 import ./twigs { Twig }
+import ./web { Silk }
 
 pub const step_seconds: F32 = 1.0 / 60.0
-
 const fingertip: F32 = 10
 
-// What the naturalist does. Places run from (0, 0) to (1, 1) across the window.
-pub type Input = press(Vec2) | move(Vec2) | release
+pub type Tool = twig | wire | gap | tear | prune
 
-// `stroke` is the path of the pointer since it was pressed, and is empty while it's up.
+// Places run from (0, 0) to (1, 1) across the window.
+pub type Input =
+  | press(Tool, Vec2)
+  | move(Vec2)
+  | release
+  | cancel
+  | choose(Scene)
+  | start_over(supply: Silk)
+
+// `stroke` is the path of the pointer since it was pressed, and is empty while it's up. `orb` is
+// none while there's nowhere to build.
 pub type World {
   pub readonly view: Camera2d,
   pub readonly twigs: List<Twig>,
+  pub readonly supply: Silk,
+  pub readonly gap: Gap? = none,
   pub readonly orb: Orb? = none,
   pub readonly time: F64 = 0.0,
   pub readonly litter: Litter = Litter {},
+  pub readonly tool: Tool = :twig,
   pub readonly stroke: List<Vec2> = [],
   pointer: Vec2? = none,
+  webs_begun: Int = 0,
 }
 
-pub fn World.new(scene: Scene, aspect: F32) -> World {
-  var world = World { view: view_for(aspect), twigs: scene.twigs() }
+pub fn World.new(scene: Scene, supply: Silk, aspect: F32) -> World {
+  var world = World { view: view_for(aspect), twigs: scene.twigs(), supply }
   world.start_web()
   world
 }
 
-fn World.start_web(edit self) {
-  frame = anchors.find(@twigs, @view, none) else return
-  design = Design.fitted(frame, 200_000, 1) else return
-  @orb = Orb(design, 200_000, frame[0])
-}
-
 // `aspect` is the window's width over its height. The view is a little low, which lifts the scene
 // clear of the tools along the bottom.
-pub fn view_for(aspect: F32) -> Camera2d {
+fn view_for(aspect: F32) -> Camera2d {
   size = vec2(aspect, 1) * (320 / min(aspect, 1))
   Camera2d { top_left: vec2(0, 8) - size / 2, size }
 }
 
 pub fn World.resize(edit self, aspect: F32) { @view = view_for(aspect) }
+
+// ## Time passing
 
 pub fn World.step(edit self) {
   @time += step_seconds
@@ -53,13 +63,51 @@ pub fn World.step(edit self) {
   if edit @orb is some(orb) { orb.step(step_seconds, F32(@time)) }
 }
 
+// Lets the spider work unseen. That's quick, since the silk only moves in the last two seconds.
+pub fn World.skip(edit self, seconds: Int) {
+  for _ in 0..(seconds - 2) * 60 {
+    @time += step_seconds
+    if edit @orb is some(orb) { orb.work(step_seconds, F32(@time)) }
+  }
+
+  for _ in 0..2 * 60 { @step() }
+}
+
+// With no web to work on, she dangles from somewhere overhead.
+pub fn World.spider(self) -> Spider {
+  @orb?.spider else Spider(vec2(sin(F32(@time) * 1.4) * 5, -40))
+}
+
+// Lets the old web blow away, and begins another with a whole supply of its own.
+fn World.start_web(edit self) {
+  spider_at = @spider().at
+  if @orb.take() is some(old_orb) { @litter.add(old_orb.wisps_of(old_orb.web.strands)) }
+
+  @webs_begun += 1
+  frame = anchors.find(@twigs, @view, @gap) else return
+  design = Design.fitted(frame, @supply, @webs_begun) else return
+  @orb = Orb(design, @supply, spider_at)
+}
+
 // ## The naturalist
 
 pub fn World.handle(edit self, input: Input) {
   match input {
-    :press(uv) => @drag_to(@view.top_left + uv * @view.size)
+    :press(tool, uv) => {
+      (@tool, @stroke) = (tool, [])
+      @drag_to(@view.top_left + uv * @view.size)
+    }
     :move(uv) => @move_to(@view.top_left + uv * @view.size)
-    :release => @stroke = []
+    :release => @finish_stroke()
+    :cancel => @stroke = []
+    :choose(scene) => {
+      (@twigs, @gap) = (scene.twigs(), none)
+      @start_web()
+    }
+    :start_over(supply) => {
+      @supply = supply
+      @start_web()
+    }
   }
 }
 
@@ -71,11 +119,60 @@ fn World.move_to(edit self, at: Vec2) {
 }
 
 fn World.drag_to(edit self, at: Vec2) {
-  from = @stroke.last() else at
+  path = geometry.resample([@stroke.last() else at, at], fingertip / 2)
   @stroke.push(at)
-  if edit @orb is some(orb) {
-    for point in geometry.resample([from, at], fingertip / 2) {
-      @litter.add(orb.tear(point, fingertip))
-    }
+  for point in path {
+    if @tool == :tear { @tear(point) }
+    if @tool == :prune { @prune(point) }
   }
+}
+
+fn World.finish_stroke(edit self) {
+  end = @stroke.last() else return
+  match @tool {
+    // A tap is too short to draw anything, so it pokes a hole.
+    :twig | :wire => if @sketch() is some(twig) { @add_twig(twig) } else { @tear(end) }
+    :gap => {
+      @gap = Gap.drawn(@stroke)
+      @start_web()
+    }
+    :tear | :prune => {}
+  }
+
+  @stroke = []
+}
+
+// The twig or wire that's being drawn.
+pub fn World.sketch(self) -> Twig? {
+  match @tool {
+    :twig => Twig.drawn(:wood, @stroke)
+    :wire => Twig.drawn(:wire, @stroke)
+    else => none
+  }
+}
+
+fn World.add_twig(edit self, twig: Twig) {
+  @twigs.push(twig)
+  if not @is_web_worth_keeping(twig) { @start_web() }
+}
+
+// She moves if a new twig runs through her frame, or allows a clearly larger one.
+fn World.is_web_worth_keeping(self, added: Twig) -> Bool {
+  frame = @orb?.weaver.design.anchors else return false
+  if added.joints.any(joint => geometry.clearance(joint, frame) > 4) { return false }
+  best = anchors.find(@twigs, @view, @gap) else return true
+  geometry.area(best) < geometry.area(frame) * 1.15
+}
+
+fn World.tear(edit self, at: Vec2) {
+  if edit @orb is some(orb) { @litter.add(orb.tear(at, fingertip)) }
+}
+
+// A web comes down with any twig that it's anchored to.
+fn World.prune(edit self, at: Vec2) {
+  index =
+    @twigs.find_last_where(twig => twig.joints.any(joint => distance(joint, at) < 6)) else return
+  pruned = @twigs.remove(index)
+  frame = @orb?.weaver.design.anchors else return @start_web()
+  if frame.any(anchor => pruned.joints.has(anchor)) { @start_web() }
 }

@@ -4,6 +4,7 @@ import graphics { RenderPass, Texture }
 import shading { Quad, Rgb, Rgba, Vec2, abs, exp, rgb, saturate, sin, smoothstep, vec2, white }
 import ../litter { Drop }
 import ../orb { Orb }
+import ../twigs { Twig }
 import ./light { Light, dice }
 import ./threads { Filament }
 
@@ -32,6 +33,20 @@ pub fn on_repairs(orb: Orb, time: F32) -> List<Bead> {
         sparkle: saturate(sin(time * (0.25 + roll.y * 0.3) + roll.z * 60)).powi(160),
       })
     }
+  }
+
+  beads
+}
+
+// Drops hang wherever a twig or a wire is level enough to keep them.
+pub fn under_twig(twig: Twig) -> List<Bead> {
+  var beads = List<Bead>()
+  for k in 3..twig.joints.size by 3 {
+    (roll, slope) = (dice(k + 77), twig.joints[k] - twig.joints[k - 1])
+    if roll.x > 0.35 or abs(slope.y) > abs(slope.x) * 0.6 { continue }
+    radius = 0.9 + roll.y * 0.9
+    at = twig.joints[k] + vec2(0, twig.radius_at(k) + radius * 0.6)
+    beads.push(Bead { at, radius, tint: threads.silver * 0.6 })
   }
 
   beads

@@ -8,8 +8,9 @@ import ./bodies { Part }
 import ./branches
 import ./dew
 import ./light { Light }
+import ./marks
 import ./meadow
-import ./threads
+import ./threads { Filament }
 
 const glow_samples = 20
 
@@ -47,19 +48,23 @@ pub fn draw(world: World, canvas: HTMLCanvasElement) {
 }
 
 fn draw_foreground(edit pass: RenderPass, world: World, backdrop: Texture, light: Light) {
-  var silk = world.litter.wisps.map(threads.adrift), beads = world.litter.drops.map(dew.falling)
-  var parts = List<Part>()
-  if world.orb is some(orb) {
-    silk.append(threads.of_orb(orb, light.time))
-    beads.append(dew.on_repairs(orb, light.time))
-    parts.append(animals.spider(orb.spider, light.time))
-  }
+  var twigs = copy world.twigs, beads = world.litter.drops.map(dew.falling)
+  if world.sketch() is some(twig) { twigs.push(twig) }
+  if world.orb is some(orb) { beads.append(dew.on_repairs(orb, light.time)) }
 
-  branches.draw_leaves(edit pass, world.twigs, light)
-  threads.draw(edit pass, silk, light)
-  branches.draw_twigs(edit pass, world.twigs, light)
-  dew.draw(edit pass, beads, backdrop, light)
-  bodies.draw(edit pass, parts, light)
+  branches.draw_leaves(edit pass, twigs, light)
+  threads.draw(edit pass, silk_in(world, light.time) + marks.of_gap(world), light)
+  branches.draw_twigs(edit pass, twigs, light)
+  dew.draw(edit pass, beads + twigs.flat_map(dew.under_twig), backdrop, light)
+  bodies.draw(edit pass, animals.spider(world.spider(), light.time), light)
+}
+
+fn silk_in(world: World, time: F32) -> List<Filament> {
+  wisps = world.litter.wisps.map(threads.adrift)
+  if world.orb is some(orb) { return wisps + threads.of_orb(orb, time) }
+
+  overhead = vec2(0, world.view.top_left.y)
+  wisps + [Filament { from: overhead, to: world.spider().at, width: 0.25, color: threads.silver }]
 }
 
 // The average around `uv` of the light that's brighter than `threshold`.

@@ -1,0 +1,78 @@
+import random
+
+// Drags a tool through places in the scene.
+fn drag(edit world: World, tool: Tool, path: [(Int, Int)]) {
+  places = path.map(((x, y)) => (vec2(F32(x), F32(y)) - world.view.top_left) / world.view.size)
+  world.handle(:press(tool, places[0]))
+  for place in places[1..] { world.handle(:move(place)) }
+  world.handle(:release)
+}
+
+fn between_two_twigs() -> World {
+  var world = World(:empty, 120_000, 1.6)
+  drag(edit world, :twig, [(-60, 90), (-60, -90)])
+  expect world.orb is none
+  drag(edit world, :wire, [(60, 90), (200, 0), (60, -90)])
+  world.skip(15)
+  world
+}
+
+fn strand_count(world: World) -> Int { world.orb?.web.strands.size else 0 }
+
+test "a web is begun as soon as there's a gap, and a wire is pulled straight" {
+  world = between_two_twigs()
+  expect strand_count(world) > 20
+  expect world.twigs[1].joints.all(joint => joint.x == 60)
+}
+
+test "a twig that's out of the way leaves the web up, and one that runs through it doesn't" {
+  var world = between_two_twigs()
+  drag(edit world, :twig, [(-60, 0), (-100, -20)])
+  expect strand_count(world) > 20
+  drag(edit world, :twig, [(-60, 40), (60, 60)])
+  expect world.orb is not none and strand_count(world) == 0
+}
+
+test "marking a gap moves the web there" {
+  var world = between_two_twigs()
+  drag(edit world, :twig, [(140, 60), (140, -60)])
+  drag(edit world, :gap, [(65, 0), (100, -40), (135, 0), (100, 40)])
+  expect world.orb is some(orb) and 80 < orb.weaver.design.hub.x < 120
+}
+
+test "pruning a twig brings down the web that hung from it" {
+  var world = between_two_twigs()
+  drag(edit world, :prune, [(-80, 0), (-40, 0)])
+  expect world.twigs.size == 1 and world.orb is none
+}
+
+test "a tap pokes a hole, and a canceled stroke does nothing" {
+  var world = between_two_twigs()
+  for input in [Input.press(:twig, vec2(0.2, 0.5)), :move(vec2(0.8, 0.5)), :cancel, :release] {
+    world.handle(input)
+  }
+
+  expect world.twigs.size == 2 and world.orb?.web.torn == 0
+  drag(edit world, :twig, [(0, -10)])
+  expect world.twigs.size == 2 and (world.orb?.web.torn else 0) > 0
+}
+
+test "whatever the naturalist does, every anchor is on a twig that's still there" {
+  set_time_limit(120s)
+  for seed in 0..12 {
+    var rng = random.new(seed), world = World(Scene.all[seed % 4], 80_000 + seed * 20_000, 1.6)
+    for _ in 0..20 {
+      path =
+        List.filled_by(rng.between(1, 4), _ => (rng.between(-280, 280), rng.between(-170, 170)))
+      drag(edit world, Tool.all[rng.below(5)], path)
+      world.skip(rng.between(2, 30))
+      orb = world.orb else continue
+      for k, knot in orb.web.knots {
+        expect orb.sway.at(k).length() < 500
+        if knot.spot is :twig(_) {
+          expect world.twigs.any(twig => twig.joints.has(orb.sway.at(k)))
+        }
+      }
+    }
+  }
+}
