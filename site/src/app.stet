@@ -1,18 +1,22 @@
-// The page: it steps the world 60 times a second, and draws it on each frame.
+// The page: it passes input to the world, steps it 60 times a second, and draws it on each frame.
 import browser
 import gpu
 import graphics
 import shading { Vec2, vec2 }
+import widgets/tooltips { Tooltips }
+import ./controls { Controls }
 import ./look/picture
-import ./world { Input, World, step_seconds }
+import ./notebook { Notebook }
+import ./report { Report }
+import ./world { World, step_seconds }
+
+// The first web is well on its way when the page opens, so that there's something to see.
+const head_start_seconds = 80
+const hurried_pace = 4
 
 var screen: HTMLCanvasElement? = none
 var has_gpu: Bool? = none
-var inputs: List<Input> = []
-
-fn place_of(event: PointerEvent) -> Vec2 {
-  vec2(F32(event.x / max(event.width, 1.0)), F32(event.y / max(event.height, 1.0)))
-}
+var notes: Report? = none
 
 // A browser may take its GPU away, as after a long sleep, and then have none for a while.
 task find_gpu {
@@ -27,40 +31,79 @@ task find_gpu {
   }
 }
 
+// The world keeps nothing on the GPU, so it only pauses while there's none.
 task play {
-  run while @has_gpu == true and @screen is some(canvas)
+  run while @screen is some(canvas)
 
-  var world = World(:hedge, 200_000, 1.6)
   var last_frame = await Window.next_frame(), unspent = step_seconds / 4
+  var world = World(controls.scene, controls.supply, fit(canvas))
+  world.skip(head_start_seconds)
   loop {
     now = await Window.next_frame()
+    elapsed = F32(now - replace(edit last_frame, now)) / 1000
+    for input in controls.take_inputs() { world.handle(input) }
+    if @has_gpu != true { continue }
 
     // Steps are all the same length. A hidden tab gets no frames, so the gap is limited.
-    unspent = min(unspent + F32(now - last_frame) / 1000, 6.25 * step_seconds)
-    last_frame = now
-    graphics.resize_to_display(canvas)
-    world.resize(F32(max(canvas.width, 1)) / F32(max(canvas.height, 1)))
-    for input in replace(edit @inputs, []) { world.handle(input) }
+    unspent = min(unspent + elapsed, 6.25 * step_seconds)
     while unspent >= step_seconds {
-      world.step()
+      for _ in 0..(if controls.is_hurrying { hurried_pace } else { 1 }) { world.step() }
       unspent -= step_seconds
     }
 
+    world.resize(fit(canvas))
     picture.draw(world, canvas)
+    @notes = Report.of(world)
   }
 }
 
+// Sizes the canvas to the window, and returns its width over its height.
+fn fit(canvas: HTMLCanvasElement) -> F32 {
+  graphics.resize_to_display(canvas)
+  F32(max(canvas.width, 1)) / F32(max(canvas.height, 1))
+}
+
+fn place_of(event: PointerEvent) -> Vec2 {
+  vec2(F32(event.x / max(event.width, 1.0)), F32(event.y / max(event.height, 1.0)))
+}
+
 view Page() {
-  <main>
-    <canvas
-      role="img"
-      aria-label="Twigs on a dewy morning"
-      on.mount={@screen = element}
-      on.pointerdown={@inputs.push(:press(:twig, place_of(event)))}
-      on.pointermove={@inputs.push(:move(place_of(event)))}
-      on.pointerup={@inputs.push(:release)}
-      on.pointercancel={@inputs.push(:release)}
-    ></canvas>
-    if @has_gpu == false { <p>"This page needs WebGPU."</p> }
+  <main class="dark" on.keydown={controls.press_key(event)}>
+    <Canvas/>
+    if @has_gpu == false {
+      <p class="apology">"This page needs WebGPU."</p>
+    } else if @notes is some(report) {
+      <Notebook report={report}/>
+      <Controls/>
+    }
+    <Tooltips/>
   </main>
+}
+
+view Canvas() {
+  // Only one pointer draws at a time, or a second finger would scribble back and forth to the
+  // first.
+  var held: Int? = none
+
+  fn press(event: PointerEvent) {
+    if event.button != 0 or (@held else event.id) != event.id { return }
+    @held = event.id
+    controls.send(:press(controls.tool, place_of(event)))
+  }
+
+  fn lift(event: PointerEvent, is_canceled: Bool) {
+    if @held != event.id { return }
+    @held = none
+    controls.send(if is_canceled { :cancel } else { :release })
+  }
+
+  <canvas
+    role="img"
+    aria-label="A garden spider weaves an orb web among twigs on a dewy morning."
+    on.mount={@screen = element}
+    on.pointerdown={press(event)}
+    on.pointermove={if (@held else event.id) == event.id { controls.send(:move(place_of(event))) }}
+    on.pointerup={lift(event, false)}
+    on.pointercancel={lift(event, true)}
+  ></canvas>
 }

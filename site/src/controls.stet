@@ -1,0 +1,106 @@
+// The tools along the bottom of the page, and the inputs that are waiting for the world's next
+// step.
+import icons { Icon }
+import widgets/shortcuts
+import ./scenes { Scene }
+import ./web { Silk, silk_per_meter }
+import ./world { Input, Tool }
+
+type Meters = Int where 8 <= it <= 30
+
+pub var tool = Tool.twig
+pub var scene = Scene.hedge
+pub var is_hurrying = false
+var supply_meters: Meters = 20
+var inputs: List<Input> = []
+var keys = shortcuts.Listener()
+
+pub live supply: Silk = @supply_meters * silk_per_meter
+
+pub fn send(input: Input) { @inputs.push(input) }
+
+pub fn take_inputs() -> List<Input> { replace(edit @inputs, []) }
+
+table Button | tool: Tool | label: Str | icon: icons.Drawing | shortcut: Str | hint: Str {
+  twig       | :twig      | "Twig"     | icons.sprout        | "1"           | "Drag to draw a twig, or tap the web to poke a hole."
+  wire       | :wire      | "Wire"     | icons.fence         | "2"           | "Drag to stretch a wire."
+  gap        | :gap       | "Gap"      | icons.circle_dashed | "3"           | "Circle the gap that she should span."
+  tear       | :tear      | "Tear"     | icons.pointer       | "4"           | "Drag through the web to tear it."
+  prune      | :prune     | "Prune"    | icons.scissors      | "5"           | "Drag across a twig or a wire to take it away."
+}
+
+pub fn press_key(event: KeyEvent) {
+  commands = Button.all.map(button => shortcuts.Command {
+    id: button.tool,
+    label: button.label,
+    keys: button.shortcut,
+  })
+
+  if @keys.press(event, commands) is some(chosen) { @tool = chosen }
+}
+
+pub view Controls() {
+  <footer class="controls">
+    for button in Button.all {
+      if button.tool == @tool { <p class="hint">{button.hint}</p> }
+    }
+    <div class="bar glass">
+      <Tools/>
+      <Settings/>
+    </div>
+  </footer>
+}
+
+view Tools() {
+  <div class="tools" role="group" aria-label="Tools">
+    for button in Button.all {
+      <button
+        class="ghost"
+        aria-pressed={button.tool == @tool}
+        data-tip={button.hint}
+        data-tip-keys={button.shortcut}
+        on.click={@tool = button.tool}
+      >
+        <Icon name={button.icon}/>
+        {button.label}
+      </button>
+    }
+  </div>
+}
+
+view Settings() {
+  <div class="settings">
+    <select aria-label="Scene" value={edit @scene} on.change={send(:choose(@scene))}>
+      for choice in Scene.all {
+        <option value={choice.name}>{choice.title}</option>
+      }
+    </select>
+    <input
+      type="range"
+      aria-label="Silk"
+      data-tip="Begin a web with this much silk"
+      min="8"
+      max="30"
+      value={edit @supply_meters}
+      on.change={send(:start_over(@supply))}
+    />
+    <span class="supply">"{@supply_meters} m"</span>
+    <button
+      class="ghost icon"
+      aria-label="New web"
+      data-tip="New web"
+      on.click={send(:start_over(@supply))}
+    >
+      <Icon name={icons.rotate_ccw}/>
+    </button>
+    <button
+      class="ghost icon"
+      aria-label="Hurry"
+      data-tip="Hurry"
+      aria-pressed={@is_hurrying}
+      on.click={@is_hurrying = not @is_hurrying}
+    >
+      <Icon name={icons.fast_forward}/>
+    </button>
+  </div>
+}

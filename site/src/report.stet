@@ -1,0 +1,90 @@
+// What the naturalist writes down about the world.
+import ./orb { Orb }
+import ./web { Silk, Strand, Web, silk_per_meter }
+import ./world { World }
+
+pub table Activity | note: Str {
+  wanting_twigs    | "She needs a gap to span. Draw two or three twigs around one."
+  wanting_anchors  | "She can't span that gap. Draw twigs around it, or mark another."
+  framing          | "She strings a frame between the anchors."
+  laying_spokes    | "Each new spoke goes into the widest angle."
+  meshing          | "She knits the hub together."
+  scaffolding      | "She winds a scaffold outward, to eat again later."
+  winding          | "She winds the sticky spiral inward."
+  startled         | "Something has torn the web!"
+  patching         | "She patches the hole from her reserve."
+  waiting          | "She waits at the hub. Try tearing a hole."
+  spent            | "Her silk has run too low to mend it all."
+}
+
+pub table Use | label: Str {
+  frame       | "Frame"
+  spokes      | "Spokes and hub"
+  scaffold    | "Scaffold"
+  spiral      | "Sticky spiral"
+  patches     | "Patches"
+  torn        | "Torn away"
+  reserve     | "In reserve"
+}
+
+pub data Share { key use: Use, centimeters: Int }
+
+pub data Report {
+  activity: Activity,
+  supply_centimeters: Int,
+  shares: List<Share>,
+  spacing: F32? = none,
+  turnbacks: Int = 0,
+  repairs: Int = 0,
+}
+
+pub fn Report.of(world: World) -> Report {
+  supply_centimeters = to_centimeters(world.supply)
+  orb = world.orb else {
+    activity: Activity = if world.gap is none { :wanting_twigs } else { :wanting_anchors }
+    return Report { activity, supply_centimeters, shares: shares_of(Web(world.supply)) }
+  }
+
+  Report {
+    activity: activity_of(orb),
+    supply_centimeters,
+    shares: shares_of(orb.web),
+    spacing: orb.weaver.spacing,
+    turnbacks: orb.weaver.winding.turnbacks,
+    repairs: orb.weaver.repairs,
+  }
+}
+
+fn activity_of(orb: Orb) -> Activity {
+  match orb.errand {
+    :resting => if orb.weaver.has_run_out { :spent } else { :waiting }
+    :startled(_) => :startled
+    :going_to(strand) | :spinning(strand) | :casting(strand, _) => labels(strand).0
+  }
+}
+
+fn labels(strand: Strand) -> (Activity, Use) {
+  if strand.repair > 0 { return (:patching, :patches) }
+  match strand.kind {
+    :frame => (:framing, :frame)
+    :spoke => (:laying_spokes, :spokes)
+    :hub => (:meshing, :spokes)
+    :scaffold => (:scaffolding, :scaffold)
+    :spiral => (:winding, :spiral)
+  }
+}
+
+// Rounding the running total, and not each share, makes the rounded figures add up too.
+fn shares_of(web: Web) -> List<Share> {
+  var silk = List.filled(Use.all.size, 0)
+  for strand in web.strands { silk[Int(labels(strand).1)] += strand.length }
+  silk[Int(Use.torn)] = web.torn
+  silk[Int(Use.reserve)] = web.reserve
+
+  Use.all.map(use => {
+    before = silk[..Int(use)].sum()
+    Share { use, centimeters: to_centimeters(before + silk[Int(use)]) - to_centimeters(before) }
+  })
+}
+
+fn to_centimeters(silk: Int) -> Int { (silk * 100 + silk_per_meter / 2) / silk_per_meter }
