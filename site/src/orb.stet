@@ -18,6 +18,7 @@ const casting_speed: F32 = 240
 pub type Errand =
   | resting
   | startled(seconds_left: F32)
+  | hunting(knot: Size)
   | going_to(Strand)
   | spinning(Strand)
   | casting(strand: Strand, progress: F32)
@@ -46,11 +47,15 @@ pub fn Orb.step(edit self, seconds: F32, time: F32) {
 
 // Moves the spider on, and leaves the silk still.
 pub fn Orb.work(edit self, seconds: F32, time: F32) {
+  if @errand is :hunting(knot) and @spider.has_arrived() {
+    return @spider.wrap(@sway.at(knot), seconds)
+  }
+
   @spider.walk(@sway, @speed(), seconds)
   if not @spider.has_arrived() { return }
 
   match @errand {
-    :resting => {}
+    :resting | :hunting(_) => {}
     :startled(left) if left > 0 => @errand = :startled(left - seconds)
     :startled(_) => {
       lost = replace(edit @lost, [])
@@ -134,3 +139,12 @@ pub fn Orb.wisps_of(self, strands: [Strand]) -> List<Wisp> {
 pub fn Orb.nudge(edit self, at: Vec2, radius: F32, velocity: Vec2) {
   @sway.nudge(at, radius, velocity)
 }
+
+// She only goes after prey when she has no work. The hunt ends with the tear that cuts it out.
+pub fn Orb.hunt(edit self, knot: Size) {
+  if @errand is not :resting { return }
+  @errand = :hunting(knot)
+  @spider.head_for(@web, knot)
+}
+
+pub fn Orb.is_hunting(self, knot: Size) -> Bool { @errand is :hunting(prey) and prey == knot }

@@ -12,9 +12,10 @@ pub table Activity | note: Str {
   scaffolding      | "She winds a scaffold outward, to eat again later."
   winding          | "She winds the sticky spiral inward."
   startled         | "Something has torn the web!"
+  hunting          | "She has caught a fly."
   patching         | "She patches the hole from her reserve."
   waiting          | "She waits at the hub. Try tearing a hole."
-  spent            | "Her silk has run too low to mend it all."
+  spent            | "She hasn't the silk to mend it all. Soon she'll start again."
 }
 
 pub table Use | label: Str {
@@ -58,6 +59,7 @@ pub fn Report.of(world: World) -> Report {
 fn activity_of(orb: Orb) -> Activity {
   match orb.errand {
     :resting => if orb.weaver.has_run_out { :spent } else { :waiting }
+    :hunting(_) => :hunting
     :startled(_) => :startled
     :going_to(strand) | :spinning(strand) | :casting(strand, _) => labels(strand).0
   }

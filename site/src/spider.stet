@@ -1,6 +1,6 @@
 // The spider's body: where she is, and how she gets from knot to knot.
 import math { pi, tau }
-import shading { Vec2, mix, modulo }
+import shading { Vec2, direction, mix, modulo }
 import ./geometry { bearing, distance }
 import ./route
 import ./sway { Sway }
@@ -56,6 +56,12 @@ fn Spider.hang(edit self, sway: Sway, seconds: F32) {
   if @foothold is some(knot) { @at = sway.at(knot) }
   @bustle = mix(@bustle, 0, seconds * 8)
   if @bustle < 0.05 { @turn_toward(pi / 2, seconds * 4) }
+}
+
+// She circles her prey with her jaws toward it.
+pub fn Spider.wrap(edit self, prey: Vec2, seconds: F32) {
+  @heading += seconds * 1.8
+  @at = @at.mix(prey - direction(@heading) * 10, seconds * 12)
 }
 
 fn Spider.turn_toward(edit self, angle: F32, share: F32) {

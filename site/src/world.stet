@@ -3,6 +3,7 @@ import shading { Camera2d, Vec2, sin, vec2 }
 import ./anchors { Gap }
 import ./design { Design }
 import ./geometry { distance }
+import ./insects { Insect }
 import ./litter { Litter }
 import ./orb { Orb }
 import ./scenes { Scene }
@@ -12,6 +13,10 @@ import ./web { Silk }
 
 pub const step_seconds: F32 = 1.0 / 60.0
 const fingertip: F32 = 10
+const seconds_between_visits: F32 = 9
+
+// How long she puts up with a web that she can't mend.
+const patience_seconds: F32 = 25
 
 pub type Tool = twig | wire | gap | tear | prune
 
@@ -34,10 +39,13 @@ pub type World {
   pub readonly orb: Orb? = none,
   pub readonly time: F64 = 0.0,
   pub readonly litter: Litter = Litter {},
+  pub readonly insects: List<Insect> = [],
   pub readonly tool: Tool = :twig,
   pub readonly stroke: List<Vec2> = [],
   pointer: Vec2? = none,
   webs_begun: Int = 0,
+  visits: Int = 0,
+  quiet_seconds: F32 = 0,
 }
 
 pub fn World.new(scene: Scene, supply: Silk, aspect: F32) -> World {
@@ -60,7 +68,26 @@ pub fn World.resize(edit self, aspect: F32) { @view = view_for(aspect) }
 pub fn World.step(edit self) {
   @time += step_seconds
   @litter.step(step_seconds)
-  if edit @orb is some(orb) { orb.step(step_seconds, F32(@time)) }
+  for edit insect in @insects { insect.fly(step_seconds, F32(@time)) }
+  if edit @orb is some(orb) {
+    orb.step(step_seconds, F32(@time))
+    for edit insect in @insects { insect.meet(edit orb, edit @litter, step_seconds) }
+  }
+
+  @insects.retain(insect => not insect.is_gone(@view))
+  @break_the_quiet()
+}
+
+// When she has rested for a while, an insect comes by, or she gives up on a ruined web.
+fn World.break_the_quiet(edit self) {
+  @quiet_seconds = if @orb?.errand is some(:resting) { @quiet_seconds + step_seconds } else { 0 }
+  if @orb?.weaver.has_run_out == true {
+    if @quiet_seconds > patience_seconds { @start_web() }
+  } else if @quiet_seconds > seconds_between_visits and @orb is some(orb) {
+    @quiet_seconds = 0
+    @visits += 1
+    @insects.push(Insect.arriving(@visits, orb, @view))
+  }
 }
 
 // Lets the spider work unseen. That's quick, since the silk only moves in the last two seconds.
@@ -82,6 +109,7 @@ pub fn World.spider(self) -> Spider {
 fn World.start_web(edit self) {
   spider_at = @spider().at
   if @orb.take() is some(old_orb) { @litter.add(old_orb.wisps_of(old_orb.web.strands)) }
+  for edit insect in @insects { insect.release() }
 
   @webs_begun += 1
   frame = anchors.find(@twigs, @view, @gap) else return

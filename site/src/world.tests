@@ -76,3 +76,14 @@ test "whatever the naturalist does, every anchor is on a twig that's still there
     }
   }
 }
+
+test "left alone, insects wear the web out, and she begins another with a whole supply" {
+  set_time_limit(120s)
+  var world = World(:fork, 80_000, 1.6), most_repairs = 0
+  while world.webs_begun == 1 and world.time < 1200.0 {
+    most_repairs = world.orb?.weaver.repairs else 0
+    world.step()
+  }
+
+  expect most_repairs > 3 and world.orb?.web.reserve == 80_000
+}

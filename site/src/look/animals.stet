@@ -1,5 +1,6 @@
 // The shapes of the animals.
 import shading { Rgb, direction, rgb, sin, vec2 }
+import ../insects { Insect }
 import ../spider { Spider }
 import ./bodies { Part, Pose }
 
@@ -31,4 +32,60 @@ pub fn spider(spider: Spider, time: F32) -> List<Part> {
   parts.push(pose.part(:shell, vec2(0, 0), vec2(5.2, 0), 2, rgb(0.26, 0.1, 0.03)))
   parts.push(pose.part(:cross, vec2(-8.4, 0), vec2(1.4, 0), 4, rgb(0.78, 0.25, 0.04)))
   parts
+}
+
+const soot: Rgb = rgb(0.02, 0.018, 0.016)
+
+pub fn insect(insect: Insect, time: F32) -> List<Part> {
+  pose = Pose {
+    at: insect.at,
+    heading: insect.heading,
+    size: if insect.species == :bee { 2 } else { 1.15 },
+  }
+
+  wrapped = if insect.fate is :stuck(_, _, share) { share } else { 0 }
+  var parts = List<Part>()
+  for side in [F32(-1), 1] {
+    for reach in [F32(-2), 0.5, 3] {
+      parts.push(pose.part(:limb, vec2(0.6, 0), vec2(reach, side * 3), 0.2, soot))
+    }
+  }
+
+  parts.append(if insect.species == :bee { bee_body(pose) } else { fly_body(pose) })
+  for side in [F32(-1), 1] {
+    wing = direction(side * (2.3 + sin(time * 83) * 0.45 * (1 - wrapped) + wrapped * 0.7)) * 5.4
+    parts.push(
+      pose.part(:wing, vec2(1, side * 0.5), vec2(1, side * 0.5) + wing, 1.2, rgb(1.0, 1.1, 1.2))
+    )
+  }
+
+  if wrapped > 0 {
+    parts.push(
+      pose.part(
+        :shell,
+        vec2(-5, 0),
+        vec2(wrapped * 7 - 2, 0),
+        1 + wrapped * 1.5,
+        rgb(1.1, 1.15, 1.1),
+      )
+    )
+  }
+
+  parts
+}
+
+fn fly_body(pose: Pose) -> List<Part> {
+  [
+    pose.part(:shell, vec2(-3.8, 0), vec2(0.4, 0), 1.5, rgb(0.03, 0.3, 0.85)),
+    pose.part(:shell, vec2(-0.5, 0), vec2(2.5, 0), 1.3, rgb(0.03, 0.2, 0.4)),
+    pose.part(:shell, vec2(2, 0.6), vec2(3.6, 0.6), 0.7, rgb(0.7, 0.06, 0.02)),
+    pose.part(:shell, vec2(2, -0.6), vec2(3.6, -0.6), 0.7, rgb(0.7, 0.06, 0.02)),
+  ]
+}
+
+fn bee_body(pose: Pose) -> List<Part> {
+  [
+    pose.part(:shell, vec2(1.8, 0), vec2(3.9, 0), 1.2, soot),
+    pose.part(:stripes, vec2(-4.2, 0), vec2(2.6, 0), 2.3, rgb(1.2, 0.7, 0.03)),
+  ]
 }

@@ -56,7 +56,8 @@ fn draw_foreground(edit pass: RenderPass, world: World, backdrop: Texture, light
   threads.draw(edit pass, silk_in(world, light.time) + marks.of_gap(world), light)
   branches.draw_twigs(edit pass, twigs, light)
   dew.draw(edit pass, beads + twigs.flat_map(dew.under_twig), backdrop, light)
-  bodies.draw(edit pass, animals.spider(world.spider(), light.time), light)
+  insects = world.insects.flat_map(insect => animals.insect(insect, light.time))
+  bodies.draw(edit pass, insects + animals.spider(world.spider(), light.time), light)
 }
 
 fn silk_in(world: World, time: F32) -> List<Filament> {
