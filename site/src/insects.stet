@@ -1,11 +1,11 @@
-// Visitors to the web. A fly sticks if it meets the spiral, and the spider wraps it and cuts it
-// out. A bumblebee blunders straight through. Either way, there's a hole to mend.
+// Visitors to the web. A fly sticks if it meets the spiral, and the spider eats it and cuts the
+// husk out. A bumblebee blunders straight through. Either way, there's a hole to mend.
 import shading { Camera2d, Vec2, direction, noise, random, sin, vec2 }
 import ./geometry { bearing, distance }
 import ./litter { Litter }
 import ./orb { Orb }
 
-const wrapping_seconds: F32 = 3.5
+const meal_seconds: F32 = 3.5
 const escape_seconds: F32 = 20
 
 pub table Species | speed: F32 {
@@ -13,8 +13,8 @@ pub table Species | speed: F32 {
   bee             | 62
 }
 
-// `wrapped` runs from 0 to 1.
-pub type Fate = nearing(Vec2) | stuck(knot: Size, seconds: F32, wrapped: F32) | leaving | eaten
+// `bitten` is how much of it she has eaten, from 0 to 1.
+pub type Fate = nearing(Vec2) | stuck(knot: Size, seconds: F32, bitten: F32) | leaving | eaten
 
 pub data Insect { species: Species, at: Vec2, heading: F32, fate: Fate }
 
@@ -56,21 +56,21 @@ pub fn Insect.meet(edit self, edit orb: Orb, edit litter: Litter, seconds: F32) 
     :nearing(goal) if distance(@at, goal) < 2 => @strike(edit orb, edit litter)
     :stuck(knot, _, _) if not orb.web.holds(knot) => @release()
     :stuck(knot, held, _) if held > escape_seconds and not orb.is_hunting(knot) => @release()
-    :stuck(knot, _, wrapped) if wrapped >= 1 => {
+    :stuck(knot, _, bitten) if bitten >= 1 => {
       (@at, @fate) = (orb.sway.at(knot), :eaten)
       litter.add(orb.tear(@at, 5))
     }
-    :stuck(knot, held, wrapped) => {
+    :stuck(knot, held, bitten) => {
       if held > 1.5 { orb.hunt(knot) }
       progress = if orb.is_hunting(knot) and orb.spider.has_arrived() {
-        seconds / wrapping_seconds
+        seconds / meal_seconds
       } else {
         0
       }
 
       @at = orb.sway.at(knot)
-      @fate = :stuck(knot, held + seconds, wrapped + progress)
-      @struggle(edit orb, held, 1 - wrapped)
+      @fate = :stuck(knot, held + seconds, bitten + progress)
+      @struggle(edit orb, held, 1 - bitten)
     }
     else => {}
   }

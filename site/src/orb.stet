@@ -48,7 +48,7 @@ pub fn Orb.step(edit self, seconds: F32, time: F32) {
 // Moves the spider on, and leaves the silk still.
 pub fn Orb.work(edit self, seconds: F32, time: F32) {
   if @errand is :hunting(knot) and @spider.has_arrived() {
-    return @spider.wrap(@sway.at(knot), seconds)
+    return @spider.feed(@sway.at(knot), seconds)
   }
 
   @spider.walk(@sway, @speed(), seconds)

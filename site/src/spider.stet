@@ -59,7 +59,7 @@ fn Spider.hang(edit self, sway: Sway, seconds: F32) {
 }
 
 // She circles her prey with her jaws toward it.
-pub fn Spider.wrap(edit self, prey: Vec2, seconds: F32) {
+pub fn Spider.feed(edit self, prey: Vec2, seconds: F32) {
   @heading += seconds * 1.8
   @at = @at.mix(prey - direction(@heading) * 10, seconds * 12)
 }

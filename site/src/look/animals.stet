@@ -37,13 +37,9 @@ pub fn spider(spider: Spider, time: F32) -> List<Part> {
 const soot: Rgb = rgb(0.02, 0.018, 0.016)
 
 pub fn insect(insect: Insect, time: F32) -> List<Part> {
-  pose = Pose {
-    at: insect.at,
-    heading: insect.heading,
-    size: if insect.species == :bee { 2 } else { 1.15 },
-  }
-
-  wrapped = if insect.fate is :stuck(_, _, share) { share } else { 0 }
+  bitten = if insect.fate is :stuck(_, _, share) { share } else { 0 }
+  size = if insect.species == :bee { 2.2 } else { 1.5 - bitten }
+  pose = Pose { at: insect.at, heading: insect.heading, size }
   var parts = List<Part>()
   for side in [F32(-1), 1] {
     for reach in [F32(-2), 0.5, 3] {
@@ -53,21 +49,9 @@ pub fn insect(insect: Insect, time: F32) -> List<Part> {
 
   parts.append(if insect.species == :bee { bee_body(pose) } else { fly_body(pose) })
   for side in [F32(-1), 1] {
-    wing = direction(side * (2.3 + sin(time * 83) * 0.45 * (1 - wrapped) + wrapped * 0.7)) * 5.4
+    wing = direction(side * (2.3 + sin(time * 83) * 0.45 * (1 - bitten) + bitten * 0.7)) * 5.4
     parts.push(
       pose.part(:wing, vec2(1, side * 0.5), vec2(1, side * 0.5) + wing, 1.2, rgb(1.0, 1.1, 1.2))
-    )
-  }
-
-  if wrapped > 0 {
-    parts.push(
-      pose.part(
-        :shell,
-        vec2(-5, 0),
-        vec2(wrapped * 7 - 2, 0),
-        1 + wrapped * 1.5,
-        rgb(1.1, 1.15, 1.1),
-      )
     )
   }
 
