@@ -59,6 +59,16 @@ spec fn are_tied(strands: [Strand], knots: [Knot]) -> Bool {
   }) and (every k in 0..knots.size { knots[k].ties == strands.count(strand => strand.ends_at(k)) })
 }
 
+// Every strand is attached at both ends to a twig or another strand. This says so without the
+// counts or the helpers that the code relies on.
+pub proof fn both_ends_are_attached(web: Web, index: Size, end: Size) {
+  require index < web.strands.size
+  require end == web.strands[index].from or end == web.strands[index].to
+  claim web.knots[end].spot is :twig(_) or any other in 0..web.strands.size {
+    other != index and (web.strands[other].from == end or web.strands[other].to == end)
+  }
+}
+
 pub fn Web.new(supply: Silk) -> Web {
   claim result.supply == supply and result.reserve == supply and result.strands.is_empty()
 
