@@ -1,81 +1,164 @@
-import shading { Vec2, vec2 }
-import test_tabs { BrowserTab, TestColor, css, open_blank_tab, open_tab, wait }
+import shading { direction }
+import test_tabs { TestColor, css, open_tab, wait }
+import ./look/dew
+import ./look/threads { Filament }
+import ./sitting { Sitting }
+import ./web { Kind }
 
 with test_tabs
 
-// At this size, a millimeter of the scene is two pixels.
-fn open_world() -> BrowserTab {
-  tab = open_blank_tab()
-  tab.add_gpu()
-  tab.resize(1024, 640)
-  tab.visit("/")
-  tab.set_frame_rate(10)
-  tab.set_gpu_drawing(false)
-  wait(200ms)
-  develop(tab)
-  tab
+fn is_brown(color: TestColor) -> Bool { color.r > color.g > color.b }
+
+// Whether the side of the spider's orange back is where it should be.
+fn shows_spider(sitting: Sitting) -> Bool {
+  spider = sitting.twin.spider()
+  color = sitting.color(spider.at + vec2(-5, 3).rotate(direction(spider.heading)))
+  is_brown(color) and color.r > color.b + 80
 }
 
-// Drawing is slow without a real GPU, so it's only on for the frame that a test looks at.
-fn develop(tab: BrowserTab) {
-  tab.set_gpu_drawing(true)
-  wait(100ms)
-  tab.set_gpu_drawing(false)
-}
-
-fn on_screen(at: Vec2) -> (F64, F64) { (F64(at.x) * 2.0 + 512.0, F64(at.y) * 2.0 + 304.0) }
-
-fn color(tab: BrowserTab, at: Vec2) -> TestColor {
-  (x, y) = on_screen(at)
-  tab.color_at(css("canvas"), x, y)
+// How many of ten long strands of a kind show where they hang.
+fn strands_seen(sitting: Sitting, kind: Kind) -> Int {
+  orb = sitting.orb()
+  orb.web.strands
+    .filter(strand => strand.kind == kind and strand.length > 90)[..10]
+    .count(strand => {
+      filament = Filament.of(strand, orb.sway, F32(sitting.twin.time))
+      aside = (filament.to - filament.from).normalize_or_zero().perpendicular() * 1.4
+      sitting.stands_out(filament.point_at(0.5), aside)
+    })
 }
 
 test "without WebGPU, the page says so" {
   expect open_tab("/").is_visible("This page needs WebGPU.")
 }
 
-test "the sun shines from the top right on a green meadow and brown twigs" {
-  set_time_limit(180s)
-  tab = open_world()
-  (sun, shade, twig) =
-    (color(tab, vec2(215, -120)), color(tab, vec2(-235, 20)), color(tab, vec2(-143, 92)))
-  expect sun.r > 240 and sun.g > 230
-  expect shade.r < shade.g < 110
-  expect twig.r > twig.g > twig.b
-}
+test "the first screen shows the sunlit hedge, the spider and each kind of silk" {
+  set_time_limit(240s)
+  var sitting = Sitting()
+  sitting.look()
+  (sun, shade) = (sitting.color(vec2(215, -120)), sitting.color(vec2(-235, 20)))
+  expect sun.r > 240 and sun.g > 230 and shade.r < shade.g < 110
+  expect is_brown(sitting.color(vec2(-143, 92)))
+  leaf = sitting.color(vec2(156, -123))
+  expect leaf.g > leaf.r and leaf.g > leaf.b + 60
 
-fn drag(tab: BrowserTab, path: [Vec2]) {
-  for k, point in path {
-    (x, y) = on_screen(point)
-    tab.point_at(css("canvas"), x, y)
-    if k == 0 { tab.pointer_down() }
-  }
-
-  tab.pointer_up()
-  wait(200ms)
-}
-
-fn activity(tab: BrowserTab) -> Text { tab.texts(css(".activity"))[0] }
-
-fn centimeters(tab: BrowserTab, selector: Str) -> Int {
-  tab.texts(css("{selector} dd")).sum(figure => {
-    figure.replace(" m", "").replace(".", "").to_int() else panic("not a length")
-  })
+  expect shows_spider(sitting)
+  for kind in [Kind.frame, :spoke, :scaffold, :spiral] { expect strands_seen(sitting, kind) == 10 }
 }
 
 test "the notebook accounts for the whole supply, and less silk widens the rows" {
-  set_time_limit(180s)
-  tab = open_world()
-  expect activity(tab) == "She winds the sticky spiral inward."
-  expect tab.texts(css(".total")) == ["Supply 20.00 m"]
-  expect centimeters(tab, ".ledger > :not(.total)") == 2000
-  expect tab.texts(css(".tally li"))[0] == "Rows 3.8 mm apart"
+  set_time_limit(240s)
+  var sitting = Sitting()
+  expect sitting.text(".activity") == "She winds the sticky spiral inward."
+  expect sitting.text(".total") == "Supply 20.00 m"
+  expect sitting.centimeters(".ledger > :not(.total)") == 2000
+  expect (sitting.centimeters(".silk-reserve") * 100 - sitting.orb().web.reserve).abs() <= 50
+  expect sitting.text(".tally li") == "Rows 3.8 mm apart | 8 turnbacks | 0 tears"
 
-  tab.type("Silk", "9")
-  wait(200ms)
-  expect activity(tab) == "She strings a frame between the anchors."
-  expect centimeters(tab, ".silk-reserve") == centimeters(tab, ".total") == 900
+  sitting.tab.type("Silk", "9")
+  sitting.pass(2)
+  expect sitting.text(".activity") == "She strings a frame between the anchors."
+  expect sitting.centimeters(".silk-reserve") == sitting.centimeters(".total") == 900
 
   // The skeleton takes over 5 m either way, which leaves about a quarter as much for the spiral.
-  expect tab.texts(css(".tally li"))[0] == "Rows 13.8 mm apart"
+  expect sitting.text(".tally li") == "Rows 13.8 mm apart | 0 turnbacks | 0 tears"
+}
+
+test "a tear leaves a hole, and its patch is paid from the reserve and beaded with dew" {
+  set_time_limit(240s)
+  var sitting = Sitting()
+  sitting.pass_until(world => world.orb?.errand is some(:resting))
+  reserve = sitting.centimeters(".silk-reserve")
+  sitting.hold(:tear, [vec2(-60, 0), vec2(-40, 20)])
+  sitting.let_go()
+  expect sitting.text(".activity") == "Something has torn the web!"
+  expect sitting.centimeters(".silk-torn") > 20
+
+  sitting.pass(15)
+  expect sitting.text(".activity") == "She patches the hole from her reserve."
+  sitting.pass(90)
+  sitting.look()
+  expect (
+    reserve - sitting.centimeters(".silk-reserve") - sitting.centimeters(".silk-patches")
+  ).abs() <= 1
+  expect sitting.centimeters(".ledger > :not(.total)") == 2000
+
+  // The first repair's beads glow amber at the rim that's away from the sun.
+  beads = dew.on_repairs(sitting.orb(), F32(sitting.twin.time)).sorted_by(bead => -bead.radius)
+  for bead in beads[..8] {
+    glow = sitting.color(bead.at + vec2(-0.8, 0.4) * bead.radius)
+    expect glow.r > 170 and glow.r > glow.b + 25
+  }
+}
+
+test "in open air she dangles, until a twig and a wire are drawn around a gap" {
+  set_time_limit(240s)
+  var sitting = Sitting()
+  sitting.tab.type("Scene", "Open air")
+  sitting.twin.handle(:choose(:empty))
+  sitting.pass(30)
+  expect sitting.text(".activity") == "She needs a gap to span. Draw two or three twigs around one."
+
+  sitting.hold(:gap, [vec2(-60, 20), vec2(60, 20)])
+  sitting.look()
+  expect shows_spider(sitting) and sitting.stands_out(vec2(-58, 20), vec2(0, 4))
+  expect not is_brown(sitting.color(vec2(-80, 50)))
+  meadow = sitting.color(vec2(80, 0))
+  sitting.let_go()
+  expect sitting.text(".activity")
+    == "She can't span that gap. Draw twigs around it, or mark another."
+
+  sitting.hold(:twig, [vec2(-80, 90), vec2(-80, -90)])
+  sitting.let_go()
+  sitting.hold(:wire, [vec2(80, 90), vec2(150, 0), vec2(80, -90)])
+  sitting.look()
+  wire = sitting.color(vec2(80, 0))
+  expect is_brown(sitting.color(vec2(-80, 50)))
+    and meadow.g > meadow.r + 15
+    and wire.g < wire.r + 15
+  sitting.let_go()
+  expect sitting.text(".activity") == "She strings a frame between the anchors."
+}
+
+test "a blue fly is caught, and later a yellow bee comes by" {
+  set_time_limit(240s)
+  var sitting = Sitting()
+  sitting.pass_until(world => world.insects.any(insect => insect.fate is :stuck(..)))
+  sitting.look()
+  fly = sitting.twin.insects[0]
+  tail = sitting.color(fly.at - direction(fly.heading) * 3.5)
+  expect tail.b > tail.r + 60
+  sitting.pass(20)
+  expect sitting.text(".activity") == "She has caught a fly."
+
+  sitting.pass_until(
+    world => world.insects.any(insect => insect.species == :bee and insect.at.x.abs() < 200)
+  )
+  sitting.look()
+  bee = sitting.twin.insects.last() else panic("no bee")
+  stripe = sitting.color(bee.at - direction(bee.heading) * 3.2)
+  expect stripe.r > 190 and stripe.r > stripe.b + 100
+}
+
+test "tools are chosen by click or key, hurrying speeds her up, and a lost GPU loses no work" {
+  set_time_limit(240s)
+  sitting = Sitting()
+  sitting.tab.click("Prune")
+  expect sitting.text(".hint") == "Drag across a twig or a wire to take it away."
+  sitting.tab.press("2")
+  expect sitting.text("[aria-pressed=true]") == "Wire"
+
+  // She has nearly half a minute's work left.
+  sitting.tab.click("Hurry")
+  wait(8s)
+  sitting.tab.click("Hurry")
+  expect sitting.text(".activity") == "She waits at the hub. Try tearing a hole."
+  ledger = sitting.text(".ledger")
+  sitting.tab.lose_gpu()
+  wait(7s)
+  expect sitting.text(".ledger") == ledger
+
+  sitting.tab.click("New web")
+  wait(200ms)
+  expect sitting.centimeters(".silk-reserve") == 2000
 }

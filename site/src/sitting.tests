@@ -1,0 +1,85 @@
+// Helpers for page tests. A sitting is the page in a tab with a GPU, and a twin of its world that
+// takes the same steps, and so knows where in the picture each thing should be.
+import shading { Vec2, vec2 }
+import test_tabs { BrowserTab, TestColor, css, open_blank_tab, wait }
+import ./orb { Orb }
+import ./world { Tool, World }
+
+pub data Sitting { tab: BrowserTab, twin: World }
+
+// At this size, a millimeter of the scene is two pixels.
+pub fn Sitting.new() -> Sitting {
+  tab = open_blank_tab()
+  tab.add_gpu()
+  tab.resize(1024, 640)
+  tab.set_frame_rate(10)
+  tab.visit("/")
+  tab.set_gpu_drawing(false)
+
+  var twin = World(:hedge, 200_000, 1.6)
+  twin.skip(80)
+  Sitting { tab, twin }
+}
+
+// A frame is a tenth of a second.
+pub fn Sitting.pass(edit self, frames: Int) {
+  wait(100ms * frames)
+  for _ in 0..frames * 6 { @twin.step() }
+}
+
+pub fn Sitting.pass_until(edit self, has_happened: fn(World) -> Bool) {
+  for frames in 0..3000 {
+    if has_happened(@twin) { return wait(100ms * frames) }
+    for _ in 0..6 { @twin.step() }
+  }
+
+  panic("it didn't happen in five minutes")
+}
+
+// Drawing is slow without a real GPU, so it's only on for the frame that a test looks at.
+pub fn Sitting.look(edit self) {
+  @tab.set_gpu_drawing(true)
+  @pass(1)
+  @tab.set_gpu_drawing(false)
+}
+
+pub fn Sitting.orb(self) -> Orb { @twin.orb else panic("there's no web") }
+
+// Presses a tool, and drags it along a path without letting go.
+pub fn Sitting.hold(edit self, tool: Tool, path: [Vec2]) {
+  @tab.click(css(".tools button:nth-of-type({Int(tool) + 1})"))
+  for k, point in path {
+    uv = (point - @twin.view.top_left) / @twin.view.size
+    @tab.point_at(css("canvas"), (F64(uv.x) * 1024.0).round(), (F64(uv.y) * 640.0).round())
+    @twin.handle(:move(uv))
+    if k == 0 {
+      @tab.pointer_down()
+      @twin.handle(:press(tool, uv))
+    }
+  }
+}
+
+pub fn Sitting.let_go(edit self) {
+  @tab.pointer_up()
+  @twin.handle(:release)
+  @pass(1)
+}
+
+pub fn Sitting.color(self, at: Vec2) -> TestColor {
+  pixel = (at - @twin.view.top_left) * 2
+  @tab.color_at(css("canvas"), F64(pixel.x), F64(pixel.y))
+}
+
+// Whether something thin and pale is at this place, and not at a little way to the side of it.
+pub fn Sitting.stands_out(self, at: Vec2, aside: Vec2) -> Bool {
+  @color(at).r > min(@color(at + aside).r, @color(at - aside).r) + 12
+}
+
+pub fn Sitting.text(self, selector: Str) -> Text { @tab.texts(css(selector)).join(" | ") }
+
+// The sum of the notebook's figures in the rows that match.
+pub fn Sitting.centimeters(self, selector: Str) -> Int {
+  @tab.texts(css("{selector} dd")).sum(figure => {
+    figure.replace(" m", "").replace(".", "").to_int() else panic("not a length")
+  })
+}
