@@ -53,7 +53,8 @@ task play {
 
     world.resize(fit(canvas))
     picture.draw(world, canvas)
-    @notes = Report.of(world)
+    latest = Report.of(world)
+    if @notes != latest { @notes = latest }
   }
 }
 

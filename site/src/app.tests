@@ -64,7 +64,7 @@ test "the notebook accounts for the whole supply, and less silk widens the rows"
   expect sitting.text(".tally li") == "Rows 13.8 mm apart | 0 turnbacks | 0 tears"
 }
 
-test "a tear leaves a hole, and its patch is paid from the reserve and beaded with dew" {
+test "a tear throws off wisps, and its patch is paid from the reserve and beaded with dew" {
   set_time_limit(240s)
   var sitting = Sitting()
   sitting.pass_until(world => world.orb?.errand is some(:resting))
@@ -74,7 +74,15 @@ test "a tear leaves a hole, and its patch is paid from the reserve and beaded wi
   expect sitting.text(".activity") == "Something has torn the web!"
   expect sitting.centimeters(".silk-torn") > 20
 
-  sitting.pass(15)
+  // Wisps of the torn silk drift over the hole.
+  sitting.pass(4)
+  sitting.look()
+  wisp = sitting.twin.litter.wisps.min_by(wisp => (wisp.from + wisp.to - vec2(-100, 20)).length())
+    else panic("no wisps")
+  aside = (wisp.to - wisp.from).normalize_or_zero().perpendicular() * 1.4
+  expect sitting.stands_out(threads.adrift(wisp).point_at(0.5), aside)
+
+  sitting.pass(10)
   expect sitting.text(".activity") == "She patches the hole from her reserve."
   sitting.pass(90)
   sitting.look()
@@ -118,6 +126,12 @@ test "in open air she dangles, until a twig and a wire are drawn around a gap" {
     and wire.g < wire.r + 15
   sitting.let_go()
   expect sitting.text(".activity") == "She strings a frame between the anchors."
+
+  // The only silk so far is the line that she's casting.
+  sitting.pass_until(world => world.orb?.errand is some(:casting(_, progress)) and progress > 0.4)
+  sitting.look()
+  [line] = threads.of_orb(sitting.orb(), 0)[..] else panic("there should be one line")
+  expect sitting.stands_out(line.point_at(0.5), vec2(0, 3))
 }
 
 test "a blue fly is caught, and later a yellow bee comes by" {
