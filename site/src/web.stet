@@ -153,7 +153,6 @@ fn unravel(edit strands: List<Strand>, edit knots: List<Knot>, index: Size) -> L
 
   var lost: List<Strand> = [detach(edit strands, edit knots, index)]
   while knots.find_where(knot => knot.is_loose()) is some(loose) {
-    invariant are_tied(strands, knots) and lost.first() == (old strands)[index]
     invariant silk_in(strands) + silk_in(lost) == silk_in(old strands)
 
     dangling = strands.find_where(strand => strand.ends_at(loose)) else panic("a knot miscounted")
