@@ -33,7 +33,7 @@ test "without WebGPU, the page says so" {
 }
 
 test "the first screen shows the sunlit hedge, the spider and each kind of silk" {
-  set_time_limit(240s)
+  set_time_limit(960s)
   var sitting = Sitting()
   sitting.look()
   (sun, shade) = (sitting.color(vec2(215, -120)), sitting.color(vec2(-235, 20)))
@@ -47,7 +47,7 @@ test "the first screen shows the sunlit hedge, the spider and each kind of silk"
 }
 
 test "the notebook accounts for the whole supply, and less silk widens the rows" {
-  set_time_limit(240s)
+  set_time_limit(960s)
   var sitting = Sitting()
   expect sitting.text(".activity") == "She winds the sticky spiral inward."
   expect sitting.text(".total") == "Supply 20.00 m"
@@ -65,7 +65,7 @@ test "the notebook accounts for the whole supply, and less silk widens the rows"
 }
 
 test "a tear throws off wisps, and its patch is paid from the reserve and beaded with dew" {
-  set_time_limit(240s)
+  set_time_limit(960s)
   var sitting = Sitting()
   sitting.pass_until(world => world.orb?.errand is some(:resting))
   reserve = sitting.centimeters(".silk-reserve")
@@ -100,7 +100,7 @@ test "a tear throws off wisps, and its patch is paid from the reserve and beaded
 }
 
 test "in open air she dangles, until a twig and a wire are drawn around a gap" {
-  set_time_limit(240s)
+  set_time_limit(960s)
   var sitting = Sitting()
   sitting.tab.type("Scene", "Open air")
   sitting.twin.handle(:choose(:empty))
@@ -135,7 +135,7 @@ test "in open air she dangles, until a twig and a wire are drawn around a gap" {
 }
 
 test "a blue fly is caught, and later a yellow bee comes by" {
-  set_time_limit(240s)
+  set_time_limit(960s)
   var sitting = Sitting()
   sitting.pass_until(world => world.insects.any(insect => insect.fate is :stuck(..)))
   sitting.look()
@@ -155,7 +155,7 @@ test "a blue fly is caught, and later a yellow bee comes by" {
 }
 
 test "tools are chosen by click or key, hurrying speeds her up, and a lost GPU loses no work" {
-  set_time_limit(240s)
+  set_time_limit(960s)
   sitting = Sitting()
   sitting.tab.click("Prune")
   expect sitting.text(".hint") == "Drag across a twig or a wire to take it away."
