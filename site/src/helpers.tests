@@ -41,6 +41,17 @@ pub fn weave(edit weaver: Weaver, edit web: Web, most: Int = 100_000) {
   }
 }
 
+// Finishes the work, and returns each run of one kind of strand that she laid.
+pub fn stages(edit weaver: Weaver, edit web: Web) -> List<Kind> {
+  var kinds = List<Kind>()
+  while weaver.next(edit web) is some(strand) {
+    if kinds.last() != strand.kind { kinds.push(strand.kind) }
+    weaver.lay(edit web, strand)
+  }
+
+  kinds
+}
+
 pub fn silk_of(web: Web, kind: Kind) -> Int {
   web.strands.filter(strand => strand.kind == kind).sum(strand => strand.length)
 }

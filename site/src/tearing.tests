@@ -1,7 +1,7 @@
 import random
 import shading { Vec2, vec2 }
 import ./geometry { depth_inside, distance_to_segment }
-import ./helpers { silk_of, square_design, weave }
+import ./helpers { silk_of, square_design, stages, weave }
 import ./route
 import ./weaver { Weaver }
 
@@ -15,12 +15,17 @@ fn woven(supply: Size, most: Int = 100_000) -> Loom {
 }
 
 // Tears the strands whose nearest point is from `inner` to `outer` away from `center`.
-fn Loom.tear(edit self, center: Vec2, outer: F32, inner: F32 = 0) -> List<Strand> {
+fn Loom.rip(edit self, center: Vec2, outer: F32, inner: F32 = 0) -> List<Strand> {
   places = @places()
-  lost = rip(
+  rip(
     edit @web,
     strand => inner <= distance_to_segment(center, places[strand.from], places[strand.to]) < outer,
   )
+}
+
+// Rips a hole, and has her plan its repair.
+fn Loom.tear(edit self, center: Vec2, outer: F32, inner: F32 = 0) -> List<Strand> {
+  lost = @rip(center, outer, inner: inner)
   @weaver.mend(edit @web, lost)
   lost
 }
@@ -33,8 +38,15 @@ fn Loom.has_whole_skeleton(self) -> Bool {
   silk_of(@web, :frame) + silk_of(@web, :spoke) == @weaver.design.cost()
 }
 
-fn Loom.stitches(self) -> Int {
-  @web.strands.count(strand => strand.repair > 0 and strand.kind == :spiral)
+fn is_stitch(strand: Strand) -> Bool { strand.repair > 0 and strand.kind == :spiral }
+
+fn Loom.stitches(self) -> Int { @web.strands.count(is_stitch) }
+
+// Throws silk away, until just this much is left.
+fn Loom.run_down_to(edit self, reserve: Int) {
+  _ = @web.lay(Strand { from: 0, to: 2, length: @web.reserve - reserve, kind: :scaffold })
+  _ = @web.tear(@web.strands.size - 1)
+  expect @web.reserve == reserve
 }
 
 test "a hole is patched from the reserve, where it was torn" {
@@ -58,6 +70,82 @@ test "a patch is coarser when the reserve is low" {
   loom.finish()
   expect loom.has_whole_skeleton()
   expect 0 < loom.stitches() < lost.count(strand => strand.kind == :spiral) * 3 / 4
+}
+
+test "a patch gets half of what's spare, once the spokes and her next thread are paid for" {
+  var loom = woven(200_000, most: 600)
+  interrupted = loom.weaver.next(edit loom.web) else panic("she has finished")
+  lost = loom.rip(vec2(0, 75), 15)
+  spokes = lost.filter(strand => strand.kind == :spoke).sum(strand => strand.length)
+  finest = loom.patch_for(lost, loom.web.reserve)
+  expect interrupted.kind == :spiral and spokes > 0
+
+  enough = spokes + interrupted.length + finest * 2
+  expect loom.patch_for(lost, enough) == finest
+  expect 0 < loom.patch_for(lost, enough - 1) < finest
+}
+
+// The silk that she would darn a hole with, if she had this reserve.
+fn Loom.patch_for(take self, lost: [Strand], reserve: Int) -> Int {
+  @run_down_to(reserve)
+  @weaver.mend(edit @web, lost)
+  @finish()
+  @web.strands.filter(is_stitch).sum(strand => strand.length)
+}
+
+test "a second tear doesn't make her forget the patch that she was making" {
+  whole = woven(200_000)
+  for strands_laid in [0, 2, 12] {
+    var loom = copy whole
+    first = loom.tear(vec2(-45, 30), 15)
+    weave(edit loom.weaver, edit loom.web, most: strands_laid)
+    expect loom.stitches() < first.count(strand => strand.kind == :spiral)
+
+    second = loom.tear(vec2(45, 30), 15)
+    loom.finish()
+    expect loom.has_whole_skeleton()
+    expect loom.stitches() == (first + second).count(strand => strand.kind == :spiral)
+  }
+}
+
+test "a torn hub is knitted again after its spokes and before the patch, even if she's interrupted" {
+  var loom = woven(200_000)
+  mesh = silk_of(loom.web, :hub)
+  _ = loom.tear(square_design().hub, 28)
+  expect mesh > 0 and silk_of(loom.web, :hub) == 0
+  if each(false, true) { _ = loom.tear(vec2(45, 50), 10) }
+
+  expect stages(edit loom.weaver, edit loom.web) == [:spoke, :hub, :spiral]
+  expect silk_of(loom.web, :hub) == mesh
+  expect loom.web.strands.all(strand => strand.kind != :hub or strand.repair > 0)
+}
+
+test "a line that's laid again is a repair, and one that she hadn't reached isn't" {
+  var loom = woven(200_000, most: 2)
+  expect loom.tear(vec2(0, -100), 5).size == 1
+  loom.finish()
+  expect loom.has_whole_skeleton()
+  expect loom.web.strands.filter(strand => strand.repair > 0).sum(strand => strand.length) == 2000
+}
+
+test "a torn scaffold isn't mended" {
+  var loom = woven(200_000, most: 200)
+  index = loom.web.strands.find_where(strand => strand.kind == :scaffold) else panic("no scaffold")
+  lost = loom.web.tear(index)
+  loom.weaver.mend(edit loom.web, lost)
+  loom.finish()
+  expect loom.weaver.repairs == 0 and loom.web.strands.all(strand => strand.repair == 0)
+}
+
+test "her last silk goes to the spokes, even if she has to eat the scaffold for it" {
+  var loom = woven(200_000, most: 400)
+  lost = loom.rip(vec2(0, 30), 15)
+  needed = square_design().cost() - silk_of(loom.web, :frame) - silk_of(loom.web, :spoke)
+  expect silk_of(loom.web, :scaffold) > needed > 0
+  loom.run_down_to(0)
+  loom.weaver.mend(edit loom.web, lost)
+  loom.finish()
+  expect loom.has_whole_skeleton()
 }
 
 test "a piece that's cut free on every side falls out" {

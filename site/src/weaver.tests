@@ -1,16 +1,11 @@
 import ./anchors
 import ./geometry { distance }
-import ./helpers { scribbles, silk_of, square_design, weave, window }
+import ./helpers { scribbles, silk_of, square_design, stages, weave, window }
 
 test "the frame comes first, then the spokes, the hub, the scaffold and the spiral" {
-  var web = Web(200_000), stages = List<Text>()
+  var web = Web(200_000)
   var weaver = Weaver(square_design(), web)
-  while weaver.next(edit web) is some(strand) {
-    if stages.last() != strand.kind.name { stages.push(strand.kind.name) }
-    weaver.lay(edit web, strand)
-  }
-
-  expect stages == ["frame", "spoke", "hub", "scaffold", "spiral"]
+  expect stages(edit weaver, edit web) == [:frame, :spoke, :hub, :scaffold, :spiral]
   expect silk_of(web, :scaffold) == 0 and web.torn == 0
 }
 
