@@ -25,6 +25,21 @@ test "a skeleton that can't be paid for is thinned, and then refused" {
   expect Design.fitted(square, 15_000, 1) is none
 }
 
+test "there are never fewer than ten spokes, even if fewer could be paid for" {
+  thinnest = square_design(supply: 24_000)
+  expect thinnest.spokes.size == 10 and thinnest.cost() > 24_000 * 3 / 4
+  expect square_design(supply: thinnest.cost()).spokes.size == 10
+  expect Design.fitted(square, thinnest.cost() - 1, 1) is none
+}
+
+test "the spoke that passes three quarters of the supply is the last" {
+  for supply in 32_000..=52_000 by 1000 {
+    design = square_design(supply: supply)
+    last = design.lines[design.lines.size - 1]
+    expect design.cost() - last.length <= supply * 3 / 4 < design.cost()
+  }
+}
+
 test "among any twigs, each spoke runs from the hub to the frame at its own angle" {
   for seed in 0..60 {
     frame = anchors.find(scribbles(seed), window, none) else continue
