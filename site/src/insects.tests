@@ -19,6 +19,14 @@ test "a fly is caught and cut out, and its hole is mended" {
   expect orb.errand is :resting and orb.web.strands.any(strand => strand.repair == 1)
 }
 
+test "a fly gives her no silk" {
+  var orb = finished_orb()
+  reserve = orb.web.reserve
+  expect visit(edit orb, :fly, 14).fate is :eaten
+  patch = orb.web.strands.filter(strand => strand.repair > 0).sum(strand => strand.length)
+  expect orb.web.reserve == reserve - patch and orb.web.supply == 160_000
+}
+
 test "a bee goes through, and leaves a larger hole than a fly" {
   var hit_by_fly = finished_orb(), hit_by_bee = finished_orb()
   _ = visit(edit hit_by_fly, :fly, 14)

@@ -33,6 +33,22 @@ test "a twig that's out of the way leaves the web up, and one that runs through 
   expect world.orb is not none and strand_count(world) == 0
 }
 
+// Whether she leaves a square frame when a wire is stretched this far below it.
+fn moves_for_wire(below: Int) -> Bool {
+  var world = World(:empty, 120_000, 1.6)
+  for x in [-60, 60] { drag(edit world, :wire, [(x, -60), (x, 60)]) }
+  world.skip(5)
+  expect strand_count(world) > 0
+  drag(edit world, :wire, [(-60, 60 + below), (60, 60 + below)])
+  expect world.orb is not none
+  strand_count(world) == 0
+}
+
+test "she moves for a frame that's a fifth larger, but not for a tenth" {
+  expect moves_for_wire(24)
+  expect not moves_for_wire(12)
+}
+
 test "marking a gap moves the web there" {
   var world = between_two_twigs()
   drag(edit world, :twig, [(140, 60), (140, -60)])
@@ -44,6 +60,35 @@ test "pruning a twig brings down the web that hung from it" {
   var world = between_two_twigs()
   drag(edit world, :prune, [(-80, 0), (-40, 0)])
   expect world.twigs.size == 1 and world.orb is none
+}
+
+test "pruning a twig that holds no anchor leaves the web as it was" {
+  var world = between_two_twigs()
+  (twigs, strands) = (world.twigs, world.orb?.web.strands)
+  drag(edit world, :twig, [(-150, 40), (-150, -40)])
+  expect world.twigs.size == 3
+  drag(edit world, :prune, [(-170, 0), (-130, 0)])
+  expect world.twigs == twigs and world.orb?.web.strands == strands
+}
+
+test "pruning the wire that blocks a gap lets her begin" {
+  var world = World(:empty, 120_000, 1.6)
+  for x in [0, -35, 35] { drag(edit world, :wire, [(x, -150), (x, 150)]) }
+  expect world.orb is none
+  drag(edit world, :prune, [(0, 0)])
+  expect world.orb is not none
+}
+
+test "a new supply or a new scene begins a whole new web, and a new scene forgets the gap" {
+  var world = between_two_twigs()
+  world.handle(:start_over(90_000))
+  expect world.supply == 90_000 and world.orb?.web.reserve == 90_000
+
+  drag(edit world, :gap, [(200, 0)])
+  expect world.gap is not none and world.orb is none
+  world.handle(:choose(:fork))
+  expect world.twigs == Scene.fork.twigs() and world.gap is none
+  expect world.orb?.web.reserve == 90_000
 }
 
 test "a tap pokes a hole, and a canceled stroke does nothing" {
