@@ -1,6 +1,6 @@
 // What the naturalist writes down about the world.
 import ./orb { Orb }
-import ./web { Silk, Strand, Web, silk_per_meter }
+import ./web { Kind, Silk, Strand, Web, silk_per_meter }
 import ./world { World }
 
 pub table Activity | note: Str {
@@ -78,15 +78,64 @@ fn labels(strand: Strand) -> (Activity, Use) {
 
 // Rounding the running total, and not each share, makes the rounded figures add up too.
 fn shares_of(web: Web) -> List<Share> {
-  var silk = List.filled(Use.all.size, 0)
-  for strand in web.strands { silk[Int(labels(strand).1)] += strand.length }
-  silk[Int(Use.torn)] = web.torn
-  silk[Int(Use.reserve)] = web.reserve
+  claim result.map(share => share.use) == Use.all
+  claim result.sum(share => share.centimeters) == (web.supply + 50) / 100
 
+  // Each figure is within a centimeter of the silk that its label names.
+  claim every share in result {
+    -100 < share.centimeters * 100 - silk_for(share.use, web) < 100
+  }
+
+  silk = silk_by_use(web)
   Use.all.map(use => {
     before = silk[..Int(use)].sum()
     Share { use, centimeters: to_centimeters(before + silk[Int(use)]) - to_centimeters(before) }
   })
+}
+
+fn silk_by_use(web: Web) -> List<Int> {
+  claim result.size == Use.all.size and result.sum() == web.supply
+  claim every use: Use { result[Int(use)] == silk_for(use, web) }
+  claim every silk in result { silk >= 0 }
+
+  var silk = List.filled(Use.all.size, 0)
+  for at, strand in web.strands {
+    invariant silk[0] == first_woven(web.strands[..at], :frame)
+    invariant silk[1]
+      == first_woven(web.strands[..at], :spoke) + first_woven(web.strands[..at], :hub)
+    invariant silk[2] == first_woven(web.strands[..at], :scaffold)
+    invariant silk[3] == first_woven(web.strands[..at], :spiral)
+    invariant silk[4] == repaired(web.strands[..at])
+    invariant silk[0] + silk[1] + silk[2] + silk[3] + silk[4]
+      == web.strands[..at].sum(laid => laid.length)
+
+    silk[Int(labels(strand).1)] += strand.length
+  }
+
+  silk[Int(Use.torn)] = web.torn
+  silk[Int(Use.reserve)] = web.reserve
+  silk
+}
+
+// What each row of the notebook means. This says so without `labels`, which the code goes by.
+spec fn silk_for(use: Use, web: Web) -> Int {
+  match use {
+    :frame => first_woven(web.strands, :frame)
+    :spokes => first_woven(web.strands, :spoke) + first_woven(web.strands, :hub)
+    :scaffold => first_woven(web.strands, :scaffold)
+    :spiral => first_woven(web.strands, :spiral)
+    :patches => repaired(web.strands)
+    :torn => web.torn
+    :reserve => web.reserve
+  }
+}
+
+spec fn first_woven(strands: [Strand], kind: Kind) -> Int {
+  strands.sum(strand => if strand.kind == kind and strand.repair <= 0 { strand.length } else { 0 })
+}
+
+spec fn repaired(strands: [Strand]) -> Int {
+  strands.sum(strand => if strand.repair > 0 { strand.length } else { 0 })
 }
 
 fn to_centimeters(silk: Int) -> Int { (silk * 100 + silk_per_meter / 2) / silk_per_meter }

@@ -9,3 +9,35 @@ test "the figures add up to the supply, even where each alone would round the sa
   _ = web.lay(Strand { ..strand, repair: 1 })
   expect shares_of(web).map(share => share.centimeters) == [1, 2, 0, 0, 1, 2, 4]
 }
+
+test "each kind of silk is counted in its own row, and a repair of any kind is a patch" {
+  var web = Web(100_000)
+  for anchor in 0..2 { _ = web.knot_at(:twig(anchor)) }
+  _ = web.lay(Strand { from: 0, to: 1, length: 12_800, kind: :spiral })
+  _ = web.tear(0)
+  for k, kind in [Kind.frame, :spoke, :hub, :scaffold, :spiral] {
+    _ = web.lay(Strand { from: 0, to: 1, length: 100 << k, kind })
+    _ = web.lay(Strand { from: 0, to: 1, length: 1000, kind, repair: k + 1 })
+  }
+
+  expect shares_of(web).map(share => "{share.use.label}: {share.centimeters}") == [
+    "Frame: 1",
+    "Spokes and hub: 6",
+    "Scaffold: 8",
+    "Sticky spiral: 16",
+    "Patches: 50",
+    "Torn away: 128",
+    "In reserve: 791",
+  ]
+}
+
+test "the notebook follows her through each stage of a web" {
+  var world = World(:fork, 200_000, 1.6), activities = List<Activity>()
+  while activities.last() != :waiting and world.time < 300.0 {
+    activity = Report.of(world).activity
+    if activities.last() != activity { activities.push(activity) }
+    for _ in 0..10 { world.step() }
+  }
+
+  expect activities == [:framing, :laying_spokes, :meshing, :scaffolding, :winding, :waiting]
+}
