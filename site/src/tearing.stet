@@ -4,16 +4,42 @@ import ./web { Strand, Web }
 // Tears out the strands that are hit, those that this leaves dangling, and any scrap that no longer
 // hangs from a twig. Returns them all.
 pub fn rip(edit web: Web, is_hit: fn(Strand) -> Bool) -> List<Strand> {
+  claim is_permutation(web.strands + result, old web.strands)
+  claim every strand in web.strands { (old web.strands).has(strand) }
+  claim web.supply == old web.supply and web.reserve == old web.reserve
+  claim if every strand in old web.strands { not is_hit(strand) } { result.is_empty() }
+  claim if result.is_empty() { identical(web, old web) }
+
   lost = tear_each(edit web, is_hit)
   if lost.is_empty() { return lost }
+  lost + drop_scraps(edit web)
+}
+
+fn drop_scraps(edit web: Web) -> List<Strand> {
+  claim is_permutation(web.strands + result, old web.strands)
+  claim every strand in web.strands { (old web.strands).has(strand) }
+  claim web.supply == old web.supply and web.reserve == old web.reserve
 
   hangs = hanging_knots(web)
-  lost + tear_each(edit web, strand => not hangs[strand.from])
+  tear_each(edit web, strand => not hangs[strand.from])
 }
 
 fn tear_each(edit web: Web, is_hit: fn(Strand) -> Bool) -> List<Strand> {
+  claim is_permutation(web.strands + result, old web.strands)
+  claim web.supply == old web.supply and web.reserve == old web.reserve
+  claim every strand in web.strands { (old web.strands).has(strand) }
+  claim result.is_empty() == not (old web.strands).any(is_hit)
+  claim if result.is_empty() { identical(web, old web) }
+
   var lost = List<Strand>()
-  while web.strands.find_where(is_hit) is some(index) { lost.append(web.tear(index)) }
+  while web.strands.find_where(is_hit) is some(index) {
+    invariant is_permutation(web.strands + lost, old web.strands)
+    invariant every strand in web.strands { (old web.strands).has(strand) }
+    invariant if lost.is_empty() { identical(web, old web) } else { (old web.strands).any(is_hit) }
+
+    lost.append(web.tear(index))
+  }
+
   lost
 }
 

@@ -59,6 +59,10 @@ spec fn are_tied(strands: [Strand], knots: [Knot]) -> Bool {
   }) and (every k in 0..knots.size { knots[k].ties == strands.count(strand => strand.ends_at(k)) })
 }
 
+spec fn have_same_spots(knots: [Knot], before: [Knot]) -> Bool {
+  knots.size == before.size and every k in 0..knots.size { knots[k].spot == before[k].spot }
+}
+
 // Every strand is attached at both ends to a twig or another strand. This says so without the
 // counts or the helpers that the code relies on.
 pub proof fn both_ends_are_attached(web: Web, index: Size, end: Size) {
@@ -126,9 +130,27 @@ pub fn Web.tear(edit self, index: Size) -> List<Strand> {
   claim @torn == old @torn + silk_in(result)
   claim result.first() == (old @strands)[index]
 
+  // Every strand either stays as it was or is returned, and no sound one is taken.
+  claim is_permutation(@strands + result, old @strands)
+  claim every strand in @strands { (old @strands).has(strand) }
+  claim every k in 1..result.size { was_dangling(result, k, @knots) }
+
   lost = unravel(edit @strands, edit @knots, index)
   @torn += lost.sum(strand => strand.length)
   lost
+}
+
+// Whether the kth strand to be lost was, by then, alone at a knot that isn't on a twig.
+spec fn was_dangling(lost: [Strand], k: Int, knots: [Knot]) -> Bool {
+  0 <= k < lost.size
+    and (was_last_at(lost[k].from, lost, k, knots) or was_last_at(lost[k].to, lost, k, knots))
+}
+
+spec fn was_last_at(knot: Size, lost: [Strand], k: Int, knots: [Knot]) -> Bool {
+  knot < knots.size
+    and knots[knot].spot is not :twig(_)
+    and knots[knot].ties == 0
+    and every later in 0..lost.size { later <= k or not lost[later].ends_at(knot) }
 }
 
 // The spider eats a strand, which returns its silk to the reserve. She leaves one that another
@@ -137,6 +159,10 @@ pub fn Web.eat(edit self, index: Size) -> Bool {
   require index < @strands.size
   claim @supply == old @supply and @torn == old @torn
   claim if result { @reserve == old @reserve + (old @strands)[index].length }
+  claim if result {
+    is_permutation(@strands + [(old @strands)[index]], old @strands)
+  }
+
   claim if not result { identical(self, old self) }
 
   if @knots[@strands[index].from].ties == 2 or @knots[@strands[index].to].ties == 2 { return false }
@@ -150,10 +176,15 @@ fn unravel(edit strands: List<Strand>, edit knots: List<Knot>, index: Size) -> L
   claim are_tied(strands, knots) and not knots.any(knot => knot.is_loose())
   claim silk_in(strands) + silk_in(result) == silk_in(old strands)
   claim result.first() == (old strands)[index]
+  claim is_permutation(strands + result, old strands)
+  claim every k in 1..result.size { was_dangling(result, k, knots) }
 
   var lost: List<Strand> = [detach(edit strands, edit knots, index)]
   while knots.find_where(knot => knot.is_loose()) is some(loose) {
+    invariant are_tied(strands, knots)
     invariant silk_in(strands) + silk_in(lost) == silk_in(old strands)
+    invariant is_permutation(strands + lost, old strands)
+    invariant every k in 1..lost.size { was_dangling(lost, k, knots) }
 
     dangling = strands.find_where(strand => strand.ends_at(loose)) else panic("a knot miscounted")
     lost.push(detach(edit strands, edit knots, dangling))
@@ -169,6 +200,14 @@ fn attach(edit strands: List<Strand>, edit knots: List<Knot>, strand: Strand) {
 }
 
 fn detach(edit strands: List<Strand>, edit knots: List<Knot>, index: Size) -> Strand {
+  proved require are_tied(strands, knots)
+  claim are_tied(strands, knots) and have_same_spots(knots, old knots)
+  claim result == (old strands)[index] and is_permutation(strands + [result], old strands)
+  claim silk_in(strands) + result.length == silk_in(old strands)
+  claim every k in 0..knots.size {
+    knots[k].ties == (old knots)[k].ties - (if result.ends_at(k) { 1 } else { 0 })
+  }
+
   strand = strands.swap_remove(index)
   knots[strand.from].ties -= 1
   knots[strand.to].ties -= 1
