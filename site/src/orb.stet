@@ -32,9 +32,11 @@ pub type Orb {
   pub readonly errand: Errand = :resting,
   lost: List<Strand> = [],
 }
+  // Silk is only ever tied to an anchor that her design has.
+  claim @web.anchors == @weaver.design.anchors.size
 
 pub fn Orb.new(design: Design, supply: Silk, spider_at: Vec2) -> Orb {
-  web = Web(supply)
+  web = Web(supply, design.anchors.size)
   var orb = Orb { web, weaver: Weaver(design, web), sway: Sway(), spider: Spider(spider_at) }
   orb.choose_errand()
   orb

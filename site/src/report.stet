@@ -43,7 +43,7 @@ pub fn Report.of(world: World) -> Report {
   supply_centimeters = to_centimeters(world.supply)
   orb = world.orb else {
     activity: Activity = if world.gap is none { :wanting_twigs } else { :wanting_anchors }
-    return Report { activity, supply_centimeters, shares: shares_of(Web(world.supply)) }
+    return Report { activity, supply_centimeters, shares: shares_of(Web(world.supply, 0)) }
   }
 
   Report {

@@ -1,5 +1,5 @@
 test "the figures add up to the supply, even where each alone would round the same way" {
-  var web = Web(1000)
+  var web = Web(1000, 2)
   for anchor in 0..2 { _ = web.knot_at(:twig(anchor)) }
   strand = Strand { from: 0, to: 1, length: 140, kind: :frame }
   _ = web.lay(strand)
@@ -11,7 +11,7 @@ test "the figures add up to the supply, even where each alone would round the sa
 }
 
 test "each kind of silk is counted in its own row, and a repair of any kind is a patch" {
-  var web = Web(100_000)
+  var web = Web(100_000, 2)
   for anchor in 0..2 { _ = web.knot_at(:twig(anchor)) }
   _ = web.lay(Strand { from: 0, to: 1, length: 12_800, kind: :spiral })
   _ = web.tear(0)

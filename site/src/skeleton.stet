@@ -6,6 +6,7 @@ import ./web { Spot, Web }
 pub fn tie_at(edit web: Web, design: Design, spot: Spot) -> Size? {
   claim if result is some(knot) { web.holds(knot) }
 
+  if spot is :twig(anchor) and not (0 <= anchor < web.anchors) { return none }
   knot = web.knot_at(spot)
   if web.holds(knot) { return knot }
 

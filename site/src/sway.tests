@@ -6,7 +6,7 @@ fn run(edit sway: Sway, steps: Int) {
 }
 
 fn settled() -> Sway {
-  var web = Web(120_000), sway = Sway()
+  var web = Web(120_000, 4), sway = Sway()
   var weaver = Weaver(square_design(), web)
   weave(edit weaver, edit web)
   sway.follow(web, weaver.design)

@@ -8,7 +8,7 @@ import ./weaver { Weaver }
 type Loom { web: Web, weaver: Weaver }
 
 fn woven(supply: Size, most: Int = 100_000) -> Loom {
-  var web = Web(supply)
+  var web = Web(supply, 4)
   var weaver = Weaver(square_design(), web)
   weave(edit weaver, edit web, most: most)
   Loom { web, weaver }

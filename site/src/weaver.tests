@@ -3,7 +3,7 @@ import ./geometry { distance }
 import ./helpers { scribbles, silk_of, square_design, stages, weave, window }
 
 test "the frame comes first, then the spokes, the hub, the scaffold and the spiral" {
-  var web = Web(200_000)
+  var web = Web(200_000, 4)
   var weaver = Weaver(square_design(), web)
   expect stages(edit weaver, edit web) == [:frame, :spoke, :hub, :scaffold, :spiral]
   expect silk_of(web, :scaffold) == 0 and web.torn == 0
@@ -12,7 +12,7 @@ test "the frame comes first, then the spokes, the hub, the scaffold and the spir
 test "short silk widens the spiral, and leaves the frame and spokes as they were" {
   var closer: F32 = 0
   for supply in [200_000, 120_000, 80_000] {
-    var web = Web(supply)
+    var web = Web(supply, 4)
     var weaver = Weaver(square_design(supply: supply), web)
     weave(edit weaver, edit web)
     expect silk_of(web, :frame) + silk_of(web, :spoke) == square_design().cost()
@@ -26,7 +26,7 @@ test "among any twigs, the web is finished with silk to spare, and is charged it
     supply = 80_000 + seed % 4 * 70_000
     frame = anchors.find(scribbles(seed), window, none) else continue
     design = Design.fitted(frame, supply, seed) else panic("too little silk")
-    var web = Web(supply)
+    var web = Web(supply, frame.size)
     var weaver = Weaver(design, web)
     weave(edit weaver, edit web)
     expect not weaver.has_run_out and web.reserve > 0

@@ -36,8 +36,10 @@ pub fn Knot.is_held(self) -> Bool { @spot is :twig(_) or @ties > 0 }
 // Whether a strand ends here in midair.
 fn Knot.is_loose(self) -> Bool { @spot is not :twig(_) and @ties == 1 }
 
-// `torn` is silk that was laid and has since been torn away. It never returns to the reserve.
+// `anchors` is how many places on twigs there are to tie to. `torn` is silk that was laid and has
+// since been torn away. It never returns to the reserve.
 pub type Web {
+  pub readonly anchors: Size,
   pub readonly supply: Silk,
   pub readonly reserve: Silk,
   pub readonly torn: Silk = 0,
@@ -50,6 +52,10 @@ pub type Web {
   claim are_tied(@strands, @knots)
   // A strand is never alone at a knot, unless the knot is on a twig.
   claim every k in 0..@knots.size { not @knots[k].is_loose() }
+  // A knot on a twig is at an anchor that exists.
+  claim every k in 0..@knots.size {
+    if @knots[k].spot is :twig(anchor) { 0 <= anchor < @anchors }
+  }
 
 spec fn silk_in(strands: [Strand]) -> Int { strands.sum(strand => strand.length) }
 
@@ -68,19 +74,22 @@ spec fn have_same_spots(knots: [Knot], before: [Knot]) -> Bool {
 pub proof fn both_ends_are_attached(web: Web, index: Size, end: Size) {
   require index < web.strands.size
   require end == web.strands[index].from or end == web.strands[index].to
-  claim web.knots[end].spot is :twig(_) or any other in 0..web.strands.size {
-    other != index and (web.strands[other].from == end or web.strands[other].to == end)
-  }
+  claim (web.knots[end].spot is :twig(anchor) and 0 <= anchor < web.anchors)
+    or any other in 0..web.strands.size {
+      other != index and (web.strands[other].from == end or web.strands[other].to == end)
+    }
 }
 
-pub fn Web.new(supply: Silk) -> Web {
+pub fn Web.new(supply: Silk, anchors: Size) -> Web {
+  claim result.anchors == anchors
   claim result.supply == supply and result.reserve == supply and result.strands.is_empty()
 
-  Web { supply, reserve: supply }
+  Web { anchors, supply, reserve: supply }
 }
 
 // The knot at a spot. If there's none yet, this makes one that has nothing tied to it.
 pub fn Web.knot_at(edit self, spot: Spot) -> Size {
+  proved require if spot is :twig(anchor) { 0 <= anchor < @anchors }
   claim result < @knots.size and @knots[result].spot == spot
   claim identical(self, Web { ..old self, knots: @knots })
 
@@ -174,6 +183,7 @@ pub fn Web.eat(edit self, index: Size) -> Bool {
 fn unravel(edit strands: List<Strand>, edit knots: List<Knot>, index: Size) -> List<Strand> {
   proved require are_tied(strands, knots)
   claim are_tied(strands, knots) and not knots.any(knot => knot.is_loose())
+  claim have_same_spots(knots, old knots)
   claim silk_in(strands) + silk_in(result) == silk_in(old strands)
   claim result.first() == (old strands)[index]
   claim is_permutation(strands + result, old strands)
@@ -181,7 +191,7 @@ fn unravel(edit strands: List<Strand>, edit knots: List<Knot>, index: Size) -> L
 
   var lost: List<Strand> = [detach(edit strands, edit knots, index)]
   while knots.find_where(knot => knot.is_loose()) is some(loose) {
-    invariant are_tied(strands, knots)
+    invariant are_tied(strands, knots) and have_same_spots(knots, old knots)
     invariant silk_in(strands) + silk_in(lost) == silk_in(old strands)
     invariant is_permutation(strands + lost, old strands)
     invariant every k in 1..lost.size { was_dangling(lost, k, knots) }

@@ -1,6 +1,6 @@
 // A bridge of 100 between two twigs, with a strand of 30 from a knot on it down to a third twig.
 fn fork() -> Web {
-  var web = Web.new(200)
+  var web = Web(200, 3)
   for anchor in 0..3 { _ = web.knot_at(:twig(anchor)) }
   middle = web.knot_at(:line(0, 40))
   _ = web.lay(Strand { from: 0, to: 1, length: 100, kind: :frame })
