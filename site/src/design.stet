@@ -3,7 +3,7 @@ import math { pi, tau }
 import random { Rng }
 import shading { Vec2, direction, modulo, vec2 }
 import ./geometry { distance }
-import ./web { Kind, Silk, Spot }
+import ./web { Kind, Silk, Spot, Stretch }
 
 const fewest_spokes = 10
 const most_spokes = 31
@@ -25,7 +25,14 @@ pub data Spoke {
 pub data Peg { spoke: Int, radius: Int }
 
 // A strand that's yet to be laid.
-pub data Thread { from: Spot, to: Spot, length: Silk, kind: Kind, repair: Int = 0 }
+pub data Thread {
+  from: Spot,
+  to: Spot,
+  length: Silk,
+  kind: Kind,
+  stretch: Stretch? = none,
+  repair: Int = 0,
+}
 
 // `lines` are in the order that they're laid, and `spokes` run clockwise.
 pub type Design {
@@ -176,4 +183,23 @@ pub fn Design.peg_of(self, spot: Spot) -> Peg? {
 pub fn Design.thread(self, start: Peg, end: Peg, kind: Kind) -> Thread {
   (from, to) = (@spot_of(start), @spot_of(end))
   Thread { from, to, length: to_silk(distance(@place(from), @place(to))), kind }
+}
+
+// The thread for the part of a line from `start` to `end`.
+pub fn Design.thread_along(self, line: Size, start: Silk, end: Silk) -> Thread {
+  require line < @lines.size and start < end <= @lines[line].length
+
+  Thread {
+    from: @spot_along(line, start),
+    to: @spot_along(line, end),
+    length: end - start,
+    kind: @lines[line].kind,
+    stretch: Stretch { line, start },
+  }
+}
+
+fn Design.spot_along(self, line: Size, along: Int) -> Spot {
+  if along == 0 { return @lines[line].from }
+  if along == @lines[line].length { return @lines[line].to }
+  :line(line, along)
 }

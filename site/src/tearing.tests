@@ -44,6 +44,7 @@ fn Loom.stitches(self) -> Int { @web.strands.count(is_stitch) }
 
 // Throws silk away, until just this much is left.
 fn Loom.run_down_to(edit self, reserve: Int) {
+  if @web.reserve == reserve { return }
   _ = @web.lay(Strand { from: 0, to: 2, length: @web.reserve - reserve, kind: :scaffold })
   _ = @web.tear(@web.strands.size - 1)
   expect @web.reserve == reserve

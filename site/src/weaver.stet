@@ -18,7 +18,7 @@ pub type Weaver {
 }
 
 pub fn Weaver.new(take design: Design, web: Web) -> Weaver {
-  var queue = skeleton.missing(web, design).flat_map(threads => threads) + spiral.hub_mesh(design)
+  var queue = skeleton.missing(web, design) + spiral.hub_mesh(design)
   winding = Winding(design)
   spacing = winding.spacing_for(design, budget.for_spiral(web.reserve, cost_of(queue)))
 
@@ -34,17 +34,24 @@ pub fn Weaver.new(take design: Design, web: Web) -> Weaver {
 pub fn Weaver.next(edit self, edit web: Web) -> Strand? {
   loop {
     if @queue.is_empty() { @queue.push(try @winding.advance(@design, @spacing)) }
-    if prepare(edit web, @design, @queue[0]) is some(strand) { return strand }
+    if prepare(edit web, @queue[0]) is some(strand) { return strand }
     @has_run_out = true
     _ = @queue.remove(0)
   }
 }
 
-fn prepare(edit web: Web, design: Design, thread: Thread) -> Strand? {
+fn prepare(edit web: Web, thread: Thread) -> Strand? {
   if thread.length > web.reserve { return none }
-  from = try skeleton.tie_at(edit web, design, thread.from)
-  to = try skeleton.tie_at(edit web, design, thread.to)
-  Strand { from, to, length: thread.length, kind: thread.kind, repair: thread.repair }
+  from = try skeleton.tie_at(edit web, thread.from)
+  to = try skeleton.tie_at(edit web, thread.to)
+  Strand {
+    from,
+    to,
+    length: thread.length,
+    kind: thread.kind,
+    stretch: thread.stretch,
+    repair: thread.repair,
+  }
 }
 
 // Lays the strand that `next` gave.
@@ -106,10 +113,12 @@ pub fn Weaver.mend(edit self, edit web: Web, lost: [Strand]) {
 
 // A line is laid whole, so anything that's missing from one she has laid before is a repair.
 fn Weaver.skeleton_to_lay(self, web: Web) -> List<Thread> {
-  missing = skeleton.missing(web, @design)
-  laid = missing.size - @queue.count(thread => thread.repair == 0 and thread.kind.is_skeleton())
-  missing[..laid].flat_map(threads => @as_repair(threads))
-    + missing[laid..].flat_map(threads => threads)
+  laid =
+    @design.lines.size - @queue.count(thread => thread.repair == 0 and thread.kind.is_skeleton())
+  skeleton.missing(web, @design).map(thread => {
+    is_repair = thread.stretch is some(stretch) and stretch.line < laid
+    Thread { ..thread, repair: if is_repair { @repairs } else { 0 } }
+  })
 }
 
 fn Weaver.as_repair(self, threads: [Thread]) -> List<Thread> {

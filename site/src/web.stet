@@ -4,6 +4,7 @@
 
 // Silk is measured in tenths of a millimeter.
 pub type Silk = Size
+pub type Length = Silk where it > 0
 pub const silk_per_meter = 10_000
 
 // The scaffold is a dry, open spiral, which the spider eats again as the sticky one replaces it.
@@ -17,13 +18,17 @@ pub type Spot = twig(anchor: Int) | line(line: Int, along: Int)
 // `ties` is the number of strands that end here.
 pub data Knot { spot: Spot, ties: Int = 0 }
 
+// Which line of the frame or the spokes a strand is part of, and how far along that it starts.
+pub data Stretch { line: Size, start: Silk }
+
 // `from` and `to` are positions in the list of knots. `repair` says which repair laid the strand,
-// counting from 1, and is 0 for the first weaving.
+// counting from 1, and is 0 for the first weaving. Only the frame and spokes have a `stretch`.
 pub data Strand {
   from: Size,
   to: Size,
-  length: Silk,
+  length: Length,
   kind: Kind,
+  stretch: Stretch? = none,
   repair: Int = 0,
   laid_at_ms: Int = 0,
 }
@@ -117,8 +122,8 @@ pub fn Web.lay(edit self, strand: Strand) -> Bool {
 
 // Divides a strand in two at an unused knot, `first_part` from its start, so that others can be
 // tied there.
-pub fn Web.split(edit self, index: Size, knot: Size, first_part: Silk) {
-  require index < @strands.size and first_part <= @strands[index].length
+pub fn Web.split(edit self, index: Size, knot: Size, first_part: Length) {
+  require index < @strands.size and first_part < @strands[index].length
   require knot < @knots.size and @knots[knot].ties == 0
   claim @holds(knot)
   claim @supply == old @supply and @reserve == old @reserve and @torn == old @torn
@@ -129,6 +134,7 @@ pub fn Web.split(edit self, index: Size, knot: Size, first_part: Silk) {
     ..whole,
     from: knot,
     length: whole.length - first_part,
+    stretch: whole.stretch.map(stretch => Stretch { ..stretch, start: stretch.start + first_part }),
   })
 }
 
