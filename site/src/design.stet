@@ -41,6 +41,19 @@ pub type Design {
   pub readonly lines: List<Line> = [],
   pub readonly spokes: List<Spoke> = [],
 }
+  claim every line in @lines { line.kind is :frame | :spoke }
+  // Each line has something to hang from once those before it are laid.
+  claim every k, line in @lines {
+    is_on(line.from, @anchors.size, @lines, k) and is_on(line.to, @anchors.size, @lines, k)
+  }
+
+// Whether a spot is at one of the anchors, or partway along one of the first `count` lines.
+fn is_on(spot: Spot, anchors: Size, lines: [Line], count: Int) -> Bool {
+  match spot {
+    :twig(anchor) => 0 <= anchor < anchors
+    :line(k, along) => 0 <= k < min(count, lines.size) and 0 < along < lines[k].length
+  }
+}
 
 pub fn to_silk(millimeters: F32) -> Silk { (millimeters * 10).round().to_int_clamped(1, 1_000_000) }
 
@@ -98,6 +111,8 @@ fn Design.add_frame(edit self, edit rng: Rng) {
 fn Line.heading(self) -> Vec2 { (@end - @start).normalize_or_zero() }
 
 fn Design.add_line(edit self, from: Spot, to: Spot, kind: Kind) {
+  require kind.is_skeleton() and @has(from) and @has(to)
+
   (start, end) = (@place(from), @place(to))
   @lines.push(Line { from, to, start, end, length: to_silk(distance(start, end)), kind })
 }
@@ -152,6 +167,8 @@ fn Design.spot_at(self, line: Int, fraction: F32) -> Spot {
 // The silk in the frame and the spokes.
 pub fn Design.cost(self) -> Silk { @lines.sum(line => line.length) }
 
+pub fn Design.has(self, spot: Spot) -> Bool { is_on(spot, @anchors.size, @lines, @lines.size) }
+
 pub fn Design.place(self, spot: Spot) -> Vec2 {
   match spot {
     :twig(anchor) => @anchors[anchor]
@@ -188,6 +205,8 @@ pub fn Design.thread(self, start: Peg, end: Peg, kind: Kind) -> Thread {
 // The thread for the part of a line from `start` to `end`.
 pub fn Design.thread_along(self, line: Size, start: Silk, end: Silk) -> Thread {
   require line < @lines.size and start < end <= @lines[line].length
+  claim @allows(result)
+  claim result.stretch == Stretch { line, start } and result.length == end - start
 
   Thread {
     from: @spot_along(line, start),
@@ -202,4 +221,22 @@ fn Design.spot_along(self, line: Size, along: Int) -> Spot {
   if along == 0 { return @lines[line].from }
   if along == @lines[line].length { return @lines[line].to }
   :line(line, along)
+}
+
+// Whether a thread is where its stretch says, if it's part of the frame or a spoke. No other may
+// have a stretch.
+pub spec fn Design.allows(self, thread: Thread) -> Bool {
+  stretch = thread.stretch else return thread.kind is not :frame | :spoke
+  stretch.line < @lines.size
+    and thread.kind == @lines[stretch.line].kind
+    and stretch.start + thread.length <= @lines[stretch.line].length
+    and @is_along(thread.from, stretch.line, stretch.start)
+    and @is_along(thread.to, stretch.line, stretch.start + thread.length)
+}
+
+pub spec fn Design.is_along(self, spot: Spot, line: Size, along: Int) -> Bool {
+  line < @lines.size
+    and ((along == 0 and spot == @lines[line].from)
+      or (along == @lines[line].length and spot == @lines[line].to)
+      or (0 < along < @lines[line].length and spot is :line(k, at) and k == line and at == along))
 }

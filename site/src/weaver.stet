@@ -34,16 +34,16 @@ pub fn Weaver.new(take design: Design, web: Web) -> Weaver {
 pub fn Weaver.next(edit self, edit web: Web) -> Strand? {
   loop {
     if @queue.is_empty() { @queue.push(try @winding.advance(@design, @spacing)) }
-    if prepare(edit web, @queue[0]) is some(strand) { return strand }
+    if prepare(edit web, @design, @queue[0]) is some(strand) { return strand }
     @has_run_out = true
     _ = @queue.remove(0)
   }
 }
 
-fn prepare(edit web: Web, thread: Thread) -> Strand? {
+fn prepare(edit web: Web, design: Design, thread: Thread) -> Strand? {
   if thread.length > web.reserve { return none }
-  from = try skeleton.tie_at(edit web, thread.from)
-  to = try skeleton.tie_at(edit web, thread.to)
+  from = try skeleton.tie_at(edit web, design, thread.from)
+  to = try skeleton.tie_at(edit web, design, thread.to)
   Strand {
     from,
     to,
@@ -126,10 +126,5 @@ fn Weaver.as_repair(self, threads: [Thread]) -> List<Thread> {
 }
 
 fn threads_of(web: Web, strands: [Strand]) -> List<Thread> {
-  strands.map(strand => Thread {
-    from: web.knots[strand.from].spot,
-    to: web.knots[strand.to].spot,
-    length: strand.length,
-    kind: strand.kind,
-  })
+  strands.map(strand => skeleton.thread_of(web, strand))
 }

@@ -21,6 +21,11 @@ pub data Knot { spot: Spot, ties: Int = 0 }
 // Which line of the frame or the spokes a strand is part of, and how far along that it starts.
 pub data Stretch { line: Size, start: Silk }
 
+// Whether silk of this stretch and length covers the tenth of a millimeter that's `along` a line.
+pub spec fn covers(stretch: Stretch?, length: Int, line: Int, along: Int) -> Bool {
+  stretch is some(part) and part.line == line and part.start <= along < part.start + length
+}
+
 // `from` and `to` are positions in the list of knots. `repair` says which repair laid the strand,
 // counting from 1, and is 0 for the first weaving. Only the frame and spokes have a `stretch`.
 pub data Strand {
@@ -57,6 +62,10 @@ pub type Web {
   claim are_tied(@strands, @knots)
   // A strand is never alone at a knot, unless the knot is on a twig.
   claim every k in 0..@knots.size { not @knots[k].is_loose() }
+  // No two knots are at the same spot.
+  claim every k in 0..@knots.size {
+    every other in 0..k { @knots[other].spot != @knots[k].spot }
+  }
   // A knot on a twig is at an anchor that exists.
   claim every k in 0..@knots.size {
     if @knots[k].spot is :twig(anchor) { 0 <= anchor < @anchors }
@@ -70,7 +79,7 @@ spec fn are_tied(strands: [Strand], knots: [Knot]) -> Bool {
   }) and (every k in 0..knots.size { knots[k].ties == strands.count(strand => strand.ends_at(k)) })
 }
 
-spec fn have_same_spots(knots: [Knot], before: [Knot]) -> Bool {
+pub spec fn have_same_spots(knots: [Knot], before: [Knot]) -> Bool {
   knots.size == before.size and every k in 0..knots.size { knots[k].spot == before[k].spot }
 }
 
@@ -97,6 +106,7 @@ pub fn Web.knot_at(edit self, spot: Spot) -> Size {
   proved require if spot is :twig(anchor) { 0 <= anchor < @anchors }
   claim result < @knots.size and @knots[result].spot == spot
   claim identical(self, Web { ..old self, knots: @knots })
+  claim @knots == old @knots or @knots == old @knots + [Knot { spot }]
 
   if @knots.find_where(knot => knot.spot == spot) is some(found) { return found }
   @knots.push(Knot { spot })
@@ -111,7 +121,7 @@ pub fn Web.lay(edit self, strand: Strand) -> Bool {
   claim result == (has_holds and strand.length <= old @reserve)
   claim if result { @strands == old @strands + [strand] } else { identical(self, old self) }
   claim if result { @reserve == old @reserve - strand.length }
-  claim @supply == old @supply
+  claim @supply == old @supply and @torn == old @torn and have_same_spots(@knots, old @knots)
 
   if strand.from == strand.to or not @holds(strand.from) or not @holds(strand.to) { return false }
   if strand.length > @reserve { return false }
@@ -125,17 +135,31 @@ pub fn Web.lay(edit self, strand: Strand) -> Bool {
 pub fn Web.split(edit self, index: Size, knot: Size, first_part: Length) {
   require index < @strands.size and first_part < @strands[index].length
   require knot < @knots.size and @knots[knot].ties == 0
-  claim @holds(knot)
+  claim @holds(knot) and have_same_spots(@knots, old @knots)
+  spec divided = (old @strands)[index]
+  claim @strands.has(divided.up_to(knot, first_part))
+    and @strands.has(divided.beyond(knot, first_part))
+  claim every strand in old @strands { strand == divided or @strands.has(strand) }
+  claim every strand in @strands {
+    (old @strands).has(strand)
+      or strand == divided.up_to(knot, first_part)
+      or strand == divided.beyond(knot, first_part)
+  }
+
   claim @supply == old @supply and @reserve == old @reserve and @torn == old @torn
 
   whole = detach(edit @strands, edit @knots, index)
-  attach(edit @strands, edit @knots, Strand { ..whole, to: knot, length: first_part })
-  attach(edit @strands, edit @knots, Strand {
-    ..whole,
-    from: knot,
-    length: whole.length - first_part,
-    stretch: whole.stretch.map(stretch => Stretch { ..stretch, start: stretch.start + first_part }),
-  })
+  attach(edit @strands, edit @knots, whole.up_to(knot, first_part))
+  attach(edit @strands, edit @knots, whole.beyond(knot, first_part))
+}
+
+pub fn Strand.up_to(self, knot: Size, first_part: Length) -> Strand {
+  Strand { ..self, to: knot, length: first_part }
+}
+
+pub fn Strand.beyond(self, knot: Size, first_part: Length) -> Strand {
+  stretch = @stretch.map(whole => Stretch { ..whole, start: whole.start + first_part })
+  Strand { ..self, from: knot, length: @length - first_part, stretch }
 }
 
 // Tears out a strand, and then any that are left with a loose end. Returns all that were lost.
@@ -219,6 +243,8 @@ fn detach(edit strands: List<Strand>, edit knots: List<Knot>, index: Size) -> St
   proved require are_tied(strands, knots)
   claim are_tied(strands, knots) and have_same_spots(knots, old knots)
   claim result == (old strands)[index] and is_permutation(strands + [result], old strands)
+  claim every strand in strands { (old strands).has(strand) }
+  claim every strand in old strands { strand == result or strands.has(strand) }
   claim silk_in(strands) + result.length == silk_in(old strands)
   claim every k in 0..knots.size {
     knots[k].ties == (old knots)[k].ties - (if result.ends_at(k) { 1 } else { 0 })
