@@ -34,6 +34,9 @@ pub data Thread {
   repair: Int = 0,
 }
 
+// Whether it's of this kind, and runs across the design's lines and not along one.
+pub spec fn Thread.is_crosswise(self, kind: Kind) -> Bool { @kind == kind and @stretch is none }
+
 // `lines` are in the order that they're laid, and `spokes` run clockwise.
 pub type Design {
   pub readonly anchors: List<Vec2>,

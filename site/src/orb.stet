@@ -3,6 +3,7 @@ import shading { Vec2 }
 import ./design { Design }
 import ./litter { Wisp }
 import ./route
+import ./skeleton
 import ./spider { Spider }
 import ./sway { Sway }
 import ./tearing
@@ -34,6 +35,7 @@ pub type Orb {
 }
   // Silk is only ever tied to an anchor that her design has.
   claim @web.anchors == @weaver.design.anchors.size
+  claim skeleton.follows(@web, @weaver.design)
 
 pub fn Orb.new(design: Design, supply: Silk, spider_at: Vec2) -> Orb {
   web = Web(supply, design.anchors.size)

@@ -13,6 +13,8 @@ data Rung { spoke: Int, radius: Int, next_radius: Int, is_lost: Bool }
 // The finest patch that the allowance pays for, or else the coarsest. It fits between the sticky
 // threads that are still `standing`.
 pub fn plan(design: Design, lost: [Thread], standing: [Thread], allowance: Silk) -> List<Thread> {
+  claim every thread in result { thread.is_crosswise(:spiral) }
+
   rungs = lost.map(thread => rung_of(design, thread, true))
     + standing.map(thread => rung_of(design, thread, false))
   holes = holes_among(rungs)
@@ -44,6 +46,8 @@ fn holes_among(rungs: [Rung]) -> List<List<Rung>> {
 data Edge { spoke: Int, inner: Int, outer: Int }
 
 fn darn(design: Design, hole: [Rung], density: Int) -> List<Thread> {
+  claim every thread in result { thread.is_crosswise(:spiral) }
+
   (inner, outer) = (hole[0], hole[hole.size - 1])
   edges = [
     Edge { spoke: inner.spoke, inner: inner.radius, outer: outer.radius },

@@ -1,6 +1,6 @@
 // Compares a web with its design: where silk can be tied, and what the frame and spokes still lack.
 import ./design { Design, Thread }
-import ./web { Spot, Strand, Stretch, Web, covers }
+import ./web { Spot, Strand, Stretch, Web, covers, still_hold }
 
 // ## What it means for the frame and spokes to be whole
 
@@ -8,9 +8,9 @@ pub spec fn has_silk_at(strands: [Strand], line: Int, along: Int) -> Bool {
   any strand in strands { covers(strand.stretch, strand.length, line, along) }
 }
 
-// Silk covers each of the design's first `count` lines from end to end.
-pub spec fn has_lines(web: Web, design: Design, count: Int) -> Bool {
-  every line in 0..min(count, design.lines.size) {
+// Silk covers each of the design's lines from end to end.
+pub spec fn is_whole(web: Web, design: Design) -> Bool {
+  every line in 0..design.lines.size {
     every along in 0..design.lines[line].length { has_silk_at(web.strands, line, along) }
   }
 }
@@ -37,8 +37,7 @@ pub spec fn keeps(web: Web, before: Web) -> Bool {
   web.anchors == before.anchors
     and web.supply == before.supply
     and web.torn == before.torn
-    and web.knots.size >= before.knots.size
-    and (every k in 0..before.knots.size { web.knots[k].spot == before.knots[k].spot })
+    and still_hold(web.knots, before.knots)
     and every line: Int {
       every along: Int {
         if has_silk_at(before.strands, line, along) { has_silk_at(web.strands, line, along) }
@@ -46,9 +45,15 @@ pub spec fn keeps(web: Web, before: Web) -> Bool {
     }
 }
 
+pub spec fn has_knot_at(web: Web, spot: Spot) -> Bool {
+  any knot in web.knots { knot.spot == spot and knot.is_held() }
+}
+
 // A twig or some silk passes this spot of the design.
 pub spec fn reaches(web: Web, design: Design, spot: Spot) -> Bool {
-  design.has(spot) and if spot is :line(line, along) { has_silk_at(web.strands, line, along) }
+  has_knot_at(web, spot)
+    or (design.has(spot)
+      and if spot is :line(line, along) { has_silk_at(web.strands, line, along) })
 }
 
 // ## Tying on
@@ -91,6 +96,14 @@ pub spec fn complete(threads: [Thread], web: Web, design: Design, count: Int) ->
   }
 }
 
+// Where a thread stops partway along its own line, there's a knot to tie it to.
+pub spec fn has_knots_for(web: Web, thread: Thread) -> Bool {
+  if thread.stretch is some(part) {
+    (if thread.from is :line(line, _) and line == part.line { has_knot_at(web, thread.from) })
+      and (if thread.to is :line(line, _) and line == part.line { has_knot_at(web, thread.to) })
+  }
+}
+
 // The frame and spokes come line by line, before any other silk.
 pub spec fn are_in_order(threads: [Thread]) -> Bool {
   every later in 0..threads.size {
@@ -104,16 +117,51 @@ pub spec fn may_precede(earlier: Stretch?, later: Stretch?) -> Bool {
   if later is some(second) { earlier is some(first) and first.line <= second.line }
 }
 
+// Laying these threads in turn would make the frame and spokes whole, given the silk.
+pub spec fn is_plan(threads: [Thread], web: Web, design: Design) -> Bool {
+  opaque
+  complete(threads, web, design, design.lines.size)
+    and are_in_order(threads)
+    and every thread in threads { design.allows(thread) and has_knots_for(web, thread) }
+}
+
+pub spec fn owed_to_skeleton(threads: [Thread]) -> Int {
+  threads.sum(thread => if thread.stretch is none { 0 } else { thread.length })
+}
+
+pub proof fn other_silk_can_follow(plan: [Thread], others: [Thread], web: Web, design: Design) {
+  require is_plan(plan, web, design)
+  require every thread in others {
+    thread.stretch is none and thread.kind is not :frame | :spoke
+  }
+
+  claim is_plan(plan + others, web, design)
+  claim owed_to_skeleton(plan + others) == owed_to_skeleton(plan)
+}
+
+pub proof fn plan_stands(plan: [Thread], web: Web, before: Web, design: Design) {
+  require is_plan(plan, before, design) and keeps(web, before)
+  claim is_plan(plan, web, design)
+}
+
+// The first thread hangs from twigs, from its own line or from earlier ones.
+pub proof fn first_thread_can_be_tied(threads: [Thread], web: Web, design: Design) {
+  require is_plan(threads, web, design) and threads.size > 0 and threads[0].stretch is not none
+  claim reaches(web, design, threads[0].from) and reaches(web, design, threads[0].to)
+}
+
 // The stretches of the design's lines that have no strand, in the order that they can be laid.
 pub fn missing(web: Web, design: Design) -> List<Thread> {
   claim complete(result, web, design, design.lines.size) and are_in_order(result)
   claim every thread in result { design.allows(thread) and thread.stretch is not none }
+  claim every thread in result { has_knots_for(web, thread) }
   claim result.sum(thread => thread.length) <= design.lines.sum(line => line.length)
 
   var threads = List<Thread>()
   for line in 0..design.lines.size {
     invariant complete(threads, web, design, line)
     invariant are_in_order(threads)
+    invariant every thread in threads { has_knots_for(web, thread) }
     invariant every thread in threads {
       design.allows(thread) and thread.stretch is some(part) and part.line < line
     }
@@ -134,6 +182,7 @@ fn missing_along(web: Web, design: Design, line: Size) -> List<Thread> {
   }
 
   claim every thread in result { design.allows(thread) and thread.stretch?.line == line }
+  claim every thread in result { has_knots_for(web, thread) }
   claim result.sum(thread => thread.length) <= design.lines[line].length
 
   laid = web.strands.filter(strand => strand.stretch?.line == line)
@@ -145,6 +194,7 @@ fn missing_along(web: Web, design: Design, line: Size) -> List<Thread> {
     }
 
     invariant every found in threads { design.allows(found) and found.stretch?.line == line }
+    invariant every found in threads { has_knots_for(web, found) }
     invariant threads.sum(found => found.length) <= start
     invariant start == if k == 0 { 0 } else { ends[k - 1] }
 
@@ -161,6 +211,8 @@ fn missing_along(web: Web, design: Design, line: Size) -> List<Thread> {
 
 // How far along a line each knot that's in use is, in order.
 fn knots_along(web: Web, line: Size) -> List<Int> {
+  claim every along in result { has_knot_at(web, :line(line, along)) }
+
   var stops = List<Int>()
   for knot in web.knots {
     if knot.spot is :line(host, along) and host == line and knot.is_held() { stops.push(along) }

@@ -29,10 +29,14 @@ fn outline(design: Design) -> List<F32> {
 }
 
 pub fn hub_mesh(design: Design) -> List<Thread> {
+  claim every thread in result { thread.is_crosswise(:hub) }
+
   coil(design, :hub, hub_turns, (_, progress) => free_zone(design) * mix(0.2, 0.6, progress))
 }
 
 pub fn scaffold(design: Design) -> List<Thread> {
+  claim every thread in result { thread.is_crosswise(:scaffold) }
+
   (inner, outer) = (free_zone(design) * 0.6, outline(design))
   coil(design, :scaffold, scaffold_turns, (k, progress) => mix(inner, outer[k] * 0.85, progress))
 }
@@ -84,6 +88,8 @@ pub fn Winding.rest(self, design: Design, spacing: F32) -> List<Thread> {
 
 // The thread to the next spoke, or none once the spiral has reached the free zone.
 pub fn Winding.advance(edit self, design: Design, spacing: F32) -> Thread? {
+  claim if result is some(thread) { thread.is_crosswise(:spiral) }
+
   if @heading > 0 {
     @long_side = mix(@least_room(), @most_room(), 0.3 + random(@turnbacks) * 0.35)
   }

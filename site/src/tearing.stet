@@ -1,12 +1,10 @@
 // Tears holes in a web.
-import ./web { Strand, Web }
+import ./web { Strand, Web, have_same_spots }
 
 // Tears out the strands that are hit, those that this leaves dangling, and any scrap that no longer
 // hangs from a twig. Returns them all.
 pub fn rip(edit web: Web, is_hit: fn(Strand) -> Bool) -> List<Strand> {
-  claim is_permutation(web.strands + result, old web.strands)
-  claim every strand in web.strands { (old web.strands).has(strand) }
-  claim web.supply == old web.supply and web.reserve == old web.reserve
+  claim has_only_lost(web, old web, result)
   claim if every strand in old web.strands { not is_hit(strand) } { result.is_empty() }
   claim if result.is_empty() { identical(web, old web) }
 
@@ -15,10 +13,17 @@ pub fn rip(edit web: Web, is_hit: fn(Strand) -> Bool) -> List<Strand> {
   lost + drop_scraps(edit web)
 }
 
+// The web is as it was before, but for these strands, whose silk now counts as torn.
+pub spec fn has_only_lost(web: Web, before: Web, lost: [Strand]) -> Bool {
+  is_permutation(web.strands + lost, before.strands)
+    and (every strand in web.strands { before.strands.has(strand) })
+    and have_same_spots(web.knots, before.knots)
+    and (web.anchors, web.supply, web.reserve) == (before.anchors, before.supply, before.reserve)
+    and web.torn == before.torn + lost.sum(strand => strand.length)
+}
+
 fn drop_scraps(edit web: Web) -> List<Strand> {
-  claim is_permutation(web.strands + result, old web.strands)
-  claim every strand in web.strands { (old web.strands).has(strand) }
-  claim web.supply == old web.supply and web.reserve == old web.reserve
+  claim has_only_lost(web, old web, result)
 
   hangs = hanging_knots(web)
   tear_each(edit web, strand => not hangs[strand.from])
@@ -33,8 +38,7 @@ fn tear_each(edit web: Web, is_hit: fn(Strand) -> Bool) -> List<Strand> {
 
   var lost = List<Strand>()
   while web.strands.find_where(is_hit) is some(index) {
-    invariant is_permutation(web.strands + lost, old web.strands)
-    invariant every strand in web.strands { (old web.strands).has(strand) }
+    invariant has_only_lost(web, old web, lost)
     invariant if lost.is_empty() { identical(web, old web) } else { (old web.strands).any(is_hit) }
 
     lost.append(web.tear(index))

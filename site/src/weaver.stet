@@ -2,22 +2,35 @@
 import ./budget
 import ./design { Design, Peg, Thread, cost_of, to_silk }
 import ./patch
-import ./skeleton
+import ./skeleton { follows, is_plan, keeps, owed_to_skeleton, reaches, thread_of }
 import ./spiral { Winding }
 import ./web { Spot, Strand, Web }
 
 // `queue` has all that's left to lay, in order, apart from the sticky spiral, which comes last and
 // is worked out a thread at a time. `has_run_out` says that she had to leave a thread out.
+// `is_short` says that, when she last planned, the reserve didn't cover the frame and spokes.
 pub type Weaver {
   pub readonly design: Design,
   pub readonly winding: Winding,
   pub readonly spacing: F32,
   pub readonly has_run_out: Bool = false,
   pub readonly repairs: Int = 0,
+  pub readonly is_short: ProofOnly<Bool> = proof_only(false),
   queue: List<Thread>,
+}
+  claim every thread in @queue { @design.allows(thread) }
+  // The frame and spokes always come before any other silk, after a tear too.
+  claim skeleton.are_in_order(@queue)
+
+// All that the frame and spokes lack is in her queue, and the reserve covers it.
+pub spec fn Weaver.is_on_course(self, web: Web) -> Bool {
+  is_plan(@queue, web, @design) and owed_to_skeleton(@queue) <= web.reserve
 }
 
 pub fn Weaver.new(take design: Design, web: Web) -> Weaver {
+  claim identical(result.design, old design) and not result.is_short
+  claim if result.design.lines.sum(line => line.length) <= web.reserve { result.is_on_course(web) }
+
   var queue = skeleton.missing(web, design) + spiral.hub_mesh(design)
   winding = Winding(design)
   spacing = winding.spacing_for(design, budget.for_spiral(web.reserve, cost_of(queue)))
@@ -32,8 +45,34 @@ pub fn Weaver.new(take design: Design, web: Web) -> Weaver {
 
 // The strand to lay next, with a knot made ready at each end, or none if there's nothing to do.
 pub fn Weaver.next(edit self, edit web: Web) -> Strand? {
+  proved require follows(web, @design)
+  claim follows(web, @design) and keeps(web, old web)
+  claim identical(@design, old @design) and @is_short == old @is_short
+  claim if old @is_on_course(web) { @is_on_course(web) }
+
+  // She neither stops nor turns to other silk until the frame and spokes are whole.
+  claim if old @is_on_course(web) and result?.kind is not some(:frame | :spoke) {
+    skeleton.is_whole(web, @design)
+  }
+
   loop {
+    invariant follows(web, @design) and keeps(web, old web)
+    invariant every thread in @queue { @design.allows(thread) }
+    invariant skeleton.are_in_order(@queue)
+    invariant if old @is_on_course(web) { is_plan(@queue, web, @design) }
+    invariant if old @is_on_course(web) { owed_to_skeleton(@queue) <= web.reserve }
+
     if @queue.is_empty() { @queue.push(try @winding.advance(@design, @spacing)) }
+    prove if old @is_on_course(web) and @queue[0].stretch is not none {
+      reaches(web, @design, @queue[0].from) and reaches(web, @design, @queue[0].to)
+    } by {
+      skeleton.first_thread_can_be_tied(@queue, web, @design)
+    }
+
+    prove if old @is_on_course(web) and @queue[0].stretch is not none {
+      @queue[0].length <= web.reserve
+    }
+
     if prepare(edit web, @design, @queue[0]) is some(strand) { return strand }
     @has_run_out = true
     _ = @queue.remove(0)
@@ -41,6 +80,13 @@ pub fn Weaver.next(edit self, edit web: Web) -> Strand? {
 }
 
 fn prepare(edit web: Web, design: Design, thread: Thread) -> Strand? {
+  proved require follows(web, design)
+  claim follows(web, design) and keeps(web, old web) and web.reserve == old web.reserve
+  claim if result is some(strand) { strand.kind == thread.kind }
+  claim if reaches(old web, design, thread.from) and reaches(old web, design, thread.to) {
+    (result is none) == (thread.length > web.reserve)
+  }
+
   if thread.length > web.reserve { return none }
   from = try skeleton.tie_at(edit web, design, thread.from)
   to = try skeleton.tie_at(edit web, design, thread.to)
@@ -56,6 +102,12 @@ fn prepare(edit web: Web, design: Design, thread: Thread) -> Strand? {
 
 // Lays the strand that `next` gave.
 pub fn Weaver.lay(edit self, edit web: Web, strand: Strand) {
+  require thread_of(web, strand) == @queue.first()
+  proved require follows(web, @design)
+  claim follows(web, @design) and keeps(web, old web)
+  claim identical(@design, old @design) and @is_short == old @is_short
+  claim if old @is_on_course(web) { @is_on_course(web) }
+
   if not web.lay(strand) { panic("the web changed while a strand was being spun") }
   thread = @queue.remove(0)
   if thread.kind == :spiral and thread.repair == 0 and @design.peg_of(thread.to) is some(peg) {
@@ -65,16 +117,24 @@ pub fn Weaver.lay(edit self, edit web: Web, strand: Strand) {
 
 // Eats the scaffold on this spoke that the spiral's next rows would reach.
 fn Weaver.clear_the_way(self, edit web: Web, reached: Peg) {
+  proved require follows(web, @design)
+  claim follows(web, @design) and keeps(web, old web) and web.reserve >= old web.reserve
+
   is_last_row = @winding.is_nearly_done(@spacing)
-  eat_scaffold(edit web, spot => {
+  eat_scaffold(edit web, @design, spot => {
     peg = @design.peg_of(spot) else panic("the scaffold isn't on a spoke")
     is_last_row
       or (peg.spoke == reached.spoke and peg.radius > reached.radius - to_silk(@spacing * 2))
   })
 }
 
-fn eat_scaffold(edit web: Web, starts_at: fn(Spot) -> Bool) {
+fn eat_scaffold(edit web: Web, design: Design, starts_at: fn(Spot) -> Bool) {
+  proved require follows(web, design)
+  claim follows(web, design) and keeps(web, old web) and web.reserve >= old web.reserve
+
   for index in reverse 0..web.strands.size {
+    invariant follows(web, design) and keeps(web, old web) and web.reserve >= old web.reserve
+
     strand = web.strands[index]
     if strand.kind == :scaffold and starts_at(web.knots[strand.from].spot) { _ = web.eat(index) }
   }
@@ -85,17 +145,29 @@ fn eat_scaffold(edit web: Web, starts_at: fn(Spot) -> Bool) {
 // Plans again after a tear. The frame and spokes come first, then the patch, and then whatever she
 // was doing, with the spiral spaced wider if it no longer fits.
 pub fn Weaver.mend(edit self, edit web: Web, lost: [Strand]) {
+  proved require follows(web, @design)
+  claim follows(web, @design) and keeps(web, old web) and identical(@design, old @design)
+  claim if lost.all(strand => strand.kind == :scaffold) {
+    identical(self, old self) and identical(web, old web)
+  } else {
+    @is_short == (skeleton.missing(old web, @design).sum(thread => thread.length) > web.reserve)
+      and (@is_short or @is_on_course(web))
+  }
+
   if lost.all(strand => strand.kind == :scaffold) { return }
 
   @repairs += 1
   holes = threads_of(web, lost) + @queue.filter(thread => thread.repair > 0)
-  first = @skeleton_to_lay(web) + @as_repair(holes.filter(thread => thread.kind == :hub))
+  lines = @skeleton_to_lay(web)
+  mesh = @as_repair(holes.filter(thread => thread.kind == :hub))
+  proof skeleton.other_silk_can_follow(lines, mesh, web, @design)
+  first = lines + mesh
   var last = @queue.filter(thread => thread.repair == 0 and not thread.kind.is_skeleton())
 
   // When silk is very short, she does without a scaffold.
   if cost_of(first + last) * 2 > web.reserve {
     last.retain(thread => thread.kind != :scaffold)
-    eat_scaffold(edit web, _ => true)
+    eat_scaffold(edit web, @design, _ => true)
   }
 
   darning = patch.plan(
@@ -105,7 +177,12 @@ pub fn Weaver.mend(edit self, edit web: Web, lost: [Strand]) {
     budget.for_patch(web.reserve, cost_of(first + last)),
   )
 
-  @queue = first + @as_repair(darning) + last
+  stitches = @as_repair(darning)
+  proof skeleton.plan_stands(first, web, old web, @design)
+  proof skeleton.other_silk_can_follow(first, stitches, web, @design)
+  proof skeleton.other_silk_can_follow(first + stitches, last, web, @design)
+  @queue = first + stitches + last
+  @is_short = proof_only(owed_to_skeleton(@queue) > web.reserve)
   if cost_of(@winding.rest(@design, @spacing)) > budget.spare(web.reserve, cost_of(@queue)) {
     @spacing = @winding.spacing_for(@design, budget.for_spiral(web.reserve, cost_of(@queue)))
   }
@@ -113,6 +190,9 @@ pub fn Weaver.mend(edit self, edit web: Web, lost: [Strand]) {
 
 // A line is laid whole, so anything that's missing from one she has laid before is a repair.
 fn Weaver.skeleton_to_lay(self, web: Web) -> List<Thread> {
+  claim is_plan(result, web, @design)
+  claim owed_to_skeleton(result) == skeleton.missing(web, @design).sum(thread => thread.length)
+
   laid =
     @design.lines.size - @queue.count(thread => thread.repair == 0 and thread.kind.is_skeleton())
   skeleton.missing(web, @design).map(thread => {
@@ -125,6 +205,9 @@ fn Weaver.as_repair(self, threads: [Thread]) -> List<Thread> {
   threads.map(thread => Thread { ..thread, repair: @repairs })
 }
 
+// These need no stretch, since the frame and spokes are planned afresh from the design.
 fn threads_of(web: Web, strands: [Strand]) -> List<Thread> {
-  strands.map(strand => skeleton.thread_of(web, strand))
+  claim every thread in result { thread.stretch is none }
+
+  strands.map(strand => Thread { ..thread_of(web, strand), stretch: none })
 }

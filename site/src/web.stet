@@ -83,6 +83,13 @@ pub spec fn have_same_spots(knots: [Knot], before: [Knot]) -> Bool {
   knots.size == before.size and every k in 0..knots.size { knots[k].spot == before[k].spot }
 }
 
+// Each knot is where it was, and has something to hold it if it had before.
+pub spec fn still_hold(knots: [Knot], before: [Knot]) -> Bool {
+  knots.size >= before.size and every k in 0..before.size {
+    knots[k].spot == before[k].spot and if before[k].is_held() { knots[k].is_held() }
+  }
+}
+
 // Every strand is attached at both ends to a twig or another strand. This says so without the
 // counts or the helpers that the code relies on.
 pub proof fn both_ends_are_attached(web: Web, index: Size, end: Size) {
@@ -121,7 +128,7 @@ pub fn Web.lay(edit self, strand: Strand) -> Bool {
   claim result == (has_holds and strand.length <= old @reserve)
   claim if result { @strands == old @strands + [strand] } else { identical(self, old self) }
   claim if result { @reserve == old @reserve - strand.length }
-  claim @supply == old @supply and @torn == old @torn and have_same_spots(@knots, old @knots)
+  claim @supply == old @supply and @torn == old @torn and still_hold(@knots, old @knots)
 
   if strand.from == strand.to or not @holds(strand.from) or not @holds(strand.to) { return false }
   if strand.length > @reserve { return false }
@@ -135,7 +142,7 @@ pub fn Web.lay(edit self, strand: Strand) -> Bool {
 pub fn Web.split(edit self, index: Size, knot: Size, first_part: Length) {
   require index < @strands.size and first_part < @strands[index].length
   require knot < @knots.size and @knots[knot].ties == 0
-  claim @holds(knot) and have_same_spots(@knots, old @knots)
+  claim @holds(knot) and still_hold(@knots, old @knots)
   spec divided = (old @strands)[index]
   claim @strands.has(divided.up_to(knot, first_part))
     and @strands.has(divided.beyond(knot, first_part))
@@ -166,7 +173,7 @@ pub fn Strand.beyond(self, knot: Size, first_part: Length) -> Strand {
 pub fn Web.tear(edit self, index: Size) -> List<Strand> {
   require index < @strands.size
   claim @supply == old @supply and @reserve == old @reserve
-  claim @torn == old @torn + silk_in(result)
+  claim @torn == old @torn + silk_in(result) and have_same_spots(@knots, old @knots)
   claim result.first() == (old @strands)[index]
 
   // Every strand either stays as it was or is returned, and no sound one is taken.
@@ -203,6 +210,9 @@ pub fn Web.eat(edit self, index: Size) -> Bool {
   }
 
   claim if not result { identical(self, old self) }
+  claim every strand in @strands { (old @strands).has(strand) }
+  claim every strand in old @strands { strand == (old @strands)[index] or @strands.has(strand) }
+  claim still_hold(@knots, old @knots)
 
   if @knots[@strands[index].from].ties == 2 or @knots[@strands[index].to].ties == 2 { return false }
   eaten = detach(edit @strands, edit @knots, index)
