@@ -24,6 +24,15 @@ pub type Errand =
   | spinning(Strand)
   | casting(strand: Strand, progress: F32)
 
+spec fn Errand.is_past_skeleton(self) -> Bool {
+  match self {
+    :resting | :hunting(_) => true
+    :startled(_) => false
+    :going_to(strand) | :spinning(strand) | :casting(strand, _) =>
+      strand.kind is not :frame | :spoke
+  }
+}
+
 // `lost` has the strands that were torn since she last took stock.
 pub type Orb {
   pub readonly web: Web,
@@ -36,10 +45,34 @@ pub type Orb {
   // Silk is only ever tied to an anchor that her design has.
   claim @web.anchors == @weaver.design.anchors.size
   claim skeleton.follows(@web, @weaver.design)
+  // Unless she's short of silk for them, the frame and spokes are whole whenever she rests or spins
+  // any other silk. Only a tear can leave her short.
+  claim if @errand.is_past_skeleton() and not @weaver.is_short {
+    skeleton.is_whole(@web, @weaver.design)
+  }
+  claim if @web.torn == 0 { not @weaver.is_short and @lost.is_empty() }
+  // She takes stock of every tear before she does anything else.
+  claim @lost.is_empty() or @errand is :startled(_)
+  claim if @lost.is_empty() and not @weaver.is_short { @weaver.is_on_course(@web) }
+
+// A web keeps the supply and the design that it began with.
+pub spec fn Orb.is_same_web(self, before: Orb) -> Bool {
+  @web.supply == before.web.supply and identical(@weaver.design, before.weaver.design)
+}
 
 pub fn Orb.new(design: Design, supply: Silk, spider_at: Vec2) -> Orb {
+  proved require design.lines.sum(line => line.length) <= supply
+  claim result.web.supply == supply and identical(result.weaver.design, design)
+
   web = Web(supply, design.anchors.size)
-  var orb = Orb { web, weaver: Weaver(design, web), sway: Sway(), spider: Spider(spider_at) }
+  var orb = Orb {
+    web,
+    weaver: Weaver(design, web),
+    sway: Sway(),
+    spider: Spider(spider_at),
+    errand: :startled(0),
+  }
+
   orb.choose_errand()
   orb
 }
@@ -51,6 +84,8 @@ pub fn Orb.step(edit self, seconds: F32, time: F32) {
 
 // Moves the spider on, and leaves the silk still.
 pub fn Orb.work(edit self, seconds: F32, time: F32) {
+  claim @is_same_web(old self) and @web.torn == old @web.torn
+
   if @errand is :hunting(knot) and @spider.has_arrived() {
     return @spider.feed(@sway.at(knot), seconds)
   }
@@ -89,6 +124,9 @@ fn Orb.speed(self) -> F32 {
 }
 
 fn Orb.choose_errand(edit self) {
+  proved require @lost.is_empty()
+  claim @is_same_web(old self) and @web.torn == old @web.torn
+
   next = @weaver.next(edit @web)
   @sway.follow(@web, @weaver.design)
   if next is some(strand) {
@@ -103,6 +141,8 @@ fn Orb.choose_errand(edit self) {
 // She steps straight from one spoke to the next, but carries a long line around by the silk that's
 // already there.
 fn Orb.start_spinning(edit self, strand: Strand) {
+  proved require @errand is :going_to(next) and next == strand
+
   @errand = :spinning(strand)
   if not strand.kind.is_skeleton() or strand.length < 250 {
     @spider.reach_for(strand.to)
@@ -126,6 +166,8 @@ pub fn Orb.dragline(self) -> (Vec2, Vec2)? {
 
 // Tears the silk within `radius` of a place, and returns what came away.
 pub fn Orb.tear(edit self, at: Vec2, radius: F32) -> List<Wisp> {
+  claim @is_same_web(old self) and @web.reserve == old @web.reserve
+
   lost = tearing.rip(edit @web, strand => @sway.distance_to(strand, at) < radius)
   if lost.is_empty() { return [] }
 

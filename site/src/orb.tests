@@ -36,3 +36,30 @@ test "the silk can be torn from under her again and again, at any stage of the w
     expect orb.web.strands.all(strand => orb.sway.at(strand.from).length() < 200)
   }
 }
+
+test "a spoke is still mended if the scaffold that she meant to tie it to is torn away" {
+  var orb = Orb(square_design(), 200_000, Vec2.zero())
+  while silk_of(orb.web, :spiral) == 0 { orb.work(1.0 / 60.0, 0) }
+
+  // Cutting a spoke on both sides of the scaffold leaves a knot that only the scaffold holds.
+  scaffold = orb.web.strands
+    .filter(strand => strand.kind == :scaffold)
+    .sorted_by(strand => strand.length)[62]
+  for strand in orb.web.strands.filter(
+    strand => strand.kind == :spoke and strand.ends_at(scaffold.to)
+  ) {
+    snip(edit orb, strand)
+  }
+
+  while orb.errand is :startled(_) { orb.work(1.0 / 60.0, 0) }
+  snip(edit orb, scaffold)
+  expect not orb.web.holds(scaffold.to) and orb.lost.all(strand => strand.kind == :scaffold)
+
+  while orb.errand is not :resting { orb.work(1.0 / 60.0, 0) }
+  expect silk_of(orb.web, :frame) + silk_of(orb.web, :spoke) == square_design().cost()
+  expect not orb.weaver.has_run_out and orb.weaver.repairs == 1
+}
+
+fn snip(edit orb: Orb, strand: Strand) {
+  _ = orb.tear(orb.sway.at(strand.from).mix(orb.sway.at(strand.to), 0.5), 0.5)
+}

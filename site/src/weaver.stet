@@ -147,14 +147,15 @@ fn eat_scaffold(edit web: Web, design: Design, starts_at: fn(Spot) -> Bool) {
 pub fn Weaver.mend(edit self, edit web: Web, lost: [Strand]) {
   proved require follows(web, @design)
   claim follows(web, @design) and keeps(web, old web) and identical(@design, old @design)
-  claim if lost.all(strand => strand.kind == :scaffold) {
+  claim if lost.is_empty() {
     identical(self, old self) and identical(web, old web)
   } else {
     @is_short == (skeleton.missing(old web, @design).sum(thread => thread.length) > web.reserve)
       and (@is_short or @is_on_course(web))
   }
 
-  if lost.all(strand => strand.kind == :scaffold) { return }
+  if lost.is_empty() { return }
+  if lost.all(strand => strand.kind == :scaffold) { return @replan_skeleton(web) }
 
   @repairs += 1
   holes = threads_of(web, lost) + @queue.filter(thread => thread.repair > 0)
@@ -186,6 +187,18 @@ pub fn Weaver.mend(edit self, edit web: Web, lost: [Strand]) {
   if cost_of(@winding.rest(@design, @spacing)) > budget.spare(web.reserve, cost_of(@queue)) {
     @spacing = @winding.spacing_for(@design, budget.for_spiral(web.reserve, cost_of(@queue)))
   }
+}
+
+// A torn scaffold isn't mended, but it may have held a knot that she meant to tie a spoke to.
+fn Weaver.replan_skeleton(edit self, web: Web) {
+  claim identical(@design, old @design) and (@is_short or @is_on_course(web))
+  claim @is_short == (skeleton.missing(web, @design).sum(thread => thread.length) > web.reserve)
+
+  lines = @skeleton_to_lay(web)
+  others = @queue.filter(thread => not thread.kind.is_skeleton())
+  proof skeleton.other_silk_can_follow(lines, others, web, @design)
+  @queue = lines + others
+  @is_short = proof_only(owed_to_skeleton(@queue) > web.reserve)
 }
 
 // A line is laid whole, so anything that's missing from one she has laid before is a repair.

@@ -102,7 +102,7 @@ pub proof fn both_ends_are_attached(web: Web, index: Size, end: Size) {
 }
 
 pub fn Web.new(supply: Silk, anchors: Size) -> Web {
-  claim result.anchors == anchors
+  claim result.anchors == anchors and result.torn == 0
   claim result.supply == supply and result.reserve == supply and result.strands.is_empty()
 
   Web { anchors, supply, reserve: supply }
