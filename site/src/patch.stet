@@ -13,6 +13,11 @@ data Rung { spoke: Int, radius: Int, next_radius: Int, is_lost: Bool }
 // The finest patch that the allowance pays for, or else the coarsest. It fits between the sticky
 // threads that are still `standing`.
 pub fn plan(design: Design, lost: [Thread], standing: [Thread], allowance: Silk) -> List<Thread> {
+  // The patch is the one that the budget chose for this allowance, and costs what it was told.
+  claim any budget.closest_affordable(costs, allowed) returned chosen {
+    allowed == allowance and costs.get(chosen) == result.sum(thread => thread.length)
+  }
+
   claim every thread in result { thread.is_crosswise(:spiral) }
 
   rungs = lost.map(thread => rung_of(design, thread, true))

@@ -27,9 +27,23 @@ pub spec fn Weaver.is_on_course(self, web: Web) -> Bool {
   is_plan(@queue, web, @design) and owed_to_skeleton(@queue) <= web.reserve
 }
 
+spec fn silk_for(threads: [Thread]) -> Int { threads.sum(thread => thread.length) }
+
 pub fn Weaver.new(take design: Design, web: Web) -> Weaver {
   claim identical(result.design, old design) and not result.is_short
   claim if result.design.lines.sum(line => line.length) <= web.reserve { result.is_on_course(web) }
+
+  // The spiral is allowed three quarters of what the frame, the spokes and the hub leave.
+  claim every Winding.spacing_for(_, _, allowance) returned spacing {
+    identical(result.spacing, spacing)
+      and allowance
+        == max(
+          web.reserve
+            - silk_for(skeleton.missing(web, old design))
+            - silk_for(spiral.hub_mesh(old design)),
+          0,
+        ) * 3 / 4
+  }
 
   var queue = skeleton.missing(web, design) + spiral.hub_mesh(design)
   winding = Winding(design)
@@ -154,6 +168,15 @@ pub fn Weaver.mend(edit self, edit web: Web, lost: [Strand]) {
       and (@is_short or @is_on_course(web))
   }
 
+  // The patch and the spiral are only allowed a share of what her other threads leave.
+  claim every patch.plan(_, _, _, allowance) returned darning {
+    allowance == max(web.reserve - (silk_for(@queue) - silk_for(darning)), 0) / 2
+  }
+
+  claim every Winding.spacing_for(_, _, allowance) returned spacing {
+    identical(@spacing, spacing) and allowance == max(web.reserve - silk_for(@queue), 0) * 3 / 4
+  }
+
   if lost.is_empty() { return }
   if lost.all(strand => strand.kind == :scaffold) { return @replan_skeleton(web) }
 
@@ -166,7 +189,7 @@ pub fn Weaver.mend(edit self, edit web: Web, lost: [Strand]) {
   var last = @queue.filter(thread => thread.repair == 0 and not thread.kind.is_skeleton())
 
   // When silk is very short, she does without a scaffold.
-  if cost_of(first + last) * 2 > web.reserve {
+  if (cost_of(first) + cost_of(last)) * 2 > web.reserve {
     last.retain(thread => thread.kind != :scaffold)
     eat_scaffold(edit web, @design, _ => true)
   }
@@ -175,7 +198,7 @@ pub fn Weaver.mend(edit self, edit web: Web, lost: [Strand]) {
     @design,
     holes.filter(thread => thread.kind == :spiral),
     threads_of(web, web.strands.filter(strand => strand.kind == :spiral)),
-    budget.for_patch(web.reserve, cost_of(first + last)),
+    budget.for_patch(web.reserve, cost_of(first) + cost_of(last)),
   )
 
   stitches = @as_repair(darning)
@@ -215,6 +238,8 @@ fn Weaver.skeleton_to_lay(self, web: Web) -> List<Thread> {
 }
 
 fn Weaver.as_repair(self, threads: [Thread]) -> List<Thread> {
+  claim silk_for(result) == silk_for(threads)
+
   threads.map(thread => Thread { ..thread, repair: @repairs })
 }
 

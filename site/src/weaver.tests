@@ -1,3 +1,5 @@
+import math { tau }
+import shading { direction }
 import ./anchors
 import ./geometry { distance }
 import ./helpers { scribbles, silk_of, square_design, stages, weave, window }
@@ -38,4 +40,20 @@ test "among any twigs, the web is finished with silk to spare, and is charged it
       expect (to_silk(span) - strand.length).abs() <= 1
     }
   }
+}
+
+test "the widest frame on the least silk gets its frame and spokes, though the spiral stops short" {
+  hexagon = List.filled_by(6, k => direction(F32(k) * tau / 6) * 300)
+  design = Design.fitted(hexagon, 80_000, 1) else panic("too little silk")
+  var web = Web(80_000, 6)
+  var weaver = Weaver(design, web)
+  expect stages(edit weaver, edit web) == [:frame, :spoke, :hub, :spiral]
+  expect silk_of(web, :frame) + silk_of(web, :spoke) == design.cost()
+  expect weaver.spacing > 59 and weaver.has_run_out
+}
+
+test "a supply that only just covers the frame and spokes all goes to them" {
+  var web = Web(square_design().cost(), 4)
+  var weaver = Weaver(square_design(), web)
+  expect stages(edit weaver, edit web) == [:frame, :spoke] and web.reserve == 0
 }
