@@ -26,6 +26,8 @@ pub fn Gap.drawn(stroke: [Vec2]) -> Gap? {
 
 // The anchors, clockwise, for the gap that was asked for, or else for the roomiest one in view.
 pub fn find(twigs: [Twig], view: Camera2d, gap: Gap?) -> List<Vec2>? {
+  claim if result is some(frame) { are_on(frame, twigs) }
+
   holds = twigs.flat_map(twig => twig.joints.filter(joint => is_in_view(joint, view)))
   var reach = min(gap?.radius else usual_reach, longest_reach)
   loop {
@@ -40,12 +42,29 @@ pub fn find(twigs: [Twig], view: Camera2d, gap: Gap?) -> List<Vec2>? {
   }
 }
 
+// Whether each anchor is at a joint of one of the twigs.
+pub spec fn are_on(anchors: [Vec2], twigs: [Twig]) -> Bool {
+  every anchor in anchors {
+    any twig in twigs { twig.joints.has(anchor) }
+  }
+}
+
+spec fn are_among(points: [Vec2], holds: [Vec2]) -> Bool {
+  every point in points {
+    any hold in holds { identical(hold, point) }
+  }
+}
+
 fn is_in_view(point: Vec2, view: Camera2d) -> Bool {
+  claim if result { not point.x.is_nan() and not point.y.is_nan() }
+
   uv = (point - view.top_left) / view.size
   0 < uv.x < 1 and 0.03 < uv.y < 0.95
 }
 
 fn roomiest(holds: [Vec2], view: Camera2d, reach: F32) -> List<Vec2>? {
+  claim if result is some(frame) { are_among(frame, holds) }
+
   var frames = List<List<Vec2>>()
   for column in 1..12 {
     for row in 1..8 {
@@ -66,6 +85,8 @@ fn appeal(frame: [Vec2]) -> F32 {
 
 // Starts from the largest triangle, and adds corners for as long as they add much room.
 fn around(holds: [Vec2], center: Vec2, reach: F32) -> List<Vec2>? {
+  claim if result is some(frame) { are_among(frame, holds) }
+
   ring = Ring.seen_from(center, holds, reach)
   var chosen = try ring.largest_triangle()
   while chosen.size < most_anchors and ring.widened(chosen) is some(wider) {
@@ -80,6 +101,8 @@ fn around(holds: [Vec2], center: Vec2, reach: F32) -> List<Vec2>? {
 type Ring { points: List<Vec2>, can_span: List<List<Bool>> }
 
 fn Ring.seen_from(center: Vec2, holds: [Vec2], reach: F32) -> Ring {
+  claim are_among(result.points, holds)
+
   var nearest: List<Vec2?> = List.filled(directions, none)
   for hold in holds {
     away = distance(hold, center)

@@ -65,6 +65,7 @@ pub fn cost_of(threads: [Thread]) -> Silk { threads.sum(thread => thread.length)
 // Returns none if the supply wouldn't cover even the frame and the fewest spokes.
 pub fn Design.fitted(anchors: [Vec2], supply: Silk, seed: Int) -> Design? {
   claim if result is some(design) { design.lines.sum(line => line.length) <= supply }
+  claim if result is some(design) { identical(design.anchors[..], anchors) }
   claim if result is some(design) { 10 <= design.spokes.size <= 31 }
   claim if result is some(design) and design.spokes.size < 31 {
     design.lines.sum(line => line.length) > supply * 3 / 4

@@ -40,6 +40,10 @@ pub data Report {
 }
 
 pub fn Report.of(world: World) -> Report {
+  claim result.shares.sum(share => share.centimeters) == result.supply_centimeters
+  claim result.supply_centimeters == (world.supply + 50) / 100
+  claim if world.orb is some(orb) { result.shares == shares_of(orb.web) }
+
   supply_centimeters = to_centimeters(world.supply)
   orb = world.orb else {
     activity: Activity = if world.gap is none { :wanting_twigs } else { :wanting_anchors }

@@ -47,6 +47,10 @@ pub type World {
   visits: Int = 0,
   quiet_seconds: F32 = 0,
 }
+  // Whatever the naturalist does, each of the web's anchors is on a twig that's still there.
+  claim if @orb is some(orb) { anchors.are_on(orb.weaver.design.anchors, @twigs) }
+  // The web's supply is the one that the naturalist chose.
+  claim if @orb is some(orb) { orb.web.supply == @supply }
 
 pub fn World.new(scene: Scene, supply: Silk, aspect: F32) -> World {
   var world = World { view: view_for(aspect), twigs: scene.twigs(), supply }
@@ -107,10 +111,19 @@ pub fn World.spider(self) -> Spider {
 
 // Lets the old web blow away, and begins another with a whole supply of its own.
 fn World.start_web(edit self) {
+  spider_at = @take_web_down()
+  @begin_web(spider_at)
+}
+
+// Returns where that leaves the spider.
+fn World.take_web_down(edit self) -> Vec2 {
   spider_at = @spider().at
   if @orb.take() is some(old_orb) { @litter.add(old_orb.wisps_of(old_orb.web.strands)) }
   for edit insect in @insects { insect.release() }
+  spider_at
+}
 
+fn World.begin_web(edit self, spider_at: Vec2) {
   @webs_begun += 1
   frame = anchors.find(@twigs, @view, @gap) else return
   design = Design.fitted(frame, @supply, @webs_begun) else return
@@ -129,12 +142,14 @@ pub fn World.handle(edit self, input: Input) {
     :release => @finish_stroke()
     :cancel => @stroke = []
     :choose(scene) => {
+      spider_at = @take_web_down()
       (@twigs, @gap) = (scene.twigs(), none)
-      @start_web()
+      @begin_web(spider_at)
     }
     :start_over(supply) => {
+      spider_at = @take_web_down()
       @supply = supply
-      @start_web()
+      @begin_web(spider_at)
     }
   }
 }
@@ -200,7 +215,13 @@ fn World.tear(edit self, at: Vec2) {
 fn World.prune(edit self, at: Vec2) {
   index =
     @twigs.find_last_where(twig => twig.joints.any(joint => distance(joint, at) < 6)) else return
-  pruned = @twigs.remove(index)
-  frame = @orb?.weaver.design.anchors else return @start_web()
-  if frame.any(anchor => pruned.joints.has(anchor)) { @start_web() }
+  if @orb is some(orb)
+      and not orb.weaver.design.anchors.any(anchor => @twigs[index].joints.has(anchor)) {
+    _ = @twigs.remove(index)
+    return
+  }
+
+  spider_at = @take_web_down()
+  _ = @twigs.remove(index)
+  @begin_web(spider_at)
 }
