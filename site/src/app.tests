@@ -53,6 +53,12 @@ test "the notebook accounts for the whole supply, and less silk widens the rows"
   expect sitting.text(".total") == "Supply 20.00 m"
   expect sitting.centimeters(".ledger > :not(.total)") == 2000
   expect (sitting.centimeters(".silk-reserve") * 100 - sitting.orb().web.reserve).abs() <= 50
+  for share in Report.of(sitting.twin).shares {
+    expect sitting.text(".silk-{share.use.name} dt") == share.use.label
+    expect sitting.centimeters(".silk-{share.use.name}") == share.centimeters
+  }
+
+  expect sitting.tab.attribute("Silk", "min") == "8" and sitting.tab.attribute("Silk", "max") == "30"
   expect sitting.text(".tally li") == "Rows 3.8 mm apart | 8 turnbacks | 0 tears"
 
   sitting.tab.type("Silk", "9")
@@ -159,8 +165,10 @@ test "tools are chosen by click or key, hurrying speeds her up, and a lost GPU l
   sitting = Sitting()
   sitting.tab.click("Prune")
   expect sitting.text(".hint") == "Drag across a twig or a wire to take it away."
-  sitting.tab.press("2")
-  expect sitting.text("[aria-pressed=true]") == "Wire"
+  for k, label in ["Twig", "Wire", "Gap", "Tear", "Prune"] {
+    sitting.tab.press("{k + 1}")
+    expect sitting.text("[aria-pressed=true]") == label
+  }
 
   // She has nearly half a minute's work left.
   sitting.tab.click("Hurry")

@@ -1,4 +1,7 @@
+import random
 import shading { vec2 }
+import ./design { cost_of, to_silk }
+import ./spiral
 import ./geometry { distance }
 import ./helpers { finished_orb, run_orb, silk_of, square_design }
 
@@ -62,4 +65,27 @@ test "a spoke is still mended if the scaffold that she meant to tie it to is tor
 
 fn snip(edit orb: Orb, strand: Strand) {
   _ = orb.tear(orb.sway.at(strand.from).mix(orb.sway.at(strand.to), 0.5), 0.5)
+}
+
+test "through any small tears, each strand is charged its span, and she finishes" (seed: Int) {
+  set_time_limit(120s)
+  design = square_design()
+  var rng = random.new(seed), orb = Orb(design, 300_000, Vec2.zero())
+  for _ in 0..rng.below(60 * 60) { orb.work(1.0 / 60.0, 0) }
+
+  // The tears come close together, near where she is, so that each upsets the last one's repair.
+  for _ in 0..12 {
+    for _ in 0..rng.below(90) { orb.work(1.0 / 60.0, 0) }
+    nearby = orb.web.strands.sorted_by(strand => orb.sway.distance_to(strand, orb.spider.at))
+    if nearby.get(rng.below(8)) is some(strand) { snip(edit orb, strand) }
+  }
+
+  while orb.errand is not :resting { orb.work(1, 0) }
+  expect not orb.weaver.has_run_out and silk_of(orb.web, :spiral) > 0
+  expect silk_of(orb.web, :frame) + silk_of(orb.web, :spoke) == design.cost()
+  expect silk_of(orb.web, :hub) == cost_of(spiral.hub_mesh(design))
+  for strand in orb.web.strands {
+    ends = [strand.from, strand.to].map(end => design.place(orb.web.knots[end].spot))
+    expect (to_silk(distance(ends[0], ends[1])) - strand.length).abs() <= 1
+  }
 }
