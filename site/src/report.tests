@@ -1,3 +1,5 @@
+import shading { vec2 }
+
 test "the figures add up to the supply, even where each alone would round the same way" {
   var web = Web(1000, 2)
   for anchor in 0..2 { _ = web.knot_at(:twig(anchor)) }
@@ -40,4 +42,19 @@ test "the notebook follows her through each stage of a web" {
   }
 
   expect activities == [:framing, :laying_spokes, :meshing, :scaffolding, :winding, :waiting]
+}
+
+test "the notebook counts a tear, and says for a while that she's spent before she starts again" {
+  var world = World(:fork, 80_000, 1.6)
+  while Report.of(world).activity != :waiting { world.skip(3) }
+  world.handle(:press(:tear, vec2(0, 0)))
+  for row in 0..=40 { world.handle(:move(vec2(F32(row % 2), F32(row) / 40))) }
+  world.handle(:release)
+  expect Report.of(world).activity == :startled
+
+  while Report.of(world).activity is :startled | :patching { world.step() }
+  for _ in 0..20 * 60 { world.step() }
+  expect Report.of(world).activity == :spent and Report.of(world).repairs == 1
+  for _ in 0..6 * 60 { world.step() }
+  expect Report.of(world).activity == :framing and Report.of(world).repairs == 0
 }

@@ -2,7 +2,10 @@ import random
 import shading { Vec2, vec2 }
 import ./geometry { depth_inside, distance_to_segment }
 import ./helpers { silk_of, square_design, stages, weave }
+import ./design { cost_of }
+import ./patch { plan }
 import ./route
+import ./skeleton { thread_of }
 import ./weaver { Weaver }
 
 type Loom { web: Web, weaver: Weaver }
@@ -84,6 +87,28 @@ test "a patch gets half of what's spare, once the spokes and her next thread are
   enough = spokes + interrupted.length + finest * 2
   expect loom.patch_for(lost, enough) == finest
   expect 0 < loom.patch_for(lost, enough - 1) < finest
+}
+
+test "patches grow coarser by degrees, and all but the coarsest fit half of what's spare" {
+  var loom = woven(200_000)
+  lost = loom.rip(vec2(0, 45), 38)
+  spokes = lost.filter(strand => strand.kind == :spoke).sum(strand => strand.length)
+  finest = loom.patch_for(lost, loom.web.reserve)
+  var finer = finest
+  for percent in [90, 60, 45, 33] {
+    allowance = finest * percent / 100
+    patch = loom.patch_for(lost, spokes + allowance * 2)
+    expect allowance / 2 < patch <= allowance and patch < finer
+    finer = patch
+  }
+
+  // However little is allowed, a hole still gets the coarsest patch if the reserve covers that.
+  rows = [lost, loom.web.strands].map(strands => {
+    strands.filter(strand => strand.kind == :spiral).map(strand => thread_of(loom.web, strand))
+  })
+
+  coarsest = cost_of(plan(loom.weaver.design, rows[0], rows[1], 0))
+  expect loom.patch_for(lost, spokes + coarsest) == coarsest > 0
 }
 
 // The silk that she would darn a hole with, if she had this reserve.

@@ -91,6 +91,13 @@ test "a new supply or a new scene begins a whole new web, and a new scene forget
   expect world.orb?.web.reserve == 90_000
 }
 
+test "a fly goes free when its web is taken down" {
+  var world = World(:fork, 200_000, 1.6)
+  while not world.insects.any(insect => insect.fate is :stuck(..)) { world.skip(2) }
+  world.handle(:choose(:empty))
+  expect world.insects.map(insect => insect.fate) == [:leaving]
+}
+
 test "a tap pokes a hole, and a canceled stroke does nothing" {
   var world = between_two_twigs()
   for input in [Input.press(:twig, vec2(0.2, 0.5)), :move(vec2(0.8, 0.5)), :cancel, :release] {
