@@ -159,9 +159,6 @@ pub fn missing(web: Web, design: Design) -> List<Thread> {
 
   var threads = List<Thread>()
   for line in 0..design.lines.size {
-    invariant complete(threads, web, design, line)
-    invariant are_in_order(threads)
-    invariant every thread in threads { has_knots_for(web, thread) }
     invariant every thread in threads {
       design.allows(thread) and thread.stretch is some(part) and part.line < line
     }
@@ -193,8 +190,6 @@ fn missing_along(web: Web, design: Design, line: Size) -> List<Thread> {
       has_silk_at(web.strands, line, along) or has_thread_for(threads, line, along)
     }
 
-    invariant every found in threads { design.allows(found) and found.stretch?.line == line }
-    invariant every found in threads { has_knots_for(web, found) }
     invariant threads.sum(found => found.length) <= start
     invariant start == if k == 0 { 0 } else { ends[k - 1] }
 

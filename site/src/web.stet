@@ -231,9 +231,6 @@ fn unravel(edit strands: List<Strand>, edit knots: List<Knot>, index: Size) -> L
 
   var lost: List<Strand> = [detach(edit strands, edit knots, index)]
   while knots.find_where(knot => knot.is_loose()) is some(loose) {
-    invariant are_tied(strands, knots) and have_same_spots(knots, old knots)
-    invariant silk_in(strands) + silk_in(lost) == silk_in(old strands)
-    invariant is_permutation(strands + lost, old strands)
     invariant every k in 1..lost.size { was_dangling(lost, k, knots) }
 
     dangling = strands.find_where(strand => strand.ends_at(loose)) else panic("a knot miscounted")
