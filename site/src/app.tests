@@ -58,7 +58,8 @@ test "the notebook accounts for the whole supply, and less silk widens the rows"
     expect sitting.centimeters(".silk-{share.use.name}") == share.centimeters
   }
 
-  expect sitting.tab.attribute("Silk", "min") == "8" and sitting.tab.attribute("Silk", "max") == "30"
+  expect sitting.tab.attribute("Silk", "min") == "8"
+    and sitting.tab.attribute("Silk", "max") == "30"
   expect sitting.text(".tally li") == "Rows 3.8 mm apart | 8 turnbacks | 0 tears"
 
   sitting.tab.type("Silk", "9")

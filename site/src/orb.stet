@@ -24,6 +24,7 @@ pub type Errand =
   | spinning(Strand)
   | casting(strand: Strand, progress: F32)
 
+// Whether she has left the frame and spokes behind, for other silk or to rest.
 spec fn Errand.is_past_skeleton(self) -> Bool {
   match self {
     :resting | :hunting(_) => true
@@ -64,6 +65,7 @@ pub fn Orb.new(design: Design, supply: Silk, spider_at: Vec2) -> Orb {
   proved require design.lines.sum(line => line.length) <= supply
   claim result.web.supply == supply and identical(result.weaver.design, design)
 
+  // She can't begin at rest, since that would say that the frame and spokes are whole.
   web = Web(supply, design.anchors.size)
   var orb = Orb {
     web,

@@ -59,6 +59,7 @@ pub spec fn reaches(web: Web, design: Design, spot: Spot) -> Bool {
 // ## Tying on
 
 // The knot at a spot, made ready to take a strand. It's none if no twig or silk passes there.
+// Only the claims need the design.
 pub fn tie_at(edit web: Web, design: Design, spot: Spot) -> Size? {
   claim if result is some(knot) { web.holds(knot) and web.knots[knot].spot == spot }
   claim keeps(web, old web) and web.reserve == old web.reserve

@@ -76,6 +76,7 @@ pub fn Winding.is_nearly_done(self, spacing: F32) -> Bool { @least_room() < spac
 
 // The closest spacing at which the allowance pays for the rest of the spiral.
 pub fn Winding.spacing_for(self, design: Design, allowance: Silk) -> F32 {
+  // No closer spacing is paid for, and this one is, unless it's the widest.
   claim any k in 0..spacings.size {
     identical(result, spacings[k])
       and (every closer in 0..k { cost_of(@rest(design, spacings[closer])) > allowance })

@@ -30,9 +30,7 @@ fn drop_scraps(edit web: Web) -> List<Strand> {
 }
 
 fn tear_each(edit web: Web, is_hit: fn(Strand) -> Bool) -> List<Strand> {
-  claim is_permutation(web.strands + result, old web.strands)
-  claim web.supply == old web.supply and web.reserve == old web.reserve
-  claim every strand in web.strands { (old web.strands).has(strand) }
+  claim has_only_lost(web, old web, result)
   claim result.is_empty() == not (old web.strands).any(is_hit)
   claim if result.is_empty() { identical(web, old web) }
 

@@ -115,7 +115,8 @@ fn World.start_web(edit self) {
   @begin_web(spider_at)
 }
 
-// Returns where that leaves the spider.
+// This comes before any change to the twigs or the supply that the web relies on. It returns where
+// the spider was.
 fn World.take_web_down(edit self) -> Vec2 {
   spider_at = @spider().at
   if @orb.take() is some(old_orb) { @litter.add(old_orb.wisps_of(old_orb.web.strands)) }
@@ -215,8 +216,7 @@ fn World.tear(edit self, at: Vec2) {
 fn World.prune(edit self, at: Vec2) {
   index =
     @twigs.find_last_where(twig => twig.joints.any(joint => distance(joint, at) < 6)) else return
-  if @orb is some(orb)
-      and not orb.weaver.design.anchors.any(anchor => @twigs[index].joints.has(anchor)) {
+  if @orb is some(orb) and not hangs_from(orb, @twigs[index]) {
     _ = @twigs.remove(index)
     return
   }
@@ -224,4 +224,8 @@ fn World.prune(edit self, at: Vec2) {
   spider_at = @take_web_down()
   _ = @twigs.remove(index)
   @begin_web(spider_at)
+}
+
+fn hangs_from(orb: Orb, twig: Twig) -> Bool {
+  orb.weaver.design.anchors.any(anchor => twig.joints.has(anchor))
 }
