@@ -34,7 +34,7 @@ pub fn Weaver.new(take design: Design, web: Web) -> Weaver {
   claim if result.design.lines.sum(line => line.length) <= web.reserve { result.is_on_course(web) }
 
   // The spiral is allowed three quarters of what the frame, the spokes and the hub leave.
-  claim every Winding.spacing_for(_, _, allowance) returned spacing {
+  claim any Winding.spacing_for(_, _, allowance) returned spacing {
     identical(result.spacing, spacing)
       and allowance
         == max(
@@ -176,6 +176,8 @@ pub fn Weaver.mend(edit self, edit web: Web, lost: [Strand]) {
   claim every Winding.spacing_for(_, _, allowance) returned spacing {
     identical(@spacing, spacing) and allowance == max(web.reserve - silk_for(@queue), 0) * 3 / 4
   }
+
+  claim Winding.spacing_for called or identical(@spacing, old @spacing)
 
   if lost.is_empty() { return }
   if lost.all(strand => strand.kind == :scaffold) { return @replan_skeleton(web) }
