@@ -66,3 +66,16 @@ pub fn finished_orb() -> Orb {
   run_orb(edit orb, 3)
   orb
 }
+
+// How many strands have no silk that leads from them to a twig.
+pub fn strands_adrift(web: Web) -> Int {
+  var hangs = web.knots.map(knot => knot.spot is :twig(_)), has_spread = true
+  while replace(edit has_spread, false) {
+    for strand in web.strands {
+      if hangs[strand.from] == hangs[strand.to] { continue }
+      (hangs[strand.from], hangs[strand.to], has_spread) = (true, true, true)
+    }
+  }
+
+  web.strands.count(strand => not hangs[strand.from])
+}

@@ -1,9 +1,10 @@
 import random
-import shading { vec2 }
+import shading { direction, mix, vec2 }
 import ./design { cost_of, to_silk }
 import ./spiral
 import ./geometry { distance }
-import ./helpers { finished_orb, run_orb, silk_of, square_design }
+import ./helpers { finished_orb, run_orb, silk_of, square_design, strands_adrift }
+import ./world { World }
 
 test "she casts the first line across the gap" {
   var orb = Orb(square_design(), 90_000, square_design().anchors[0])
@@ -88,4 +89,28 @@ test "through any small tears, each strand is charged its span, and she finishes
     ends = [strand.from, strand.to].map(end => design.place(orb.web.knots[end].spot))
     expect (to_silk(distance(ends[0], ends[1])) - strand.length).abs() <= 1
   }
+}
+
+// The hedge's web on 12 meters, when the scaffold is up and the spiral has just been begun.
+fn scaffolded_orb() -> Orb {
+  var orb = World(:hedge, 120_000, 1.6).orb else panic("no web")
+  while silk_of(orb.web, :spiral) == 0 { orb.work(0.05, 0) }
+  orb
+}
+
+// Drags a fingertip around the hub from the angle `start`, in steps of a tenth of a radian.
+fn swipe(edit orb: Orb, start: F32, steps: Int, inner: F32, outer: F32) {
+  for k in 0..steps {
+    radius = mix(inner, outer, F32(k) / F32(steps))
+    _ = orb.tear(orb.weaver.design.hub + direction(start + F32(k) / 10) * radius, 10)
+  }
+}
+
+test "she doesn't eat a scaffold that the middle of the web is hanging from" {
+  var orb = scaffolded_orb()
+  swipe(edit orb, 2.8, 54, 71, 96)
+  swipe(edit orb, 4, 55, 30, 39)
+  while orb.errand is :startled(_) { orb.work(0.05, 0) }
+  expect silk_of(orb.web, :hub) > 0
+  expect strands_adrift(orb.web) == 0
 }
