@@ -199,6 +199,13 @@ spec fn was_last_at(knot: Size, lost: [Strand], k: Int, knots: [Knot]) -> Bool {
     and every later in 0..lost.size { later <= k or not lost[later].ends_at(knot) }
 }
 
+// Whether these knots are a piece of the web that nothing holds up: none of them is on a twig, and
+// no strand leads out of them.
+spec fn is_adrift(piece: Set<Int>, strands: [Strand], knots: [Knot]) -> Bool {
+  (every k in 0..knots.size { not (piece.has(k) and knots[k].spot is :twig(_)) })
+    and every strand in strands { piece.has(strand.from) == piece.has(strand.to) }
+}
+
 // The spider eats a strand, which returns its silk to the reserve. She leaves one that another
 // strand hangs from.
 pub fn Web.eat(edit self, index: Size) -> Bool {
@@ -213,6 +220,11 @@ pub fn Web.eat(edit self, index: Size) -> Bool {
   claim every strand in @strands { (old @strands).has(strand) }
   claim every strand in old @strands { strand == (old @strands)[index] or @strands.has(strand) }
   claim still_hold(@knots, old @knots)
+
+  // Eating never cuts a piece of the web adrift.
+  claim every piece: Set<Int> {
+    if is_adrift(piece, @strands, @knots) { is_adrift(piece, old @strands, old @knots) }
+  }
 
   if @knots[@strands[index].from].ties == 2 or @knots[@strands[index].to].ties == 2 { return false }
   eaten = detach(edit @strands, edit @knots, index)
