@@ -25,7 +25,7 @@ pub spec fn has_only_lost(web: Web, before: Web, lost: [Strand]) -> Bool {
 fn drop_scraps(edit web: Web) -> List<Strand> {
   claim has_only_lost(web, old web, result)
 
-  hangs = hanging_knots(web)
+  hangs = web.hanging_knots()
   tear_each(edit web, strand => not hangs[strand.from])
 }
 
@@ -43,24 +43,4 @@ fn tear_each(edit web: Web, is_hit: fn(Strand) -> Bool) -> List<Strand> {
   }
 
   lost
-}
-
-// For each knot, whether silk leads from it to a twig.
-fn hanging_knots(web: Web) -> List<Bool> {
-  var neighbors = List.filled(web.knots.size, List<Int>())
-  for strand in web.strands {
-    neighbors[strand.from].push(strand.to)
-    neighbors[strand.to].push(strand.from)
-  }
-
-  var hangs = List.filled(web.knots.size, false), to_visit = List<Int>()
-  for k, knot in web.knots {
-    if knot.spot is :twig(_) { to_visit.push(k) }
-  }
-
-  while to_visit.pop() is some(knot) {
-    if not replace(edit hangs[knot], true) { to_visit.extend(neighbors[knot]) }
-  }
-
-  hangs
 }

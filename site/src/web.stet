@@ -207,7 +207,7 @@ spec fn is_adrift(piece: Set<Int>, strands: [Strand], knots: [Knot]) -> Bool {
 }
 
 // The spider eats a strand, which returns its silk to the reserve. She leaves one that another
-// strand hangs from.
+// strand, or a whole piece of the web, hangs from.
 pub fn Web.eat(edit self, index: Size) -> Bool {
   require index < @strands.size
   claim @supply == old @supply and @torn == old @torn
@@ -226,10 +226,61 @@ pub fn Web.eat(edit self, index: Size) -> Bool {
     if is_adrift(piece, @strands, @knots) { is_adrift(piece, old @strands, old @knots) }
   }
 
-  if @knots[@strands[index].from].ties == 2 or @knots[@strands[index].to].ties == 2 { return false }
+  (from, to) = (@strands[index].from, @strands[index].to)
+  if @knots[from].ties == 2 or @knots[to].ties == 2 { return false }
+
+  hangs = @hanging_knots(without: index)
+  if not hangs[from] or not hangs[to] { return false }
+
   eaten = detach(edit @strands, edit @knots, index)
   @reserve += eaten.length
   true
+}
+
+spec fn Web.holds_up(self, knot: Int, without: Size?) -> Bool {
+  strands = if without is some(k) and k < @strands.size {
+    @strands[..k] + @strands[k + 1..]
+  } else {
+    @strands
+  }
+
+  every piece: Set<Int> { not (piece.has(knot) and is_adrift(piece, strands, @knots)) }
+}
+
+// For each knot, whether silk leads from it to a twig, or would `without` one of the strands.
+pub fn Web.hanging_knots(self, without: Size? = none) -> List<Bool> {
+  claim every k, hangs in result {
+    if hangs { @holds_up(k, without) }
+  }
+
+  var neighbors = List.filled(@knots.size, List<Int>())
+  for index, strand in @strands {
+    invariant every k, others in neighbors {
+      every other in others { @holds_up(k, without) == @holds_up(other, without) }
+    }
+
+    if without == index { continue }
+    neighbors[strand.from].push(strand.to)
+    neighbors[strand.to].push(strand.from)
+  }
+
+  var hangs = List.filled(@knots.size, false), to_visit = List<Int>()
+  for k, knot in @knots {
+    invariant every next in to_visit { @holds_up(next, without) }
+
+    if knot.spot is :twig(_) { to_visit.push(k) }
+  }
+
+  while to_visit.pop() is some(knot) {
+    invariant every next in to_visit { @holds_up(next, without) }
+    invariant every k in 0..hangs.size {
+      if hangs[k] { @holds_up(k, without) }
+    }
+
+    if not replace(edit hangs[knot], true) { to_visit.extend(neighbors[knot]) }
+  }
+
+  hangs
 }
 
 fn unravel(edit strands: List<Strand>, edit knots: List<Knot>, index: Size) -> List<Strand> {
