@@ -1,5 +1,5 @@
 import math { tau }
-import shading { direction }
+import shading { direction, vec2 }
 import ./anchors
 import ./geometry { distance }
 import ./helpers { scribbles, silk_of, square_design, stages, weave, window }
@@ -56,4 +56,19 @@ test "a supply that only just covers the frame and spokes all goes to them" {
   var web = Web(square_design().cost(), 4)
   var weaver = Weaver(square_design(), web)
   expect stages(edit weaver, edit web) == [:frame, :spoke] and web.reserve == 0
+}
+
+test "in a large gap, 10 meters widens the spiral and leaves out no spoke" {
+  frame = [vec2(-240, -130), vec2(240, -130), vec2(270, 135), vec2(-270, 135)]
+  design = Design.fitted(frame, 100_000, 1) else panic("too little silk")
+  var web = Web(100_000, 4)
+  var weaver = Weaver(design, web)
+  weave(edit weaver, edit web)
+  expect design.spokes.size == 31
+  expect not weaver.has_run_out and silk_of(web, :spiral) > 0
+}
+
+test "a frame is refused if the supply wouldn't finish even the widest spiral in it" {
+  hexagon = List.filled_by(6, k => direction(F32(k) * tau / 6) * 300)
+  expect Design.fitted(hexagon, 80_000, 1)?.spokes.size is none
 }
