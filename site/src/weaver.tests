@@ -1,4 +1,5 @@
 import math { tau }
+import random
 import shading { direction, vec2 }
 import ./anchors
 import ./geometry { distance }
@@ -71,4 +72,23 @@ test "in a large gap, 10 meters widens the spiral and leaves out no spoke" {
 test "a frame is refused if the supply wouldn't finish even the widest spiral in it" {
   hexagon = List.filled_by(6, k => direction(F32(k) * tau / 6) * 300)
   expect Design.fitted(hexagon, 80_000, 1)?.spokes.size is none
+}
+
+test "she finishes any web that she begins, and widens the spiral before she drops a spoke" (
+  seed: Int,
+) {
+  var rng = random.new(seed)
+  (corners, size) =
+    (rng.between(3, 6), vec2(F32(rng.between(100, 300)), F32(rng.between(100, 300))))
+  frame = List.filled_by(corners, k => direction(F32(k) * tau / F32(corners)) * size)
+  full = Design.fitted(frame, 1_000_000, seed) else panic("too little silk")
+  supply = full.cost() * rng.between(50, 150) / 100
+  var web = Web(supply, corners)
+  fitted = Design.fitted(frame, supply, seed)
+  if full.cost() < supply and Weaver(full, web).spacing < 50 { expect fitted?.spokes.size == 31 }
+
+  var weaver = Weaver(fitted else return, web)
+  weave(edit weaver, edit web)
+  expect not weaver.has_run_out
+  expect web.reserve >= silk_of(web, :spiral) / 3
 }
