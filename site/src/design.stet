@@ -2,7 +2,9 @@
 import math { pi, tau }
 import random { Rng }
 import shading { Vec2, direction, modulo, vec2 }
+import ./budget
 import ./geometry { distance }
+import ./spiral
 import ./web { Kind, Silk, Spot, Stretch }
 
 const fewest_spokes = 10
@@ -62,33 +64,58 @@ pub fn to_silk(millimeters: F32) -> Silk { (millimeters * 10).round().to_int_cla
 
 pub fn cost_of(threads: [Thread]) -> Silk { threads.sum(thread => thread.length) }
 
-// Returns none if the supply wouldn't cover even the frame and the fewest spokes.
+// Spokes are only left out when even the widest spiral can't be paid for. Returns none if the
+// supply wouldn't finish a web that has the fewest.
 pub fn Design.fitted(anchors: [Vec2], supply: Silk, seed: Int) -> Design? {
   claim if result is some(design) { design.lines.sum(line => line.length) <= supply }
   claim if result is some(design) { identical(design.anchors[..], anchors) }
   claim if result is some(design) { 10 <= design.spokes.size <= 31 }
-  claim if result is some(design) and design.spokes.size < 31 {
-    design.lines.sum(line => line.length) > supply * 3 / 4
+
+  // The supply covers every stage, and leaves a third as much as the spiral takes for repairs.
+  claim if result is some(design) {
+    design.lines.sum(line => line.length)
+        + cost_of(spiral.hub_mesh(design))
+        + cost_of(spiral.widest(design)) * 4 / 3
+      <= supply
   }
 
-  design = sketch(anchors, supply, seed)
-  if design.cost() <= supply { design } else { none }
-}
+  // She weighs a web with all 31 spokes, and turns down none that has more spokes and is paid for.
+  claim any Design.is_paid_for(tried, silk) returned _ {
+    tried.spokes.size == 31 and silk == supply
+  }
 
-fn sketch(anchors: [Vec2], supply: Silk, seed: Int) -> Design {
-  var rng = random.new(seed)
+  claim every Design.is_paid_for(tried, _) returned is_paid {
+    if is_paid {
+      result is some(design) and design.spokes.size >= tried.spokes.size
+    }
+  }
+
+  var rng = random.new(seed), best: Design? = none
   var design = Design { anchors, hub: place_hub(anchors, edit rng) }
   design.add_frame(edit rng)
   design.add_first_spokes(between(edit rng, 1.2, 1.9))
-
-  // Spokes are only left out when they would leave next to nothing for a spiral.
   while design.spokes.size < most_spokes {
-    if design.spokes.size >= fewest_spokes and design.cost() > supply * 3 / 4 { break }
+    invariant design.spokes.size < 31
+      or any Design.is_paid_for(tried, silk) returned _ {
+        tried.spokes.size == 31 and silk == supply
+      }
+
+    invariant if best is some(kept) { kept.spokes.size <= design.spokes.size }
+    invariant every Design.is_paid_for(tried, _) returned is_paid {
+      if is_paid { best is some(kept) and kept.spokes.size >= tried.spokes.size }
+    }
+
     (start, width) = widest_angle(design.spokes)
     design.add_spoke(modulo(start + width * between(edit rng, 0.46, 0.54), tau))
+    if design.spokes.size >= fewest_spokes and design.is_paid_for(supply) { best = design }
   }
 
-  design
+  best
+}
+
+fn Design.is_paid_for(self, supply: Silk) -> Bool {
+  owed = @cost() + cost_of(spiral.hub_mesh(self))
+  owed <= supply and cost_of(spiral.widest(self)) <= budget.for_spiral(supply, owed)
 }
 
 fn between(edit rng: Rng, low: F32, high: F32) -> F32 { low + (high - low) * F32(rng.float()) }

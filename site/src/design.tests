@@ -25,18 +25,26 @@ test "a skeleton that can't be paid for is thinned, and then refused" {
   expect Design.fitted(square, 15_000, 1) is none
 }
 
-test "there are never fewer than ten spokes, even if fewer could be paid for" {
-  thinnest = square_design(supply: 24_000)
-  expect thinnest.spokes.size == 10 and thinnest.cost() > 24_000 * 3 / 4
-  expect square_design(supply: thinnest.cost()).spokes.size == 10
-  expect Design.fitted(square, thinnest.cost() - 1, 1) is none
+// The skeleton, the hub, the widest spiral, and a third of that again for repairs.
+fn least_supply(design: Design) -> Int {
+  design.cost()
+    + cost_of(spiral.hub_mesh(design))
+    + (cost_of(spiral.widest(design)) * 4).ceil_div(3)
 }
 
-test "the spoke that passes three quarters of the supply is the last" {
+test "there are never fewer than ten spokes, even if fewer could be paid for" {
+  thinnest = square_design(supply: 26_000)
+  expect thinnest.spokes.size == 10
+  expect square_design(supply: least_supply(thinnest)).spokes.size == 10
+  expect Design.fitted(square, least_supply(thinnest) - 1, 1) is none
+}
+
+test "a spoke is kept for as long as the widest spiral is paid for" {
   for supply in 32_000..=52_000 by 1000 {
     design = square_design(supply: supply)
-    last = design.lines[design.lines.size - 1]
-    expect design.cost() - last.length <= supply * 3 / 4 < design.cost()
+    expect least_supply(design) <= supply
+    expect square_design(supply: least_supply(design)).spokes.size == design.spokes.size
+    expect square_design(supply: least_supply(design) - 1).spokes.size < design.spokes.size
   }
 }
 

@@ -52,6 +52,11 @@ fn coil(design: Design, kind: Kind, turns: Int, radius: fn(Int, F32) -> F32) -> 
   List.filled_by(steps, step => design.thread(pegs[step], pegs[step + 1], kind))
 }
 
+// The sticky spiral that she falls back on when silk is shortest.
+pub fn widest(design: Design) -> List<Thread> {
+  Winding(design).rest(design, spacings[spacings.size - 1])
+}
+
 // A sticky spiral that's partly wound. `room` has the length of each spoke that's still bare,
 // between its innermost thread and the free zone. `heading` is 1 for clockwise, and -1 while
 // doubling back. A spoke is on the long side if it has more room than `long_side`.

@@ -43,14 +43,14 @@ test "among any twigs, the web is finished with silk to spare, and is charged it
   }
 }
 
-test "the widest frame on the least silk gets its frame and spokes, though the spiral stops short" {
-  hexagon = List.filled_by(6, k => direction(F32(k) * tau / 6) * 300)
-  design = Design.fitted(hexagon, 80_000, 1) else panic("too little silk")
-  var web = Web(80_000, 6)
+test "the least silk finishes a web in a frame that's larger than any window allows" {
+  frame = [vec2(-160, -300), vec2(160, -300), vec2(160, 300), vec2(-160, 300)]
+  design = Design.fitted(frame, 80_000, each(1..=20)) else panic("too little silk")
+  var web = Web(80_000, 4)
   var weaver = Weaver(design, web)
   expect stages(edit weaver, edit web) == [:frame, :spoke, :hub, :spiral]
   expect silk_of(web, :frame) + silk_of(web, :spoke) == design.cost()
-  expect weaver.spacing > 59 and weaver.has_run_out
+  expect not weaver.has_run_out
 }
 
 test "a supply that only just covers the frame and spokes all goes to them" {
