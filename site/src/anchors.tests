@@ -38,3 +38,15 @@ test "a frame between two wires takes nearly all the room between them" {
   frame = find([upright(-90), upright(90)], window, none) else panic("no frame")
   expect area(frame) > 180 * 240 * 0.85
 }
+
+test "a gap of 7 centimeters is found wherever it is" {
+  for x in [F32(-75), -55] {
+    expect find([upright(x), upright(x + 70)], window, none) is not none
+  }
+}
+
+test "circling the gap that she already spans doesn't leave her without one" {
+  pair = [F32(-130), 130].map(y => wire(vec2(-40, y), vec2(40, y)))
+  expect find(pair, window, none) is not none
+  expect find(pair, window, Gap.drawn([vec2(-40, -130), vec2(40, 130)])) is not none
+}
