@@ -1,3 +1,5 @@
+import random
+import shading { direction }
 import ./helpers { scribbles, window, wire }
 import ./scenes { Scene }
 
@@ -49,4 +51,23 @@ test "circling the gap that she already spans doesn't leave her without one" {
   pair = [F32(-130), 130].map(y => wire(vec2(-40, y), vec2(40, y)))
   expect find(pair, window, none) is not none
   expect find(pair, window, Gap.drawn([vec2(-40, -130), vec2(40, 130)])) is not none
+}
+
+test "two wires 5 centimeters apart or more hold a frame, at any angle in any window" (seed: Int) {
+  var rng = random.new(seed)
+  size = [vec2(512, 320), vec2(900, 320), vec2(320, 700)][rng.below(3)]
+  middle = vec2(F32(rng.between(-50, 50)), F32(rng.between(-50, 50)))
+  along = direction(F32(rng.float()) * tau)
+  aside = along.perpendicular() * F32(rng.between(25, 60))
+  pair = [middle - aside, middle + aside].map(at => wire(at - along * 90, at + along * 90))
+  expect find(pair, Camera2d { top_left: size / -2, size }, none) is not none
+}
+
+test "if she can span a place unasked, she spans it when it's marked" (seed: Int) {
+  var rng = random.new(seed)
+  twigs = scribbles(seed)
+  frame = find(twigs, window, none) else return
+  center = centroid(frame).mix(frame[rng.below(frame.size)], F32(rng.float()) * 0.9)
+  gap = Gap { center, radius: F32(rng.between(20, 300)) }
+  expect find(twigs, window, gap) is some(asked) and clearance(center, asked) > 0
 }
