@@ -29,17 +29,14 @@ pub fn find(twigs: [Twig], view: Camera2d, gap: Gap?) -> List<Vec2>? {
   claim if result is some(frame) { are_on(frame, twigs) }
 
   holds = twigs.flat_map(twig => twig.joints.filter(joint => is_in_view(joint, view)))
-  var reach = min(gap?.radius else usual_reach, longest_reach)
-  loop {
-    found = if gap is some(asked) {
-      around(holds, asked.center, reach)
-    } else {
-      roomiest(holds, view, reach)
-    }
-
-    if found is not none or reach >= longest_reach { return found }
-    reach = min(reach * 1.35, longest_reach)
+  grid = grid_over(view, 12, 8)
+  at_a_glance = if gap is some(asked) {
+    roomiest(holds, [asked.center], asked.radius, gap)
+  } else {
+    roomiest(holds, grid, usual_reach, gap)
   }
+
+  at_a_glance else roomiest(holds, grid + nooks(holds, view), usual_reach, gap)
 }
 
 // Whether each anchor is at a joint of one of the twigs.
@@ -62,18 +59,51 @@ fn is_in_view(point: Vec2, view: Camera2d) -> Bool {
   0 < uv.x < 1 and 0.03 < uv.y < 0.95
 }
 
-fn roomiest(holds: [Vec2], view: Camera2d, reach: F32) -> List<Vec2>? {
-  claim if result is some(frame) { are_among(frame, holds) }
-
-  var frames = List<List<Vec2>>()
-  for column in 1..12 {
-    for row in 1..8 {
-      center = view.top_left + view.size * vec2(F32(column) / 12, F32(row) / 8)
-      if around(holds, center, reach) is some(frame) { frames.push(frame) }
+// Where the lines cross that divide the view into this many columns and rows.
+fn grid_over(view: Camera2d, columns: Int, rows: Int) -> List<Vec2> {
+  var points = List<Vec2>()
+  for column in 1..columns {
+    for row in 1..rows {
+      points.push(
+        view.top_left + view.size * vec2(F32(column) / F32(columns), F32(row) / F32(rows))
+      )
     }
   }
 
-  frames.max_by(frame => appeal(frame))
+  points
+}
+
+// A narrow gap can only be spanned from near its middle, which a grid may miss. So these places are
+// each just far enough from the nearest hold.
+fn nooks(holds: [Vec2], view: Camera2d) -> List<Vec2> {
+  cells = view.size / (least_room * 2)
+  grid_over(view, cells.x.to_int_clamped(1, 40), cells.y.to_int_clamped(1, 40))
+    .filter_map(point => {
+      nearest = try holds.min_by(hold => distance(hold, point))
+      if distance(nearest, point) > least_room * 2 { return none }
+      nearest + (point - nearest).normalize_or_zero() * (least_room + 2)
+    })
+}
+
+// The best of the frames around these centers that span the gap, if one was asked for. She only
+// reaches farther while there's none.
+fn roomiest(holds: [Vec2], centers: [Vec2], first_reach: F32, gap: Gap?) -> List<Vec2>? {
+  claim if result is some(frame) { are_among(frame, holds) }
+
+  var reach = min(first_reach, longest_reach)
+  loop {
+    var frames = List<List<Vec2>>()
+    for center in centers {
+      frame = around(holds, center, reach) else continue
+      if clearance(gap?.center else center, frame) > 0 { frames.push(frame) }
+    }
+
+    if not frames.is_empty() or reach >= longest_reach {
+      return frames.max_by(frame => appeal(frame))
+    }
+
+    reach = min(reach * 1.35, longest_reach)
+  }
 }
 
 // A frame should be large and not narrow. Of two that are alike, the one nearer the middle of the
