@@ -139,3 +139,13 @@ test "left alone, insects wear the web out, and she begins another with a whole 
 
   expect most_repairs > 3 and world.orb?.web.reserve == 80_000
 }
+
+test "a twig that makes no difference doesn't move her to a gap that was pruned open before" {
+  var world = World(:empty, 120_000, 1.6)
+  for x in [-200, -120, -20, 40, 100, 160] { drag(edit world, :wire, [(x, -100), (x, 100)]) }
+  world.skip(5)
+  drag(edit world, :prune, [(40, 0), (100, 0)])
+  expect strand_count(world) > 0
+  drag(edit world, :twig, [(-240, 130), (-220, 130)])
+  expect strand_count(world) > 0
+}
