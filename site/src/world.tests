@@ -149,3 +149,26 @@ test "a twig that makes no difference doesn't move her to a gap that was pruned 
   drag(edit world, :twig, [(-240, 130), (-220, 130)])
   expect strand_count(world) > 0
 }
+
+test "a new twig only moves her if it's in her frame, or she anchors the next web to it" {
+  set_time_limit(120s)
+  for seed in 0..40 {
+    var rng = random.new(seed), world = World(Scene.all[seed % 3], 120_000, 1.6)
+    for _ in 0..8 {
+      drag(edit world, :wire, [anywhere(edit rng), anywhere(edit rng)])
+      world.prune(world.twigs[rng.below(world.twigs.size)].joints[2])
+      world.resize(F32(rng.between(5, 20)) / 10)
+
+      (frame, webs) = (copy (world.orb?.weaver.design.anchors else continue), world.webs_begun)
+      (x, y) = anywhere(edit rng)
+      drag(edit world, :twig, [(x, y), (x + 20, y)])
+      if world.webs_begun == webs { continue }
+      anchored = world.orb?.weaver.design.anchors else []
+      expect world.twigs[world.twigs.size - 1].joints.any(
+        joint => geometry.clearance(joint, frame) > 0 or anchored.has(joint)
+      )
+    }
+  }
+}
+
+fn anywhere(edit rng: random.Rng) -> (Int, Int) { (rng.between(-250, 250), rng.between(-150, 150)) }
