@@ -200,12 +200,12 @@ fn World.add_twig(edit self, twig: Twig) {
   if not @is_web_worth_keeping(twig) { @start_web() }
 }
 
-// She moves if a new twig runs through her frame, or allows a clearly larger one.
+// She moves if a new twig runs through her frame, or would anchor a clearly larger one.
 fn World.is_web_worth_keeping(self, added: Twig) -> Bool {
   frame = @orb?.weaver.design.anchors else return false
   if added.joints.any(joint => geometry.clearance(joint, frame) > 4) { return false }
   best = anchors.find(@twigs, @view, @gap) else return true
-  geometry.area(best) < geometry.area(frame) * 1.15
+  not hangs_from(best, added) or geometry.area(best) < geometry.area(frame) * 1.15
 }
 
 fn World.tear(edit self, at: Vec2) {
@@ -216,7 +216,7 @@ fn World.tear(edit self, at: Vec2) {
 fn World.prune(edit self, at: Vec2) {
   index =
     @twigs.find_last_where(twig => twig.joints.any(joint => distance(joint, at) < 6)) else return
-  if @orb is some(orb) and not hangs_from(orb, @twigs[index]) {
+  if @orb is some(orb) and not hangs_from(orb.weaver.design.anchors, @twigs[index]) {
     _ = @twigs.remove(index)
     return
   }
@@ -226,6 +226,4 @@ fn World.prune(edit self, at: Vec2) {
   @begin_web(spider_at)
 }
 
-fn hangs_from(orb: Orb, twig: Twig) -> Bool {
-  orb.weaver.design.anchors.any(anchor => twig.joints.has(anchor))
-}
+fn hangs_from(frame: [Vec2], twig: Twig) -> Bool { frame.any(anchor => twig.joints.has(anchor)) }
