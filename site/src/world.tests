@@ -172,3 +172,9 @@ test "a new twig only moves her if it's in her frame, or she anchors the next we
 }
 
 fn anywhere(edit rng: random.Rng) -> (Int, Int) { (rng.between(-250, 250), rng.between(-150, 150)) }
+
+test "a wire that's pulled out and brought back doesn't poke a hole" {
+  var world = between_two_twigs()
+  drag(edit world, :wire, [(0, -10), (150, 40), (2, -8)])
+  expect world.twigs.size == 2 and world.orb?.web.torn == 0
+}
