@@ -173,9 +173,10 @@ fn World.drag_to(edit self, at: Vec2) {
 
 fn World.finish_stroke(edit self) {
   end = @stroke.last() else return
+  is_tap = @stroke.all(point => distance(point, end) <= fingertip)
   match @tool {
     // A tap is too short to draw anything, so it pokes a hole.
-    :twig | :wire => if @sketch() is some(twig) { @add_twig(twig) } else { @tear(end) }
+    :twig | :wire => if @sketch() is some(twig) { @add_twig(twig) } else if is_tap { @tear(end) }
     :gap => {
       @gap = Gap.drawn(@stroke)
       @start_web()
