@@ -191,3 +191,14 @@ test "only the Tear tool or a tap tears the web" {
     expect ((world.orb?.web.torn else 0) > 0) == (tool == :tear)
   }
 }
+
+test "she finishes a meal even if the window is narrowed meanwhile" {
+  var world = World(:empty, 120_000, 3.6)
+  for x in [470, 570] { drag(edit world, :wire, [(x, -60), (x, 60)]) }
+  while world.orb?.errand is not some(:hunting(_)) { world.step() }
+  world.resize(1)
+  world.step()
+  world.resize(3.6)
+  for _ in 0..30 * 60 { world.step() }
+  expect (world.orb?.weaver.repairs else 0) > 0
+}
