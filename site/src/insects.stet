@@ -33,6 +33,9 @@ pub fn Insect.arriving(n: Int, orb: Orb, view: Camera2d) -> Insect {
 }
 
 pub fn Insect.is_gone(self, view: Camera2d) -> Bool {
+  // Her hunt only ends when the fly is cut out, so a fly must never vanish from the web.
+  claim if @fate is :stuck(..) { not result }
+
   @fate is :eaten or @at.length() > view.size.length()
 }
 
