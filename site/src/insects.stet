@@ -36,7 +36,7 @@ pub fn Insect.is_gone(self, view: Camera2d) -> Bool {
   // Her hunt only ends when the fly is cut out, so a fly must never vanish from the web.
   claim if @fate is :stuck(..) { not result }
 
-  @fate is :eaten or @at.length() > view.size.length()
+  @fate is :eaten or (@fate is :leaving and @at.length() > view.size.length())
 }
 
 // Frees it from a web that has been taken down.
