@@ -44,3 +44,11 @@ test "among any twigs, the spiral is one line that only moves inward, so it neve
     expect reached.filter(radius => radius > 450) == []
   }
 }
+
+test "a spiral that she has finished stays finished" {
+  frame = anchors.find(scribbles(1583), window, none) else panic("no frame")
+  design = Design.fitted(frame, 230_000, 1583) else panic("too little silk")
+  var winding = Winding(design)
+  while winding.advance(design, 3.4) is not none {}
+  expect winding.rest(design, 3.4).size == 0
+}
