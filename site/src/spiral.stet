@@ -102,6 +102,11 @@ pub fn Winding.rest(self, design: Design, spacing: F32) -> List<Thread> {
 pub fn Winding.advance(edit self, design: Design, spacing: F32) -> Thread? {
   claim if result is some(thread) { thread.is_crosswise(:spiral) }
 
+  // She only moves or turns if she lays a thread.
+  claim if result is none {
+    identical(self, Winding { ..old self, long_side: @long_side })
+  }
+
   if @heading > 0 {
     @long_side = mix(@least_room(), @most_room(), 0.3 + random(@turnbacks) * 0.35)
   }
