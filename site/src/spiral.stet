@@ -111,12 +111,13 @@ pub fn Winding.advance(edit self, design: Design, spacing: F32) -> Thread? {
     @long_side = mix(@least_room(), @most_room(), 0.3 + random(@turnbacks) * 0.35)
   }
 
-  if @should_turn(spacing) {
+  is_turning = @should_turn(spacing)
+  if @room_ahead(if is_turning { -1 } else { 1 }) < spacing * 0.6 { return none }
+  if is_turning {
     (@heading, @steps_since_turn) = (-@heading, 0)
     @turnbacks += 1
   }
 
-  if @room_ahead(1) < spacing * 0.6 { return none }
   from = @peg()
   inward = @step_inward(spacing)
   @spoke = (@spoke + @heading).floor_mod(@room.size)
