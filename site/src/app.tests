@@ -185,3 +185,11 @@ test "tools are chosen by click or key, hurrying speeds her up, and a lost GPU l
   wait(200ms)
   expect sitting.centimeters(".silk-reserve") == 2000
 }
+
+test "a hole can be poked with the keyboard" {
+  set_time_limit(960s)
+  var sitting = Sitting()
+  for key in ["tab", "enter", "enter"] { sitting.tab.press(key) }
+  sitting.pass(1)
+  expect sitting.text(".activity") == "Something has torn the web!"
+}
