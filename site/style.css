@@ -33,7 +33,7 @@ canvas { position: fixed; inset: 0; width: 100%; height: 100%; touch-action: non
 .silk-reserve { --silk: #5c9c62; }
 
 .controls { position: fixed; inset: auto 8px 12px; display: grid; justify-items: center; gap: 6px; pointer-events: none; }
-.hint { margin: 0; text-align: center; text-shadow: 0 1px 5px #021012; }
+.hint, #key-hint { margin: 0; text-align: center; text-shadow: 0 1px 5px #021012; }
 .bar { display: flex; flex-wrap: wrap; justify-content: center; gap: 6px 18px; padding: 6px; pointer-events: auto; }
 .bar button { color: inherit; }
 .bar button[aria-pressed="true"] { background: #f0d68a; color: #1d2a1c; }
@@ -41,6 +41,12 @@ canvas { position: fixed; inset: 0; width: 100%; height: 100%; touch-action: non
 .settings select { width: auto; margin-right: 6px; background-color: #0f2d30; border-color: #ffffff2e; }
 .settings input { width: 96px; min-width: 0; }
 .supply { min-width: 2.7em; text-align: center; white-space: nowrap; font-variant-numeric: tabular-nums; }
+
+/* The keyboard's ring and its hint only show while the keyboard is working on the canvas. */
+.ring { position: fixed; width: 24px; height: 24px; translate: -50% -50%; border: 2px solid #f0d68a; border-radius: 50%; box-shadow: 0 0 0 2px #06191c; pointer-events: none; }
+.ring.pressed { background: #f0d68a99; }
+.ring, #key-hint { display: none; }
+main:has(canvas:focus-visible, canvas.steering:focus) :is(.ring, #key-hint) { display: block; }
 
 @media (max-aspect-ratio: 1) {
   .notebook { inset: 8px 8px auto; width: auto; max-width: 440px; gap: 6px; padding: 10px 14px; }

@@ -2,17 +2,20 @@
 import browser
 import gpu
 import graphics
-import shading { Vec2, vec2 }
+import shading { Vec2, saturate, vec2 }
 import widgets/tooltips { Tooltips }
 import ./controls { Controls }
 import ./look/picture
 import ./notebook { Notebook }
 import ./report { Report }
-import ./world { World, step_seconds }
+import ./world { Input, World, step_seconds }
 
 // The first web is well on its way when the page opens, so that there's something to see.
 const head_start_seconds = 80
 const hurried_pace = 4
+
+// How much of the window one press of an arrow key crosses.
+const arrow_step: F32 = 0.02
 
 var screen: HTMLCanvasElement? = none
 var has_gpu: Bool? = none
@@ -81,30 +84,76 @@ view Page() {
   </main>
 }
 
-view Canvas() {
-  // Only one pointer draws at a time, or a second finger would scribble back and forth to the
-  // first.
-  var held: Int? = none
+type Hand = pointer(id: Int) | keyboard
 
-  fn press(event: PointerEvent) {
-    if event.button != 0 or (@held else event.id) != event.id { return }
-    @held = event.id
-    controls.send(:press(controls.tool, place_of(event)))
+view Canvas() {
+  // Only one hand draws at a time, or a second finger would scribble back and forth to the first.
+  var held: Hand? = none
+
+  // The keyboard has a pointer of its own, which the arrow keys steer.
+  var ring = vec2(0.5, 0.5)
+  var is_steering = false
+
+  fn press(hand: Hand, at: Vec2) {
+    if @held is some(:pointer(_)) and @held != hand { return }
+    (@held, @is_steering) = (hand, hand == :keyboard)
+    controls.send(:press(controls.tool, at))
   }
 
-  fn lift(event: PointerEvent, is_canceled: Bool) {
-    if @held != event.id { return }
+  fn move(hand: Hand, at: Vec2) {
+    if (@held else hand) == hand { controls.send(:move(at)) }
+  }
+
+  fn lift(hand: Hand, ending: Input) {
+    if @held != hand { return }
     @held = none
-    controls.send(if is_canceled { :cancel } else { :release })
+    controls.send(ending)
+  }
+
+  fn steer(way: Vec2) {
+    @ring = (@ring + way * arrow_step).map(saturate)
+    @is_steering = true
+    move(:keyboard, @ring)
+  }
+
+  fn press_key(event: KeyEvent) {
+    if event.ctrl or event.alt or event.meta { return }
+    match event.key {
+      "ArrowLeft" => steer(vec2(-1, 0))
+      "ArrowRight" => steer(vec2(1, 0))
+      "ArrowUp" => steer(vec2(0, -1))
+      "ArrowDown" => steer(vec2(0, 1))
+      " " | "Enter" if event.repeat => {}
+      " " | "Enter" => if @held == :keyboard {
+        lift(:keyboard, :release)
+      } else {
+        press(:keyboard, @ring)
+      }
+      "Escape" => lift(:keyboard, :cancel)
+      else => return
+    }
+
+    event.prevent_default()
   }
 
   <canvas
-    role="img"
+    role="application"
+    tabindex="0"
     aria-label="A garden spider weaves an orb web among twigs on a dewy morning."
+    aria-describedby="key-hint"
+    class.steering={@is_steering}
     on.mount={@screen = element}
-    on.pointerdown={press(event)}
-    on.pointermove={if (@held else event.id) == event.id { controls.send(:move(place_of(event))) }}
-    on.pointerup={lift(event, false)}
-    on.pointercancel={lift(event, true)}
+    on.pointerdown={if event.button == 0 { press(:pointer(event.id), place_of(event)) }}
+    on.pointermove={move(:pointer(event.id), place_of(event))}
+    on.pointerup={lift(:pointer(event.id), :release)}
+    on.pointercancel={lift(:pointer(event.id), :cancel)}
+    on.keydown={press_key(event)}
+    on.blur={lift(:keyboard, :cancel)}
   ></canvas>
+  <div
+    class="ring"
+    class.pressed={@held == :keyboard}
+    style.left="{@ring.x * 100}%"
+    style.top="{@ring.y * 100}%"
+  ></div>
 }

@@ -44,6 +44,7 @@ pub view Controls() {
     for button in Button.all {
       if button.tool == @tool { <p class="hint">{button.hint}</p> }
     }
+    <p id="key-hint">"Arrow keys move the ring. Space presses and lets go, and Escape cancels."</p>
     <div class="bar glass">
       <Tools/>
       <Settings/>
