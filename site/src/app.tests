@@ -231,3 +231,27 @@ test "the keyboard can use every tool, and take a stroke back" {
   drag_by_keys(edit sitting, "3", "left", 10)
   expect sitting.text(".activity") == Activity.wanting_anchors.note
 }
+
+test "drawn twigs are still there after a look at another scene, and after a reload" {
+  set_time_limit(960s)
+  var sitting = Sitting()
+  sitting.tab.type("Scene", "Open air")
+  for x in [F32(-80), 80] {
+    sitting.hold(:twig, [vec2(x, 90), vec2(x + 7, -90)])
+    sitting.let_go()
+  }
+
+  for scene in ["Narrow fork", "Open air"] { sitting.tab.type("Scene", scene) }
+  sitting.pass(1)
+  expect sitting.text(".activity") == Activity.framing.note
+
+  sitting.tab.reload()
+  sitting.tab.set_gpu_drawing(false)
+  expect sitting.tab.value("Scene") == "empty" and sitting.centimeters(".silk-frame") > 0
+
+  // A twig that's pruned stays away.
+  sitting.hold(:prune, [vec2(60, 0), vec2(100, 0)])
+  sitting.let_go()
+  sitting.tab.reload()
+  expect sitting.text(".activity") == Activity.wanting_twigs.note
+}
