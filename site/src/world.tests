@@ -202,3 +202,25 @@ test "she finishes a meal even if the window is narrowed meanwhile" {
   for _ in 0..30 * 60 { world.step() }
   expect (world.orb?.weaver.repairs else 0) > 0
 }
+
+test "nothing but pruning loses a drawn twig, and each stays in its own scene" {
+  set_time_limit(120s)
+  for seed in 0..10 {
+    var rng = random.new(seed), scene = Scene.empty, world = World(:empty, 120_000, 1.6)
+    var drawn = List.filled(Scene.all.size, List<Twig>())
+    for _ in 0..20 {
+      (tool, count) = (Tool.all[rng.below(5)], world.twigs.size)
+      drag(edit world, tool, [anywhere(edit rng), anywhere(edit rng)])
+      if world.twigs.size > count { drawn[Int(scene)].push(world.twigs[count]) }
+      if tool == :prune { drawn[Int(scene)].retain(twig => world.twigs.has(twig)) }
+      if rng.below(8) == 0 { world.handle(:start_over(90_000)) }
+      if rng.below(3) == 0 {
+        scene = Scene.all[rng.below(4)]
+        world.handle(:choose(scene))
+      }
+
+      own = scene.twigs()
+      expect world.twigs.filter(twig => not own.has(twig)) == drawn[Int(scene)]
+    }
+  }
+}
