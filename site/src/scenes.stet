@@ -18,6 +18,13 @@ pub fn Scene.twigs(self) -> List<Twig> {
   }
 }
 
+// A twig or a wire that the naturalist has added to a scene.
+pub data Drawing { scene: Scene, twig: Twig }
+
+pub fn Scene.twigs_with(self, drawings: [Drawing]) -> List<Twig> {
+  @twigs() + drawings.filter(drawing => drawing.scene == self).map(drawing => drawing.twig)
+}
+
 fn hedge() -> List<Twig> {
   [
     through(:wood, [(-152, 4), (-186, -22), (-204, -66), (-232, -92)]),

@@ -6,7 +6,7 @@ import ./geometry { distance }
 import ./insects { Insect }
 import ./litter { Litter }
 import ./orb { Orb }
-import ./scenes { Scene }
+import ./scenes { Drawing, Scene }
 import ./spider { Spider }
 import ./twigs { Twig }
 import ./web { Silk }
@@ -30,9 +30,12 @@ pub type Input =
   | start_over(supply: Silk)
 
 // `stroke` is the path of the pointer since it was pressed, and is empty while it's up. `orb` is
-// none while there's nowhere to build.
+// none while there's nowhere to build. `drawings` has what was drawn in every scene, and not
+// pruned.
 pub type World {
   pub readonly view: Camera2d,
+  pub readonly scene: Scene,
+  pub readonly drawings: List<Drawing>,
   pub readonly twigs: List<Twig>,
   pub readonly supply: Silk,
   pub readonly gap: Gap? = none,
@@ -52,8 +55,15 @@ pub type World {
   // The web's supply is the one that the naturalist chose.
   claim if @orb is some(orb) { orb.web.supply == @supply }
 
-pub fn World.new(scene: Scene, supply: Silk, aspect: F32) -> World {
-  var world = World { view: view_for(aspect), twigs: scene.twigs(), supply }
+pub fn World.new(scene: Scene, supply: Silk, aspect: F32, drawings: [Drawing] = []) -> World {
+  var world = World {
+    view: view_for(aspect),
+    scene,
+    drawings,
+    twigs: scene.twigs_with(drawings),
+    supply,
+  }
+
   world.start_web()
   world
 }
@@ -144,7 +154,7 @@ pub fn World.handle(edit self, input: Input) {
     :cancel => @stroke = []
     :choose(scene) => {
       spider_at = @take_web_down()
-      (@twigs, @gap) = (scene.twigs(), none)
+      (@scene, @twigs, @gap) = (scene, scene.twigs_with(@drawings), none)
       @begin_web(spider_at)
     }
     :start_over(supply) => {
@@ -198,6 +208,7 @@ pub fn World.sketch(self) -> Twig? {
 
 fn World.add_twig(edit self, twig: Twig) {
   @twigs.push(twig)
+  @drawings.push(Drawing { scene: @scene, twig })
   if not @is_web_worth_keeping(twig) { @start_web() }
 }
 
@@ -217,6 +228,10 @@ fn World.tear(edit self, at: Vec2) {
 fn World.prune(edit self, at: Vec2) {
   index =
     @twigs.find_last_where(twig => twig.joints.any(joint => distance(joint, at) < 6)) else return
+  if @drawings.find(Drawing { scene: @scene, twig: @twigs[index] }) is some(drawn) {
+    _ = @drawings.remove(drawn)
+  }
+
   if @orb is some(orb) and not hangs_from(orb.weaver.design.anchors, @twigs[index]) {
     _ = @twigs.remove(index)
     return
