@@ -8,6 +8,7 @@ import ./controls { Controls }
 import ./look/picture
 import ./notebook { Notebook }
 import ./report { Report }
+import ./sketchbook
 import ./world { Input, World, step_seconds }
 
 // The first web is well on its way when the page opens, so that there's something to see.
@@ -39,12 +40,12 @@ task play {
   run while @screen is some(canvas)
 
   var last_frame = await Window.next_frame(), unspent = step_seconds / 4
-  var world = World(controls.scene, controls.supply, fit(canvas))
+  var world = World(controls.scene, controls.supply, fit(canvas), drawings: sketchbook.drawings)
   world.skip(head_start_seconds)
   loop {
     now = await Window.next_frame()
     elapsed = F32(now - replace(edit last_frame, now)) / 1000
-    for input in controls.take_inputs() { world.handle(input) }
+    handle(edit world, controls.take_inputs())
     if @has_gpu != true { continue }
 
     // Steps are all the same length. A hidden tab gets no frames, so the gap is limited.
@@ -59,6 +60,13 @@ task play {
     latest = Report.of(world)
     if @notes != latest { @notes = latest }
   }
+}
+
+fn handle(edit world: World, inputs: [Input]) {
+  if inputs.is_empty() { return }
+  before = copy world.drawings
+  for input in inputs { world.handle(input) }
+  sketchbook.save_change(before, world.drawings)
 }
 
 // Sizes the canvas to the window, and returns its width over its height.

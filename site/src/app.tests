@@ -255,3 +255,17 @@ test "drawn twigs are still there after a look at another scene, and after a rel
   sitting.tab.reload()
   expect sitting.text(".activity") == Activity.wanting_twigs.note
 }
+
+test "two tabs don't erase each other's twigs" {
+  set_time_limit(960s)
+  var sittings: List<Sitting> = [Sitting(), Sitting()]
+  for k, edit sitting in sittings {
+    sitting.tab.type("Scene", "Open air")
+    sitting.hold(:wire, [vec2(F32(k) * 150, 90), vec2(F32(k) * 150, -90)])
+    sitting.let_go()
+    expect sitting.centimeters(".silk-frame") == 0
+  }
+
+  sittings[0].tab.reload()
+  expect sittings[0].centimeters(".silk-frame") > 0
+}

@@ -3,13 +3,14 @@
 import icons { Icon }
 import widgets/shortcuts
 import ./scenes { Scene }
+import ./sketchbook
 import ./web { Silk, silk_per_meter }
 import ./world { Input, Tool }
 
 type Meters = Int where 8 <= it <= 30
 
 pub var tool = Tool.twig
-pub var scene = Scene.hedge
+pub var scene = sketchbook.scene
 pub var is_hurrying = false
 var supply_meters: Meters = 20
 var inputs: List<Input> = []
@@ -70,8 +71,13 @@ view Tools() {
 }
 
 view Settings() {
+  fn open_scene() {
+    send(:choose(@scene))
+    sketchbook.remember_scene(@scene)
+  }
+
   <div class="settings">
-    <select aria-label="Scene" value={edit @scene} on.change={send(:choose(@scene))}>
+    <select aria-label="Scene" value={edit @scene} on.change={open_scene()}>
       for choice in Scene.all {
         <option value={choice.name}>{choice.title}</option>
       }

@@ -19,6 +19,10 @@ pub fn Twig.drawn(material: Material, stroke: [Vec2]) -> Twig? {
     :wire => geometry.resample(ends, joint_spacing)
   }
 
+  Twig.jointed(material, joints)
+}
+
+pub fn Twig.jointed(material: Material, take joints: List<Vec2>) -> Twig? {
   if joints.size < 5 { return none }
   girth: F32 = if material == :wire { 1.1 } else { min(1.5 + F32(joints.size) * 0.03, 7) }
   Twig { material, joints, girth }
