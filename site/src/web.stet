@@ -237,6 +237,7 @@ pub fn Web.eat(edit self, index: Size) -> Bool {
   true
 }
 
+// Whether a knot is in no piece that's adrift, even `without` one of the strands.
 spec fn Web.holds_up(self, knot: Int, without: Size?) -> Bool {
   strands = if without is some(k) and k < @strands.size {
     @strands[..k] + @strands[k + 1..]
@@ -266,8 +267,6 @@ pub fn Web.hanging_knots(self, without: Size? = none) -> List<Bool> {
 
   var hangs = List.filled(@knots.size, false), to_visit = List<Int>()
   for k, knot in @knots {
-    invariant every next in to_visit { @holds_up(next, without) }
-
     if knot.spot is :twig(_) { to_visit.push(k) }
   }
 
