@@ -103,12 +103,26 @@ test "patches grow coarser by degrees, and all but the coarsest fit half of what
   }
 
   // However little is allowed, a hole still gets the coarsest patch if the reserve covers that.
-  rows = [lost, loom.web.strands].map(strands => {
-    strands.filter(strand => strand.kind == :spiral).map(strand => thread_of(loom.web, strand))
+  coarsest = loom.coarsest_patch(lost)
+  expect loom.patch_for(lost, spokes + coarsest) == coarsest > 0
+}
+
+test "when she can't pay for both, the coarsest patch comes before the rest of the spiral" {
+  var loom = woven(200_000, most: 600)
+  _ = rip(edit loom.web, strand => strand.kind == :scaffold)
+  lost = loom.rip(vec2(0, 75), 15)
+  spokes = lost.filter(strand => strand.kind == :spoke).sum(strand => strand.length)
+  coarsest = loom.coarsest_patch(lost)
+  expect not loom.weaver.winding.rest(loom.weaver.design, loom.weaver.spacing).is_empty()
+  expect loom.patch_for(lost, spokes + coarsest) == coarsest > 0
+}
+
+fn Loom.coarsest_patch(self, lost: [Strand]) -> Int {
+  rows = [lost, @web.strands].map(strands => {
+    strands.filter(strand => strand.kind == :spiral).map(strand => thread_of(@web, strand))
   })
 
-  coarsest = cost_of(plan(loom.weaver.design, rows[0], rows[1], 0))
-  expect loom.patch_for(lost, spokes + coarsest) == coarsest > 0
+  cost_of(plan(@weaver.design, rows[0], rows[1], 0))
 }
 
 // The silk that she would darn a hole with, if she had this reserve.
