@@ -4,6 +4,7 @@ import ./design { cost_of, to_silk }
 import ./spiral
 import ./geometry { distance }
 import ./helpers { finished_orb, run_orb, silk_of, square_design, strands_adrift }
+import ./web { Kind }
 import ./world { World }
 
 test "she casts the first line across the gap" {
@@ -113,4 +114,71 @@ test "she doesn't eat a scaffold that the middle of the web is hanging from" {
   while orb.errand is :startled(_) { orb.work(0.05, 0) }
   expect silk_of(orb.web, :hub) > 0
   expect strands_adrift(orb.web) == 0
+}
+
+// ## Counting on the scaffold
+
+// The hedge's web on 12 meters, some seconds after her first strand of a kind.
+fn hedge_orb(seconds: Int, into: Kind) -> Orb {
+  var orb = World(:hedge, 120_000, 1.6).orb else panic("no web")
+  while silk_of(orb.web, into) == 0 { orb.step(1.0 / 60.0, 0) }
+  run_orb(edit orb, seconds)
+  orb
+}
+
+fn tap_hub(edit orb: Orb) {
+  knot = orb.sway.nearest_hold(orb.weaver.design.hub) else panic("no hub")
+  _ = orb.tear(orb.sway.at(knot), 10)
+}
+
+// Lets her finish, which has to leave a whole web, no scaffold, and her at the hub.
+fn finish_web(edit orb: Orb) {
+  while orb.errand is not :resting { orb.work(0.05, 0) }
+  run_orb(edit orb, 3)
+  design = orb.weaver.design
+  expect silk_of(orb.web, :frame) + silk_of(orb.web, :spoke) == design.cost()
+  expect not orb.weaver.has_run_out and silk_of(orb.web, :spiral) > 0
+  expect silk_of(orb.web, :scaffold) == 0 and distance(orb.spider.at, design.hub) < 15
+}
+
+test "untorn on 12 meters, the hedge's rows are 7.7 mm apart, and 1.71 m is left" {
+  var orb = hedge_orb(0, :frame)
+  finish_web(edit orb)
+  expect orb.weaver.spacing.to_fixed(1) == "7.7" and (orb.web.reserve + 50) / 100 == 171
+}
+
+test "a tear that she can afford costs her just what tore, and leaves the rows as they were" {
+  var orb = hedge_orb(5, :scaffold), untorn = copy orb
+  tap_hub(edit orb)
+  expect 5000 < orb.web.torn < 6500
+  finish_web(edit orb)
+  finish_web(edit untorn)
+  expect orb.weaver.spacing.to_fixed(1) == "7.7"
+  expect orb.web.reserve == untorn.web.reserve - orb.web.torn
+}
+
+test "a tear that's more than she has to spare widens the rows, and she still finishes" {
+  var orb = hedge_orb(1, :hub)
+  tap_hub(edit orb)
+  expect orb.web.torn > 25_000
+  finish_web(edit orb)
+  expect orb.weaver.spacing > 7.8
+}
+
+test "when scaffold alone is torn, she only widens the rows if she needed it" {
+  var orb = hedge_orb(5, :scaffold)
+  tap_hub(edit orb)
+  while silk_of(orb.web, :spiral) == 0 { orb.step(1.0 / 60.0, 0) }
+
+  // She had 1.71 m to spare before the first tap.
+  limit = each(orb.web.torn + 1, 16_500, 17_500)
+  while orb.web.torn < limit {
+    scaffold = orb.web.strands.filter(strand => strand.kind == :scaffold)
+    snip(edit orb, scaffold.max_by(strand => strand.length) else panic("no scaffold"))
+  }
+
+  expect orb.lost.all(strand => strand.kind == :scaffold)
+  finish_web(edit orb)
+  expect orb.weaver.repairs == 1
+  expect (orb.weaver.spacing.to_fixed(1) == "7.7") == (limit < 17_100)
 }
