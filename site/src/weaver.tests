@@ -3,6 +3,7 @@ import random
 import shading { direction, vec2 }
 import ./anchors
 import ./geometry { distance }
+import ./tearing
 import ./helpers { scribbles, silk_of, square_design, stages, weave, window }
 
 test "the frame comes first, then the spokes, the hub, the scaffold and the spiral" {
@@ -91,4 +92,67 @@ test "she finishes any web that she begins, and widens the spiral before she dro
   weave(edit weaver, edit web)
   expect not weaver.has_run_out
   expect web.reserve >= silk_of(web, :spiral) / 3
+}
+
+// ## Weighing the spiral after a tear
+
+// Whether she'd lay every thread that's left, if her rows were this far apart.
+fn finishes_at(take weaver: Weaver, take web: Web, spacing: F32) -> Bool {
+  (weaver.spacing, weaver.has_run_out) = (spacing, false)
+  weave(edit weaver, edit web)
+  not weaver.has_run_out
+}
+
+// Has her plan a repair, and compares her choice with what comes of weaving on.
+fn mend_and_judge(edit weaver: Weaver, edit web: Web, lost: [Strand]) {
+  before = weaver.spacing
+  weaver.mend(edit web, lost)
+  if finishes_at(weaver, web, before) {
+    expect weaver.spacing == before
+  } else if finishes_at(weaver, web, 59.1) {
+    expect weaver.spacing > before and finishes_at(weaver, web, weaver.spacing)
+  }
+}
+
+test "after any tears, she only widens the rows if she must, and then by enough" (seed: Int) {
+  set_time_limit(240s)
+  var rng = random.new(seed)
+  frame = anchors.find(scribbles(seed), window, none) else return
+  var web = Web(rng.between(80_000, 130_000), frame.size)
+  design = Design.fitted(frame, web.supply, seed) else return
+  var weaver = Weaver(design, web)
+  for _ in 0..4 {
+    weave(edit weaver, edit web, most: rng.between(1, 200))
+    places = web.knots.map(knot => design.place(knot.spot))
+    (center, is_scaffold_alone) = (places[rng.below(places.size)], rng.below(2) == 0)
+    radius = F32(rng.between(1, if is_scaffold_alone { 150 } else { 25 }))
+    lost = tearing.rip(edit web, strand => {
+      distance(places[strand.to], center) < radius
+        and (strand.kind == :scaffold or not is_scaffold_alone)
+    })
+
+    mend_and_judge(edit weaver, edit web, lost)
+  }
+}
+
+test "as the scaffold is torn away bit by bit, she widens the rows just when she must" {
+  set_time_limit(120s)
+  var web = Web(110_000, 4)
+  var weaver = Weaver(square_design(), web)
+  while silk_of(web, :spiral) == 0 { weave(edit weaver, edit web, most: 1) }
+
+  // Throwing silk away leaves her reserve 30 cm short of the spiral.
+  planned = weaver.spacing
+  waste = web.reserve - cost_of(weaver.winding.rest(weaver.design, planned)) + 3000
+  expect web.lay(Strand { from: 0, to: 2, length: waste, kind: :scaffold })
+
+  // The longest goes first, which leaves the strands by the hub. They may come back too late to
+  // use.
+  while web.strands.filter(strand => strand.kind == :scaffold).max_by(strand => strand.length)
+      is some(longest) {
+    lost = tearing.rip(edit web, strand => strand == longest)
+    mend_and_judge(edit weaver, edit web, lost)
+  }
+
+  expect weaver.spacing > planned and weaver.repairs == 0
 }
