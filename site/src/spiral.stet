@@ -11,6 +11,12 @@ const scaffold_turns = 4
 // The spacings to choose from run from 3.4 mm to about 60.
 const spacings: List<F32> = List.filled_by(50, k => F32(1.06).powi(k) * 3.4)
 
+pub fn wider_than(spacing: F32) -> F32? {
+  claim if result is some(wider) { wider > spacing }
+
+  spacings.first_where(other => other > spacing)
+}
+
 // The radius of the bare ring around the hub, where the spider sits.
 fn free_zone(design: Design) -> F32 {
   min(F32(design.spokes.map(spoke => spoke.length).min() else 0) * 0.035, 21)

@@ -4,7 +4,7 @@ import ./design { Design, Peg, Thread, cost_of, to_silk }
 import ./patch
 import ./skeleton { follows, is_plan, keeps, owed_to_skeleton, reaches, thread_of }
 import ./spiral { Winding }
-import ./web { Spot, Strand, Web }
+import ./web { Silk, Spot, Strand, Web }
 
 // `queue` has all that's left to lay, in order, apart from the sticky spiral, which comes last and
 // is worked out a thread at a time. `has_run_out` says that she had to leave a thread out.
@@ -168,19 +168,24 @@ pub fn Weaver.mend(edit self, edit web: Web, lost: [Strand]) {
       and (@is_short or @is_on_course(web))
   }
 
-  // The patch and the spiral are only allowed a share of what her other threads leave.
+  // The patch is only allowed half of what her other threads leave.
   claim every patch.plan(_, _, _, allowance) returned darning {
     allowance == max(web.reserve - (silk_for(@queue) - silk_for(darning)), 0) / 2
   }
 
-  claim every Winding.spacing_for(_, _, allowance) returned spacing {
-    identical(@spacing, spacing) and allowance == max(web.reserve - silk_for(@queue), 0) * 3 / 4
+  // Whatever was torn, the rows only change if she couldn't finish them as they were, and she never
+  // settles on rows that she can't finish while there are wider ones.
+  claim if not lost.is_empty() and Weaver { ..self, spacing: old @spacing }.can_finish(web) {
+    identical(@spacing, old @spacing)
   }
 
-  claim Winding.spacing_for called or identical(@spacing, old @spacing)
+  claim lost.is_empty() or @can_finish(web) or spiral.wider_than(@spacing) is none
 
   if lost.is_empty() { return }
-  if lost.all(strand => strand.kind == :scaffold) { return @replan_skeleton(web) }
+  if lost.all(strand => strand.kind == :scaffold) {
+    @replan_skeleton(web)
+    return @weigh_spiral(web)
+  }
 
   @repairs += 1
   holes = threads_of(web, lost) + @queue.filter(thread => thread.repair > 0)
@@ -209,9 +214,58 @@ pub fn Weaver.mend(edit self, edit web: Web, lost: [Strand]) {
   proof skeleton.other_silk_can_follow(first + stitches, last, web, @design)
   @queue = first + stitches + last
   @is_short = proof_only(owed_to_skeleton(@queue) > web.reserve)
-  if cost_of(@winding.rest(@design, @spacing)) > budget.spare(web.reserve, cost_of(@queue)) {
-    @spacing = @winding.spacing_for(@design, budget.for_spiral(web.reserve, cost_of(@queue)))
+  @weigh_spiral(web)
+}
+
+// Widens the rows if she couldn't otherwise finish them.
+fn Weaver.weigh_spiral(edit self, web: Web) {
+  proved require follows(web, @design)
+  claim identical(self, Weaver { ..old self, spacing: @spacing })
+  claim if old @can_finish(web) { identical(self, old self) }
+  claim @can_finish(web) or spiral.wider_than(@spacing) is none
+  claim not (@spacing < old @spacing)
+
+  // The spiral is then allowed three quarters of what her other threads leave, with the scaffold
+  // counted as hers.
+  claim old @can_finish(web)
+    or any Winding.spacing_for(_, _, allowance) returned closest {
+      not (@spacing < closest)
+        and allowance == max(web.reserve + scaffold_in(web, @queue) - silk_for(@queue), 0) * 3 / 4
+    }
+
+  // She goes no wider than that if she can finish it.
+  claim every Winding.spacing_for(_, _, _) returned closest {
+    if closest > old @spacing and Weaver { ..self, spacing: closest }.can_finish(web) {
+      identical(@spacing, closest)
+    }
   }
+
+  if @can_finish(web) { return }
+  allowance = budget.for_spiral(web.reserve + scaffold_in(web, @queue), cost_of(@queue))
+  @spacing = max(@spacing, @winding.spacing_for(@design, allowance))
+
+  // The scaffold nearest the hub may come back too late to use.
+  while not @can_finish(web) and spiral.wider_than(@spacing) is some(wider) { @spacing = wider }
+}
+
+// The silk in the scaffold, whether it's laid or still to lay.
+fn scaffold_in(web: Web, queue: [Thread]) -> Silk {
+  web.strands.filter(strand => strand.kind == :scaffold).sum(strand => strand.length)
+    + cost_of(queue.filter(thread => thread.kind == :scaffold))
+}
+
+// Whether she has the silk for the rest of the spiral, after her other threads. If that depends on
+// how soon the scaffold comes back, she rehearses the work on a copy of the web.
+fn Weaver.can_finish(self, web: Web) -> Bool {
+  proved require follows(web, @design)
+
+  (cost, owed) = (cost_of(@winding.rest(@design, @spacing)), cost_of(@queue))
+  if cost <= budget.spare(web.reserve, owed) { return true }
+  if cost > budget.spare(web.reserve + scaffold_in(web, @queue), owed) { return false }
+
+  var trial = Weaver { ..self, has_run_out: false }, woven = copy web
+  while trial.next(edit woven) is some(strand) { trial.lay(edit woven, strand) }
+  not trial.has_run_out
 }
 
 // A torn scaffold isn't mended, but it may have held a knot that she meant to tie a spoke to.
