@@ -4,6 +4,7 @@ import gpu
 import graphics
 import shading { Vec2, saturate, vec2 }
 import widgets/tooltips { Tooltips }
+import ./camera { Viewport }
 import ./controls { Controls }
 import ./look/picture
 import ./notebook { Notebook }
@@ -69,10 +70,10 @@ fn handle(edit world: World, inputs: [Input]) {
   sketchbook.save_change(before, world.drawings)
 }
 
-// Sizes the canvas to the window, and returns its width over its height.
-fn fit(canvas: HTMLCanvasElement) -> F32 {
+// Sizes the canvas to the window, and returns that size.
+fn fit(canvas: HTMLCanvasElement) -> Viewport {
   graphics.resize_to_display(canvas)
-  F32(max(canvas.width, 1)) / F32(max(canvas.height, 1))
+  Viewport { width: max(canvas.client_width, 1), height: max(canvas.client_height, 1) }
 }
 
 fn place_of(event: PointerEvent) -> Vec2 {

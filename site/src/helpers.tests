@@ -1,6 +1,7 @@
 // What the tests of several modules share.
 import random
 import shading { Camera2d, Vec2, vec2 }
+import ./camera { Viewport }
 import ./design { Design }
 import ./orb { Orb }
 import ./twigs { Twig }
@@ -8,6 +9,10 @@ import ./weaver { Weaver }
 import ./web { Kind, Web }
 
 pub const window = Camera2d { top_left: vec2(-240, -150), size: vec2(480, 300) }
+
+pub const desktop = Viewport { width: 1280, height: 800 }
+pub const sideways = Viewport { width: 800, height: 380 }
+pub const upright = Viewport { width: 380, height: 800 }
 
 pub fn wire(from: Vec2, to: Vec2) -> Twig { Twig.drawn(:wire, [from, to]) else panic("too short") }
 

@@ -3,7 +3,7 @@ import shading { direction, mix, vec2 }
 import ./design { cost_of, to_silk }
 import ./spiral
 import ./geometry { distance }
-import ./helpers { finished_orb, run_orb, silk_of, square_design, strands_adrift }
+import ./helpers { desktop, finished_orb, run_orb, silk_of, square_design, strands_adrift }
 import ./web { Kind }
 import ./world { World }
 
@@ -94,7 +94,7 @@ test "through any small tears, each strand is charged its span, and she finishes
 
 // The hedge's web on 12 meters, when the scaffold is up and the spiral has just been begun.
 fn scaffolded_orb() -> Orb {
-  var orb = World(:hedge, 120_000, 1.6).orb else panic("no web")
+  var orb = World(:hedge, 120_000, desktop).orb else panic("no web")
   while silk_of(orb.web, :spiral) == 0 { orb.work(0.05, 0) }
   orb
 }
@@ -120,7 +120,7 @@ test "she doesn't eat a scaffold that the middle of the web is hanging from" {
 
 // The hedge's web on 12 meters, some seconds after her first strand of a kind.
 fn hedge_orb(seconds: Int, into: Kind) -> Orb {
-  var orb = World(:hedge, 120_000, 1.6).orb else panic("no web")
+  var orb = World(:hedge, 120_000, desktop).orb else panic("no web")
   while silk_of(orb.web, into) == 0 { orb.step(1.0 / 60.0, 0) }
   run_orb(edit orb, seconds)
   orb

@@ -1,4 +1,5 @@
 import shading { vec2 }
+import ./helpers { desktop }
 
 test "the figures add up to the supply, even where each alone would round the same way" {
   var web = Web(1000, 2)
@@ -34,7 +35,7 @@ test "each kind of silk is counted in its own row, and a repair of any kind is a
 }
 
 test "the notebook follows her through each stage of a web" {
-  var world = World(:fork, 200_000, 1.6), activities = List<Activity>()
+  var world = World(:fork, 200_000, desktop), activities = List<Activity>()
   while activities.last() != :waiting and world.time < 300.0 {
     activity = Report.of(world).activity
     if activities.last() != activity { activities.push(activity) }
@@ -45,7 +46,7 @@ test "the notebook follows her through each stage of a web" {
 }
 
 test "the notebook counts a tear, and says for a while that she's spent before she starts again" {
-  var world = World(:fork, 80_000, 1.6)
+  var world = World(:fork, 80_000, desktop)
   while Report.of(world).activity != :waiting { world.skip(3) }
   world.handle(:press(:tear, vec2(0, 0)))
   for row in 0..=40 { world.handle(:move(vec2(F32(row % 2), F32(row) / 40))) }

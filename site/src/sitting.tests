@@ -2,23 +2,24 @@
 // takes the same steps, and so knows where in the picture each thing should be.
 import shading { Vec2, vec2 }
 import test_tabs { BrowserTab, TestColor, css, open_blank_tab, wait }
+import ./camera { Viewport }
+import ./helpers { desktop }
 import ./orb { Orb }
 import ./world { Tool, World }
 
-pub data Sitting { tab: BrowserTab, twin: World }
+pub data Sitting { tab: BrowserTab, twin: World, viewport: Viewport }
 
-// At this size, a millimeter of the scene is two pixels.
-pub fn Sitting.new() -> Sitting {
+pub fn Sitting.new(viewport: Viewport = desktop) -> Sitting {
   tab = open_blank_tab()
   tab.add_gpu()
-  tab.resize(1024, 640)
+  tab.resize(viewport.width, viewport.height)
   tab.set_frame_rate(10)
   tab.visit("/")
   tab.set_gpu_drawing(false)
 
-  var twin = World(:hedge, 200_000, 1.6)
+  var twin = World(:hedge, 200_000, viewport)
   twin.skip(80)
-  Sitting { tab, twin }
+  Sitting { tab, twin, viewport }
 }
 
 // A frame is a tenth of a second.
@@ -50,7 +51,8 @@ pub fn Sitting.hold(edit self, tool: Tool, path: [Vec2]) {
   @tab.click(css(".tools button:nth-of-type({Int(tool) + 1})"))
   for k, point in path {
     uv = (point - @twin.view.top_left) / @twin.view.size
-    @tab.point_at(css("canvas"), (F64(uv.x) * 1024.0).round(), (F64(uv.y) * 640.0).round())
+    pixel = @pixel_of(point)
+    @tab.point_at(css("canvas"), F64(pixel.x).round(), F64(pixel.y).round())
     @twin.handle(:move(uv))
     if k == 0 {
       @tab.pointer_down()
@@ -65,8 +67,12 @@ pub fn Sitting.let_go(edit self) {
   @pass(1)
 }
 
+pub fn Sitting.pixel_of(self, at: Vec2) -> Vec2 {
+  (at - @twin.view.top_left) * (F32(@viewport.height) / @twin.view.size.y)
+}
+
 pub fn Sitting.color(self, at: Vec2) -> TestColor {
-  pixel = (at - @twin.view.top_left) * 2
+  pixel = @pixel_of(at)
   @tab.color_at(css("canvas"), F64(pixel.x), F64(pixel.y))
 }
 

@@ -1,6 +1,7 @@
 // One morning in the hedge: the twigs, the web among them, and what the naturalist does to both.
 import shading { Camera2d, Vec2, sin, vec2 }
 import ./anchors { Gap }
+import ./camera { Viewport }
 import ./design { Design }
 import ./geometry { distance }
 import ./insects { Insect }
@@ -55,9 +56,14 @@ pub type World {
   // The web's supply is the one that the naturalist chose.
   claim if @orb is some(orb) { orb.web.supply == @supply }
 
-pub fn World.new(scene: Scene, supply: Silk, aspect: F32, drawings: [Drawing] = []) -> World {
+pub fn World.new(
+  scene: Scene,
+  supply: Silk,
+  viewport: Viewport,
+  drawings: [Drawing] = [],
+) -> World {
   var world = World {
-    view: view_for(aspect),
+    view: camera.usual_view(viewport),
     scene,
     drawings,
     twigs: scene.twigs_with(drawings),
@@ -68,14 +74,7 @@ pub fn World.new(scene: Scene, supply: Silk, aspect: F32, drawings: [Drawing] = 
   world
 }
 
-// `aspect` is the window's width over its height. The view is a little low, which lifts the scene
-// clear of the tools along the bottom.
-fn view_for(aspect: F32) -> Camera2d {
-  size = vec2(aspect, 1) * (320 / min(aspect, 1))
-  Camera2d { top_left: vec2(0, 8) - size / 2, size }
-}
-
-pub fn World.resize(edit self, aspect: F32) { @view = view_for(aspect) }
+pub fn World.resize(edit self, viewport: Viewport) { @view = camera.usual_view(viewport) }
 
 // ## Time passing
 

@@ -1,4 +1,5 @@
 import random
+import ./helpers { desktop }
 
 // Drags a tool through places in the scene.
 fn drag(edit world: World, tool: Tool, path: [(Int, Int)]) {
@@ -9,7 +10,7 @@ fn drag(edit world: World, tool: Tool, path: [(Int, Int)]) {
 }
 
 fn between_two_twigs() -> World {
-  var world = World(:empty, 120_000, 1.6)
+  var world = World(:empty, 120_000, desktop)
   drag(edit world, :twig, [(-60, 90), (-60, -90)])
   expect world.orb is none
   drag(edit world, :wire, [(60, 90), (200, 0), (60, -90)])
@@ -35,7 +36,7 @@ test "a twig that's out of the way leaves the web up, and one that runs through 
 
 // Whether she leaves a square frame when a wire is stretched this far below it.
 fn moves_for_wire(below: Int) -> Bool {
-  var world = World(:empty, 120_000, 1.6)
+  var world = World(:empty, 120_000, desktop)
   for x in [-60, 60] { drag(edit world, :wire, [(x, -60), (x, 60)]) }
   world.skip(5)
   expect strand_count(world) > 0
@@ -72,7 +73,7 @@ test "pruning a twig that holds no anchor leaves the web as it was" {
 }
 
 test "pruning the wire that blocks a gap lets her begin" {
-  var world = World(:empty, 120_000, 1.6)
+  var world = World(:empty, 120_000, desktop)
   for x in [0, -35, 35] { drag(edit world, :wire, [(x, -150), (x, 150)]) }
   expect world.orb is none
   drag(edit world, :prune, [(0, 0)])
@@ -92,7 +93,7 @@ test "a new supply or a new scene begins a whole new web, and a new scene forget
 }
 
 test "a fly goes free when its web is taken down" {
-  var world = World(:fork, 200_000, 1.6)
+  var world = World(:fork, 200_000, desktop)
   while not world.insects.any(insect => insect.fate is :stuck(..)) { world.skip(2) }
   world.handle(:choose(:empty))
   expect world.insects.map(insect => insect.fate) == [:leaving]
@@ -112,7 +113,7 @@ test "a tap pokes a hole, and a canceled stroke does nothing" {
 test "whatever the naturalist does, every anchor is on a twig that's still there" {
   set_time_limit(120s)
   for seed in 0..12 {
-    var rng = random.new(seed), world = World(Scene.all[seed % 4], 80_000 + seed * 20_000, 1.6)
+    var rng = random.new(seed), world = World(Scene.all[seed % 4], 80_000 + seed * 20_000, desktop)
     for _ in 0..20 {
       path =
         List.filled_by(rng.between(1, 4), _ => (rng.between(-280, 280), rng.between(-170, 170)))
@@ -131,7 +132,7 @@ test "whatever the naturalist does, every anchor is on a twig that's still there
 
 test "left alone, insects wear the web out, and she begins another with a whole supply" {
   set_time_limit(120s)
-  var world = World(:fork, 80_000, 1.6), most_repairs = 0
+  var world = World(:fork, 80_000, desktop), most_repairs = 0
   while world.webs_begun == 1 and world.time < 1200.0 {
     most_repairs = world.orb?.weaver.repairs else 0
     world.step()
@@ -141,7 +142,7 @@ test "left alone, insects wear the web out, and she begins another with a whole 
 }
 
 test "a twig that makes no difference doesn't move her to a gap that was pruned open before" {
-  var world = World(:empty, 120_000, 1.6)
+  var world = World(:empty, 120_000, desktop)
   for x in [-200, -120, -20, 40, 100, 160] { drag(edit world, :wire, [(x, -100), (x, 100)]) }
   world.skip(5)
   drag(edit world, :prune, [(40, 0), (100, 0)])
@@ -153,11 +154,11 @@ test "a twig that makes no difference doesn't move her to a gap that was pruned 
 test "a new twig only moves her if it's in her frame, or she anchors the next web to it" {
   set_time_limit(120s)
   for seed in 0..40 {
-    var rng = random.new(seed), world = World(Scene.all[seed % 3], 120_000, 1.6)
+    var rng = random.new(seed), world = World(Scene.all[seed % 3], 120_000, desktop)
     for _ in 0..8 {
       drag(edit world, :wire, [anywhere(edit rng), anywhere(edit rng)])
       world.prune(world.twigs[rng.below(world.twigs.size)].joints[2])
-      world.resize(F32(rng.between(5, 20)) / 10)
+      world.resize(Viewport { width: rng.between(5, 20) * 80, height: 800 })
 
       (frame, webs) = (copy (world.orb?.weaver.design.anchors else continue), world.webs_begun)
       (x, y) = anywhere(edit rng)
@@ -193,12 +194,13 @@ test "only the Tear tool or a tap tears the web" {
 }
 
 test "she finishes a meal even if the window is narrowed meanwhile" {
-  var world = World(:empty, 120_000, 3.6)
+  wide = Viewport { width: 2880, height: 800 }
+  var world = World(:empty, 120_000, wide)
   for x in [470, 570] { drag(edit world, :wire, [(x, -60), (x, 60)]) }
   while world.orb?.errand is not some(:hunting(_)) { world.step() }
-  world.resize(1)
+  world.resize(Viewport { width: 800, height: 800 })
   world.step()
-  world.resize(3.6)
+  world.resize(wide)
   for _ in 0..30 * 60 { world.step() }
   expect (world.orb?.weaver.repairs else 0) > 0
 }
@@ -206,7 +208,7 @@ test "she finishes a meal even if the window is narrowed meanwhile" {
 test "nothing but pruning loses a drawn twig, and each stays in its own scene" {
   set_time_limit(120s)
   for seed in 0..10 {
-    var rng = random.new(seed), scene = Scene.empty, world = World(:empty, 120_000, 1.6)
+    var rng = random.new(seed), scene = Scene.empty, world = World(:empty, 120_000, desktop)
     var drawn = List.filled(Scene.all.size, List<Twig>())
     for _ in 0..20 {
       (tool, count) = (Tool.all[rng.below(5)], world.twigs.size)
