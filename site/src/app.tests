@@ -1,5 +1,6 @@
 import shading { direction }
 import test_tabs { TestColor, css, open_tab, wait }
+import ./helpers { sideways, upright }
 import ./look/dew
 import ./look/threads { Filament }
 import ./report { Activity }
@@ -110,8 +111,7 @@ test "a tear throws off wisps, and its patch is paid from the reserve and beaded
 test "in open air she dangles, until a twig and a wire are drawn around a gap" {
   set_time_limit(960s)
   var sitting = Sitting()
-  sitting.tab.type("Scene", "Open air")
-  sitting.twin.handle(:choose(:empty))
+  sitting.choose(:empty)
   sitting.pass(30)
   expect sitting.text(".activity") == "She needs a gap to span. Draw two or three twigs around one."
 
@@ -268,4 +268,56 @@ test "two tabs don't erase each other's twigs" {
 
   sittings[0].tab.reload()
   expect sittings[0].centimeters(".silk-frame") > 0
+}
+
+test "turning a phone keeps the web in sight, and the tools under the finger" {
+  set_time_limit(960s)
+  var sitting = Sitting(viewport: sideways)
+  sitting.choose(:empty)
+  for x in [F32(560), 770] {
+    sitting.hold(:wire, [sitting.place_at(x, 30), sitting.place_at(x, 280)])
+    sitting.let_go()
+  }
+
+  sitting.pass_until(world => world.orb?.errand is some(:resting))
+  hub = sitting.orb().weaver.design.hub
+  sitting.hold(:tear, [hub + vec2(30, 50)])
+  sitting.let_go()
+  sitting.pass_until(world => world.orb?.errand is some(:resting))
+  sitting.pass(40)
+  before = Report.of(sitting.twin)
+
+  sitting.resize(upright)
+  expect sitting.orb().weaver.design.anchors.all(anchor => 0 < sitting.pixel_of(anchor).x < 380)
+  sitting.look()
+  expect shows_spider(sitting)
+  beads = dew.on_repairs(sitting.orb(), F32(sitting.twin.time)).sorted_by(bead => -bead.radius)
+  for bead in beads[..4] { expect sitting.stands_out(bead.at, vec2(0, 3)) }
+  expect sitting.text(".tally li:last-child") == "1 tear"
+  for share in before.shares {
+    expect sitting.centimeters(".silk-{share.use.name}") == share.centimeters
+  }
+
+  // Against the sunlit meadow, a wire is dark.
+  sitting.resize(sideways)
+  sitting.look()
+  for x in [F32(560), 770] {
+    expect sitting.color(sitting.place_at(x, 50)).g + 30
+      < sitting.color(sitting.place_at(x - 5, 50)).g
+  }
+
+  sitting.resize(upright)
+  sitting.hold(:twig, [hub])
+  sitting.let_go()
+  expect sitting.text(".activity") == Activity.startled.note
+  expect not sitting.orb().web.knots
+    .any(knot => knot.spot == sitting.orb().weaver.design.hub_spot() and knot.is_held())
+  expect (sitting.centimeters(".silk-torn") * 100 - sitting.orb().web.torn).abs() < 100
+
+  sitting.tab.click("New web")
+  sitting.twin.handle(:start_over(200_000))
+  sitting.pass(150)
+  sitting.look()
+  expect sitting.centimeters(".silk-torn") == 0 and sitting.centimeters(".silk-frame") > 50
+  expect shows_spider(sitting)
 }

@@ -5,6 +5,7 @@ import test_tabs { BrowserTab, TestColor, css, open_blank_tab, wait }
 import ./camera { Viewport }
 import ./helpers { desktop }
 import ./orb { Orb }
+import ./scenes { Scene }
 import ./world { Tool, World }
 
 pub data Sitting { tab: BrowserTab, twin: World, viewport: Viewport }
@@ -44,15 +45,27 @@ pub fn Sitting.look(edit self) {
   @tab.set_gpu_drawing(false)
 }
 
+pub fn Sitting.resize(edit self, viewport: Viewport) {
+  @viewport = viewport
+  @tab.resize(viewport.width, viewport.height)
+  @pass(1)
+  @twin.resize(viewport)
+}
+
+pub fn Sitting.choose(edit self, scene: Scene) {
+  @tab.type("Scene", scene.title)
+  @twin.handle(:choose(scene))
+}
+
 pub fn Sitting.orb(self) -> Orb { @twin.orb else panic("there's no web") }
 
 // Presses a tool, and drags it along a path without letting go.
 pub fn Sitting.hold(edit self, tool: Tool, path: [Vec2]) {
   @tab.click(css(".tools button:nth-of-type({Int(tool) + 1})"))
   for k, point in path {
-    uv = (point - @twin.view.top_left) / @twin.view.size
-    pixel = @pixel_of(point)
-    @tab.point_at(css("canvas"), F64(pixel.x).round(), F64(pixel.y).round())
+    pixel = @pixel_of(point).map(part => part.round())
+    uv = pixel / vec2(F32(@viewport.width), F32(@viewport.height))
+    @tab.point_at(css("canvas"), F64(pixel.x), F64(pixel.y))
     @twin.handle(:move(uv))
     if k == 0 {
       @tab.pointer_down()
@@ -69,6 +82,10 @@ pub fn Sitting.let_go(edit self) {
 
 pub fn Sitting.pixel_of(self, at: Vec2) -> Vec2 {
   (at - @twin.view.top_left) * (F32(@viewport.height) / @twin.view.size.y)
+}
+
+pub fn Sitting.place_at(self, x: F32, y: F32) -> Vec2 {
+  @twin.view.top_left + vec2(x, y) * (@twin.view.size.y / F32(@viewport.height))
 }
 
 pub fn Sitting.color(self, at: Vec2) -> TestColor {
