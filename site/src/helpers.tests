@@ -14,6 +14,16 @@ pub const desktop = Viewport { width: 1280, height: 800 }
 pub const sideways = Viewport { width: 800, height: 380 }
 pub const upright = Viewport { width: 380, height: 800 }
 
+pub fn any_viewport(edit rng: random.Rng) -> Viewport {
+  odd = Viewport { width: rng.between(320, 2000), height: rng.between(320, 1200) }
+  [desktop, sideways, upright, odd, odd][rng.below(5)]
+}
+
+// Whether a place in the scene is inside the window.
+pub fn is_inside(view: Camera2d, at: Vec2) -> Bool {
+  0 < at.x - view.top_left.x < view.size.x and 0 < at.y - view.top_left.y < view.size.y
+}
+
 pub fn wire(from: Vec2, to: Vec2) -> Twig { Twig.drawn(:wire, [from, to]) else panic("too short") }
 
 // A few bent twigs, scribbled anywhere in the window.

@@ -1,5 +1,6 @@
 import random
-import ./helpers { desktop }
+import ./helpers { any_viewport, desktop, is_inside }
+import ./report { Report }
 
 // Drags a tool through places in the scene.
 fn drag(edit world: World, tool: Tool, path: [(Int, Int)]) {
@@ -224,5 +225,44 @@ test "nothing but pruning loses a drawn twig, and each stays in its own scene" {
       own = scene.twigs()
       expect world.twigs.filter(twig => not own.has(twig)) == drawn[Int(scene)]
     }
+  }
+}
+
+// ## Changing the window
+
+// Drags a tool across the window. The picture has to hold still, and the stroke follow the pointer.
+fn scribble(edit world: World, tool: Tool, edit rng: random.Rng) {
+  view = world.view
+  for k in 0..3 {
+    (x, y) = rng.float32_pair()
+    world.handle(if k == 0 { :press(tool, vec2(x, y)) } else { :move(vec2(x, y)) })
+    world.step()
+    expect world.view == view and world.stroke.last() == view.top_left + vec2(x, y) * view.size
+  }
+
+  world.handle(:release)
+}
+
+test "any window shows the whole frame of the same web, and turning back restores the picture" (
+  seed: Int,
+) {
+  set_time_limit(240s)
+  var rng = random.new(seed)
+  var viewport = any_viewport(edit rng)
+  var world = World(Scene.all[rng.below(4)], 120_000, viewport)
+  for round in 0..8 {
+    scribble(edit world, Tool.all[rng.below(if round < 3 { 2 } else { 5 })], edit rng)
+    world.skip(3)
+    (before, next) = (copy world, any_viewport(edit rng))
+    world.resize(next)
+    expect world.orb?.web.strands == before.orb?.web.strands
+      and Report.of(world) == Report.of(before)
+    expect (world.orb?.weaver.design.anchors else []).all(anchor => is_inside(world.view, anchor))
+    scale = world.view.size / vec2(F32(next.width), F32(next.height))
+    expect (scale.x / scale.y - 1).abs() < 0.001
+
+    var turned_back = copy world
+    turned_back.resize(replace(edit viewport, next))
+    expect turned_back.view == before.view
   }
 }
