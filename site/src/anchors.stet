@@ -1,7 +1,7 @@
 // Finds anchors for a frame: points on the twigs that make a roomy, convex ring with no twig in it.
 import math { tau }
 import shading { Camera2d, Vec2, vec2 }
-import ./geometry { area, bearing, centroid, clearance, depth_inside, distance }
+import ./geometry { Bounds, area, bearing, centroid, clearance, depth_inside, distance }
 import ./twigs { Twig }
 
 const most_anchors = 6
@@ -17,9 +17,7 @@ pub data Gap { center: Vec2, radius: F32 }
 
 // The gap that a loop was drawn around, or a line across.
 pub fn Gap.drawn(stroke: [Vec2]) -> Gap? {
-  first = try stroke.first()
-  var low = first, high = first
-  for point in stroke { (low, high) = (low.min(point), high.max(point)) }
+  Bounds { low, high } = try Bounds.around(stroke)
   radius = max(high.x - low.x, high.y - low.y) / 2
   Gap { center: (low + high) / 2, radius: if radius < least_room { usual_reach } else { radius } }
 }

@@ -298,12 +298,12 @@ test "turning a phone keeps the web in sight, and the tools under the finger" {
     expect sitting.centimeters(".silk-{share.use.name}") == share.centimeters
   }
 
-  // Against the sunlit meadow, a wire is dark.
+  // The wires are rusty at this height.
   sitting.resize(sideways)
   sitting.look()
   for x in [F32(560), 770] {
-    expect sitting.color(sitting.place_at(x, 50)).g + 30
-      < sitting.color(sitting.place_at(x - 5, 50)).g
+    expect is_brown(sitting.color(sitting.place_at(x, 200)))
+    expect not is_brown(sitting.color(sitting.place_at(x + 5, 200)))
   }
 
   sitting.resize(upright)

@@ -66,3 +66,15 @@ pub fn smooth(take path: List<Vec2>, rounds: Int) -> List<Vec2> {
 
   path
 }
+
+// An upright rectangle, by its top left and bottom right corners.
+pub data Bounds { low: Vec2, high: Vec2 }
+
+pub fn Bounds.around(points: [Vec2]) -> Bounds? {
+  first = try points.first()
+  var low = first, high = first
+  for point in points { (low, high) = (low.min(point), high.max(point)) }
+  Bounds { low, high }
+}
+
+pub fn Bounds.size(self) -> Vec2 { @high - @low }

@@ -1,6 +1,7 @@
 // Visitors to the web. A fly sticks if it meets the spiral, and the spider eats it and cuts the
 // husk out. A bumblebee blunders straight through. Either way, there's a hole to mend.
 import shading { Camera2d, Vec2, direction, noise, random, sin, vec2 }
+import ./camera
 import ./geometry { bearing, distance }
 import ./litter { Litter }
 import ./orb { Orb }
@@ -23,7 +24,8 @@ pub fn Insect.arriving(n: Int, orb: Orb, view: Camera2d) -> Insect {
   design = orb.weaver.design
   spoke = design.spokes[n * 12 % design.spokes.size]
   goal = design.hub + direction(spoke.angle) * (F32(spoke.length) / 10 * (0.35 + random(n) * 0.4))
-  at = vec2((view.size.x / 2 + 15) * (if n % 2 == 0 { -1 } else { 1 }), random(n + 50) * 160 - 80)
+  aside = (view.size.x / 2 + 15) * (if n % 2 == 0 { -1 } else { 1 })
+  at = vec2(camera.middle(view).x + aside, random(n + 50) * 160 - 80)
   Insect {
     species: if n % 3 == 0 { :bee } else { :fly },
     at,
@@ -36,7 +38,7 @@ pub fn Insect.is_gone(self, view: Camera2d) -> Bool {
   // Her hunt only ends when the fly is cut out, so a fly must never vanish from the web.
   claim if @fate is :stuck(..) { not result }
 
-  @fate is :eaten or (@fate is :leaving and @at.length() > view.size.length())
+  @fate is :eaten or (@fate is :leaving and distance(@at, camera.middle(view)) > view.size.length())
 }
 
 // Frees it from a web that has been taken down.

@@ -32,7 +32,7 @@ pub type Input =
 
 // `stroke` is the path of the pointer since it was pressed, and is empty while it's up. `orb` is
 // none while there's nowhere to build. `drawings` has what was drawn in every scene, and not
-// pruned.
+// pruned. `began_in` is the window and the view that she last looked for anchors in.
 pub type World {
   pub readonly view: Camera2d,
   pub readonly scene: Scene,
@@ -46,6 +46,8 @@ pub type World {
   pub readonly insects: List<Insect> = [],
   pub readonly tool: Tool = :twig,
   pub readonly stroke: List<Vec2> = [],
+  viewport: Viewport,
+  began_in: (Viewport, Camera2d),
   pointer: Vec2? = none,
   webs_begun: Int = 0,
   visits: Int = 0,
@@ -55,6 +57,8 @@ pub type World {
   claim if @orb is some(orb) { anchors.are_on(orb.weaver.design.anchors, @twigs) }
   // The web's supply is the one that the naturalist chose.
   claim if @orb is some(orb) { orb.web.supply == @supply }
+  // The picture doesn't depend on which windows the web has been shown in since it was begun.
+  claim identical(@view, view_in(@viewport, @began_in, @orb))
 
 pub fn World.new(
   scene: Scene,
@@ -62,8 +66,11 @@ pub fn World.new(
   viewport: Viewport,
   drawings: [Drawing] = [],
 ) -> World {
+  view = camera.usual_view(viewport)
   var world = World {
-    view: camera.usual_view(viewport),
+    view,
+    viewport,
+    began_in: (viewport, view),
     scene,
     drawings,
     twigs: scene.twigs_with(drawings),
@@ -74,11 +81,39 @@ pub fn World.new(
   world
 }
 
-pub fn World.resize(edit self, viewport: Viewport) { @view = camera.usual_view(viewport) }
+// ## The window
+
+pub fn World.resize(edit self, viewport: Viewport) {
+  // Changing the window never changes the web, its repairs or its silk.
+  claim identical(self, World { ..old self, viewport, view: @view, pointer: @pointer })
+  claim if viewport == old @viewport { identical(self, old self) }
+
+  if viewport == @viewport { return }
+  (@viewport, @view, @pointer) = (viewport, view_in(viewport, @began_in, @orb), none)
+}
+
+fn view_in(viewport: Viewport, began_in: (Viewport, Camera2d), orb: Orb?) -> Camera2d {
+  (first_viewport, first_view) = began_in
+  if viewport == first_viewport { return first_view }
+  camera.view_of(orb?.weaver.design.anchors else [], viewport)
+}
+
+pub proof fn turning_back_restores_the_picture(before: World, other: Viewport) {
+  claim identical(resized(resized(before, other), before.viewport).view, before.view)
+}
+
+spec fn resized(before: World, viewport: Viewport) -> World {
+  var world = before
+  world.resize(viewport)
+  world
+}
 
 // ## Time passing
 
 pub fn World.step(edit self) {
+  // The picture never moves by itself.
+  claim identical(@view, old @view)
+
   @time += step_seconds
   @litter.step(step_seconds)
   for edit insect in @insects { insect.fly(step_seconds, F32(@time)) }
@@ -115,7 +150,7 @@ pub fn World.skip(edit self, seconds: Int) {
 
 // With no web to work on, she dangles from somewhere overhead.
 pub fn World.spider(self) -> Spider {
-  @orb?.spider else Spider(vec2(sin(F32(@time) * 1.4) * 5, -40))
+  @orb?.spider else Spider(camera.middle(@view) + vec2(sin(F32(@time) * 1.4) * 5, -48))
 }
 
 // Lets the old web blow away, and begins another with a whole supply of its own.
@@ -125,15 +160,18 @@ fn World.start_web(edit self) {
 }
 
 // This comes before any change to the twigs or the supply that the web relies on. It returns where
-// the spider was.
+// the spider was. The picture stays where it is.
 fn World.take_web_down(edit self) -> Vec2 {
   spider_at = @spider().at
+  @began_in = (@viewport, @view)
   if @orb.take() is some(old_orb) { @litter.add(old_orb.wisps_of(old_orb.web.strands)) }
   for edit insect in @insects { insect.release() }
   spider_at
 }
 
 fn World.begin_web(edit self, spider_at: Vec2) {
+  proved require @began_in.0 == @viewport
+
   @webs_begun += 1
   frame = anchors.find(@twigs, @view, @gap) else return
   design = Design.fitted(frame, @supply, @webs_begun) else return
@@ -143,10 +181,14 @@ fn World.begin_web(edit self, spider_at: Vec2) {
 // ## The naturalist
 
 pub fn World.handle(edit self, input: Input) {
+  // No stroke moves the picture, even one that brings the web down.
+  claim input is :choose(_) or identical(@view, old @view)
+
   match input {
     :press(tool, uv) => {
-      (@tool, @stroke) = (tool, [])
-      @drag_to(@view.top_left + uv * @view.size)
+      at = @view.top_left + uv * @view.size
+      (@tool, @stroke, @pointer) = (tool, [], at)
+      @drag(at, at)
     }
     :move(uv) => @move_to(@view.top_left + uv * @view.size)
     :release => @finish_stroke()
@@ -154,6 +196,8 @@ pub fn World.handle(edit self, input: Input) {
     :choose(scene) => {
       spider_at = @take_web_down()
       (@scene, @twigs, @gap) = (scene, scene.twigs_with(@drawings), none)
+      (@view, @pointer) = (camera.usual_view(@viewport), none)
+      @began_in = (@viewport, @view)
       @begin_web(spider_at)
     }
     :start_over(supply) => {
@@ -164,15 +208,17 @@ pub fn World.handle(edit self, input: Input) {
   }
 }
 
-// A pointer that passes over the web brushes it.
+// A pointer that passes over the web brushes it. It hasn't passed over anything if it was the
+// picture that moved.
 fn World.move_to(edit self, at: Vec2) {
-  sweep = at - (replace(edit @pointer, at) else at)
+  from = replace(edit @pointer, at) else at
+  sweep = at - from
   if edit @orb is some(orb) { orb.nudge(at, 20, sweep * (14 / max(sweep.length() / 8, 1))) }
-  if not @stroke.is_empty() { @drag_to(at) }
+  if not @stroke.is_empty() { @drag(from, at) }
 }
 
-fn World.drag_to(edit self, at: Vec2) {
-  path = geometry.resample([@stroke.last() else at, at], fingertip / 2)
+fn World.drag(edit self, from: Vec2, at: Vec2) {
+  path = geometry.resample([from, at], fingertip / 2)
   @stroke.push(at)
   for point in path {
     if @tool == :tear { @tear(point) }

@@ -1,5 +1,5 @@
 import random
-import ./helpers { any_viewport, desktop, is_inside }
+import ./helpers { any_viewport, desktop, is_inside, sideways, upright }
 import ./report { Report }
 
 // Drags a tool through places in the scene.
@@ -265,4 +265,54 @@ test "any window shows the whole frame of the same web, and turning back restore
     turned_back.resize(replace(edit viewport, next))
     expect turned_back.view == before.view
   }
+}
+
+// Two wires on the right of a phone that's held sideways, with a web between them.
+fn on_the_right() -> World {
+  var world = World(:empty, 120_000, sideways)
+  for x in [135, 312] { drag(edit world, :wire, [(x, -127), (x, 84)]) }
+  world.skip(20)
+  world
+}
+
+test "once the phone is turned, a new web is built between the same wires, and the picture stays" {
+  var world = on_the_right()
+  drawn_in = world.view
+  world.resize(upright)
+  turned = world.view
+  world.handle(:start_over(120_000))
+  frame = copy (world.orb?.weaver.design.anchors else panic("no web"))
+  expect world.view == turned and frame.all(anchor => is_inside(turned, anchor))
+  expect world.twigs.all(wire => hangs_from(frame, wire))
+
+  for (viewport, view) in [(sideways, drawn_in), (upright, turned)] {
+    world.resize(viewport)
+    expect world.view == view
+  }
+
+  world.handle(:choose(:hedge))
+  expect world.view == World(:hedge, 120_000, upright).view and world.orb is not none
+}
+
+test "turning the phone in the middle of a stroke doesn't drag the tool across the web" {
+  var world = on_the_right()
+  world.handle(:press(each(Tool.tear, Tool.prune), vec2(0.5, 0.1)))
+  world.resize(upright)
+  world.handle(:move(vec2(0.9, 0.75)))
+  expect world.twigs.size == 2 and world.orb?.web.torn == 0
+}
+
+test "wherever the picture is, insects come and go out of sight, and she dangles in view" {
+  var world = World(:empty, 120_000, Viewport { width: 2000, height: 320 })
+  for x in [790, 890] { drag(edit world, :wire, [(x, -60), (x, 60)]) }
+  world.resize(upright)
+  orb = copy (world.orb else panic("no web"))
+  for visit in [1, 2] {
+    insect = Insect.arriving(visit, orb, world.view)
+    expect not is_inside(world.view, insect.at) and distance(insect.at, orb.weaver.design.hub) < 350
+    expect not Insect { ..insect, at: orb.weaver.design.hub, fate: :leaving }.is_gone(world.view)
+  }
+
+  drag(edit world, :prune, [(790, 0)])
+  expect world.orb is none and is_inside(world.view, world.spider().at)
 }

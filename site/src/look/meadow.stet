@@ -2,6 +2,7 @@
 import gpu
 import graphics { Fragment, RenderPass }
 import shading { Quad, Rgb, Rgba, Vec2, abs, exp, mix, noise, rgb, sin, smoothstep, vec2 }
+import ../camera
 import ./light { Light, dice, skylight, sunshine }
 
 pub fn draw(edit pass: RenderPass, light: Light) {
@@ -52,7 +53,7 @@ fn grass(light: Light) -> List<Stalk> {
   List.filled_by(190, k => {
     (roll, nearness) = (dice(k + 900), F32(k) / 190)
     root = vec2(
-      (roll.x - 0.5) * max(light.view.size.x * 1.1, 520),
+      camera.middle(light.view).x + (roll.x - 0.5) * max(light.view.size.x * 1.1, 520),
       light.view.top_left.y + light.view.size.y + 8,
     )
     has_seeds = k % 7 == 0

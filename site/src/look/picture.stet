@@ -2,6 +2,7 @@
 import browser
 import graphics { Fragment, Frame, RenderPass, Texture }
 import shading { Rgb, Vec2, black, direction, exp, transparent, vec2 }
+import ../camera
 import ../world { World }
 import ./animals
 import ./bodies { Part }
@@ -64,7 +65,7 @@ fn silk_in(world: World, time: F32) -> List<Filament> {
   wisps = world.litter.wisps.map(threads.adrift)
   if world.orb is some(orb) { return wisps + threads.of_orb(orb, time) }
 
-  overhead = vec2(0, world.view.top_left.y)
+  overhead = vec2(camera.middle(world.view).x, world.view.top_left.y)
   wisps + [Filament { from: overhead, to: world.spider().at, width: 0.25, color: threads.silver }]
 }
 
