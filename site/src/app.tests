@@ -1,9 +1,11 @@
 import shading { direction }
-import test_tabs { TestColor, css, open_tab, wait }
-import ./helpers { sideways, upright }
+import test_tabs { BoundingBox, TestColor, css, open_tab, wait }
+import ./geometry
+import ./helpers { desktop, sideways, upright }
 import ./look/dew
 import ./look/threads { Filament }
 import ./report { Activity }
+import ./scenes { Scene }
 import ./sitting { Sitting }
 import ./web { Kind }
 
@@ -320,4 +322,35 @@ test "turning a phone keeps the web in sight, and the tools under the finger" {
   sitting.look()
   expect sitting.centimeters(".silk-torn") == 0 and sitting.centimeters(".silk-frame") > 50
   expect shows_spider(sitting)
+}
+
+// ## What lies over the picture
+
+fn panels_of(sitting: Sitting) -> List<BoundingBox> {
+  sitting.tab.bounding_boxes(css(".notebook, .hint, #key-hint, .bar"))
+}
+
+// The panels that some part of the frame lies under.
+fn over_the_frame(sitting: Sitting) -> List<BoundingBox> {
+  corners = sitting.orb().weaver.design.anchors.map(anchor => sitting.pixel_of(anchor))
+  outline = geometry.resample(corners + [corners[0]], 1).map(pixel => pixel.to_f64())
+  panels_of(sitting).filter(panel => {
+    outline.any(at => 0 <= at.x - panel.x <= panel.width and 0 <= at.y - panel.y <= panel.height)
+  })
+}
+
+test "each ready-made scene opens with its frame clear of the tools, the hints and the notebook" {
+  set_time_limit(960s)
+  var sitting = Sitting(viewport: each(sideways, upright, desktop))
+  for scene in [Scene.fence, :fork, :hedge] {
+    sitting.choose(scene)
+    sitting.pass(1)
+    for key in ["5", "4", "3", "2", "1"] {
+      sitting.tab.press_in("Twig", key)
+      expect over_the_frame(sitting) == []
+    }
+
+    sitting.tab.press_in(css("canvas"), "left")
+    expect panels_of(sitting).size == 4 and over_the_frame(sitting) == []
+  }
 }
