@@ -354,3 +354,41 @@ test "each ready-made scene opens with its frame clear of the tools, the hints a
     expect panels_of(sitting).size == 4 and over_the_frame(sitting) == []
   }
 }
+
+// A sitting whose notebook has all its figures and its longest note, until any time passes.
+fn with_a_full_notebook() -> Sitting {
+  var sitting = Sitting()
+  sitting.tab.type("Silk", "8")
+  sitting.twin.handle(:start_over(80_000))
+  sitting.pass_until(world => world.orb?.errand is some(:resting))
+  sitting.hold(:tear, [vec2(-120, -20), vec2(120, -20)])
+  sitting.let_go()
+  sitting.pass_until(world => world.orb?.errand is some(:resting))
+  sitting.tab.click("Twig")
+  expect sitting.text(".activity") == Activity.spent.note
+  sitting
+}
+
+// These have each of the style sheet's layouts.
+const viewports = [
+  (800, 380), (380, 800), (1280, 800), (667, 375), (360, 640), (768, 1024), (600, 960), (1024, 640),
+  (1024, 1366), (1920, 950),
+].map(((width, height)) => Viewport { width, height })
+
+test "a ready-made scene's frame is clear in any layout, after a resize and for a new web too" {
+  set_time_limit(960s)
+  var sitting = with_a_full_notebook()
+  for viewport in viewports {
+    sitting.tab.resize(viewport.width, viewport.height)
+    sitting.viewport = viewport
+    for scene in [Scene.hedge, :fence, :fork] {
+      for opened_in in viewports {
+        sitting.twin = World(scene, 200_000, opened_in)
+        sitting.twin.resize(viewport)
+        expect over_the_frame(sitting) == []
+        sitting.twin.handle(:start_over(200_000))
+        expect over_the_frame(sitting) == []
+      }
+    }
+  }
+}

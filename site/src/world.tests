@@ -316,3 +316,21 @@ test "wherever the picture is, insects come and go out of sight, and she dangles
   drag(edit world, :prune, [(790, 0)])
   expect world.orb is none and is_inside(world.view, world.spider().at)
 }
+
+// The spacing of an untorn web's rows, and the centimeters in each row of the notebook.
+fn figures(scene: Scene, supply: Silk) -> (Text, List<Int>) {
+  var world = World(scene, supply, desktop)
+  while world.orb?.errand is not some(:resting) { world.skip(8) }
+  report = Report.of(world)
+  ((report.spacing else panic("no web")).to_fixed(1), report.shares.map(share => share.centimeters))
+}
+
+test "at 1280 by 800, the ready-made scenes have the figures that the owner knows" {
+  set_time_limit(120s)
+  expect figures(:hedge, 200_000) == ("3.8", [130, 405, 0, 1033, 0, 0, 432])
+  expect figures(:fence, 200_000) == ("3.4", [126, 388, 0, 1078, 0, 0, 408])
+  expect figures(:fork, 200_000) == ("3.4", [107, 358, 0, 900, 0, 0, 635])
+  expect figures(:hedge, 120_000) == ("7.7", [130, 405, 0, 494, 0, 0, 171])
+  expect figures(:fence, 120_000) == ("7.3", [126, 388, 0, 485, 0, 0, 201])
+  expect figures(:fork, 120_000) == ("5.7", [107, 358, 0, 506, 0, 0, 229])
+}
