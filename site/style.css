@@ -8,6 +8,8 @@ canvas { position: fixed; inset: 0; width: 100%; height: 100%; touch-action: non
 .apology { position: fixed; inset: 45% 0 auto; text-align: center; }
 .glass { background: #06191ca8; backdrop-filter: blur(10px); border: 1px solid #ffffff1c; border-radius: 14px; }
 
+/* `panels` in src/camera.stet says how much room the notebook, the hint and the bar take. */
+
 /* The notebook lets the pointer through, so that twigs can be drawn behind it. */
 .notebook { position: fixed; top: 16px; left: 16px; width: 224px; padding: 14px 16px; display: grid; gap: 10px; pointer-events: none; }
 .notebook > * { margin: 0; }
@@ -47,6 +49,11 @@ canvas { position: fixed; inset: 0; width: 100%; height: 100%; touch-action: non
 .ring.pressed { background: #f0d68a99; }
 .ring, #key-hint { display: none; }
 main:has(canvas:focus-visible, canvas.steering:focus) :is(.ring, #key-hint) { display: block; }
+
+/* In a wide window the web reaches down to the tools, so the keyboard's hint goes beside it. */
+@media (orientation: landscape) {
+  #key-hint { justify-self: start; width: 190px; padding-left: 8px; text-align: left; }
+}
 
 @media (max-aspect-ratio: 1) {
   .notebook { inset: 8px 8px auto; width: auto; max-width: 440px; gap: 6px; padding: 10px 14px; }

@@ -22,19 +22,29 @@ pub fn Gap.drawn(stroke: [Vec2]) -> Gap? {
   Gap { center: (low + high) / 2, radius: if radius < least_room { usual_reach } else { radius } }
 }
 
-// The anchors, clockwise, for the gap that was asked for, or else for the roomiest one in view.
-pub fn find(twigs: [Twig], view: Camera2d, gap: Gap?) -> List<Vec2>? {
+// The anchors, clockwise, for the gap that was asked for, or else for the roomiest one in view. She
+// keeps the frame out of the `hidden` parts of the view, if she can still span the same gap.
+pub fn find(twigs: [Twig], view: Camera2d, gap: Gap?, hidden: [Bounds] = []) -> List<Vec2>? {
   claim if result is some(frame) { are_on(frame, twigs) }
 
   holds = twigs.flat_map(twig => twig.joints.filter(joint => is_in_view(joint, view)))
+  frame = try search(holds, view, gap, [])
+  if not hidden.any(part => part.meets_outline(frame)) { return frame }
+  same_gap = gap else Gap { center: centroid(frame), radius: usual_reach }
+  search(holds, view, same_gap, hidden) else frame
+}
+
+fn search(holds: [Vec2], view: Camera2d, gap: Gap?, hidden: [Bounds]) -> List<Vec2>? {
+  claim if result is some(frame) { are_among(frame, holds) }
+
   grid = grid_over(view, 12, 8)
   at_a_glance = if gap is some(asked) {
-    roomiest(holds, [asked.center], asked.radius, gap)
+    roomiest(holds, [asked.center], asked.radius, gap, hidden)
   } else {
-    roomiest(holds, grid, usual_reach, gap)
+    roomiest(holds, grid, usual_reach, gap, hidden)
   }
 
-  at_a_glance else roomiest(holds, grid + nooks(holds, view), usual_reach, gap)
+  at_a_glance else roomiest(holds, grid + nooks(holds, view), usual_reach, gap, hidden)
 }
 
 // Whether each anchor is at a joint of one of the twigs.
@@ -85,14 +95,20 @@ fn nooks(holds: [Vec2], view: Camera2d) -> List<Vec2> {
 
 // The best of the frames around these centers that span the gap, if one was asked for. She only
 // reaches farther while there's none.
-fn roomiest(holds: [Vec2], centers: [Vec2], first_reach: F32, gap: Gap?) -> List<Vec2>? {
+fn roomiest(
+  holds: [Vec2],
+  centers: [Vec2],
+  first_reach: F32,
+  gap: Gap?,
+  hidden: [Bounds],
+) -> List<Vec2>? {
   claim if result is some(frame) { are_among(frame, holds) }
 
   var reach = min(first_reach, longest_reach)
   loop {
     var frames = List<List<Vec2>>()
     for center in centers {
-      frame = around(holds, center, reach) else continue
+      frame = around(holds, center, reach, hidden) else continue
       if clearance(gap?.center else center, frame) > 0 { frames.push(frame) }
     }
 
@@ -112,10 +128,10 @@ fn appeal(frame: [Vec2]) -> F32 {
 }
 
 // Starts from the largest triangle, and adds corners for as long as they add much room.
-fn around(holds: [Vec2], center: Vec2, reach: F32) -> List<Vec2>? {
+fn around(holds: [Vec2], center: Vec2, reach: F32, hidden: [Bounds]) -> List<Vec2>? {
   claim if result is some(frame) { are_among(frame, holds) }
 
-  ring = Ring.seen_from(center, holds, reach)
+  ring = Ring.seen_from(center, holds, reach, hidden)
   var chosen = try ring.largest_triangle()
   while chosen.size < most_anchors and ring.widened(chosen) is some(wider) {
     if ring.area(wider) < ring.area(chosen) * 1.03 { break }
@@ -128,7 +144,7 @@ fn around(holds: [Vec2], center: Vec2, reach: F32) -> List<Vec2>? {
 // The nearest hold in each direction, clockwise, and which pairs of them a thread could join.
 type Ring { points: List<Vec2>, can_span: List<List<Bool>> }
 
-fn Ring.seen_from(center: Vec2, holds: [Vec2], reach: F32) -> Ring {
+fn Ring.seen_from(center: Vec2, holds: [Vec2], reach: F32, hidden: [Bounds]) -> Ring {
   claim are_among(result.points, holds)
 
   var nearest: List<Vec2?> = List.filled(directions, none)
@@ -141,10 +157,11 @@ fn Ring.seen_from(center: Vec2, holds: [Vec2], reach: F32) -> Ring {
   }
 
   points = nearest.filter_map(point => point)
-  can_span = List.filled_by(
-    points.size,
-    from => List.filled_by(points.size, to => is_clear(points, from, to, center)),
-  )
+  can_span = List.filled_by(points.size, from => List.filled_by(points.size, to => {
+    is_clear(points, from, to, center)
+      and not hidden.any(part => part.meets(points[from], points[to]))
+  }))
+
   Ring { points, can_span }
 }
 

@@ -71,3 +71,21 @@ test "if she can span a place unasked, she spans it when it's marked" (seed: Int
   gap = Gap { center, radius: F32(rng.between(20, 300)) }
   expect find(twigs, window, gap) is some(asked) and clearance(center, asked) > 0
 }
+
+test "she ties a frame clear of what's hidden, unless she couldn't then span the gap" {
+  pair = [upright(-90), upright(90)]
+  frame = find(pair, window, none, hidden: [below(80)]) else panic("no frame")
+  expect frame.all(anchor => anchor.y <= 80) and area(frame) > 180 * 200 * 0.85
+  expect find(pair, window, none, hidden: [below(-100)]) == find(pair, window, none)
+}
+
+fn below(y: F32) -> Bounds { Bounds { low: vec2(-240, y), high: vec2(240, 150) } }
+
+test "what's hidden never leaves her without a frame, or lets a twig poke far into it" {
+  for seed in 0..60 {
+    twigs = scribbles(seed)
+    if find(twigs, window, none) is none { continue }
+    frame = find(twigs, window, none, hidden: [below(80)]) else panic("no frame")
+    expect twigs.all(twig => twig.joints.all(joint => clearance(joint, frame) < 8))
+  }
+}

@@ -1,6 +1,6 @@
 // Which part of the scene the window shows.
 import shading { Camera2d, Vec2, vec2 }
-import ./geometry { Bounds }
+import ./geometry { Bounds, distance }
 
 pub type Pixels = Int where it > 0
 
@@ -16,18 +16,33 @@ pub fn usual_view(viewport: Viewport) -> Camera2d {
 
 pub fn middle(view: Camera2d) -> Vec2 { view.top_left + view.size / 2 }
 
-// The usual view, shifted or widened just enough to show the whole frame.
+// ## Showing the frame
+
+// The usual view, shifted or widened just enough to show the whole frame, clear of the panels.
 pub fn view_of(frame: [Vec2], viewport: Viewport) -> Camera2d {
   usual = usual_view(viewport)
   subject = Bounds.around(frame) else return usual
-  fitted(usual, subject, viewport.sight())
+  views = viewport.clearings().map(part => fitted(usual, subject, part))
+  nearest = views.min_by(view => travel(usual, view)) else fitted(usual, subject, viewport.sight())
+
+  // A frame doesn't fill its bounds, so it may be clear before the picture has gone all the way.
+  for step in 0..100 {
+    view = between(usual, nearest, F32(step) / 100)
+    if shows(view, frame, viewport) { return view }
+  }
+
+  nearest
 }
 
-// Where a frame may be shown, from (0, 0) to (1, 1) across the window. It's just inside the part
-// where she looks for anchors, so that her next web can use the same ones.
-fn Viewport.sight(self) -> Bounds {
-  margin = F32(min(@width, @height)) * 0.02 / F32(@width)
-  Bounds { low: vec2(margin, 0.031), high: vec2(1 - margin, 0.949) }
+pub spec fn is_view_of(view: Camera2d, frame: [Vec2], viewport: Viewport) -> Bool {
+  opaque
+  identical(view, view_of(frame, viewport))
+}
+
+fn shows(view: Camera2d, frame: [Vec2], viewport: Viewport) -> Bool {
+  sight = in_scene(viewport.sight(), view)
+  frame.all(anchor => sight.overlaps(Bounds { low: anchor, high: anchor }))
+    and not hidden(view, viewport).any(part => part.meets_outline(frame))
 }
 
 // The view that's most like the usual one, and has the subject in this part of the window.
@@ -37,4 +52,64 @@ fn fitted(usual: Camera2d, subject: Bounds, part: Bounds) -> Camera2d {
   centered = usual.top_left - (size - usual.size) / 2
   top_left = centered.max(subject.high - part.high * size).min(subject.low - part.low * size)
   Camera2d { top_left, size }
+}
+
+// How far the picture moves, at whichever of two opposite corners goes farther.
+fn travel(from: Camera2d, to: Camera2d) -> F32 {
+  max(
+    distance(from.top_left, to.top_left),
+    distance(from.top_left + from.size, to.top_left + to.size),
+  )
+}
+
+fn between(from: Camera2d, to: Camera2d, share: F32) -> Camera2d {
+  Camera2d { top_left: from.top_left.mix(to.top_left, share), size: from.size.mix(to.size, share) }
+}
+
+// ## Parts of the window, which runs from (0, 0) to (1, 1)
+
+// The parts of the scene that the panels lie over.
+pub fn hidden(view: Camera2d, viewport: Viewport) -> List<Bounds> {
+  viewport.panels().map(panel => in_scene(panel, view))
+}
+
+fn in_scene(part: Bounds, view: Camera2d) -> Bounds {
+  Bounds { low: view.top_left + part.low * view.size, high: view.top_left + part.high * view.size }
+}
+
+// Where a frame may be shown. It's just inside the part where she looks for anchors, so that her
+// next web can use the same ones.
+fn Viewport.sight(self) -> Bounds {
+  margin = F32(min(@width, @height)) * 0.02 / F32(@width)
+  Bounds { low: vec2(margin, 0.031), high: vec2(1 - margin, 0.949) }
+}
+
+// The room that style.css gives the notebook, the hint and the tools, when they're at their
+// largest. They aren't measured, or the web and the picture would depend on the latest note or
+// tool.
+fn Viewport.panels(self) -> List<Bounds> {
+  size = vec2(F32(@width), F32(@height))
+  is_small = @height <= 520 or (@width <= 900 and size.x / size.y >= 0.75)
+  notebook = if is_small {
+    vec2(200, 116)
+  } else if @width <= @height {
+    vec2(450, if @width < 360 { 232 } else { 214 })
+  } else {
+    vec2(242, 356)
+  }
+
+  center = size.x / 2
+  tools_top = size.y - (if @width <= 520 { 112 } else if @width < 780 { 99 } else { 61 })
+  [
+    (Vec2.zero(), notebook),
+    (vec2(center - 160, tools_top - 25), vec2(center + 160, size.y)),
+    (vec2(center - 390, tools_top), vec2(center + 390, size.y)),
+  ].map(((low, high)) => Bounds { low: low / size, high: high / size })
+}
+
+// The rectangles between the panels that are large enough to show a web in. A tiny window has none.
+fn Viewport.clearings(self) -> List<Bounds> {
+  var parts: List<Bounds> = [@sight()]
+  for panel in @panels() { parts = parts.flat_map(part => part.without(panel)) }
+  parts.filter(part => part.size().x > 0.2 and part.size().y > 0.2)
 }

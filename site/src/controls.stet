@@ -42,10 +42,10 @@ pub fn press_key(event: KeyEvent) {
 
 pub view Controls() {
   <footer class="controls">
+    <p id="key-hint">"Arrow keys move the ring. Space presses and lets go, and Escape cancels."</p>
     for button in Button.all {
       if button.tool == @tool { <p class="hint">{button.hint}</p> }
     }
-    <p id="key-hint">"Arrow keys move the ring. Space presses and lets go, and Escape cancels."</p>
     <div class="bar glass">
       <Tools/>
       <Settings/>

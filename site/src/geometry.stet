@@ -1,7 +1,7 @@
 // Plane geometry. Places are in millimeters from the middle of the scene, with y running down.
 // A polygon's corners run clockwise on the screen.
 import math { tau }
-import shading { Vec2, modulo, saturate }
+import shading { Vec2, modulo, saturate, vec2 }
 
 pub fn distance(a: Vec2, b: Vec2) -> F32 { (a - b).length() }
 
@@ -78,3 +78,32 @@ pub fn Bounds.around(points: [Vec2]) -> Bounds? {
 }
 
 pub fn Bounds.size(self) -> Vec2 { @high - @low }
+
+pub fn Bounds.overlaps(self, other: Bounds) -> Bool {
+  @low.x < other.high.x
+    and other.low.x < @high.x
+    and @low.y < other.high.y
+    and other.low.y < @high.y
+}
+
+// Whether any of a segment is inside it.
+pub fn Bounds.meets(self, from: Vec2, to: Vec2) -> Bool {
+  if not @overlaps(Bounds { low: from.min(to), high: from.max(to) }) { return false }
+  corners = [@low, vec2(@high.x, @low.y), @high, vec2(@low.x, @high.y)]
+  0 < corners.count(corner => depth_inside(corner, from, to) > 0) < 4
+}
+
+pub fn Bounds.meets_outline(self, corners: [Vec2]) -> Bool {
+  sides(corners).any(((from, to)) => @meets(from, to))
+}
+
+// The largest rectangles that are left when another is cut out. They may overlap.
+pub fn Bounds.without(self, cut: Bounds) -> List<Bounds> {
+  if not @overlaps(cut) { return [self] }
+  [
+    Bounds { ..self, high: vec2(cut.low.x, @high.y) },
+    Bounds { ..self, high: vec2(@high.x, cut.low.y) },
+    Bounds { ..self, low: vec2(cut.high.x, @low.y) },
+    Bounds { ..self, low: vec2(@low.x, cut.high.y) },
+  ].filter(part => part.size().x > 0 and part.size().y > 0)
+}

@@ -58,7 +58,14 @@ pub type World {
   // The web's supply is the one that the naturalist chose.
   claim if @orb is some(orb) { orb.web.supply == @supply }
   // The picture doesn't depend on which windows the web has been shown in since it was begun.
-  claim identical(@view, view_in(@viewport, @began_in, @orb))
+  claim if @viewport == @began_in.0 { identical(@view, @began_in.1) }
+  claim if @viewport != @began_in.0 {
+    if @orb is some(orb) {
+      camera.is_view_of(@view, orb.weaver.design.anchors, @viewport)
+    } else {
+      identical(@view, camera.usual_view(@viewport))
+    }
+  }
 
 pub fn World.new(
   scene: Scene,
@@ -89,21 +96,21 @@ pub fn World.resize(edit self, viewport: Viewport) {
   claim if viewport == old @viewport { identical(self, old self) }
 
   if viewport == @viewport { return }
-  (@viewport, @view, @pointer) = (viewport, view_in(viewport, @began_in, @orb), none)
-}
-
-fn view_in(viewport: Viewport, began_in: (Viewport, Camera2d), orb: Orb?) -> Camera2d {
-  (first_viewport, first_view) = began_in
-  if viewport == first_viewport { return first_view }
-  camera.view_of(orb?.weaver.design.anchors else [], viewport)
+  (@viewport, @pointer) = (viewport, none)
+  @view = if viewport == @began_in.0 {
+    @began_in.1
+  } else if @orb is some(orb) {
+    camera.view_of(orb.weaver.design.anchors, viewport)
+  } else {
+    camera.usual_view(viewport)
+  }
 }
 
 pub proof fn turning_back_restores_the_picture(before: World, other: Viewport) {
   claim identical(resized(resized(before, other), before.viewport).view, before.view)
 }
 
-spec fn resized(before: World, viewport: Viewport) -> World {
-  var world = before
+fn resized(take world: World, viewport: Viewport) -> World {
   world.resize(viewport)
   world
 }
@@ -173,9 +180,13 @@ fn World.begin_web(edit self, spider_at: Vec2) {
   proved require @began_in.0 == @viewport
 
   @webs_begun += 1
-  frame = anchors.find(@twigs, @view, @gap) else return
+  frame = @best_frame() else return
   design = Design.fitted(frame, @supply, @webs_begun) else return
   @orb = Orb(design, @supply, spider_at)
+}
+
+fn World.best_frame(self) -> List<Vec2>? {
+  anchors.find(@twigs, @view, @gap, hidden: camera.hidden(@view, @viewport))
 }
 
 // ## The naturalist
@@ -261,7 +272,7 @@ fn World.add_twig(edit self, twig: Twig) {
 fn World.is_web_worth_keeping(self, added: Twig) -> Bool {
   frame = @orb?.weaver.design.anchors else return false
   if added.joints.any(joint => geometry.clearance(joint, frame) > 4) { return false }
-  best = anchors.find(@twigs, @view, @gap) else return true
+  best = @best_frame() else return true
   not hangs_from(best, added) or geometry.area(best) < geometry.area(frame) * 1.15
 }
 
