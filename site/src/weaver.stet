@@ -180,6 +180,7 @@ pub fn Weaver.mend(edit self, edit web: Web, lost: [Strand]) {
   }
 
   claim lost.is_empty() or @can_finish(web) or spiral.wider_than(@spacing) is none
+  claim lost.is_empty() or (Weaver.weigh_spiral called and not (@spacing < old @spacing))
 
   if lost.is_empty() { return }
   if lost.all(strand => strand.kind == :scaffold) {
