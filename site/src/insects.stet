@@ -44,6 +44,12 @@ pub fn Insect.is_gone(self, view: Camera2d) -> Bool {
 // Frees it from a web that has been taken down.
 pub fn Insect.release(edit self) { @fate = :leaving }
 
+// It leaves a web that's still up. Only a fly that was stuck counts as missed.
+pub fn Insect.escape(edit self, edit orb: Orb) {
+  if @fate is :stuck(..) { orb.count_miss() }
+  @release()
+}
+
 pub fn Insect.fly(edit self, seconds: F32, time: F32) {
   if @fate is :stuck(..) { return }
   whim = noise(vec2(time * 1.7, @species.speed)) - 0.5
@@ -59,10 +65,11 @@ pub fn Insect.fly(edit self, seconds: F32, time: F32) {
 pub fn Insect.meet(edit self, edit orb: Orb, edit litter: Litter, seconds: F32) {
   match @fate {
     :nearing(goal) if distance(@at, goal) < 2 => @strike(edit orb, edit litter)
-    :stuck(knot, _, _) if not orb.web.holds(knot) => @release()
-    :stuck(knot, held, _) if held > escape_seconds and not orb.is_hunting(knot) => @release()
+    :stuck(knot, _, _) if not orb.web.holds(knot) => @escape(edit orb)
+    :stuck(knot, held, _) if held > escape_seconds and not orb.is_hunting(knot) => @escape(edit orb)
     :stuck(knot, _, bitten) if bitten >= 1 => {
       (@at, @fate) = (orb.sway.at(knot), :eaten)
+      orb.count_catch()
       litter.add(orb.tear(@at, 5))
     }
     :stuck(knot, held, bitten) => {
@@ -89,7 +96,7 @@ fn Insect.strike(edit self, edit orb: Orb, edit litter: Litter) {
   } else {
     strand = orb.web.strands.first_where(
       strand => strand.kind == :spiral and distance(orb.sway.at(strand.to), @at) < 5
-    ) else return
+    ) else return orb.count_miss()
     @fate = :stuck(strand.to, 0, 0)
   }
 

@@ -34,6 +34,9 @@ spec fn Errand.is_past_skeleton(self) -> Bool {
   }
 }
 
+// How many flies she has eaten in a web, and how many slipped through it or got free.
+pub data Flies { caught: Size = 0, missed: Size = 0 }
+
 // `lost` has the strands that were torn since she last took stock.
 pub type Orb {
   pub readonly web: Web,
@@ -41,6 +44,7 @@ pub type Orb {
   pub readonly sway: Sway,
   pub readonly spider: Spider,
   pub readonly errand: Errand = :resting,
+  pub readonly flies: Flies = Flies {},
   lost: List<Strand> = [],
 }
   // Silk is only ever tied to an anchor that her design has.
@@ -196,3 +200,12 @@ pub fn Orb.hunt(edit self, knot: Size) {
 }
 
 pub fn Orb.is_hunting(self, knot: Size) -> Bool { @errand is :hunting(prey) and prey == knot }
+
+pub fn Orb.count_catch(edit self) {
+  // A fly adds nothing to today's silk.
+  claim identical(self, Orb { ..old self, flies: @flies })
+
+  @flies.caught += 1
+}
+
+pub fn Orb.count_miss(edit self) { @flies.missed += 1 }

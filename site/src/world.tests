@@ -334,3 +334,31 @@ test "at 1280 by 800, the ready-made scenes have the figures that the owner know
   expect figures(:fence, 120_000) == ("7.3", [126, 388, 0, 485, 0, 0, 201])
   expect figures(:fork, 120_000) == ("5.7", [107, 358, 0, 506, 0, 0, 229])
 }
+
+// ## The catch
+
+// The hedge as the page opens it.
+fn hedge(supply: Silk) -> World {
+  var world = World(:hedge, supply, desktop)
+  world.skip(80)
+  world
+}
+
+fn orb_of(world: World) -> read Orb { world.orb else panic("no web") }
+
+fn run_until(edit world: World, has_happened: fn(World) -> Bool) {
+  for _ in 0..30 * 60 * 60 {
+    if has_happened(world) { return }
+    world.step()
+  }
+
+  panic("it didn't happen in half an hour")
+}
+
+test "left alone in the hedge, a web on 8 m catches 3 of 8 flies, and one on 20 m 17 of 18" {
+  set_time_limit(240s)
+  (supply, caught, missed) = each((80_000, 3, 5), (200_000, 17, 1))
+  var world = hedge(supply)
+  run_until(edit world, now => now.quiet_seconds > 24)
+  expect (orb_of(world).flies.caught, orb_of(world).flies.missed) == (caught, missed)
+}
