@@ -2,6 +2,7 @@
 import shading { Vec2 }
 import ./design { Design }
 import ./litter { Wisp }
+import ./meal { Meal, is_eaten_from, next_mouthful }
 import ./route
 import ./skeleton
 import ./spider { Spider }
@@ -14,6 +15,7 @@ import ./web { Silk, Strand, Web }
 const running_speed: F32 = 380
 const winding_speed: F32 = 260
 const casting_speed: F32 = 240
+const eating_speed: F32 = 700
 
 // To cast is to let a line drift across a gap that she can't walk around.
 pub type Errand =
@@ -23,12 +25,13 @@ pub type Errand =
   | going_to(Strand)
   | spinning(Strand)
   | casting(strand: Strand, progress: F32)
+  | eating
 
 // Whether she has left the frame and spokes behind, for other silk or to rest.
 spec fn Errand.is_past_skeleton(self) -> Bool {
   match self {
     :resting | :hunting(_) => true
-    :startled(_) => false
+    :startled(_) | :eating => false
     :going_to(strand) | :spinning(strand) | :casting(strand, _) =>
       strand.kind is not :frame | :spoke
   }
@@ -37,7 +40,8 @@ spec fn Errand.is_past_skeleton(self) -> Bool {
 // How many flies she has eaten in a web, and how many slipped through it or got free.
 pub data Flies { caught: Size = 0, missed: Size = 0 }
 
-// `lost` has the strands that were torn since she last took stock.
+// `meal` is none until she begins to eat the web. `lost` has the strands that were torn since she
+// last took stock.
 pub type Orb {
   pub readonly web: Web,
   pub readonly weaver: Weaver,
@@ -45,6 +49,7 @@ pub type Orb {
   pub readonly spider: Spider,
   pub readonly errand: Errand = :resting,
   pub readonly flies: Flies = Flies {},
+  pub readonly meal: Meal? = none,
   lost: List<Strand> = [],
 }
   // Silk is only ever tied to an anchor that her design has.
@@ -58,7 +63,10 @@ pub type Orb {
   claim if @web.torn == 0 { not @weaver.is_short and @lost.is_empty() }
   // She takes stock of every tear before she does anything else.
   claim @lost.is_empty() or @errand is :startled(_)
-  claim if @lost.is_empty() and not @weaver.is_short { @weaver.is_on_course(@web) }
+  claim if @meal is none and @lost.is_empty() and not @weaver.is_short { @weaver.is_on_course(@web) }
+  // Once she has begun to eat, she does nothing else, and she only stops when it's all gone.
+  claim if @meal is none { @errand is not :eating } else { @errand is :eating | :startled(_) }
+  claim if @is_eaten() { @web.strands.is_empty() }
 
 // A web keeps the supply and the design that it began with.
 pub spec fn Orb.is_same_web(self, before: Orb) -> Bool {
@@ -91,17 +99,24 @@ pub fn Orb.step(edit self, seconds: F32, time: F32) {
 // Moves the spider on, and leaves the silk still.
 pub fn Orb.work(edit self, seconds: F32, time: F32) {
   claim @is_same_web(old self) and @web.torn == old @web.torn
+  // While she's eating, she lays nothing.
+  claim if old @meal is not none { @meal is not none and is_eaten_from(@web, old @web) }
 
   if @errand is :hunting(knot) and @spider.has_arrived() {
     return @spider.feed(@sway.at(knot), seconds)
   }
 
   @spider.walk(@sway, @speed(), seconds)
-  if not @spider.has_arrived() { return }
+  if not @spider.has_arrived() and @errand is not :eating { return }
 
   match @errand {
     :resting | :hunting(_) => {}
+    :eating => @eat(seconds)
     :startled(left) if left > 0 => @errand = :startled(left - seconds)
+    :startled(_) if @meal is not none => {
+      @weaver.leave_unmended(@lost)
+      (@lost, @errand) = ([], :eating)
+    }
     :startled(_) => {
       lost = replace(edit @lost, [])
       @weaver.mend(edit @web, lost)
@@ -125,12 +140,13 @@ fn Orb.speed(self) -> F32 {
     :spinning(strand) if not strand.kind.is_skeleton() =>
       min(F32(strand.length) * 4 + 20, winding_speed)
     :resting => running_speed / 3
+    :eating => eating_speed
     else => running_speed
   }
 }
 
 fn Orb.choose_errand(edit self) {
-  proved require @lost.is_empty()
+  proved require @lost.is_empty() and @meal is none
   claim @is_same_web(old self) and @web.torn == old @web.torn
 
   next = @weaver.next(edit @web)
@@ -166,6 +182,33 @@ pub fn Orb.dragline(self) -> (Vec2, Vec2)? {
     :casting(strand, progress) => (@spider.at, @spider.at.mix(@sway.at(strand.to), progress))
     else => none
   }
+}
+
+// ## Eating the web
+
+// If something has just torn it, she takes stock of that first.
+pub fn Orb.begin_eating(edit self) {
+  claim @meal is not none and @is_same_web(old self) and identical(@web, old @web)
+  claim if old @meal is not none { identical(self, old self) }
+
+  if @meal is not none { return }
+  @meal = Meal(@web)
+  if @errand is not :startled(_) { @errand = :eating }
+}
+
+pub fn Orb.is_eaten(self) -> Bool { @meal?.is_over == true }
+
+fn Orb.eat(edit self, seconds: F32) {
+  proved require @errand is :eating
+
+  var meal = @meal else panic("she isn't eating")
+  has_eaten = meal.eat(edit @web, @sway, @spider.at, seconds)
+  @meal = meal
+  if not has_eaten { return }
+
+  @sway.follow(@web, @weaver.design)
+  next = next_mouthful(@web, @sway, @spider.at) else return
+  if next.kind.is_skeleton() { @spider.head_for(@web, next.from) } else { @spider.reach_for(next.from) }
 }
 
 // ## Disturbances

@@ -16,6 +16,10 @@ pub table Activity | note: Str {
   patching         | "She patches the hole from her reserve."
   waiting          | "She waits at the hub. Try tearing a hole."
   spent            | "She hasn't the silk to mend it all. Soon she'll start again."
+  eating_threads   | "She eats the spiral and the hub, to spin their silk again."
+  eating_spokes    | "She reels in the spokes, and eats them."
+  eating_frame     | "Last of all, she eats the frame."
+  fed              | "She has eaten her web. Morning is coming."
 }
 
 pub table Use | label: Str {
@@ -66,6 +70,12 @@ fn activity_of(orb: Orb) -> Activity {
     :hunting(_) => :hunting
     :startled(_) => :startled
     :going_to(strand) | :spinning(strand) | :casting(strand, _) => labels(strand).0
+    :eating => match orb.meal?.course {
+      some(:threads) => :eating_threads
+      some(:spokes) => :eating_spokes
+      some(:frame) => :eating_frame
+      none => :fed
+    }
   }
 }
 

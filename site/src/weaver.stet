@@ -183,7 +183,7 @@ pub fn Weaver.mend(edit self, edit web: Web, lost: [Strand]) {
   claim lost.is_empty() or (Weaver.weigh_spiral called and not (@spacing < old @spacing))
 
   if lost.is_empty() { return }
-  if lost.all(strand => strand.kind == :scaffold) {
+  if not is_a_tear(lost) {
     @replan_skeleton(web)
     return @weigh_spiral(web)
   }
@@ -217,6 +217,16 @@ pub fn Weaver.mend(edit self, edit web: Web, lost: [Strand]) {
   @is_short = proof_only(owed_to_skeleton(@queue) > web.reserve)
   @weigh_spiral(web)
 }
+
+// Takes stock of a tear that she won't mend, since she's eating the web.
+pub fn Weaver.leave_unmended(edit self, lost: [Strand]) {
+  claim identical(self, Weaver { ..old self, repairs: @repairs })
+
+  if is_a_tear(lost) { @repairs += 1 }
+}
+
+// Losing some scaffold doesn't count.
+fn is_a_tear(lost: [Strand]) -> Bool { lost.any(strand => strand.kind != :scaffold) }
 
 // Widens the rows if she couldn't otherwise finish them.
 fn Weaver.weigh_spiral(edit self, web: Web) {

@@ -237,6 +237,18 @@ pub fn Web.eat(edit self, index: Size) -> Bool {
   true
 }
 
+// The spider eats a strand, and any that it leaves with a loose end. All return to the reserve.
+pub fn Web.reel_in(edit self, index: Size) {
+  require index < @strands.size
+  claim @supply == old @supply and @torn == old @torn and @anchors == old @anchors
+  claim @reserve >= old @reserve + (old @strands)[index].length
+  claim every strand in @strands { (old @strands).has(strand) }
+  claim have_same_spots(@knots, old @knots)
+
+  eaten = unravel(edit @strands, edit @knots, index)
+  @reserve += eaten.sum(strand => strand.length)
+}
+
 // Whether a knot is in no piece that's adrift, even `without` one of the strands.
 spec fn Web.holds_up(self, knot: Int, without: Size?) -> Bool {
   strands = if without is some(k) and k < @strands.size {

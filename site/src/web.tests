@@ -35,3 +35,11 @@ test "eating a strand returns its silk, unless another hangs from it" {
   expect not web.eat(0)
   expect (web.torn, web.reserve) == (0, 100)
 }
+
+test "reeling in a strand returns its silk, and that of whatever is left dangling" {
+  var web = fork()
+  web.reel_in(2)
+  expect (web.strands.size, web.reserve) == (2, 100)
+  web.reel_in(0)
+  expect (web.strands.size, web.torn, web.reserve) == (0, 0, 200)
+}
