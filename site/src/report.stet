@@ -15,7 +15,7 @@ pub table Activity | note: Str {
   hunting          | "She has caught a fly."
   patching         | "She patches the hole from her reserve."
   waiting          | "She waits at the hub. Try tearing a hole."
-  spent            | "She hasn't the silk to mend it all. Soon she'll start again."
+  spent            | "She hasn't the silk to mend it all. Soon she'll eat it."
   eating_threads   | "She eats the spiral and the hub, to spin their silk again."
   eating_spokes    | "She reels in the spokes, and eats them."
   eating_frame     | "Last of all, she eats the frame."
@@ -45,13 +45,13 @@ pub data Report {
 
 pub fn Report.of(world: World) -> Report {
   claim result.shares.sum(share => share.centimeters) == result.supply_centimeters
-  claim result.supply_centimeters == (world.supply + 50) / 100
+  claim result.supply_centimeters == (world.morning.supply + 50) / 100
   claim if world.orb is some(orb) { result.shares == shares_of(orb.web) }
 
-  supply_centimeters = to_centimeters(world.supply)
+  supply_centimeters = to_centimeters(world.morning.supply)
   orb = world.orb else {
     activity: Activity = if world.gap is none { :wanting_twigs } else { :wanting_anchors }
-    return Report { activity, supply_centimeters, shares: shares_of(Web(world.supply, 0)) }
+    return Report { activity, supply_centimeters, shares: shares_of(Web(world.morning.supply, 0)) }
   }
 
   Report {

@@ -45,7 +45,20 @@ test "the notebook follows her through each stage of a web" {
   expect activities == [:framing, :laying_spokes, :meshing, :scaffolding, :winding, :waiting]
 }
 
-test "the notebook counts a tear, and says for a while that she's spent before she starts again" {
+test "the notebook follows her through each course of her meal, and into the next morning" {
+  var world = World(:fork, 80_000, desktop), activities = List<Activity>()
+  while Report.of(world).activity != :waiting { world.skip(3) }
+  world.handle(:next_morning)
+  for _ in 0..16 * 6 {
+    activity = Report.of(world).activity
+    if activities.last() != activity { activities.push(activity) }
+    for _ in 0..10 { world.step() }
+  }
+
+  expect activities == [:eating_threads, :eating_spokes, :eating_frame, :fed, :framing]
+}
+
+test "the notebook counts a tear, and says for a while that she's spent before she eats the web" {
   var world = World(:fork, 80_000, desktop)
   while Report.of(world).activity != :waiting { world.skip(3) }
   world.handle(:press(:tear, vec2(0, 0)))
@@ -57,5 +70,7 @@ test "the notebook counts a tear, and says for a while that she's spent before s
   for _ in 0..20 * 60 { world.step() }
   expect Report.of(world).activity == :spent and Report.of(world).repairs == 1
   for _ in 0..6 * 60 { world.step() }
+  expect world.orb?.meal is not none and Report.of(world).repairs == 1
+  while world.morning.number == 1 { world.step() }
   expect Report.of(world).activity == :framing and Report.of(world).repairs == 0
 }

@@ -1,4 +1,4 @@
-// One morning in the hedge: the twigs, the web among them, and what the naturalist does to both.
+// Mornings in the hedge: the twigs, the web among them, and what the naturalist does to both.
 import shading { Camera2d, Vec2, sin, vec2 }
 import ./anchors { Gap }
 import ./camera { Viewport }
@@ -6,6 +6,7 @@ import ./design { Design }
 import ./geometry { distance }
 import ./insects { Insect }
 import ./litter { Litter }
+import ./morning { Morning, is_carried_over }
 import ./orb { Orb }
 import ./scenes { Drawing, Scene }
 import ./spider { Spider }
@@ -29,16 +30,19 @@ pub type Input =
   | cancel
   | choose(Scene)
   | start_over(supply: Silk)
+  | next_morning
 
 // `stroke` is the path of the pointer since it was pressed, and is empty while it's up. `orb` is
 // none while there's nowhere to build. `drawings` has what was drawn in every scene, and not
 // pruned. `began_in` is the window and the view that she last looked for anchors in.
+// `first_supply` is the one that the naturalist chose.
 pub type World {
   pub readonly view: Camera2d,
   pub readonly scene: Scene,
   pub readonly drawings: List<Drawing>,
   pub readonly twigs: List<Twig>,
-  pub readonly supply: Silk,
+  pub readonly first_supply: Silk,
+  pub readonly morning: Morning,
   pub readonly gap: Gap? = none,
   pub readonly orb: Orb? = none,
   pub readonly time: F64 = 0.0,
@@ -55,8 +59,10 @@ pub type World {
 }
   // Whatever the naturalist does, each of the web's anchors is on a twig that's still there.
   claim if @orb is some(orb) { anchors.are_on(orb.weaver.design.anchors, @twigs) }
-  // The web's supply is the one that the naturalist chose.
-  claim if @orb is some(orb) { orb.web.supply == @supply }
+  // The web's supply is the morning's, and the first morning's is the one that the naturalist
+  // chose.
+  claim if @orb is some(orb) { orb.web.supply == @morning.supply }
+  claim if @morning.number == 1 { @morning.supply == @first_supply }
   // The picture doesn't depend on which windows the web has been shown in since it was begun.
   claim if @viewport == @began_in.0 { identical(@view, @began_in.1) }
   claim if @viewport != @began_in.0 {
@@ -73,6 +79,8 @@ pub fn World.new(
   viewport: Viewport,
   drawings: [Drawing] = [],
 ) -> World {
+  claim result.morning == Morning.first(supply)
+
   view = camera.usual_view(viewport)
   var world = World {
     view,
@@ -81,7 +89,8 @@ pub fn World.new(
     scene,
     drawings,
     twigs: scene.twigs_with(drawings),
-    supply,
+    first_supply: supply,
+    morning: Morning.first(supply),
   }
 
   world.start_web()
@@ -121,6 +130,17 @@ pub fn World.step(edit self) {
   // The picture never moves by itself.
   claim identical(@view, old @view)
 
+  // The next morning only comes once she has eaten her web, and she lives on what that leaves her.
+  claim if old @orb is some(orb) and orb.is_eaten() {
+    @morning.number == old @morning.number + 1
+      and is_carried_over(@morning.supply, orb.web.supply - orb.web.torn + 3000 * orb.flies.caught)
+  } else {
+    @morning == old @morning
+  }
+
+  claim @first_supply == old @first_supply
+
+  @greet_the_morning()
   @time += step_seconds
   @litter.step(step_seconds)
   for edit insect in @insects { insect.fly(step_seconds, F32(@time)) }
@@ -137,12 +157,28 @@ pub fn World.step(edit self) {
 fn World.break_the_quiet(edit self) {
   @quiet_seconds = if @orb?.errand is some(:resting) { @quiet_seconds + step_seconds } else { 0 }
   if @orb?.weaver.has_run_out == true {
-    if @quiet_seconds > patience_seconds { @start_web() }
+    if @quiet_seconds > patience_seconds { @eat_web() }
   } else if @quiet_seconds > seconds_between_visits and @orb is some(orb) {
     @quiet_seconds = 0
     @visits += 1
     @insects.push(Insect.arriving(@visits, orb, @view))
   }
+}
+
+fn World.eat_web(edit self) {
+  if edit @orb is some(orb) {
+    for edit insect in @insects { insect.escape(edit orb) }
+    orb.begin_eating()
+  }
+}
+
+fn World.greet_the_morning(edit self) {
+  orb = @orb else return
+  if not orb.is_eaten() { return }
+  next = @morning.next(orb.web.torn, orb.flies.caught)
+  spider_at = @take_web_down()
+  @morning = next
+  @begin_web(spider_at)
 }
 
 // Lets the spider work unseen. That's quick, since the silk only moves in the last two seconds.
@@ -160,7 +196,7 @@ pub fn World.spider(self) -> Spider {
   @orb?.spider else Spider(camera.middle(@view) + vec2(sin(F32(@time) * 1.4) * 5, -48))
 }
 
-// Lets the old web blow away, and begins another with a whole supply of its own.
+// Lets the old web blow away, and begins the same morning again.
 fn World.start_web(edit self) {
   spider_at = @take_web_down()
   @begin_web(spider_at)
@@ -181,8 +217,8 @@ fn World.begin_web(edit self, spider_at: Vec2) {
 
   @webs_begun += 1
   frame = @best_frame() else return
-  design = Design.fitted(frame, @supply, @webs_begun) else return
-  @orb = Orb(design, @supply, spider_at)
+  design = Design.fitted(frame, @morning.supply, @webs_begun) else return
+  @orb = Orb(design, @morning.supply, spider_at)
 }
 
 fn World.best_frame(self) -> List<Vec2>? {
@@ -194,6 +230,14 @@ fn World.best_frame(self) -> List<Vec2>? {
 pub fn World.handle(edit self, input: Input) {
   // No stroke moves the picture, even one that brings the web down.
   claim input is :choose(_) or identical(@view, old @view)
+
+  // Only a new web or a new scene goes back to the first morning, and nothing else changes the
+  // morning or its supply, even if it makes her move.
+  claim match input {
+    :start_over(supply) => @morning == Morning.first(supply)
+    :choose(_) => @morning == Morning.first(old @first_supply)
+    else => @morning == old @morning and @first_supply == old @first_supply
+  }
 
   match input {
     :press(tool, uv) => {
@@ -209,13 +253,15 @@ pub fn World.handle(edit self, input: Input) {
       (@scene, @twigs, @gap) = (scene, scene.twigs_with(@drawings), none)
       (@view, @pointer) = (camera.usual_view(@viewport), none)
       @began_in = (@viewport, @view)
+      @morning = Morning.first(@first_supply)
       @begin_web(spider_at)
     }
     :start_over(supply) => {
       spider_at = @take_web_down()
-      @supply = supply
+      (@first_supply, @morning) = (supply, Morning.first(supply))
       @begin_web(spider_at)
     }
+    :next_morning => @eat_web()
   }
 }
 

@@ -1,0 +1,57 @@
+// What she lives on from one morning to the next.
+import ./web { Silk, silk_per_meter }
+
+pub const least_supply = 8 * silk_per_meter
+pub const most_supply = 30 * silk_per_meter
+const silk_per_fly = 30 * silk_per_meter / 100
+
+pub fn put_by(flies_caught: Size) -> Silk { flies_caught * silk_per_fly }
+
+// What became of the morning before.
+pub data Yesterday { supply: Silk, torn: Silk, put_by: Silk } where torn <= supply
+
+pub type Morning {
+  pub readonly number: Int = 1,
+  pub readonly supply: Silk,
+  pub readonly yesterday: Yesterday? = none,
+}
+  claim (@yesterday is none) == (@number == 1) and @number >= 1
+  claim if @yesterday is some(last) {
+    is_carried_over(@supply, last.supply - last.torn + last.put_by)
+  }
+
+// A supply is all the silk that she has, but it's made up to 8 m, and any over 30 m is let go.
+pub spec fn is_carried_over(supply: Int, silk: Int) -> Bool {
+  supply == if silk < 80_000 { 80_000 } else if silk > 300_000 { 300_000 } else { silk }
+}
+
+pub fn Morning.first(supply: Silk) -> Morning { Morning { supply } }
+
+pub fn Morning.next(self, torn: Silk, flies_caught: Size) -> Morning {
+  require torn <= @supply
+  claim result.number == @number + 1
+  claim is_carried_over(result.supply, @supply - torn + 3000 * flies_caught)
+  claim result.yesterday == Yesterday { supply: @supply, torn, put_by: put_by(flies_caught) }
+
+  last = Yesterday { supply: @supply, torn, put_by: put_by(flies_caught) }
+  supply = (last.supply - last.torn + last.put_by).clamp(least_supply, most_supply)
+  Morning { number: @number + 1, supply, yesterday: last }
+}
+
+// She's never the worse for a fly or the better for a tear, and a quiet day costs her nothing.
+pub proof fn a_better_day_never_leaves_less(
+  today: Morning,
+  torn: Silk,
+  less_torn: Silk,
+  flies: Size,
+  more_flies: Size,
+) {
+  require less_torn <= torn <= today.supply and flies <= more_flies
+  claim today.next(torn, flies).supply <= today.next(less_torn, more_flies).supply
+  claim if 80_000 <= today.supply <= 300_000 { today.next(0, 0).supply == today.supply }
+}
+
+expect Morning.first(200_000).next(46_400, 17).supply == 204_600
+expect Morning.first(80_000).next(3001, 1).supply == 80_000
+expect Morning.first(80_000).next(2999, 1).supply == 80_001
+expect Morning.first(300_000).next(2999, 1).supply == 300_000
