@@ -11,9 +11,11 @@ canvas { position: fixed; inset: 0; width: 100%; height: 100%; touch-action: non
 /* `panels` in src/camera.stet says how much room the notebook, the hint and the bar take. */
 
 /* The notebook lets the pointer through, so that twigs can be drawn behind it. */
-.notebook { position: fixed; top: 16px; left: 16px; width: 224px; padding: 14px 16px; display: grid; gap: 10px; pointer-events: none; }
+.notebook { position: fixed; top: 16px; left: 16px; width: 224px; padding: 10px 16px; display: grid; gap: 5px; line-height: 1.25; pointer-events: none; }
 .notebook > * { margin: 0; }
-.notebook h1 { font-size: 17px; font-weight: 500; color: #f6dfa4; white-space: nowrap; }
+.notebook header { display: flex; flex-wrap: wrap; justify-content: space-between; align-items: baseline; }
+.notebook h1, .morning { margin: 0; font-size: 17px; font-weight: 500; line-height: 1.25; color: #f6dfa4; white-space: nowrap; }
+.morning { font-size: 14px; color: inherit; }
 .activity { min-height: 2.7em; font: italic 14px/1.35 var(--font-heading); }
 .spool { display: flex; height: 8px; border-radius: 4px; overflow: hidden; }
 .spool span { background: var(--silk); }
@@ -23,8 +25,19 @@ canvas { position: fixed; inset: 0; width: 100%; height: 100%; touch-action: non
 .ledger dt::before { content: ""; display: inline-block; width: 8px; height: 8px; margin-right: 8px; border-radius: 50%; background: var(--silk); }
 .ledger .unused { opacity: 0.55; }
 .ledger .total { font-weight: 600; color: #f6dfa4; }
-.tally { display: flex; flex-wrap: wrap; gap: 0 12px; padding: 0; list-style: none; font-size: 12px; color: #b5cbc6; }
-.tally li { margin: 0; }
+.tally, .catch, .sum { display: flex; flex-wrap: wrap; gap: 0 12px; padding: 0; list-style: none; font-size: 12px; color: #b5cbc6; }
+.notebook li { margin: 0; }
+.catch { color: #f6dfa4; }
+.sum { column-gap: 4px; padding-top: 4px; border-top: 1px solid #ffffff1c; font-variant-numeric: tabular-nums; }
+.sum b { font-weight: inherit; color: #eef4ea; }
+
+/* A tall window has room to set the sum out as a child would. */
+@media (min-width: 901px) and (min-height: 760px) and (orientation: landscape) {
+  .notebook { padding: 14px 16px; gap: 10px; line-height: 1.45; }
+  .sum { display: block; padding-top: 8px; }
+  .sum b { display: inline-block; width: 5.5em; margin-right: 6px; text-align: right; }
+  .sum li:last-child b { border-top: 1px solid; }
+}
 
 .silk-frame { --silk: #f4f7f5; }
 .silk-spokes { --silk: #a9d6e5; }
@@ -39,7 +52,7 @@ canvas { position: fixed; inset: 0; width: 100%; height: 100%; touch-action: non
 .bar { display: flex; flex-wrap: wrap; justify-content: center; gap: 6px 18px; padding: 6px; pointer-events: auto; }
 .bar button { color: inherit; }
 .bar button[aria-pressed="true"] { background: #f0d68a; color: #1d2a1c; }
-.tools, .settings { display: flex; align-items: center; gap: 4px; }
+.actions, .tools, .mornings, .settings { display: flex; align-items: center; gap: 4px; }
 .settings select { width: auto; margin-right: 6px; background-color: #0f2d30; border-color: #ffffff2e; }
 .settings input { width: 96px; min-width: 0; }
 .supply { min-width: 2.7em; text-align: center; white-space: nowrap; font-variant-numeric: tabular-nums; }
@@ -56,13 +69,24 @@ main:has(canvas:focus-visible, canvas.steering:focus) :is(.ring, #key-hint) { di
 }
 
 @media (max-aspect-ratio: 1) {
-  .notebook { inset: 8px 8px auto; width: auto; max-width: 440px; gap: 6px; padding: 10px 14px; }
+  .notebook { inset: 8px 8px auto; width: auto; max-width: 440px; gap: 4px; padding: 8px 14px; }
   .activity { min-height: 0; }
   .ledger { grid-template-columns: 1fr 1fr; }
 }
 
+/* The bar has to stay on one row at 780 pixels, and on two on a phone. */
+@media (520px < width < 1100px) {
+  .bar { column-gap: 8px; }
+  .actions button { padding-inline: 7px; }
+  .mornings span { display: none; }
+  .settings input { width: 80px; }
+}
+
 @media (max-width: 520px) {
-  .tools button { flex-direction: column; height: auto; gap: 2px; padding: 6px 14px; font-size: 12px; }
+  .actions { flex-basis: 100%; gap: 0; }
+  .tools, .mornings { flex: auto; gap: 0; }
+  .tools { flex-grow: 5; }
+  .actions button { flex: auto; flex-direction: column; height: auto; gap: 2px; padding: 6px 2px; font-size: 12px; }
   .settings input { width: 64px; }
 }
 
@@ -71,4 +95,5 @@ main:has(canvas:focus-visible, canvas.steering:focus) :is(.ring, #key-hint) { di
   .notebook { width: 190px; inset: 8px auto auto 8px; padding: 8px 10px; gap: 4px; }
   .notebook h1 { font-size: 15px; }
   .ledger, .tally { display: none; }
+  .catch, .sum { font-size: 11px; }
 }

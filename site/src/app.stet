@@ -87,7 +87,7 @@ view Page() {
       <p class="apology">"This page needs WebGPU."</p>
     } else if @notes is some(report) {
       <Notebook report={report}/>
-      <Controls/>
+      <Controls can_eat={report.can_eat}/>
     }
     <Tooltips/>
   </main>

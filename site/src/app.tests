@@ -324,10 +324,86 @@ test "turning a phone keeps the web in sight, and the tools under the finger" {
   expect shows_spider(sitting)
 }
 
+// ## From one morning to the next
+
+test "she's seen to eat her web, as the notebook says, until the reserve is the whole supply" {
+  set_time_limit(960s)
+  var sitting = Sitting()
+  sitting.set_silk(12)
+  sitting.pass_until(world => world.orb?.errand is some(:resting))
+  expect sitting.text(".morning") == "Morning 1" and sitting.text(".sum") == ""
+  (spiral, frame) = (sitting.centimeters(".silk-spiral"), sitting.centimeters(".silk-frame"))
+  sitting.tab.press_in("Next morning", "enter")
+  sitting.twin.handle(:next_morning)
+  sitting.pass(30)
+  expect sitting.text(".activity") == "She eats the spiral and the hub."
+  expect 0 < sitting.centimeters(".silk-spiral") < spiral
+    and sitting.tab.is_disabled("Next morning")
+
+  sitting.pass(50)
+  sitting.look()
+  expect sitting.text(".activity") == "She reels in the spokes, and eats them."
+  expect (sitting.centimeters(".silk-spiral"), sitting.centimeters(".silk-frame")) == (0, frame)
+  expect shows_spider(sitting) and strands_seen(sitting, :frame) == 10
+  sitting.pass(40)
+  expect sitting.text(".activity") == "Last of all, she eats the frame."
+  expect sitting.centimeters(".silk-spokes") == 0
+  sitting.pass_until(world => Report.of(world).activity == :fed)
+  sitting.pass(1)
+  expect sitting.centimeters(".silk-reserve") == 1200 and sitting.tab.is_disabled("Next morning")
+
+  sitting.finish_morning()
+  expect sitting.text(".morning") == "Morning 2" and sitting.text(".total") == "Supply 12.00 m"
+  expect sitting.tab.is_enabled("Next morning") and sitting.tab.is_focused("Next morning")
+
+  sitting.choose(:empty)
+  sitting.pass(1)
+  expect sitting.text(".morning") == "Morning 1" and sitting.tab.is_disabled("Next morning")
+}
+
+test "a fly is put by for tomorrow, and the next morning's notebook shows the sum" {
+  set_time_limit(960s)
+  var sitting = Sitting()
+  sitting.pass_until(world => world.orb?.errand is some(:hunting(_)))
+  expect sitting.text(".catch li") == "0 flies caught, 0 missed | 0.00 m put by for tomorrow"
+  reserve = sitting.centimeters(".silk-reserve")
+  sitting.pass_until(world => world.orb?.flies.caught == 1)
+  sitting.pass(1)
+  expect sitting.text(".catch li") == "1 fly caught, 0 missed | 0.30 m put by for tomorrow"
+  expect sitting.text(".total") == "Supply 20.00 m"
+    and sitting.centimeters(".silk-reserve") == reserve
+
+  sitting.next_morning()
+  expect sitting.text(".sum li")
+    == "20.00 m yesterday | − 0.11 m torn | + 0.30 m put by | = 20.19 m today"
+  expect sitting.text(".morning") == "Morning 2" and sitting.text(".total") == "Supply 20.19 m"
+  expect sitting.text(".catch li") == "0 flies caught, 0 missed | 0.00 m put by for tomorrow"
+  expect sitting.tab.value("Silk") == "20" and sitting.text(".supply") == "20 m"
+}
+
+test "over 30 m, the notebook says how much was let go" {
+  set_time_limit(960s)
+  var sitting = Sitting()
+  sitting.set_silk(30)
+  sitting.pass_until(world => world.orb?.flies.caught == 1)
+  expect (sitting.orb().web.torn + 50) / 100 == 8
+  sitting.next_morning()
+  expect sitting.text(".sum li")
+    == "30.00 m yesterday | − 0.08 m torn | + 0.30 m put by | − 0.22 m let go | = 30.00 m today"
+}
+
 // ## What lies over the picture
 
 fn panels_of(sitting: Sitting) -> List<BoundingBox> {
   sitting.tab.bounding_boxes(css(".notebook, .hint, #key-hint, .bar"))
+}
+
+fn is_in_view(sitting: Sitting, selector: Str) -> Bool {
+  boxes = sitting.tab.bounding_boxes(css(selector))
+  not boxes.is_empty() and boxes.all(box => {
+    0 <= box.x < box.x + box.width <= F64(sitting.viewport.width)
+      and 0 <= box.y < box.y + box.height <= F64(sitting.viewport.height)
+  })
 }
 
 // The panels that some part of the frame lies under.
@@ -358,15 +434,23 @@ test "each ready-made scene opens with its frame clear of the tools, the hints a
 // A sitting whose notebook has all its figures and its longest note, until any time passes.
 fn with_a_full_notebook() -> Sitting {
   var sitting = Sitting()
-  sitting.tab.type("Silk", "8")
-  sitting.twin.handle(:start_over(80_000))
-  sitting.pass_until(world => world.orb?.errand is some(:resting))
-  sitting.hold(:tear, [vec2(-120, -20), vec2(120, -20)])
-  sitting.let_go()
+  sitting.set_silk(8)
+  swipe_the_finished_web(edit sitting)
+  expect (sitting.orb().web.torn + 50) / 100 == 176
+  sitting.next_morning()
+  swipe_the_finished_web(edit sitting)
   sitting.pass_until(world => world.orb?.errand is some(:resting))
   sitting.tab.click("Twig")
   expect sitting.text(".activity") == Activity.spent.note
+  expect sitting.text(".sum li")
+    == "8.00 m yesterday | − 1.76 m torn | + 0.00 m put by | + 1.76 m made up | = 8.00 m today"
   sitting
+}
+
+fn swipe_the_finished_web(edit sitting: Sitting) {
+  sitting.pass_until(world => world.orb?.errand is some(:resting))
+  sitting.hold(:tear, [vec2(-120, -20), vec2(120, -20)])
+  sitting.let_go()
 }
 
 // These have each of the style sheet's layouts.
@@ -381,6 +465,7 @@ test "a ready-made scene's frame is clear in any layout, after a resize and for 
   for viewport in viewports {
     sitting.tab.resize(viewport.width, viewport.height)
     sitting.viewport = viewport
+    for part in [".morning", ".catch", ".sum"] { expect is_in_view(sitting, part) }
     for scene in [Scene.hedge, :fence, :fork] {
       for opened_in in viewports {
         sitting.twin = World(scene, 200_000, opened_in)

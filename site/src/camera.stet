@@ -91,19 +91,20 @@ fn Viewport.panels(self) -> List<Bounds> {
   size = vec2(F32(@width), F32(@height))
   is_small = @height <= 520 or (@width <= 900 and size.x / size.y >= 0.75)
   notebook = if is_small {
-    vec2(200, 116)
+    vec2(200, 214)
   } else if @width <= @height {
-    vec2(450, if @width < 360 { 232 } else { 214 })
+    vec2(450, if @width < 360 { 282 } else { 246 })
   } else {
-    vec2(242, 356)
+    vec2(242, if @height < 760 { 415 } else { 530 })
   }
 
   center = size.x / 2
   tools_top = size.y - (if @width <= 520 { 112 } else if @width < 780 { 99 } else { 61 })
+  tools_reach: F32 = if @width < 1100 { 390 } else { 500 }
   [
     (Vec2.zero(), notebook),
     (vec2(center - 160, tools_top - 25), vec2(center + 160, size.y)),
-    (vec2(center - 390, tools_top), vec2(center + 390, size.y)),
+    (vec2(center - tools_reach, tools_top), vec2(center + tools_reach, size.y)),
   ].map(((low, high)) => Bounds { low: low / size, high: high / size })
 }
 

@@ -28,11 +28,11 @@ test "the picture shrinks just far enough for a frame that's too wide" {
 }
 
 test "the picture only moves for a panel that's over the frame, and just clears it" {
-  // The hint's room begins 294 pixels down, and the notebook's ends at (200, 116).
+  // The hint's room begins 294 pixels down, and the notebook's ends at (200, 214).
   expect shown(vec2(-80, -40), vec2(80, 120), sideways) == [305, 104, 495, 294]
   expect shown(vec2(-80, -152), vec2(80, 168), sideways) == [329, 12, 471, 294]
   expect shown(vec2(-192, -120), vec2(-32, 40), sideways) == [200, 38, 390, 228]
-  expect shown(vec2(-320, -40), vec2(-160, 104), sideways) == [20, 133, 210, 304]
+  expect shown(vec2(-320, 40), vec2(-160, 104), sideways) == [20, 228, 210, 304]
 }
 
 test "the hedge's lowest corner may reach down beside the hint" {

@@ -40,14 +40,17 @@ pub fn press_key(event: KeyEvent) {
   if @keys.press(event, commands) is some(chosen) { @tool = chosen }
 }
 
-pub view Controls() {
+pub view Controls(can_eat: Bool) {
   <footer class="controls">
     <p id="key-hint">"Arrow keys move the ring. Space presses and lets go, and Escape cancels."</p>
     for button in Button.all {
       if button.tool == @tool { <p class="hint">{button.hint}</p> }
     }
     <div class="bar glass">
-      <Tools/>
+      <div class="actions">
+        <Tools/>
+        <Mornings can_eat={can_eat}/>
+      </div>
       <Settings/>
     </div>
   </footer>
@@ -67,6 +70,22 @@ view Tools() {
         {button.label}
       </button>
     }
+  </div>
+}
+
+// A button that had `disabled` would lose the keyboard's focus as soon as it was pressed.
+view Mornings(can_eat: Bool) {
+  <div class="mornings">
+    <button
+      class="ghost"
+      aria-label="Next morning"
+      data-tip="Next morning: she eats her web, and builds another"
+      aria-disabled={not can_eat}
+      on.click={if can_eat { send(:next_morning) }}
+    >
+      <Icon name={icons.sunrise}/>
+      <span>"Next morning"</span>
+    </button>
   </div>
 }
 

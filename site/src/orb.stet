@@ -63,7 +63,9 @@ pub type Orb {
   claim if @web.torn == 0 { not @weaver.is_short and @lost.is_empty() }
   // She takes stock of every tear before she does anything else.
   claim @lost.is_empty() or @errand is :startled(_)
-  claim if @meal is none and @lost.is_empty() and not @weaver.is_short { @weaver.is_on_course(@web) }
+  claim if @meal is none and @lost.is_empty() and not @weaver.is_short {
+    @weaver.is_on_course(@web)
+  }
   // Once she has begun to eat, she does nothing else, and she only stops when it's all gone.
   claim if @meal is none { @errand is not :eating } else { @errand is :eating | :startled(_) }
   claim if @is_eaten() { @web.strands.is_empty() }
@@ -99,6 +101,7 @@ pub fn Orb.step(edit self, seconds: F32, time: F32) {
 // Moves the spider on, and leaves the silk still.
 pub fn Orb.work(edit self, seconds: F32, time: F32) {
   claim @is_same_web(old self) and @web.torn == old @web.torn
+
   // While she's eating, she lays nothing.
   claim if old @meal is not none { @meal is not none and is_eaten_from(@web, old @web) }
 
@@ -208,7 +211,11 @@ fn Orb.eat(edit self, seconds: F32) {
 
   @sway.follow(@web, @weaver.design)
   next = next_mouthful(@web, @sway, @spider.at) else return
-  if next.kind.is_skeleton() { @spider.head_for(@web, next.from) } else { @spider.reach_for(next.from) }
+  if next.kind.is_skeleton() {
+    @spider.head_for(@web, next.from)
+  } else {
+    @spider.reach_for(next.from)
+  }
 }
 
 // ## Disturbances

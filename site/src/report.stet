@@ -1,5 +1,6 @@
 // What the naturalist writes down about the world.
-import ./orb { Orb }
+import ./morning { Morning, put_by }
+import ./orb { Flies, Orb }
 import ./web { Kind, Silk, Strand, Web, silk_per_meter }
 import ./world { World }
 
@@ -16,7 +17,7 @@ pub table Activity | note: Str {
   patching         | "She patches the hole from her reserve."
   waiting          | "She waits at the hub. Try tearing a hole."
   spent            | "She hasn't the silk to mend it all. Soon she'll eat it."
-  eating_threads   | "She eats the spiral and the hub, to spin their silk again."
+  eating_threads   | "She eats the spiral and the hub."
   eating_spokes    | "She reels in the spokes, and eats them."
   eating_frame     | "Last of all, she eats the frame."
   fed              | "She has eaten her web. Morning is coming."
@@ -34,33 +35,77 @@ pub table Use | label: Str {
 
 pub data Share { key use: Use, centimeters: Int }
 
+// How a morning's supply came from the one before, in centimeters.
+pub data Sum { yesterday: Int, torn: Int, put_by: Int, made_up: Int, let_go: Int, today: Int }
+
+// The first morning has no `sum`.
 pub data Report {
   activity: Activity,
+  morning: Int,
+  sum: Sum?,
   supply_centimeters: Int,
   shares: List<Share>,
   spacing: F32? = none,
   turnbacks: Int = 0,
   repairs: Int = 0,
+  flies: Flies = Flies {},
+  put_by_centimeters: Int = 0,
+  can_eat: Bool = false,
 }
 
 pub fn Report.of(world: World) -> Report {
   claim result.shares.sum(share => share.centimeters) == result.supply_centimeters
   claim result.supply_centimeters == (world.morning.supply + 50) / 100
   claim if world.orb is some(orb) { result.shares == shares_of(orb.web) }
+  claim result.put_by_centimeters == 30 * result.flies.caught
+  claim if result.sum is some(sum) { sum.today == result.supply_centimeters }
 
+  (number, sum) = (world.morning.number, sum_of(world.morning))
   supply_centimeters = to_centimeters(world.morning.supply)
   orb = world.orb else {
     activity: Activity = if world.gap is none { :wanting_twigs } else { :wanting_anchors }
-    return Report { activity, supply_centimeters, shares: shares_of(Web(world.morning.supply, 0)) }
+    shares = shares_of(Web(world.morning.supply, 0))
+    return Report { activity, morning: number, sum, supply_centimeters, shares }
   }
 
   Report {
     activity: activity_of(orb),
+    morning: number,
+    sum,
     supply_centimeters,
     shares: shares_of(orb.web),
     spacing: orb.weaver.spacing,
     turnbacks: orb.weaver.winding.turnbacks,
     repairs: orb.weaver.repairs,
+    flies: orb.flies,
+    put_by_centimeters: to_centimeters(put_by(orb.flies.caught)),
+    can_eat: orb.meal is none,
+  }
+}
+
+// This rounds the running total too, so that the sum comes out as it's printed.
+fn sum_of(today: Morning) -> Sum? {
+  claim (result is none) == (today.number == 1)
+  claim if result is some(sum) and today.yesterday is some(last) {
+    sum.yesterday - sum.torn + sum.put_by + sum.made_up - sum.let_go == sum.today
+      and (sum.yesterday, sum.today) == ((last.supply + 50) / 100, (today.supply + 50) / 100)
+      and -100 < sum.torn * 100 - last.torn < 100
+      and -100 < sum.put_by * 100 - last.put_by < 100
+      and (sum.made_up == 0 or (sum.made_up > 0 and sum.today == 800))
+      and (sum.let_go == 0 or (sum.let_go > 0 and sum.today == 3000))
+  }
+
+  last = try today.yesterday
+  (began, ended) = (to_centimeters(last.supply), to_centimeters(today.supply))
+  kept = to_centimeters(last.supply - last.torn)
+  fed = to_centimeters(last.supply - last.torn + last.put_by)
+  Sum {
+    yesterday: began,
+    torn: began - kept,
+    put_by: fed - kept,
+    made_up: max(ended - fed, 0),
+    let_go: max(fed - ended, 0),
+    today: ended,
   }
 }
 

@@ -74,3 +74,17 @@ test "the notebook counts a tear, and says for a while that she's spent before s
   while world.morning.number == 1 { world.step() }
   expect Report.of(world).activity == :framing and Report.of(world).repairs == 0
 }
+
+// The figures of the next morning's sum, in the order that they're printed.
+fn working(supply: Silk, torn: Silk, flies: Size) -> List<Int> {
+  sum = sum_of(Morning.first(supply).next(torn, flies)) else panic("no sum")
+  [sum.yesterday, sum.torn, sum.put_by, sum.made_up, sum.let_go, sum.today]
+}
+
+test "the sum comes out as it's printed, with what was made up or let go" {
+  expect working(200_000, 46_409, 17) == [2000, 464, 510, 0, 0, 2046]
+  expect working(80_000, 16_500, 0) == [800, 165, 0, 165, 0, 800]
+  expect working(90_000, 90_000, 2) == [900, 900, 60, 740, 0, 800]
+  expect working(300_000, 1100, 1) == [3000, 11, 30, 0, 19, 3000]
+  expect working(201_940, 1160, 0) == [2019, 11, 0, 0, 0, 2008]
+}

@@ -57,6 +57,24 @@ pub fn Sitting.choose(edit self, scene: Scene) {
   @twin.handle(:choose(scene))
 }
 
+pub fn Sitting.set_silk(edit self, meters: Int) {
+  @tab.type("Silk", "{meters}")
+  @twin.handle(:start_over(meters * 10_000))
+}
+
+// Presses Next morning, and waits until she has eaten her web and begun another.
+pub fn Sitting.next_morning(edit self) {
+  @tab.click("Next morning")
+  @twin.handle(:next_morning)
+  @finish_morning()
+}
+
+pub fn Sitting.finish_morning(edit self) {
+  number = @twin.morning.number
+  @pass_until(world => world.morning.number > number)
+  @pass(1)
+}
+
 pub fn Sitting.orb(self) -> Orb { @twin.orb else panic("there's no web") }
 
 // Presses a tool, and drags it along a path without letting go.
