@@ -49,6 +49,7 @@ pub type Orb {
   pub readonly spider: Spider,
   pub readonly errand: Errand = :resting,
   pub readonly flies: Flies = Flies {},
+  pub readonly has_begun_spiral: Bool = false,
   pub readonly meal: Meal? = none,
   lost: List<Strand> = [],
 }
@@ -132,6 +133,7 @@ pub fn Orb.work(edit self, seconds: F32, time: F32) {
     }
     :spinning(strand) | :casting(strand, _) => {
       @weaver.lay(edit @web, Strand { ..strand, laid_at_ms: (time * 1000).to_int_clamped() })
+      if strand.kind == :spiral { @has_begun_spiral = true }
       @choose_errand()
     }
   }

@@ -1,6 +1,7 @@
 // What the naturalist writes down about the world.
 import ./morning { Morning, put_by }
 import ./orb { Flies, Orb }
+import ./scenes { Scene }
 import ./web { Kind, Silk, Strand, Web, silk_per_meter }
 import ./world { World }
 
@@ -41,6 +42,7 @@ pub data Sum { yesterday: Int, torn: Int, put_by: Int, made_up: Int, let_go: Int
 // The first morning has no `sum`.
 pub data Report {
   activity: Activity,
+  scene: Scene,
   morning: Int,
   sum: Sum?,
   supply_centimeters: Int,
@@ -57,6 +59,7 @@ pub fn Report.of(world: World) -> Report {
   claim result.shares.sum(share => share.centimeters) == result.supply_centimeters
   claim result.supply_centimeters == (world.morning.supply + 50) / 100
   claim if world.orb is some(orb) { result.shares == shares_of(orb.web) }
+  claim (result.spacing is none) == (world.orb is none)
   claim result.put_by_centimeters == 30 * result.flies.caught
   claim if result.sum is some(sum) { sum.today == result.supply_centimeters }
 
@@ -65,11 +68,12 @@ pub fn Report.of(world: World) -> Report {
   orb = world.orb else {
     activity: Activity = if world.gap is none { :wanting_twigs } else { :wanting_anchors }
     shares = shares_of(Web(world.morning.supply, 0))
-    return Report { activity, morning: number, sum, supply_centimeters, shares }
+    return Report { activity, scene: world.scene, morning: number, sum, supply_centimeters, shares }
   }
 
   Report {
     activity: activity_of(orb),
+    scene: world.scene,
     morning: number,
     sum,
     supply_centimeters,

@@ -3,11 +3,13 @@ import shading { Camera2d, Vec2, sin, vec2 }
 import ./anchors { Gap }
 import ./camera { Viewport }
 import ./design { Design }
+import ./entries { Ending, Entry, Figures }
 import ./geometry { distance }
 import ./insects { Insect }
 import ./litter { Litter }
 import ./morning { Morning, is_carried_over }
 import ./orb { Orb }
+import ./report { Report }
 import ./scenes { Drawing, Scene }
 import ./spider { Spider }
 import ./twigs { Twig }
@@ -35,7 +37,8 @@ pub type Input =
 // `stroke` is the path of the pointer since it was pressed, and is empty while it's up. `orb` is
 // none while there's nowhere to build. `drawings` has what was drawn in every scene, and not
 // pruned. `began_in` is the window and the view that she last looked for anchors in.
-// `first_supply` is the one that the naturalist chose.
+// `first_supply` is the one that the naturalist chose. `ended` has the journal's entries, oldest
+// first.
 pub type World {
   pub readonly view: Camera2d,
   pub readonly scene: Scene,
@@ -50,6 +53,7 @@ pub type World {
   pub readonly insects: List<Insect> = [],
   pub readonly tool: Tool = :twig,
   pub readonly stroke: List<Vec2> = [],
+  pub readonly ended: List<Entry> = [],
   viewport: Viewport,
   began_in: (Viewport, Camera2d),
   pointer: Vec2? = none,
@@ -63,6 +67,13 @@ pub type World {
   // chose.
   claim if @orb is some(orb) { orb.web.supply == @morning.supply }
   claim if @morning.number == 1 { @morning.supply == @first_supply }
+  // No web is recorded twice, or while it's still up.
+  claim every later in 0..@ended.size {
+    every earlier in 0..later { @ended[earlier].web < @ended[later].web }
+  }
+  claim every entry in @ended {
+    entry.web < @webs_begun or (entry.web == @webs_begun and @orb is none)
+  }
   // The picture doesn't depend on which windows the web has been shown in since it was begun.
   claim if @viewport == @began_in.0 { identical(@view, @began_in.1) }
   claim if @viewport != @began_in.0 {
@@ -176,7 +187,7 @@ fn World.greet_the_morning(edit self) {
   orb = @orb else return
   if not orb.is_eaten() { return }
   next = @morning.next(orb.web.torn, orb.flies.caught)
-  spider_at = @take_web_down()
+  spider_at = @take_web_down(ending: :eaten)
   @morning = next
   @begin_web(spider_at)
 }
@@ -204,7 +215,12 @@ fn World.start_web(edit self) {
 
 // This comes before any change to the twigs or the supply that the web relies on. It returns where
 // the spider was. The picture stays where it is.
-fn World.take_web_down(edit self) -> Vec2 {
+fn World.take_web_down(edit self, ending: Ending = :blew_away) -> Vec2 {
+  if @orb is some(orb) and (ending == :eaten or orb.has_begun_spiral) {
+    figures = Figures.of(Report.of(self)) else panic("a web has no figures")
+    @ended.push(Entry { web: @webs_begun, figures, ending })
+  }
+
   spider_at = @spider().at
   @began_in = (@viewport, @view)
   if @orb.take() is some(old_orb) { @litter.add(old_orb.wisps_of(old_orb.web.strands)) }
