@@ -57,6 +57,11 @@ canvas { position: fixed; inset: 0; width: 100%; height: 100%; touch-action: non
 .settings input { width: 96px; min-width: 0; }
 .supply { min-width: 2.7em; text-align: center; white-space: nowrap; font-variant-numeric: tabular-nums; }
 
+.journal { width: min(860px, 100vw - 16px); max-width: none; max-height: calc(100dvh - 16px); padding: 12px; gap: 8px; }
+.journal[open] { display: flex; flex-direction: column; }
+.journal header { display: flex; align-items: center; gap: 8px; margin: 0; }
+.journal h2 { margin: 0 auto 0 4px; font-weight: 500; color: #f6dfa4; }
+
 /* The keyboard's ring and its hint only show while the keyboard is working on the canvas. */
 .ring { position: fixed; width: 24px; height: 24px; translate: -50% -50%; border: 2px solid #f0d68a; border-radius: 50%; box-shadow: 0 0 0 2px #06191c; pointer-events: none; }
 .ring.pressed { background: #f0d68a99; }

@@ -6,6 +6,7 @@ import shading { Vec2, saturate, vec2 }
 import widgets/tooltips { Tooltips }
 import ./camera { Viewport }
 import ./controls { Controls }
+import ./journal { Journal }
 import ./look/picture
 import ./notebook { Notebook }
 import ./report { Report }
@@ -40,7 +41,7 @@ task find_gpu {
 task play {
   run while @screen is some(canvas)
 
-  var last_frame = await Window.next_frame(), unspent = step_seconds / 4
+  var last_frame = await Window.next_frame(), unspent = step_seconds / 4, webs_kept = 0
   var world = World(controls.scene, controls.supply, fit(canvas), drawings: sketchbook.drawings)
   world.skip(head_start_seconds)
   loop {
@@ -50,12 +51,13 @@ task play {
     if @has_gpu != true { continue }
 
     // Steps are all the same length. A hidden tab gets no frames, so the gap is limited.
-    unspent = min(unspent + elapsed, 6.25 * step_seconds)
+    if not journal.is_open { unspent = min(unspent + elapsed, 6.25 * step_seconds) }
     while unspent >= step_seconds {
       for _ in 0..(if controls.is_hurrying { hurried_pace } else { 1 }) { world.step() }
       unspent -= step_seconds
     }
 
+    for entry in world.ended[replace(edit webs_kept, world.ended.size)..] { journal.keep(entry) }
     world.resize(fit(canvas))
     picture.draw(world, canvas)
     latest = Report.of(world)
@@ -88,6 +90,7 @@ view Page() {
     } else if @notes is some(report) {
       <Notebook report={report}/>
       <Controls can_eat={report.can_eat}/>
+      if journal.is_open { <Journal report={report}/> }
     }
     <Tooltips/>
   </main>
@@ -117,6 +120,13 @@ view Canvas() {
     if @held != hand { return }
     @held = none
     controls.send(ending)
+  }
+
+  // A stroke can't go on behind the journal.
+  task drop_stroke {
+    run while journal.is_open
+
+    if @held is some(hand) { lift(hand, :cancel) }
   }
 
   fn steer(way: Vec2) {

@@ -355,13 +355,17 @@ test "she's seen to eat her web, as the notebook says, until the reserve is the 
   sitting.finish_morning()
   expect sitting.text(".morning") == "Morning 2" and sitting.text(".total") == "Supply 12.00 m"
   expect sitting.tab.is_enabled("Next morning") and sitting.tab.is_focused("Next morning")
+  expect sitting.journal()[1..] == [
+    "Eaten Hazel hedge 1 12.00 m 7.7 mm 0 0 0 0.00 m",
+    "Blew away Hazel hedge 1 20.00 m 3.8 mm 0 0 0 0.00 m",
+  ]
 
   sitting.choose(:empty)
   sitting.pass(1)
   expect sitting.text(".morning") == "Morning 1" and sitting.tab.is_disabled("Next morning")
 }
 
-test "a fly is put by for tomorrow, and the next morning's notebook shows the sum" {
+test "a fly is put by for the next morning's sum, and is forfeit if its web blows away" {
   set_time_limit(960s)
   var sitting = Sitting()
   sitting.pass_until(world => world.orb?.errand is some(:hunting(_)))
@@ -379,6 +383,25 @@ test "a fly is put by for tomorrow, and the next morning's notebook shows the su
   expect sitting.text(".morning") == "Morning 2" and sitting.text(".total") == "Supply 20.19 m"
   expect sitting.text(".catch li") == "0 flies caught, 0 missed | 0.00 m put by for tomorrow"
   expect sitting.tab.value("Silk") == "20" and sitting.text(".supply") == "20 m"
+
+  // One fly slips through and a bee tears a hole. She catches the next fly, and then loses a twig
+  // that the web hangs from.
+  sitting.pass_until(world => world.orb?.flies.caught == 1)
+  sitting.pass(20)
+  expect sitting.text(".catch li") == "1 fly caught, 1 missed | 0.30 m put by for tomorrow"
+  expect sitting.twin.visits == 4 and sitting.text(".silk-torn dd") == "0.42 m"
+  figures = "Hazel hedge 2 20.19 m 3.6 mm 1 1 2 0.42 m"
+  first = "Eaten Hazel hedge 1 20.00 m 3.8 mm 1 0 1 0.11 m"
+  expect sitting.journal() == ["Present web {figures}", first]
+  sitting.hold(:prune, [vec2(118, 84)])
+  sitting.let_go()
+  expect sitting.text(".morning") == "Morning 2" and sitting.text(".total") == "Supply 20.19 m"
+  expect sitting.text(".catch li") == "0 flies caught, 0 missed | 0.00 m put by for tomorrow"
+
+  sitting.tab.click("New web")
+  sitting.pass(1)
+  expect sitting.text(".morning") == "Morning 1" and sitting.text(".total") == "Supply 20.00 m"
+  expect sitting.text(".sum") == "" and sitting.journal()[1..] == ["Blew away {figures}", first]
 }
 
 test "over 30 m, the notebook says how much was let go" {
@@ -396,14 +419,6 @@ test "over 30 m, the notebook says how much was let go" {
 
 fn panels_of(sitting: Sitting) -> List<BoundingBox> {
   sitting.tab.bounding_boxes(css(".notebook, .hint, #key-hint, .bar"))
-}
-
-fn is_in_view(sitting: Sitting, selector: Str) -> Bool {
-  boxes = sitting.tab.bounding_boxes(css(selector))
-  not boxes.is_empty() and boxes.all(box => {
-    0 <= box.x < box.x + box.width <= F64(sitting.viewport.width)
-      and 0 <= box.y < box.y + box.height <= F64(sitting.viewport.height)
-  })
 }
 
 // The panels that some part of the frame lies under.
@@ -465,7 +480,7 @@ test "a ready-made scene's frame is clear in any layout, after a resize and for 
   for viewport in viewports {
     sitting.tab.resize(viewport.width, viewport.height)
     sitting.viewport = viewport
-    for part in [".morning", ".catch", ".sum"] { expect is_in_view(sitting, part) }
+    for part in [".morning", ".catch", ".sum"] { expect sitting.is_in_view(part) }
     for scene in [Scene.hedge, :fence, :fork] {
       for opened_in in viewports {
         sitting.twin = World(scene, 200_000, opened_in)

@@ -2,6 +2,7 @@
 // step.
 import icons { Icon }
 import widgets/shortcuts
+import ./journal
 import ./scenes { Scene }
 import ./sketchbook
 import ./web { Silk, silk_per_meter }
@@ -85,6 +86,15 @@ view Mornings(can_eat: Bool) {
     >
       <Icon name={icons.sunrise}/>
       <span>"Next morning"</span>
+    </button>
+    <button
+      class="ghost"
+      aria-label="Journal"
+      data-tip="Journal: compare her webs"
+      on.click={journal.open()}
+    >
+      <Icon name={icons.notebook_text}/>
+      <span>"Journal"</span>
     </button>
   </div>
 }

@@ -31,6 +31,8 @@ pub fn Figures.of(report: Report) -> Figures? {
     caught: report.flies.caught,
     missed: report.flies.missed,
     tears: report.repairs,
-    torn_centimeters: report.shares.filter(share => share.use == :torn).sum(share => share.centimeters),
+    torn_centimeters: report.shares
+      .filter(share => share.use == :torn)
+      .sum(share => share.centimeters),
   }
 }

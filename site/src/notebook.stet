@@ -2,7 +2,9 @@
 // what she has caught.
 import ./report { Report, Sum }
 
-fn meters(centimeters: Int) -> Text { "{centimeters / 100}.{(centimeters % 100).zero_pad(2)} m" }
+pub fn meters(centimeters: Int) -> Text {
+  "{centimeters / 100}.{(centimeters % 100).zero_pad(2)} m"
+}
 
 pub view Notebook(report: Report) {
   <aside class="notebook glass" aria-label="Notebook">

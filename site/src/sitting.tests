@@ -116,6 +116,23 @@ pub fn Sitting.stands_out(self, at: Vec2, aside: Vec2) -> Bool {
   @color(at).r > min(@color(at + aside).r, @color(at - aside).r) + 12
 }
 
+// Opens the journal, reads its rows, and closes it again. No time passes.
+pub fn Sitting.journal(self) -> List<Text> {
+  @tab.click("Journal")
+  rows = @tab.texts(css(".journal tbody tr"))
+  @tab.press("escape")
+  rows
+}
+
+// Whether all of each match is inside the window.
+pub fn Sitting.is_in_view(self, selector: Str) -> Bool {
+  boxes = @tab.bounding_boxes(css(selector))
+  not boxes.is_empty() and boxes.all(box => {
+    0 <= box.x < box.x + box.width <= F64(@viewport.width)
+      and 0 <= box.y < box.y + box.height <= F64(@viewport.height)
+  })
+}
+
 pub fn Sitting.text(self, selector: Str) -> Text { @tab.texts(css(selector)).join(" | ") }
 
 // The sum of the notebook's figures in the rows that match.

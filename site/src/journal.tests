@@ -1,0 +1,129 @@
+import shading { vec2 }
+import test_tabs { becomes_true, css, wait }
+import ./helpers { desktop, sideways, upright }
+import ./sitting { Sitting }
+
+with test_tabs
+
+// Has her eat a web that she has hardly begun.
+fn end_web(sitting: Sitting) {
+  sitting.tab.click("Next morning")
+  wait(1s)
+}
+
+// One column of the journal.
+fn column(sitting: Sitting, position: Int) -> List<Text> {
+  sitting.tab.click("Journal")
+  cells = sitting.tab.texts(css(".journal tbody tr > :nth-child({position})"))
+  sitting.tab.press("escape")
+  cells
+}
+
+fn reload(sitting: Sitting) {
+  sitting.tab.reload()
+  sitting.tab.set_gpu_drawing(false)
+  wait(500ms)
+}
+
+test "the browser keeps the latest 30 webs, and clearing them leaves the present web and the twigs" {
+  set_time_limit(960s)
+  var sitting = Sitting()
+  sitting.choose(:empty)
+  for x in [F32(-80), 80] {
+    sitting.hold(:twig, [vec2(x, 90), vec2(x + 7, -90)])
+    sitting.let_go()
+  }
+
+  for _ in 0..31 { end_web(sitting) }
+  expect sitting.text(".morning") == "Morning 32"
+  reload(sitting)
+  expect sitting.text(".morning") == "Morning 1" and sitting.centimeters(".silk-frame") > 0
+  expect column(sitting, 1)
+    == List<Text>.filled_by(31, k => if k == 0 { "Present web" } else { "Eaten" })
+  expect column(sitting, 3) == ["1"] + List.filled_by(30, k => "{31 - k}")
+
+  // On a phone, the keyboard can scroll down to the oldest.
+  sitting.resize(sideways)
+  sitting.tab.click("Journal")
+  oldest = ".journal tbody tr:last-child"
+  expect not sitting.is_in_view(oldest)
+  for key in ["tab", "end"] { sitting.tab.press(key) }
+  expect becomes_true(2s, () => sitting.is_in_view(oldest))
+
+  present = sitting.tab.texts(css(".journal tbody tr"))[..1]
+  sitting.tab.click("Clear journal")
+  expect sitting.tab.texts(css(".journal tbody tr")) == present
+  sitting.resize(desktop)
+  wait(500ms)
+  reload(sitting)
+  expect sitting.journal().size == 1 and sitting.centimeters(".silk-frame") > 0
+}
+
+test "two tabs that end their webs at the same moment keep each other's rows" {
+  set_time_limit(960s)
+  sittings: List<Sitting> = [Sitting(), Sitting()]
+  for k, sitting in sittings { sitting.tab.type("Silk", "{k + 10}") }
+  wait(100ms)
+  for sitting in sittings { sitting.tab.click("Next morning") }
+  wait(1s)
+  reload(sittings[0])
+  for sitting in sittings {
+    expect column(sitting, 1) == ["Present web", "Eaten", "Eaten", "Blew away", "Blew away"]
+    expect column(sitting, 4)[1..].sorted() == ["10.00 m", "11.00 m", "20.00 m", "20.00 m"]
+  }
+}
+
+test "drawings that were saved before there was a journal still open" {
+  set_time_limit(960s)
+  sitting = Sitting()
+  wires = [-80, 80].map(x => {
+    joints = List.filled_by(46, k => "[{x},{k * 4 - 90}]").join(",")
+    `{"scene":"empty","material":"wire","joints":[` + joints + "]}"
+  })
+
+  sitting.tab.store(:local, "sketchbook", `{"scene":"empty","sketches":[` + wires.join(",") + "]}")
+  reload(sitting)
+  expect sitting.centimeters(".silk-frame") > 0 and column(sitting, 2) == ["Open air"]
+}
+
+test "the journal fits any screen, opens by keyboard, and holds the world still until Escape" {
+  set_time_limit(960s)
+  var sitting = Sitting(viewport: each(upright, sideways, desktop))
+  for part in [".morning", ".catch", ".mornings button"] { expect sitting.is_in_view(part) }
+  expect sitting.text(".activity") == "She winds the sticky spiral inward."
+  sitting.tab.press_in("Next morning", "tab")
+  sitting.tab.press("enter")
+  spool = sitting.tab.attribute(css(".spool .silk-spiral"), "style")
+
+  expect sitting.is_in_view(".journal") and sitting.is_in_view(".journal td")
+  expect sitting.tab.count(css(".journal td")) == 9
+  for part in [".journal", ".journal :has(> table)"] {
+    expect not sitting.tab.overflows_horizontally(css(part))
+  }
+
+  wait(1m)
+  sitting.tab.press("escape")
+  expect sitting.tab.count(css(".journal")) == 0 and sitting.tab.is_focused("Journal")
+  expect sitting.tab.attribute(css(".spool .silk-spiral"), "style") == spool
+
+  // The twin hasn't waited, and they're still in step.
+  sitting.pass(10)
+  sitting.resize(desktop)
+  expect sitting.tab.attribute(css(".spool .silk-spiral"), "style") != spool
+  expect (sitting.centimeters(".silk-reserve") * 100 - sitting.orb().web.reserve).abs() <= 50
+}
+
+test "opening the journal drops a stroke that's under way" {
+  set_time_limit(960s)
+  var sitting = Sitting()
+
+  // Letting go here would poke a hole.
+  sitting.hold(:twig, [vec2(-60, 0)])
+  sitting.tab.press_in("Journal", "enter")
+  wait(200ms)
+  sitting.tab.pointer_up()
+  wait(200ms)
+  sitting.tab.press("escape")
+  wait(200ms)
+  expect sitting.centimeters(".silk-torn") == 0
+}
