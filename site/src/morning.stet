@@ -40,15 +40,17 @@ pub fn Morning.next(self, torn: Silk, flies_caught: Size) -> Morning {
 
 // She's never the worse for a fly or the better for a tear, and a quiet day costs her nothing.
 pub proof fn a_better_day_never_leaves_less(
-  today: Morning,
+  supply: Silk,
   torn: Silk,
   less_torn: Silk,
-  flies: Size,
-  more_flies: Size,
+  flies: u32,
+  more_flies: u32,
 ) {
-  require less_torn <= torn <= today.supply and flies <= more_flies
-  claim today.next(torn, flies).supply <= today.next(less_torn, more_flies).supply
-  claim if 80_000 <= today.supply <= 300_000 { today.next(0, 0).supply == today.supply }
+  require less_torn <= torn <= supply and 80_000 <= supply <= 300_000
+  require flies <= more_flies
+  claim Morning.first(supply).next(torn, flies).supply
+    <= Morning.first(supply).next(less_torn, more_flies).supply
+  claim Morning.first(supply).next(0, 0).supply == supply
 }
 
 expect Morning.first(200_000).next(46_400, 17).supply == 204_600

@@ -216,14 +216,26 @@ fn World.start_web(edit self) {
 // This comes before any change to the twigs or the supply that the web relies on. It returns where
 // the spider was. The picture stays where it is.
 fn World.take_web_down(edit self, ending: Ending = :blew_away) -> Vec2 {
-  if @orb is some(orb) and (ending == :eaten or orb.has_begun_spiral) {
-    figures = Figures.of(Report.of(self)) else panic("a web has no figures")
-    @ended.push(Entry { web: @webs_begun, figures, ending })
+  // A web is recorded if she ate it or had begun its spiral, with the figures in its notebook.
+  claim if old @orb is some(orb) and (ending == :eaten or orb.has_begun_spiral) {
+    @ended.last() is some(entry)
+      and identical(@ended, old @ended + [entry])
+      and entry.ending == ending
+      and identical(some(entry.figures), Figures.of(Report.of(old self)))
+  } else {
+    identical(@ended, old @ended)
   }
 
-  spider_at = @spider().at
+  (spider_at, last_shown) = (@spider().at, Figures.of(Report.of(self)))
   @began_in = (@viewport, @view)
-  if @orb.take() is some(old_orb) { @litter.add(old_orb.wisps_of(old_orb.web.strands)) }
+  if @orb.take() is some(old_orb) {
+    @litter.add(old_orb.wisps_of(old_orb.web.strands))
+    if ending == :eaten or old_orb.has_begun_spiral {
+      figures = last_shown else panic("a web has no figures")
+      @ended.push(Entry { web: @webs_begun, figures, ending })
+    }
+  }
+
   for edit insect in @insects { insect.release() }
   spider_at
 }
