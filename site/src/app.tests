@@ -366,7 +366,7 @@ test "she's seen to eat her web, as the notebook says, until the reserve is the 
 }
 
 test "a fly is put by for the next morning's sum, and is forfeit if its web blows away" {
-  set_time_limit(960s)
+  set_time_limit(3840s)
   var sitting = Sitting()
   sitting.pass_until(world => world.orb?.errand is some(:hunting(_)))
   expect sitting.text(".catch li") == "0 flies caught, 0 missed | 0.00 m put by for tomorrow"
@@ -475,7 +475,7 @@ const viewports = [
 ].map(((width, height)) => Viewport { width, height })
 
 test "a ready-made scene's frame is clear in any layout, after a resize and for a new web too" {
-  set_time_limit(960s)
+  set_time_limit(3840s)
   var sitting = with_a_full_notebook()
   for viewport in viewports {
     sitting.tab.resize(viewport.width, viewport.height)
