@@ -3,12 +3,13 @@
 import shading { clamp, mix, random }
 import ./budget
 import ./design { Design, Peg, Thread, cost_of, to_silk }
+import ./rows { Rows }
 import ./web { Kind, Silk }
 
 const hub_turns = 3
 const scaffold_turns = 4
 
-// The spacings to choose from run from 3.4 mm to about 60.
+// Her own spacings run from 3.4 mm to about 60.
 const spacings: List<F32> = List.filled_by(50, k => F32(1.06).powi(k) * 3.4)
 
 pub fn wider_than(spacing: F32) -> F32? {
@@ -85,17 +86,39 @@ pub fn Winding.is_doubling_back(self) -> Bool { @heading < 0 }
 
 pub fn Winding.is_nearly_done(self, spacing: F32) -> Bool { @least_room() < spacing }
 
-// The closest spacing at which the allowance pays for the rest of the spiral.
-pub fn Winding.spacing_for(self, design: Design, allowance: Silk) -> F32 {
+// The closest spacing that `rows` allows, at which the allowance pays for the rest of the spiral.
+pub fn Winding.spacing_for(self, design: Design, allowance: Silk, rows: Rows = :her_choice) -> F32 {
   // No closer spacing is paid for, and this one is, unless it's the widest.
-  claim any k in 0..spacings.size {
-    identical(result, spacings[k])
-      and (every closer in 0..k { cost_of(@rest(design, spacings[closer])) > allowance })
-      and (cost_of(@rest(design, result)) <= allowance or k == spacings.size - 1)
+  spec allowed = @spacings_allowed(design, rows)
+  claim any k in 0..allowed.size {
+    identical(result, allowed[k])
+      and (every closer in 0..k { cost_of(@rest(design, allowed[closer])) > allowance })
+      and (cost_of(@rest(design, result)) <= allowance or k == allowed.size - 1)
   }
 
-  costs = spacings.map(spacing => cost_of(@rest(design, spacing)))
-  spacings[budget.closest_affordable(costs, allowance)]
+  choices = @spacings_allowed(design, rows)
+  costs = choices.map(spacing => cost_of(@rest(design, spacing)))
+  choices[budget.closest_affordable(costs, allowance)]
+}
+
+// The spacing that was asked for, and then her own wider ones, for when silk is short.
+fn Winding.spacings_allowed(self, design: Design, rows: Rows) -> List<F32> {
+  claim if rows == :her_choice { identical(result, spacings) }
+
+  asked = rows.millimeters else return spacings
+
+  // The narrowest gaps have no room for wide rows, and would be left with no spiral at all.
+  closest = if @has_room(design, asked) {
+    asked
+  } else {
+    spacings.last_where(spacing => spacing < asked and @has_room(design, spacing)) else asked
+  }
+
+  [closest] + spacings.filter(spacing => spacing > closest)
+}
+
+pub fn Winding.has_room(self, design: Design, spacing: F32) -> Bool {
+  not @rest(design, spacing).is_empty()
 }
 
 pub fn Winding.rest(self, design: Design, spacing: F32) -> List<Thread> {

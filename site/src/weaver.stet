@@ -2,6 +2,7 @@
 import ./budget
 import ./design { Design, Peg, Thread, cost_of, to_silk }
 import ./patch
+import ./rows { Rows }
 import ./skeleton { follows, is_plan, keeps, owed_to_skeleton, reaches, thread_of }
 import ./spiral { Winding }
 import ./web { Silk, Spot, Strand, Web }
@@ -29,13 +30,14 @@ pub spec fn Weaver.is_on_course(self, web: Web) -> Bool {
 
 spec fn silk_for(threads: [Thread]) -> Int { threads.sum(thread => thread.length) }
 
-pub fn Weaver.new(take design: Design, web: Web) -> Weaver {
+pub fn Weaver.new(take design: Design, web: Web, rows: Rows = :her_choice) -> Weaver {
   claim identical(result.design, old design) and not result.is_short
   claim if result.design.lines.sum(line => line.length) <= web.reserve { result.is_on_course(web) }
 
   // The spiral is allowed three quarters of what the frame, the spokes and the hub leave.
-  claim any Winding.spacing_for(_, _, allowance) returned spacing {
+  claim any Winding.spacing_for(_, _, allowance, asked) returned spacing {
     identical(result.spacing, spacing)
+      and asked == rows
       and allowance
         == max(
           web.reserve
@@ -47,7 +49,7 @@ pub fn Weaver.new(take design: Design, web: Web) -> Weaver {
 
   var queue = skeleton.missing(web, design) + spiral.hub_mesh(design)
   winding = Winding(design)
-  spacing = winding.spacing_for(design, budget.for_spiral(web.reserve, cost_of(queue)))
+  spacing = winding.spacing_for(design, budget.for_spiral(web.reserve, cost_of(queue)), rows: rows)
 
   // The scaffold is borrowed from the silk that's kept for repairs, if that's enough for one.
   scaffold = spiral.scaffold(design)
@@ -239,13 +241,13 @@ fn Weaver.weigh_spiral(edit self, web: Web) {
   // The spiral is then allowed three quarters of what her other threads leave, with the scaffold
   // counted as hers.
   claim old @can_finish(web)
-    or any Winding.spacing_for(_, _, allowance) returned closest {
+    or any Winding.spacing_for(_, _, allowance, _) returned closest {
       not (@spacing < closest)
         and allowance == max(web.reserve + scaffold_in(web, @queue) - silk_for(@queue), 0) * 3 / 4
     }
 
   // She goes no wider than that if she can finish it.
-  claim every Winding.spacing_for(_, _, _) returned closest {
+  claim every Winding.spacing_for(_, _, _, _) returned closest {
     if closest > old @spacing and Weaver { ..self, spacing: closest }.can_finish(web) {
       identical(@spacing, closest)
     }

@@ -3,8 +3,9 @@ import random
 import shading { direction, vec2 }
 import ./anchors
 import ./geometry { distance }
+import ./spiral { hub_mesh }
 import ./tearing
-import ./helpers { scribbles, silk_of, square_design, stages, weave, window }
+import ./helpers { scribbles, silk_of, square_design, stages, weave, window, wire }
 
 test "the frame comes first, then the spokes, the hub, the scaffold and the spiral" {
   var web = Web(200_000, 4)
@@ -94,6 +95,78 @@ test "she finishes any web that she begins, and widens the spiral before she dro
   expect web.reserve >= silk_of(web, :spiral) / 3
 }
 
+// ## The rows that are asked for
+
+fn woven(design: Design, supply: Silk, rows: Rows) -> (Weaver, Web) {
+  var web = Web(supply, design.anchors.size)
+  var weaver = Weaver(design, web, rows: rows)
+  weave(edit weaver, edit web)
+  (weaver, web)
+}
+
+// The median distance between neighboring rows, measured along the spokes in millimeters. It's a
+// little over the spacing, her own too, since rows spread on the long side of a web.
+fn measured_spacing(web: Web, design: Design) -> F32 {
+  pegs = web.strands
+    .filter(strand => strand.kind == :spiral)
+    .filter_map(strand => design.peg_of(web.knots[strand.to].spot))
+    .sorted_by(peg => (peg.spoke, peg.radius))
+  var gaps = List<Int>()
+  for k in 1..pegs.size {
+    if pegs[k].spoke == pegs[k - 1].spoke { gaps.push(pegs[k].radius - pegs[k - 1].radius) }
+  }
+
+  F32(gaps.sorted()[gaps.size / 2]) / 10
+}
+
+test "the rows are as far apart as was asked, and the silk that's saved stays in the reserve" {
+  (rows, millimeters) = each((Rows.five, F32(5)), (:eight, 8), (:twelve, 12), (:twenty, 20))
+  (_, hers) = woven(square_design(), 200_000, :her_choice)
+  (weaver, web) = woven(square_design(), 200_000, rows)
+  expect weaver.spacing == millimeters
+  expect 1 <= measured_spacing(web, weaver.design) / millimeters < 1.2
+  expect silk_of(web, :spiral) == cost_of(Winding(weaver.design).rest(weaver.design, millimeters))
+  expect web.reserve - hers.reserve == silk_of(hers, :spiral) - silk_of(web, :spiral) > 0
+}
+
+test "she grants the rows just when the spiral's share pays for them, and otherwise widens them" {
+  design = square_design()
+  spiral = cost_of(Winding(design).rest(design, 5))
+  enough = design.cost() + cost_of(hub_mesh(design)) + (spiral * 4).ceil_div(3)
+  expect woven(design, enough, :five).0.spacing == 5
+  expect woven(design, enough - 1, :five).0.spacing.to_fixed(1) == "5.1"
+
+  (weaver, web) = woven(design, 80_000, :five)
+  expect weaver.spacing == woven(design, 80_000, :her_choice).0.spacing > 9
+  expect 1 <= measured_spacing(web, design) / weaver.spacing < 1.2
+}
+
+test "whatever rows are asked for, the web is finished, with silk kept for repairs" (
+  seed: Int,
+  rows: Rows,
+) {
+  set_time_limit(120s)
+  var rng = random.new(seed)
+  supply = rng.between(80_000, if rng.below(2) == 0 { 120_000 } else { 300_000 })
+  frame = anchors.find(scribbles(seed), window, none) else return
+  design = Design.fitted(frame, supply, seed) else return
+  (weaver, web) = woven(design, supply, rows)
+  expect not weaver.has_run_out and silk_of(web, :frame) + silk_of(web, :spoke) == design.cost()
+  expect web.reserve >= silk_of(web, :spiral) / 3 > 0 and silk_of(web, :scaffold) == 0
+}
+
+test "a gap with no room for rows 20 mm apart still gets a spiral, as wide as will fit" {
+  (left, right, tip) = (vec2(-26, -116), vec2(26, -116), vec2(-13, 116))
+  fork = [wire(left, right), wire(right, tip), wire(tip, left)]
+  frame = anchors.find(fork, window, none) else panic("no frame")
+  design = Design.fitted(frame, 200_000, 1) else panic("too little silk")
+  expect Winding(design).rest(design, 20) == []
+
+  (weaver, web) = woven(design, 200_000, :twenty)
+  expect weaver.spacing.to_fixed(1) == "19.5"
+  expect silk_of(web, :spiral) > 0 and silk_of(web, :scaffold) == 0
+}
+
 // ## Weighing the spiral after a tear
 
 // Whether she'd lay every thread that's left, if her rows were this far apart.
@@ -116,11 +189,20 @@ fn mend_and_judge(edit weaver: Weaver, edit web: Web, lost: [Strand]) {
 
 test "after any tears, she only widens the rows if she must, and then by enough" (seed: Int) {
   set_time_limit(240s)
+  tear_and_judge(seed, :her_choice)
+}
+
+test "rows that were asked for are widened after a tear just as her own are" (seed: Int) {
+  set_time_limit(240s)
+  tear_and_judge(seed, Rows.all[1 + seed.floor_mod(4)])
+}
+
+fn tear_and_judge(seed: Int, rows: Rows) {
   var rng = random.new(seed)
   frame = anchors.find(scribbles(seed), window, none) else return
   var web = Web(rng.between(80_000, 130_000), frame.size)
   design = Design.fitted(frame, web.supply, seed) else return
-  var weaver = Weaver(design, web)
+  var weaver = Weaver(design, web, rows: rows)
   for _ in 0..4 {
     weave(edit weaver, edit web, most: rng.between(1, 200))
     places = web.knots.map(knot => design.place(knot.spot))
