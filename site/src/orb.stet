@@ -4,6 +4,7 @@ import ./design { Design }
 import ./litter { Wisp }
 import ./meal { Meal, is_eaten_from, next_mouthful }
 import ./route
+import ./rows { Rows }
 import ./skeleton
 import ./spider { Spider }
 import ./sway { Sway }
@@ -76,7 +77,7 @@ pub spec fn Orb.is_same_web(self, before: Orb) -> Bool {
   @web.supply == before.web.supply and identical(@weaver.design, before.weaver.design)
 }
 
-pub fn Orb.new(design: Design, supply: Silk, spider_at: Vec2) -> Orb {
+pub fn Orb.new(design: Design, supply: Silk, spider_at: Vec2, rows: Rows = :her_choice) -> Orb {
   proved require design.lines.sum(line => line.length) <= supply
   claim result.web.supply == supply and identical(result.weaver.design, design)
 
@@ -84,7 +85,7 @@ pub fn Orb.new(design: Design, supply: Silk, spider_at: Vec2) -> Orb {
   web = Web(supply, design.anchors.size)
   var orb = Orb {
     web,
-    weaver: Weaver(design, web),
+    weaver: Weaver(design, web, rows: rows),
     sway: Sway(),
     spider: Spider(spider_at),
     errand: :startled(0),

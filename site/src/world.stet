@@ -10,6 +10,7 @@ import ./litter { Litter }
 import ./morning { Morning, is_carried_over }
 import ./orb { Orb }
 import ./report { Report }
+import ./rows { Rows }
 import ./scenes { Drawing, Scene }
 import ./spider { Spider }
 import ./twigs { Twig }
@@ -32,13 +33,14 @@ pub type Input =
   | cancel
   | choose(Scene)
   | start_over(supply: Silk)
+  | ask_for(Rows)
   | next_morning
 
 // `stroke` is the path of the pointer since it was pressed, and is empty while it's up. `orb` is
 // none while there's nowhere to build. `drawings` has what was drawn in every scene, and not
 // pruned. `began_in` is the window and the view that she last looked for anchors in.
-// `first_supply` is the one that the naturalist chose. `ended` has the journal's entries, oldest
-// first.
+// `first_supply` and `rows` are what the naturalist chose. `ended` has the journal's entries,
+// oldest first.
 pub type World {
   pub readonly view: Camera2d,
   pub readonly scene: Scene,
@@ -46,6 +48,7 @@ pub type World {
   pub readonly twigs: List<Twig>,
   pub readonly first_supply: Silk,
   pub readonly morning: Morning,
+  pub readonly rows: Rows = :her_choice,
   pub readonly gap: Gap? = none,
   pub readonly orb: Orb? = none,
   pub readonly time: F64 = 0.0,
@@ -90,7 +93,7 @@ pub fn World.new(
   viewport: Viewport,
   drawings: [Drawing] = [],
 ) -> World {
-  claim result.morning == Morning.first(supply)
+  claim result.morning == Morning.first(supply) and result.rows == :her_choice
 
   view = camera.usual_view(viewport)
   var world = World {
@@ -149,7 +152,7 @@ pub fn World.step(edit self) {
     @morning == old @morning
   }
 
-  claim @first_supply == old @first_supply
+  claim @first_supply == old @first_supply and @rows == old @rows
 
   @greet_the_morning()
   @time += step_seconds
@@ -246,7 +249,7 @@ fn World.begin_web(edit self, spider_at: Vec2) {
   @webs_begun += 1
   frame = @best_frame() else return
   design = Design.fitted(frame, @morning.supply, @webs_begun) else return
-  @orb = Orb(design, @morning.supply, spider_at)
+  @orb = Orb(design, @morning.supply, spider_at, rows: @rows)
 }
 
 fn World.best_frame(self) -> List<Vec2>? {
@@ -259,13 +262,16 @@ pub fn World.handle(edit self, input: Input) {
   // No stroke moves the picture, even one that brings the web down.
   claim input is :choose(_) or identical(@view, old @view)
 
-  // Only a new web or a new scene goes back to the first morning, and nothing else changes the
-  // morning or its supply, even if it makes her move.
+  // Only a new web, new rows or a new scene goes back to the first morning, and nothing else
+  // changes the morning or its supply, even if it makes her move.
   claim match input {
     :start_over(supply) => @morning == Morning.first(supply)
-    :choose(_) => @morning == Morning.first(old @first_supply)
+    :choose(_) | :ask_for(_) => @morning == Morning.first(old @first_supply)
     else => @morning == old @morning and @first_supply == old @first_supply
   }
+
+  // The rows never change by themselves.
+  claim if input is :ask_for(rows) { @rows == rows } else { @rows == old @rows }
 
   match input {
     :press(tool, uv) => {
@@ -287,6 +293,11 @@ pub fn World.handle(edit self, input: Input) {
     :start_over(supply) => {
       spider_at = @take_web_down()
       (@first_supply, @morning) = (supply, Morning.first(supply))
+      @begin_web(spider_at)
+    }
+    :ask_for(rows) => {
+      spider_at = @take_web_down()
+      (@rows, @morning) = (rows, Morning.first(@first_supply))
       @begin_web(spider_at)
     }
     :next_morning => @eat_web()
