@@ -52,10 +52,13 @@ canvas { position: fixed; inset: 0; width: 100%; height: 100%; touch-action: non
 .bar { display: flex; flex-wrap: wrap; justify-content: center; gap: 6px 18px; padding: 6px; pointer-events: auto; }
 .bar button { color: inherit; }
 .bar button[aria-pressed="true"] { background: #f0d68a; color: #1d2a1c; }
-.actions, .tools, .mornings, .settings { display: flex; align-items: center; gap: 4px; }
+.actions, .tools, .mornings, .settings, .slider { display: flex; align-items: center; gap: 4px; }
 .settings select { width: auto; margin-right: 6px; background-color: #0f2d30; border-color: #ffffff2e; }
 .settings input { width: 96px; min-width: 0; }
 .supply { min-width: 2.7em; text-align: center; white-space: nowrap; font-variant-numeric: tabular-nums; }
+
+/* The look enlarges text on a touch screen, and the bar hasn't the room for that. */
+.hint, .bar button, .supply { font-size: 14px; }
 
 .journal { width: min(860px, 100vw - 16px); max-width: none; max-height: calc(100dvh - 16px); padding: 12px; gap: 8px; }
 .journal[open] { display: flex; flex-direction: column; }
@@ -88,11 +91,24 @@ main:has(canvas:focus-visible, canvas.steering:focus) :is(.ring, #key-hint) { di
 }
 
 @media (max-width: 520px) {
-  .actions { flex-basis: 100%; gap: 0; }
+  .bar { display: grid; grid-template-columns: minmax(0, 1fr); box-sizing: border-box; width: calc(100vw - 16px); }
+  .actions { gap: 0; }
   .tools, .mornings { flex: auto; gap: 0; }
   .tools { flex-grow: 5; }
   .actions button { flex: auto; flex-direction: column; height: auto; gap: 2px; padding: 6px 2px; font-size: 12px; }
-  .settings input { width: 64px; }
+  .settings { justify-content: center; gap: 2px; }
+  .settings select { min-width: 0; margin-right: 2px; padding-inline: 6px 22px; background-position: right 4px center; }
+  .settings .icon { flex: 0 1 auto; min-width: 30px; }
+  .slider { flex: 1 0 52px; max-width: 140px; flex-direction: column-reverse; gap: 0; }
+  .supply { font-size: 12px; line-height: 12px; }
+  .settings input { width: 100%; margin-top: -4px; }
+}
+
+@media (max-width: 359px) {
+  .hint { font-size: 13px; }
+  .bar { width: calc(100vw - 8px); padding-inline: 4px; }
+  .controls { inset-inline: 4px; }
+  .actions button { padding-inline: 1px; }
 }
 
 /* In a small window, the figures would cover the web. */

@@ -492,3 +492,21 @@ test "a ready-made scene's frame is clear in any layout, after a resize and for 
     }
   }
 }
+
+test "every control and the hint are inside the window, side by side, on a touch screen too" {
+  set_time_limit(960s)
+  var sitting = Sitting(is_touched: each(false, true))
+  widths = [320, 340, 359, 520, 521, 780, 1099, 1100, 1199, 1200]
+  for viewport in viewports + widths.map(width => Viewport { width, height: 640 }) {
+    sitting.resize(viewport)
+    parts = ".bar :is(button, select, input)"
+    for part in [parts, ".supply", ".hint"] { expect sitting.is_in_view(part) }
+    expect not sitting.tab.overflows_horizontally(css(".bar"))
+    boxes = sitting.tab.bounding_boxes(css(parts))
+    for k in 1..boxes.size {
+      (before, box) = (boxes[k - 1], boxes[k])
+      expect box.width >= 28.0
+      expect box.x >= before.x + before.width - 0.1 or box.y >= before.y + before.height
+    }
+  }
+}

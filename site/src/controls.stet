@@ -111,16 +111,18 @@ view Settings() {
         <option value={choice.name}>{choice.title}</option>
       }
     </select>
-    <input
-      type="range"
-      aria-label="Silk"
-      data-tip="Begin a web with this much silk"
-      min="8"
-      max="30"
-      value={edit @supply_meters}
-      on.change={send(:start_over(@supply))}
-    />
-    <span class="supply">"{@supply_meters} m"</span>
+    <div class="slider">
+      <input
+        type="range"
+        aria-label="Silk"
+        data-tip="Begin a web with this much silk"
+        min="8"
+        max="30"
+        value={edit @supply_meters}
+        on.change={send(:start_over(@supply))}
+      />
+      <span class="supply">"{@supply_meters} m"</span>
+    </div>
     <button
       class="ghost icon"
       aria-label="New web"

@@ -10,9 +10,10 @@ import ./world { Tool, World }
 
 pub data Sitting { tab: BrowserTab, twin: World, viewport: Viewport }
 
-pub fn Sitting.new(viewport: Viewport = desktop) -> Sitting {
+pub fn Sitting.new(viewport: Viewport = desktop, is_touched: Bool = false) -> Sitting {
   tab = open_blank_tab()
   tab.add_gpu()
+  if is_touched { tab.add_touch_screen() }
   tab.resize(viewport.width, viewport.height)
   tab.set_frame_rate(10)
   tab.visit("/")
