@@ -53,12 +53,16 @@ canvas { position: fixed; inset: 0; width: 100%; height: 100%; touch-action: non
 .bar button { color: inherit; }
 .bar button[aria-pressed="true"] { background: #f0d68a; color: #1d2a1c; }
 .actions, .tools, .mornings, .settings, .slider { display: flex; align-items: center; gap: 4px; }
-.settings select { width: auto; margin-right: 6px; background-color: #0f2d30; border-color: #ffffff2e; }
+.settings select { width: auto; margin-right: 6px; }
+.settings select, .rows { background-color: #0f2d30; border-color: #ffffff2e; }
 .settings input { width: 96px; min-width: 0; }
+.rows { flex: none; width: 150px; }
+.rows small { font-size: inherit; color: #b5cbc6; }
 .supply { min-width: 2.7em; text-align: center; white-space: nowrap; font-variant-numeric: tabular-nums; }
 
-/* The look enlarges text on a touch screen, and the bar hasn't the room for that. */
+/* The look enlarges these on a touch screen, and the bar isn't wide enough for that. */
 .hint, .bar button, .supply { font-size: 14px; }
+.settings .icon { width: 32px; min-width: 32px; }
 
 .journal { width: min(860px, 100vw - 16px); max-width: none; max-height: calc(100dvh - 16px); padding: 12px; gap: 8px; }
 .journal[open] { display: flex; flex-direction: column; }
@@ -82,10 +86,17 @@ main:has(canvas:focus-visible, canvas.steering:focus) :is(.ring, #key-hint) { di
   .ledger { grid-template-columns: 1fr 1fr; }
 }
 
+@media (width < 1200px) {
+  .bar .rows { width: 60px; flex-direction: column; justify-content: center; align-items: center; gap: 0; padding: 0; font-size: 11px; line-height: 13px; background-image: none; }
+}
+
 /* The bar has to stay on one row at 780 pixels, and on two on a phone. */
 @media (520px < width < 1100px) {
-  .bar { column-gap: 8px; }
-  .actions button { padding-inline: 7px; }
+  .bar { column-gap: 4px; }
+  .actions, .tools, .mornings, .settings { gap: 2px; }
+  .tools button { padding-inline: 5px; gap: 4px; }
+  .mornings button { padding-inline: 7px; }
+  .settings select { margin-right: 2px; }
   .mornings span { display: none; }
   .settings input { width: 80px; }
 }
@@ -97,8 +108,7 @@ main:has(canvas:focus-visible, canvas.steering:focus) :is(.ring, #key-hint) { di
   .tools { flex-grow: 5; }
   .actions button { flex: auto; flex-direction: column; height: auto; gap: 2px; padding: 6px 2px; font-size: 12px; }
   .settings { justify-content: center; gap: 2px; }
-  .settings select { min-width: 0; margin-right: 2px; padding-inline: 6px 22px; background-position: right 4px center; }
-  .settings .icon { flex: 0 1 auto; min-width: 30px; }
+  .settings select { min-width: 0; margin-right: 2px; }
   .slider { flex: 1 0 52px; max-width: 140px; flex-direction: column-reverse; gap: 0; }
   .supply { font-size: 12px; line-height: 12px; }
   .settings input { width: 100%; margin-top: -4px; }
@@ -106,9 +116,7 @@ main:has(canvas:focus-visible, canvas.steering:focus) :is(.ring, #key-hint) { di
 
 @media (max-width: 359px) {
   .hint { font-size: 13px; }
-  .bar { width: calc(100vw - 8px); padding-inline: 4px; }
-  .controls { inset-inline: 4px; }
-  .actions button { padding-inline: 1px; }
+  .settings select { padding-inline: 5px; background-image: none; }
 }
 
 /* In a small window, the figures would cover the web. */

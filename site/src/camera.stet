@@ -100,7 +100,7 @@ fn Viewport.panels(self) -> List<Bounds> {
 
   center = size.x / 2
   tools_top = size.y - (if @width <= 520 { 112 } else if @width < 780 { 99 } else { 61 })
-  tools_reach: F32 = if @width < 1100 { 390 } else { 500 }
+  tools_reach: F32 = if @width < 1100 { 390 } else { 570 }
   [
     (Vec2.zero(), notebook),
     (vec2(center - 160, tools_top - 25), vec2(center + 160, size.y)),

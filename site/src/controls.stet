@@ -1,8 +1,10 @@
 // The tools along the bottom of the page, and the inputs that are waiting for the world's next
 // step.
 import icons { Icon }
+import widgets/menus
 import widgets/shortcuts
 import ./journal
+import ./rows { Rows }
 import ./scenes { Scene }
 import ./sketchbook
 import ./web { Silk, silk_per_meter }
@@ -14,6 +16,7 @@ pub var tool = Tool.twig
 pub var scene = sketchbook.scene
 pub var is_hurrying = false
 var supply_meters: Meters = 20
+var rows = Rows.her_choice
 var inputs: List<Input> = []
 var keys = shortcuts.Listener()
 
@@ -123,6 +126,7 @@ view Settings() {
       />
       <span class="supply">"{@supply_meters} m"</span>
     </div>
+    <RowsChoice/>
     <button
       class="ghost icon"
       aria-label="New web"
@@ -141,4 +145,23 @@ view Settings() {
       <Icon name={icons.fast_forward}/>
     </button>
   </div>
+}
+
+// A plain select couldn't set its name over its value, which is all that a phone has room for.
+view RowsChoice() {
+  fn choose(choice: Rows) {
+    if replace(edit @rows, choice) != choice { send(:ask_for(choice)) }
+  }
+
+  <menus.Select class="rows" aria-label="Rows" data-tip="Begin a web with its rows this far apart">
+    view label() {
+      <small aria-hidden="true">"Rows"</small>
+      <span>{@rows.label}</span>
+    }
+    for choice in Rows.all {
+      <menus.Option selected={choice == @rows} on.click={choose(choice)}>
+        {choice.label}
+      </menus.Option>
+    }
+  </menus.Select>
 }

@@ -1,10 +1,11 @@
 // Helpers for page tests. A sitting is the page in a tab with a GPU, and a twin of its world that
 // takes the same steps, and so knows where in the picture each thing should be.
 import shading { Vec2, vec2 }
-import test_tabs { BrowserTab, TestColor, css, open_blank_tab, wait }
+import test_tabs { BrowserTab, TestColor, css, open_blank_tab, role, wait }
 import ./camera { Viewport }
 import ./helpers { desktop }
 import ./orb { Orb }
+import ./rows { Rows }
 import ./scenes { Scene }
 import ./world { Tool, World }
 
@@ -61,6 +62,12 @@ pub fn Sitting.choose(edit self, scene: Scene) {
 pub fn Sitting.set_silk(edit self, meters: Int) {
   @tab.type("Silk", "{meters}")
   @twin.handle(:start_over(meters * 10_000))
+}
+
+pub fn Sitting.set_rows(edit self, rows: Rows) {
+  @tab.click("Rows")
+  @tab.click(role(:option, rows.label))
+  @twin.handle(:ask_for(rows))
 }
 
 // Presses Next morning, and waits until she has eaten her web and begun another.

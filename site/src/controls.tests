@@ -1,0 +1,137 @@
+import shading { vec2 }
+import test_tabs { css, role, wait }
+import ./camera { Viewport }
+import ./helpers { sideways, upright }
+import ./look/dew
+import ./sitting { Sitting }
+
+with test_tabs
+
+// What Rows says, and what the notebook says that she's winding.
+fn rows_shown(sitting: Sitting) -> (Text, Text) {
+  (sitting.text(".rows span"), sitting.text(".tally li:first-child"))
+}
+
+test "the page opens on Her choice, and 8 mm holds through a patch and the next morning" {
+  set_time_limit(1920s)
+  var sitting = Sitting()
+  expect rows_shown(sitting) == ("Her choice", "Rows 3.8 mm apart")
+  sitting.set_rows(:eight)
+  sitting.pass(1)
+  expect rows_shown(sitting) == ("8 mm", "Rows 8.0 mm apart")
+  expect sitting.text(".morning") == "Morning 1" and sitting.text(".total") == "Supply 20.00 m"
+  expect sitting.journal() == [
+    "Present web Hazel hedge 1 20.00 m 8.0 mm 0 0 0 0.00 m",
+    "Blew away Hazel hedge 1 20.00 m 3.8 mm 0 0 0 0.00 m",
+  ]
+
+  sitting.pass_until(world => world.orb?.errand is some(:resting))
+  expect sitting.text(".ledger dd")
+    == "1.31 m | 4.06 m | 0.00 m | 4.76 m | 0.00 m | 0.00 m | 9.87 m | 20.00 m"
+
+  sitting.hold(:twig, [vec2(-50, 10)])
+  sitting.let_go()
+  sitting.pass_until(world => world.orb?.errand is some(:resting))
+  sitting.pass(40)
+  sitting.look()
+  beads = dew.on_repairs(sitting.orb(), F32(sitting.twin.time)).sorted_by(bead => -bead.radius)
+  for bead in beads[..3] { expect sitting.stands_out(bead.at, vec2(0, 3)) }
+  expect rows_shown(sitting) == ("8 mm", "Rows 8.0 mm apart")
+
+  sitting.next_morning()
+  expect sitting.journal()[1].starts_with("Eaten Hazel hedge 1 20.00 m 8.0 mm 0 0 1 ")
+  expect rows_shown(sitting) == ("8 mm", "Rows 8.0 mm apart")
+
+  // Picking what's already chosen isn't a change.
+  sitting.tab.click("Rows")
+  sitting.tab.click(role(:option, "8 mm"))
+  sitting.pass(1)
+  expect sitting.text(".morning") == "Morning 2" and sitting.text(".total") != "Supply 20.00 m"
+
+  sitting.set_rows(:five)
+  sitting.pass(1)
+  expect rows_shown(sitting) == ("5 mm", "Rows 5.0 mm apart") and sitting.text(".sum") == ""
+  expect sitting.text(".morning") == "Morning 1" and sitting.text(".total") == "Supply 20.00 m"
+}
+
+test "Rows holds for the slider, New web, a scene and a gap, even if she can't pay for it" {
+  set_time_limit(960s)
+  var sitting = Sitting()
+  sitting.set_rows(:five)
+  sitting.set_silk(8)
+  sitting.pass(1)
+  expect rows_shown(sitting) == ("5 mm", "Rows 17.4 mm apart")
+  expect sitting.journal()[0] == "Present web Hazel hedge 1 8.00 m 17.4 mm 0 0 0 0.00 m"
+  sitting.set_silk(30)
+  sitting.pass(1)
+  expect rows_shown(sitting) == ("5 mm", "Rows 5.0 mm apart")
+
+  sitting.set_rows(:twelve)
+  sitting.choose(:fence)
+  sitting.pass(1)
+  expect rows_shown(sitting) == ("12 mm", "Rows 12.0 mm apart")
+  sitting.hold(:gap, [vec2(0, 0), vec2(1, 0)])
+  sitting.let_go()
+  expect rows_shown(sitting) == ("12 mm", "Rows 12.0 mm apart")
+  sitting.tab.click("New web")
+  sitting.pass(1)
+  expect rows_shown(sitting) == ("12 mm", "Rows 12.0 mm apart")
+  expect sitting.text(".total") == "Supply 30.00 m"
+}
+
+test "a reload goes back to Her choice, and the journal keeps its 20.0 mm row" {
+  set_time_limit(960s)
+  var sitting = Sitting()
+  sitting.set_silk(12)
+  sitting.set_rows(:twenty)
+  sitting.pass_until(world => world.orb?.has_begun_spiral == true)
+  sitting.set_rows(:her_choice)
+  sitting.pass(1)
+  expect rows_shown(sitting) == ("Her choice", "Rows 7.7 mm apart")
+
+  sitting.set_rows(:twenty)
+  sitting.pass(5)
+  sitting.tab.reload()
+  sitting.tab.set_gpu_drawing(false)
+  wait(500ms)
+  expect rows_shown(sitting) == ("Her choice", "Rows 3.8 mm apart")
+  expect sitting.journal()[1] == "Blew away Hazel hedge 1 12.00 m 20.0 mm 0 0 0 0.00 m"
+}
+
+const phones = [Viewport { width: 320, height: 640 }, upright, sideways]
+
+test "on a phone, 8 mm can be chosen by keyboard alone, or by touch" {
+  set_time_limit(1920s)
+  is_touched = each(false, true)
+  var sitting = Sitting(viewport: phones[each(0..3)], is_touched: is_touched)
+  if is_touched {
+    sitting.tab.tap("Rows")
+  } else {
+    for _ in 0..11 { sitting.tab.press("tab") }
+    expect sitting.tab.is_focused("Rows")
+    sitting.tab.press("enter")
+  }
+
+  expect sitting.text("[role=option]") == "Her choice | 5 mm | 8 mm | 12 mm | 20 mm"
+  expect sitting.is_in_view("[role=option]")
+  if is_touched {
+    sitting.tab.tap(role(:option, "8 mm"))
+  } else {
+    for key in ["down", "down", "enter"] { sitting.tab.press(key) }
+    expect sitting.tab.is_focused("Rows")
+  }
+
+  sitting.pass(1)
+  expect sitting.text(".rows span") == "8 mm"
+  expect sitting.journal()[0] == "Present web Hazel hedge 1 20.00 m 8.0 mm 0 0 0 0.00 m"
+  for part in [".bar :is(button, select, input)", ".hint"] { expect sitting.is_in_view(part) }
+}
+
+test "typing a number in the list of rows doesn't change the tool" {
+  set_time_limit(960s)
+  var sitting = Sitting()
+  sitting.tab.press_in("Rows", "enter")
+  for key in ["5", "enter"] { sitting.tab.press(key) }
+  sitting.pass(1)
+  expect sitting.text(".rows span") == "5 mm" and sitting.text("[aria-pressed=true]") == "Twig"
+}
