@@ -123,6 +123,11 @@ main:has(canvas:focus-visible, canvas.steering:focus) :is(.ring, #key-hint) { di
 @media (max-height: 520px), (max-width: 900px) and (min-aspect-ratio: 3 / 4) {
   .notebook { width: 190px; inset: 8px auto auto 8px; padding: 8px 10px; gap: 4px; }
   .notebook h1 { font-size: 15px; }
-  .ledger, .tally { display: none; }
-  .catch, .sum { font-size: 11px; }
+  .ledger, .tally li + li { display: none; }
+  .tally, .catch, .sum { font-size: 11px; }
+
+  /* The rows may be wider than Rows says, so they still show, on the morning's line. */
+  .notebook header { grid-area: 1 / 1; display: block; }
+  .morning { font-size: 12px; }
+  .tally { grid-area: 1 / 1; place-self: end; }
 }

@@ -122,7 +122,7 @@ test "on a phone, 8 mm can be chosen by keyboard alone, or by touch" {
   }
 
   sitting.pass(1)
-  expect sitting.text(".rows span") == "8 mm"
+  expect rows_shown(sitting) == ("8 mm", "Rows 8.0 mm apart")
   expect sitting.journal()[0] == "Present web Hazel hedge 1 20.00 m 8.0 mm 0 0 0 0.00 m"
   for part in [".bar :is(button, select, input)", ".hint"] { expect sitting.is_in_view(part) }
 }
