@@ -23,6 +23,8 @@ pub data Entry { web: Int, figures: Figures, ending: Ending }
 
 // These are copied from the notebook, so that the two can't disagree. There are none without a web.
 pub fn Figures.of(report: Report) -> Figures? {
+  claim identical(result?.spacing, report.spacing)
+
   Figures {
     scene: report.scene,
     morning: report.morning,

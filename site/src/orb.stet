@@ -72,14 +72,17 @@ pub type Orb {
   claim if @meal is none { @errand is not :eating } else { @errand is :eating | :startled(_) }
   claim if @is_eaten() { @web.strands.is_empty() }
 
-// A web keeps the supply and the design that it began with.
+// A web keeps the supply, the design and the request for rows that it began with.
 pub spec fn Orb.is_same_web(self, before: Orb) -> Bool {
-  @web.supply == before.web.supply and identical(@weaver.design, before.weaver.design)
+  @web.supply == before.web.supply
+    and identical(@weaver.design, before.weaver.design)
+    and @weaver.rows == before.weaver.rows
 }
 
 pub fn Orb.new(design: Design, supply: Silk, spider_at: Vec2, rows: Rows = :her_choice) -> Orb {
   proved require design.lines.sum(line => line.length) <= supply
   claim result.web.supply == supply and identical(result.weaver.design, design)
+  claim result.weaver.rows == rows
 
   // She can't begin at rest, since that would say that the frame and spokes are whole.
   web = Web(supply, design.anchors.size)
@@ -103,6 +106,9 @@ pub fn Orb.step(edit self, seconds: F32, time: F32) {
 // Moves the spider on, and leaves the silk still.
 pub fn Orb.work(edit self, seconds: F32, time: F32) {
   claim @is_same_web(old self) and @web.torn == old @web.torn
+
+  // Only a tear changes the spacing.
+  claim if @web.torn == 0 { identical(@weaver.spacing, old @weaver.spacing) }
 
   // While she's eating, she lays nothing.
   claim if old @meal is not none { @meal is not none and is_eaten_from(@web, old @web) }

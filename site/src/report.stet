@@ -59,7 +59,7 @@ pub fn Report.of(world: World) -> Report {
   claim result.shares.sum(share => share.centimeters) == result.supply_centimeters
   claim result.supply_centimeters == (world.morning.supply + 50) / 100
   claim if world.orb is some(orb) { result.shares == shares_of(orb.web) }
-  claim (result.spacing is none) == (world.orb is none)
+  claim identical(result.spacing, world.orb?.weaver.spacing)
   claim result.morning == world.morning.number and result.flies == (world.orb?.flies else Flies {})
   claim result.put_by_centimeters == 30 * result.flies.caught
   claim if result.sum is some(sum) { sum.today == result.supply_centimeters }

@@ -96,6 +96,14 @@ pub fn Winding.spacing_for(self, design: Design, allowance: Silk, rows: Rows = :
       and (cost_of(@rest(design, result)) <= allowance or k == allowed.size - 1)
   }
 
+  // She winds just what was asked if she has the room and the silk, and never anything closer.
+  claim if rows.millimeters is some(asked) and @has_room(design, asked) {
+    if cost_of(@rest(design, asked)) <= allowance { result == asked } else { result > asked }
+  }
+
+  // Whatever was asked, the spiral stays within its allowance, unless it can be no wider.
+  claim cost_of(@rest(design, result)) <= allowance or wider_than(result) is none
+
   choices = @spacings_allowed(design, rows)
   costs = choices.map(spacing => cost_of(@rest(design, spacing)))
   choices[budget.closest_affordable(costs, allowance)]

@@ -10,9 +10,11 @@ import ./web { Silk, Spot, Strand, Web }
 // `queue` has all that's left to lay, in order, apart from the sticky spiral, which comes last and
 // is worked out a thread at a time. `has_run_out` says that she had to leave a thread out.
 // `is_short` says that, when she last planned, the reserve didn't cover the frame and spokes.
+// `rows` is what she was asked for, and `spacing` is what she winds.
 pub type Weaver {
   pub readonly design: Design,
   pub readonly winding: Winding,
+  pub readonly rows: Rows,
   pub readonly spacing: F32,
   pub readonly has_run_out: Bool = false,
   pub readonly repairs: Int = 0,
@@ -31,7 +33,7 @@ pub spec fn Weaver.is_on_course(self, web: Web) -> Bool {
 spec fn silk_for(threads: [Thread]) -> Int { threads.sum(thread => thread.length) }
 
 pub fn Weaver.new(take design: Design, web: Web, rows: Rows = :her_choice) -> Weaver {
-  claim identical(result.design, old design) and not result.is_short
+  claim identical(result.design, old design) and not result.is_short and result.rows == rows
   claim if result.design.lines.sum(line => line.length) <= web.reserve { result.is_on_course(web) }
 
   // The spiral is allowed three quarters of what the frame, the spokes and the hub leave.
@@ -56,7 +58,7 @@ pub fn Weaver.new(take design: Design, web: Web, rows: Rows = :her_choice) -> We
   owed = cost_of(queue) + cost_of(winding.rest(design, spacing))
   if cost_of(scaffold) <= budget.spare(web.reserve, owed) { queue.append(scaffold) }
 
-  Weaver { design, winding, spacing, queue }
+  Weaver { design, winding, rows, spacing, queue }
 }
 
 // The strand to lay next, with a knot made ready at each end, or none if there's nothing to do.
@@ -65,6 +67,10 @@ pub fn Weaver.next(edit self, edit web: Web) -> Strand? {
   claim follows(web, @design) and keeps(web, old web)
   claim identical(@design, old @design) and @is_short == old @is_short
   claim if old @is_on_course(web) { @is_on_course(web) }
+
+  // The spiral is only ever wound at her `spacing`, which is what the notebook gives.
+  claim identical(@spacing, old @spacing)
+  claim before Winding.advance(_, _, spacing) { identical(spacing, old @spacing) }
 
   // She neither stops nor turns to other silk until the frame and spokes are whole.
   claim if old @is_on_course(web) and result?.kind is not some(:frame | :spoke) {

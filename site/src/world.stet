@@ -70,6 +70,8 @@ pub type World {
   // chose.
   claim if @orb is some(orb) { orb.web.supply == @morning.supply }
   claim if @morning.number == 1 { @morning.supply == @first_supply }
+  // Every web is asked for the rows that the naturalist chose.
+  claim if @orb is some(orb) { orb.weaver.rows == @rows }
   // No web is recorded twice, or while it's still up.
   claim every later in 0..@ended.size {
     every earlier in 0..later { @ended[earlier].web < @ended[later].web }
