@@ -247,8 +247,9 @@ fn Weaver.weigh_spiral(edit self, web: Web) {
   // The spiral is then allowed three quarters of what her other threads leave, with the scaffold
   // counted as hers.
   claim old @can_finish(web)
-    or any Winding.spacing_for(_, _, allowance, _) returned closest {
+    or any Winding.spacing_for(_, _, allowance, rows) returned closest {
       not (@spacing < closest)
+        and rows == :her_choice
         and allowance == max(web.reserve + scaffold_in(web, @queue) - silk_for(@queue), 0) * 3 / 4
     }
 
