@@ -292,18 +292,16 @@ pub fn World.handle(edit self, input: Input) {
       @morning = Morning.first(@first_supply)
       @begin_web(spider_at)
     }
-    :start_over(supply) => {
-      spider_at = @take_web_down()
-      (@first_supply, @morning) = (supply, Morning.first(supply))
-      @begin_web(spider_at)
-    }
-    :ask_for(rows) => {
-      spider_at = @take_web_down()
-      (@rows, @morning) = (rows, Morning.first(@first_supply))
-      @begin_web(spider_at)
-    }
+    :start_over(supply) => @start_over(supply, @rows)
+    :ask_for(rows) => @start_over(@first_supply, rows)
     :next_morning => @eat_web()
   }
+}
+
+fn World.start_over(edit self, supply: Silk, rows: Rows) {
+  spider_at = @take_web_down()
+  (@first_supply, @rows, @morning) = (supply, rows, Morning.first(supply))
+  @begin_web(spider_at)
 }
 
 // A pointer that passes over the web brushes it. It hasn't passed over anything if it was the
