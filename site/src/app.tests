@@ -1,5 +1,5 @@
 import shading { direction }
-import test_tabs { BoundingBox, TestColor, css, open_tab, wait }
+import test_tabs { BoundingBox, BrowserTab, TestColor, css, open_tab, wait }
 import ./geometry
 import ./helpers { desktop, sideways, upright }
 import ./look/dew
@@ -322,6 +322,55 @@ test "turning a phone keeps the web in sight, and the tools under the finger" {
   sitting.look()
   expect sitting.centimeters(".silk-torn") == 0 and sitting.centimeters(".silk-frame") > 50
   expect shows_spider(sitting)
+}
+
+// ## While there's no picture
+
+fn press_and_move(tab: BrowserTab, from: (F64, F64), to: (F64, F64)) {
+  tab.point_at(css("canvas"), from.0, from.1)
+  tab.pointer_down()
+  tab.point_at(css("canvas"), to.0, to.1)
+}
+
+test "Prune leaves a wire alone while the GPU is away, and takes it once the picture is back" {
+  set_time_limit(960s)
+  var sitting = Sitting()
+  sitting.drag(:wire, [(1100, 300), (1200, 300)])
+  sitting.tab.click("Prune")
+  with_wire = sitting.sketchbook()
+  sitting.tab.lose_gpu()
+  wait(3s)
+  expect sitting.tab.is_visible("This page needs WebGPU.")
+  press_and_move(sitting.tab, (1150, 250), (1150, 350))
+  sitting.tab.pointer_up()
+  wait(4s)
+  expect sitting.tab.is_visible("Prune") and sitting.sketchbook() == with_wire
+
+  sitting.tab.reload()
+  sitting.look()
+  expect is_brown(sitting.color(sitting.place_at(1150, 300)))
+  sitting.drag(:prune, [(1150, 250), (1150, 350)])
+  expect sitting.sketchbook() == `{"scene":"hedge","sketches":[]}`
+}
+
+test "a twig that's being drawn when the GPU goes is dropped, and the same web stands" {
+  set_time_limit(960s)
+  sitting = Sitting()
+  press_and_move(sitting.tab, (500, 300), (700, 400))
+  sitting.tab.lose_gpu()
+  wait(3s)
+  sitting.tab.pointer_up()
+  wait(4s)
+  expect sitting.sketchbook() is none and sitting.text(".activity") == Activity.winding.note
+  expect sitting.journal() == ["Present web Hazel hedge 1 20.00 m 3.8 mm 0 0 0 0.00 m"]
+}
+
+test "without WebGPU, a drag saves nothing" {
+  tab = open_tab("/")
+  press_and_move(tab, (500, 300), (700, 400))
+  tab.pointer_up()
+  wait(1s)
+  expect tab.stored_keys(:local) == []
 }
 
 // ## From one morning to the next

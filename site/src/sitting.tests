@@ -106,6 +106,12 @@ pub fn Sitting.let_go(edit self) {
   @pass(1)
 }
 
+// Drags a tool through these pixels of the window, and lets go.
+pub fn Sitting.drag(edit self, tool: Tool, pixels: [(Int, Int)]) {
+  @hold(tool, pixels.map(((x, y)) => @place_at(F32(x), F32(y))))
+  @let_go()
+}
+
 pub fn Sitting.pixel_of(self, at: Vec2) -> Vec2 {
   (at - @twin.view.top_left) * (F32(@viewport.height) / @twin.view.size.y)
 }
@@ -140,6 +146,9 @@ pub fn Sitting.is_in_view(self, selector: Str) -> Bool {
       and 0 <= box.y < box.y + box.height <= F64(@viewport.height)
   })
 }
+
+// The drawings and the open scene, as the browser keeps them.
+pub fn Sitting.sketchbook(self) -> Text? { @tab.stored(:local, "sketchbook") }
 
 pub fn Sitting.text(self, selector: Str) -> Text { @tab.texts(css(selector)).join(" | ") }
 
