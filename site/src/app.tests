@@ -373,6 +373,74 @@ test "without WebGPU, a drag saves nothing" {
   expect tab.stored_keys(:local) == []
 }
 
+type Means = mouse | finger | keys
+
+// A stroke begins in the middle of a sideways phone, and runs through the web to the right.
+fn begin_stroke(tab: BrowserTab, means: Means, tool: Str) {
+  tab.press_in(css("canvas"), tool)
+  match means {
+    :mouse => press_and_move(tab, (400, 190), (400, 190))
+    :finger => tab.finger_down(css("canvas"), 400, 190)
+    :keys => tab.press("space")
+  }
+}
+
+fn end_stroke(tab: BrowserTab, means: Means) {
+  match means {
+    :mouse => {
+      tab.point_at(css("canvas"), 700, 190)
+      tab.pointer_up()
+    }
+    :finger => {
+      tab.finger_move(css("canvas"), 700, 190)
+      tab.finger_up()
+    }
+    :keys => for key in ["right", "right", "space", "left", "left"] { tab.press(key) }
+  }
+}
+
+// Uses each control that's still on the page.
+fn use_the_controls(tab: BrowserTab) {
+  for (label, value) in [("Scene", "Old fence"), ("Silk", "9")] {
+    if tab.is_visible(label) { tab.type(label, value) }
+  }
+
+  for label in ["New web", "Rows", "8 mm", "Next morning"] {
+    if tab.is_visible(label) { tab.click(label) }
+  }
+}
+
+test "nothing that's done while there's no picture changes the drawings or the web, then or later" {
+  set_time_limit(1920s)
+  means = each(Means.mouse, Means.finger, Means.keys)
+  var sitting = Sitting(viewport: sideways)
+  sitting.drag(:wire, [(650, 150), (650, 230)])
+  (tab, drawings, journal) = (sitting.tab, sitting.sketchbook(), sitting.journal())
+  begin_stroke(tab, means, "1")
+  tab.lose_gpu()
+  end_stroke(tab, means)
+
+  // The page only apologizes once it has tried to get the GPU back.
+  for is_apologizing in [false, true] {
+    expect tab.is_visible("This page needs WebGPU.") == is_apologizing
+    for tool in ["1", "2", "3", "4", "5"] {
+      begin_stroke(tab, means, tool)
+      end_stroke(tab, means)
+    }
+
+    use_the_controls(tab)
+    wait(2200ms)
+    expect sitting.sketchbook() == drawings
+  }
+
+  begin_stroke(tab, means, "1")
+  wait(3s)
+  end_stroke(tab, means)
+  wait(1s)
+  expect sitting.sketchbook() == drawings and sitting.journal() == journal
+  expect sitting.text(".activity") == Activity.winding.note
+}
+
 // ## From one morning to the next
 
 test "she's seen to eat her web, as the notebook says, until the reserve is the whole supply" {
