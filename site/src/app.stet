@@ -24,13 +24,16 @@ var screen: HTMLCanvasElement? = none
 var has_gpu: Bool? = none
 var notes: Report? = none
 
+// What the naturalist can't see can't be changed, so the tools and the bar wait for a picture.
+var has_picture = false
+
 // A browser may take its GPU away, as after a long sleep, and then have none for a while.
 task find_gpu {
   loop {
     @has_gpu = await gpu.start()
     if @has_gpu == true {
       await gpu.lost()
-      @has_gpu = none
+      (@has_gpu, @has_picture) = (none, false)
     }
 
     await sleep(2s)
@@ -60,6 +63,7 @@ task play {
     for entry in world.ended[replace(edit webs_kept, world.ended.size)..] { journal.keep(entry) }
     world.resize(fit(canvas))
     picture.draw(world, canvas)
+    @has_picture = true
     latest = Report.of(world)
     if @notes != latest { @notes = latest }
   }
@@ -89,7 +93,7 @@ view Page() {
       <p class="apology">"This page needs WebGPU."</p>
     } else if @notes is some(report) {
       <Notebook report={report}/>
-      <Controls can_eat={report.can_eat}/>
+      if @has_picture { <Controls can_eat={report.can_eat}/> }
       if journal.is_open { <Journal report={report}/> }
     }
     <Tooltips/>
@@ -107,13 +111,13 @@ view Canvas() {
   var is_steering = false
 
   fn press(hand: Hand, at: Vec2) {
-    if @held is some(:pointer(_)) and @held != hand { return }
+    if not @has_picture or (@held is some(:pointer(_)) and @held != hand) { return }
     (@held, @is_steering) = (hand, hand == :keyboard)
     controls.send(:press(controls.tool, at))
   }
 
   fn move(hand: Hand, at: Vec2) {
-    if (@held else hand) == hand { controls.send(:move(at)) }
+    if @has_picture and (@held else hand) == hand { controls.send(:move(at)) }
   }
 
   fn lift(hand: Hand, ending: Input) {
@@ -122,9 +126,9 @@ view Canvas() {
     controls.send(ending)
   }
 
-  // A stroke can't go on behind the journal.
+  // A stroke can't go on behind the journal, or without the picture.
   task drop_stroke {
-    run while journal.is_open
+    run while journal.is_open or not @has_picture
 
     if @held is some(hand) { lift(hand, :cancel) }
   }

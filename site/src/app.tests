@@ -348,7 +348,8 @@ test "Prune leaves a wire alone while the GPU is away, and takes it once the pic
 
   sitting.tab.reload()
   sitting.look()
-  expect is_brown(sitting.color(sitting.place_at(1150, 300)))
+  (steel, meadow) = (sitting.color(vec2(204, -32)), sitting.color(vec2(204, -27)))
+  expect steel.b > steel.g and meadow.b < meadow.g
   sitting.drag(:prune, [(1150, 250), (1150, 350)])
   expect sitting.sketchbook() == `{"scene":"hedge","sketches":[]}`
 }
@@ -375,12 +376,12 @@ test "without WebGPU, a drag saves nothing" {
 
 type Means = mouse | finger | keys
 
-// A stroke begins in the middle of a sideways phone, and runs through the web to the right.
+// A stroke begins near the middle of a sideways phone, and runs through the web to the right.
 fn begin_stroke(tab: BrowserTab, means: Means, tool: Str) {
   tab.press_in(css("canvas"), tool)
   match means {
-    :mouse => press_and_move(tab, (400, 190), (400, 190))
-    :finger => tab.finger_down(css("canvas"), 400, 190)
+    :mouse => press_and_move(tab, (400, 150), (400, 150))
+    :finger => tab.finger_down(css("canvas"), 400, 150)
     :keys => tab.press("space")
   }
 }
@@ -405,8 +406,10 @@ fn use_the_controls(tab: BrowserTab) {
     if tab.is_visible(label) { tab.type(label, value) }
   }
 
-  for label in ["New web", "Rows", "8 mm", "Next morning"] {
-    if tab.is_visible(label) { tab.click(label) }
+  for label in ["New web", "Rows", "Next morning"] {
+    if not tab.is_visible(css("[aria-label='{label}']")) { continue }
+    tab.click(label)
+    if label == "Rows" { tab.click("8 mm") }
   }
 }
 
