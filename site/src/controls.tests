@@ -135,3 +135,34 @@ test "typing a number in the list of rows doesn't change the tool" {
   sitting.pass(1)
   expect sitting.text(".rows span") == "5 mm" and sitting.text("[aria-pressed=true]") == "Twig"
 }
+
+// ## The keys that choose a tool
+
+fn tool_chosen(sitting: Sitting) -> Text { sitting.text(".tools [aria-pressed=true]") }
+
+test "a tool's key works just after a scene or Rows is chosen, but not in the open list of rows" {
+  set_time_limit(960s)
+  var sitting = Sitting()
+  sitting.choose(:fence)
+  sitting.pass(600)
+  expect sitting.tab.is_focused("Scene")
+  sitting.tab.press("4")
+  expect tool_chosen(sitting) == "Tear"
+  sitting.tab.point_at(css("canvas"), 500, 300)
+  sitting.tab.pointer_down()
+  sitting.tab.point_at(css("canvas"), 600, 400)
+  sitting.tab.pointer_up()
+  wait(3s)
+  expect sitting.tab.value("Scene") == "fence" and sitting.journal().size == 2
+  expect sitting.text(".tally li:last-child") == "1 tear"
+
+  sitting.set_rows(:eight)
+  sitting.tab.press("5")
+  expect tool_chosen(sitting) == "Prune" and sitting.text(".rows span") == "8 mm"
+  expect sitting.tab.is_focused("Rows") and not sitting.tab.is_visible(role(:option, "5 mm"))
+
+  sitting.tab.press("enter")
+  expect sitting.tab.is_visible(role(:option, "5 mm"))
+  for key in ["5", "enter"] { sitting.tab.press(key) }
+  expect tool_chosen(sitting) == "Prune" and sitting.text(".rows span") == "5 mm"
+}
