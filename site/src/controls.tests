@@ -166,3 +166,35 @@ test "a tool's key works just after a scene or Rows is chosen, but not in the op
   for key in ["5", "enter"] { sitting.tab.press(key) }
   expect tool_chosen(sitting) == "Prune" and sitting.text(".rows span") == "5 mm"
 }
+
+// All that the page shows but for the tool and its hint, and where the focus is.
+fn all_but_the_tool(sitting: Sitting) -> List<Text> {
+  [
+    sitting.text(".notebook, .settings, [role=option], .journal"),
+    sitting.tab.value("Scene"),
+    sitting.tab.name_of(css(":focus")),
+  ]
+}
+
+test "wherever Tab puts the focus, the keys 1 to 5 choose their tool and do nothing else" {
+  set_time_limit(960s)
+  var sitting = Sitting()
+  for _ in 0..sitting.tab.count(css("canvas, .bar :is(button, select, input)")) {
+    sitting.tab.press("tab")
+    before = all_but_the_tool(sitting)
+    for button in Button.all {
+      sitting.tab.press(button.shortcut)
+      expect (tool_chosen(sitting), all_but_the_tool(sitting)) == (button.label, before)
+    }
+  }
+
+  expect sitting.tab.is_focused("Hurry")
+
+  // Nor are they taken for the first letter of a name that's typed next.
+  sitting.tab.press_in("Scene", "4")
+  sitting.tab.press("n")
+  expect sitting.tab.value("Scene") == "fork"
+  sitting.tab.press_in("Rows", "4")
+  for key in ["enter", "5", "enter"] { sitting.tab.press(key) }
+  expect sitting.text(".rows span") == "5 mm" and tool_chosen(sitting) == "Tear"
+}
