@@ -87,7 +87,7 @@ fn place_of(event: PointerEvent) -> Vec2 {
 }
 
 view Page() {
-  <main class="dark" on.keydown={controls.press_key(event)}>
+  <main class="dark" on.keydown={_ = controls.press_key(event)}>
     <Canvas/>
     if @has_gpu == false {
       <p class="apology">"This page needs WebGPU."</p>

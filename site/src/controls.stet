@@ -34,14 +34,17 @@ table Button | tool: Tool | label: Str | icon: icons.Drawing | shortcut: Str | h
   prune      | :prune     | "Prune"    | icons.scissors      | "5"           | "Drag across a twig or a wire to take it away."
 }
 
-pub fn press_key(event: KeyEvent) {
+// Returns whether the key chose a tool.
+pub fn press_key(event: KeyEvent) -> Bool {
   commands = Button.all.map(button => shortcuts.Command {
     id: button.tool,
     label: button.label,
     keys: button.shortcut,
   })
 
-  if @keys.press(event, commands) is some(chosen) { @tool = chosen }
+  // A browser counts Scene as a text field, but no scene's name begins with a digit.
+  @tool = @keys.press(KeyEvent { ..event, in_text_field: false }, commands) else return false
+  true
 }
 
 pub view Controls(can_eat: Bool) {
@@ -153,7 +156,14 @@ view RowsChoice() {
     if replace(edit @rows, choice) != choice { send(:ask_for(choice)) }
   }
 
-  <menus.Select class="rows" aria-label="Rows" data-tip="Begin a web with its rows this far apart">
+  // The select opens its list for any character, and hears it first. A tool's key closes that
+  // again before it's drawn.
+  <menus.Select
+    class="rows"
+    aria-label="Rows"
+    data-tip="Begin a web with its rows this far apart"
+    on.keydown={if press_key(event) { menus.close_menu() }}
+  >
     view label() {
       <small aria-hidden="true">"Rows"</small>
       <span>{@rows.label}</span>

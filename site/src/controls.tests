@@ -158,6 +158,7 @@ test "a tool's key works just after a scene or Rows is chosen, but not in the op
 
   sitting.set_rows(:eight)
   sitting.tab.press("5")
+  wait(200ms)
   expect tool_chosen(sitting) == "Prune" and sitting.text(".rows span") == "8 mm"
   expect sitting.tab.is_focused("Rows") and not sitting.tab.is_visible(role(:option, "5 mm"))
 
