@@ -1,7 +1,7 @@
 import shading { direction }
 import test_tabs { BoundingBox, BrowserTab, TestColor, css, open_tab, wait }
 import ./geometry
-import ./helpers { desktop, sideways, upright }
+import ./helpers { desktop, is_inside, sideways, upright }
 import ./look/dew
 import ./look/threads { Filament }
 import ./report { Activity }
@@ -322,6 +322,39 @@ test "turning a phone keeps the web in sight, and the tools under the finger" {
   sitting.look()
   expect sitting.centimeters(".silk-torn") == 0 and sitting.centimeters(".silk-frame") > 50
   expect shows_spider(sitting)
+}
+
+test "after the phone is turned, Next morning, New web and Rows each span the same two wires" {
+  set_time_limit(960s)
+  var sitting = Sitting(viewport: sideways)
+  sitting.choose(:empty)
+  for y in [40, 140] { sitting.drag(:wire, [(120, y), (300, y)]) }
+  sitting.pass_until(world => world.orb?.errand is some(:resting))
+  sitting.resize(upright)
+  sitting.next_morning()
+  expect sitting.text(".morning") == "Morning 2"
+  expect_a_web_between_the_wires(edit sitting)
+
+  sitting.tab.click("New web")
+  sitting.twin.handle(:start_over(200_000))
+  expect_a_web_between_the_wires(edit sitting)
+  expect sitting.text(".morning, .total") == "Morning 1 | Supply 20.00 m"
+
+  sitting.set_rows(:eight)
+  expect_a_web_between_the_wires(edit sitting)
+  expect sitting.text(".morning, .total, .tally li:first-child")
+    == "Morning 1 | Supply 20.00 m | Rows 8.0 mm apart"
+  sitting.pass(100)
+  sitting.look()
+  expect shows_spider(sitting)
+}
+
+fn expect_a_web_between_the_wires(edit sitting: Sitting) {
+  sitting.pass(1)
+  expect sitting.text(".activity") == Activity.framing.note
+  frame = sitting.orb().weaver.design.anchors
+  expect sitting.twin.twigs.all(wire => frame.any(anchor => wire.joints.has(anchor)))
+  expect frame.all(anchor => is_inside(sitting.twin.view, anchor))
 }
 
 // ## While there's no picture
