@@ -291,6 +291,40 @@ test "once the phone is turned, a new web is built between the same wires, and t
   expect world.view == World(:hedge, 120_000, upright).view and world.orb is not none
 }
 
+test "once she has had a web, no change of window costs her the next one, or hides it" (seed: Int) {
+  set_time_limit(240s)
+  var rng = random.new(seed)
+  supply = rng.between(8, 30) * 10_000
+  var world = World(:empty, supply, any_viewport(edit rng))
+
+  // The gaps that are hardest to find are barely large enough.
+  while world.orb is none {
+    world = World(:empty, supply, world.viewport)
+    (x, y) = anywhere(edit rng)
+    (length, width, slant) = (rng.between(60, 200), rng.between(45, 90), rng.between(-40, 40))
+    for top in [y, y + width] {
+      drag(edit world, :wire, [(x, top), (x + length, top + slant)])
+    }
+
+    if rng.below(4) == 0 {
+      drag(edit world, :gap, [(x + length / 2, y + (width + slant) / 2)])
+    }
+  }
+
+  for _ in 0..8 {
+    for _ in 0..rng.between(1, 2) { world.resize(any_viewport(edit rng)) }
+    view = world.view
+    match rng.below(3) {
+      0 => _ = next_morning(edit world)
+      1 => world.handle(:start_over(rng.between(8, 30) * 10_000))
+      else => world.handle(:ask_for(Rows.all[rng.below(5)]))
+    }
+
+    expect world.orb is not none and world.view == view
+    expect orb_of(world).weaver.design.anchors.all(anchor => is_inside(view, anchor))
+  }
+}
+
 test "turning the phone in the middle of a stroke doesn't drag the tool across the web" {
   var world = on_the_right()
   world.handle(:press(each(Tool.tear, Tool.prune), vec2(0.5, 0.1)))
