@@ -36,11 +36,21 @@ pub type Input =
   | ask_for(Rows)
   | next_morning
 
+// What a web is planned from. With the same supply, it always gives the same design.
+data Site { anchors: List<Vec2>, seed: Int }
+
+fn Site.design(self, supply: Silk) -> Design? { Design.fitted(@anchors, supply, @seed) }
+
+spec fn Site.is_paid_for(self, supply: Silk) -> Bool {
+  opaque
+  @design(supply) is not none
+}
+
 // `stroke` is the path of the pointer since it was pressed, and is empty while it's up. `orb` is
 // none while there's nowhere to build. `drawings` has what was drawn in every scene, and not
 // pruned. `began_in` is the window and the view that she last looked for anchors in.
 // `first_supply` and `rows` are what the naturalist chose. `ended` has the journal's entries,
-// oldest first.
+// oldest first. `site` is her latest web's, until a stroke or a new scene makes her move.
 pub type World {
   pub readonly view: Camera2d,
   pub readonly scene: Scene,
@@ -59,6 +69,7 @@ pub type World {
   pub readonly ended: List<Entry> = [],
   viewport: Viewport,
   began_in: (Viewport, Camera2d),
+  site: Site? = none,
   pointer: Vec2? = none,
   webs_begun: Int = 0,
   visits: Int = 0,
@@ -66,6 +77,13 @@ pub type World {
 }
   // Whatever the naturalist does, each of the web's anchors is on a twig that's still there.
   claim if @orb is some(orb) { anchors.are_on(orb.weaver.design.anchors, @twigs) }
+  claim if @site is some(site) { anchors.are_on(site.anchors, @twigs) }
+  // While a web is up, she knows how to build it again.
+  claim if @orb is some(orb) {
+    @site is some(site)
+      and identical(site.anchors, orb.weaver.design.anchors)
+      and site.is_paid_for(@morning.supply)
+  }
   // The web's supply is the morning's, and the first morning's is the one that the naturalist
   // chose.
   claim if @orb is some(orb) { orb.web.supply == @morning.supply }
@@ -82,8 +100,8 @@ pub type World {
   // The picture doesn't depend on which windows the web has been shown in since it was begun.
   claim if @viewport == @began_in.0 { identical(@view, @began_in.1) }
   claim if @viewport != @began_in.0 {
-    if @orb is some(orb) {
-      camera.is_view_of(@view, orb.weaver.design.anchors, @viewport)
+    if @site is some(site) {
+      camera.is_view_of(@view, site.anchors, @viewport)
     } else {
       identical(@view, camera.usual_view(@viewport))
     }
@@ -124,8 +142,8 @@ pub fn World.resize(edit self, viewport: Viewport) {
   (@viewport, @pointer) = (viewport, none)
   @view = if viewport == @began_in.0 {
     @began_in.1
-  } else if @orb is some(orb) {
-    camera.view_of(orb.weaver.design.anchors, viewport)
+  } else if @site is some(site) {
+    camera.view_of(site.anchors, viewport)
   } else {
     camera.usual_view(viewport)
   }
@@ -155,14 +173,20 @@ pub fn World.step(edit self) {
   }
 
   claim @first_supply == old @first_supply and @rows == old @rows
+  claim if old @orb is not none { @has_not_lost_out(old self) }
 
   @greet_the_morning()
   @time += step_seconds
   @litter.step(step_seconds)
   for edit insect in @insects { insect.fly(step_seconds, F32(@time)) }
   if edit @orb is some(orb) {
+    spec before = orb
     orb.step(step_seconds, F32(@time))
-    for edit insect in @insects { insect.meet(edit orb, edit @litter, step_seconds) }
+    for edit insect in @insects {
+      invariant orb.is_same_web(before)
+
+      insect.meet(edit orb, edit @litter, step_seconds)
+    }
   }
 
   @insects.retain(insect => not insect.is_gone(@view))
@@ -212,9 +236,10 @@ pub fn World.spider(self) -> Spider {
   @orb?.spider else Spider(camera.middle(@view) + vec2(sin(F32(@time) * 1.4) * 5, -48))
 }
 
-// Lets the old web blow away, and begins the same morning again.
+// Lets the old web blow away, and begins the same morning again, wherever there's now a gap.
 fn World.start_web(edit self) {
   spider_at = @take_web_down()
+  @site = none
   @begin_web(spider_at)
 }
 
@@ -248,10 +273,25 @@ fn World.take_web_down(edit self, ending: Ending = :blew_away) -> Vec2 {
 fn World.begin_web(edit self, spider_at: Vec2) {
   proved require @began_in.0 == @viewport
 
+  // What she finds depends on the window, so she falls back on the place where she last built.
   @webs_begun += 1
-  frame = @best_frame() else return
-  design = Design.fitted(frame, @morning.supply, @webs_begun) else return
-  @orb = Orb(design, @morning.supply, spider_at, rows: @rows)
+  found = @best_frame().map(frame => Site { anchors: frame, seed: @webs_begun })
+  (site, design) = plan(found, @morning.supply) else plan(@site, @morning.supply) else return
+  (@site, @orb) = (site, Orb(design, @morning.supply, spider_at, rows: @rows))
+}
+
+fn plan(wanted: Site?, supply: Silk) -> (Site, Design)? {
+  claim (result is not none) == (wanted is some(site) and site.is_paid_for(supply))
+
+  site = try wanted
+  (site, try site.design(supply))
+}
+
+// Whether she has a web, unless the supply won't pay for one where she had last built. If it won't,
+// she still remembers that place.
+spec fn World.has_not_lost_out(self, before: World) -> Bool {
+  site = before.site else return true
+  @orb is not none or (not site.is_paid_for(@morning.supply) and identical(@site, before.site))
 }
 
 fn World.best_frame(self) -> List<Vec2>? {
@@ -272,6 +312,13 @@ pub fn World.handle(edit self, input: Input) {
     else => @morning == old @morning and @first_supply == old @first_supply
   }
 
+  // Whatever the window, beginning again never costs her a web that she could pay for, and on the
+  // same supply she always can.
+  claim if input is :start_over(_) | :ask_for(_) { @has_not_lost_out(old self) }
+  claim if input is :start_over(_) | :ask_for(_) and @morning.supply == old @morning.supply {
+    old @orb is none or @orb is not none
+  }
+
   // The rows never change by themselves.
   claim if input is :ask_for(rows) { @rows == rows } else { @rows == old @rows }
 
@@ -286,7 +333,7 @@ pub fn World.handle(edit self, input: Input) {
     :cancel => @stroke = []
     :choose(scene) => {
       spider_at = @take_web_down()
-      (@scene, @twigs, @gap) = (scene, scene.twigs_with(@drawings), none)
+      (@scene, @twigs, @gap, @site) = (scene, scene.twigs_with(@drawings), none, none)
       (@view, @pointer) = (camera.usual_view(@viewport), none)
       @began_in = (@viewport, @view)
       @morning = Morning.first(@first_supply)
@@ -379,6 +426,7 @@ fn World.prune(edit self, at: Vec2) {
   }
 
   spider_at = @take_web_down()
+  @site = none
   _ = @twigs.remove(index)
   @begin_web(spider_at)
 }

@@ -325,6 +325,23 @@ test "once she has had a web, no change of window costs her the next one, or hid
   }
 }
 
+test "a gap that's too large for 8 m stays in view, and is spanned again on 20 m" {
+  var world = World(:empty, 200_000, sideways)
+  for x in [-260, 260] { drag(edit world, :wire, [(x, -148), (x, 148)]) }
+
+  // A tall window shrinks the picture, which makes room for two more corners of a huge hexagon.
+  world.resize(Viewport { width: 800, height: 1600 })
+  for y in [-298, 298] { drag(edit world, :wire, [(-10, y), (10, y)]) }
+  drag(edit world, :gap, [(-300, 0), (300, 0)])
+  frame = copy orb_of(world).weaver.design.anchors
+  world.handle(:start_over(80_000))
+  expect world.orb is none
+  world.resize(desktop)
+  world.handle(:start_over(200_000))
+  expect orb_of(world).weaver.design.anchors == frame
+  expect frame.all(anchor => is_inside(world.view, anchor))
+}
+
 test "turning the phone in the middle of a stroke doesn't drag the tool across the web" {
   var world = on_the_right()
   world.handle(:press(each(Tool.tear, Tool.prune), vec2(0.5, 0.1)))
