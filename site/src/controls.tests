@@ -3,6 +3,7 @@ import test_tabs { css, role, wait }
 import ./camera { Viewport }
 import ./helpers { sideways, upright }
 import ./look/dew
+import ./report { Activity, Report }
 import ./sitting { Sitting }
 
 with test_tabs
@@ -198,4 +199,36 @@ test "wherever Tab puts the focus, the keys 1 to 5 choose their tool and do noth
   sitting.tab.press_in("Rows", "4")
   for key in ["enter", "5", "enter"] { sitting.tab.press(key) }
   expect sitting.text(".rows span") == "5 mm" and tool_chosen(sitting) == "Tear"
+}
+
+// ## The spacing that's shown
+
+test "rows that she plans after a tear, and never winds, aren't shown or recorded" {
+  set_time_limit(960s)
+  var sitting = Sitting()
+  sitting.set_silk(8)
+  sitting.set_rows(:twenty)
+  sitting.pass(460)
+  sitting.drag(:tear, [(390, 505), (890, 505), (890, 230), (390, 230)])
+  for activity in [Activity.patching, :spent, :eating_spokes, :fed] {
+    sitting.pass_until(world => Report.of(world).activity == activity)
+    expect rows_shown(sitting) == ("20 mm", "Rows 20.0 mm apart")
+  }
+
+  expect sitting.orb().weaver.spacing.to_fixed(1) == "59.1"
+  sitting.finish_morning()
+  expect sitting.journal()[1].starts_with("Eaten Hazel hedge 1 8.00 m 20.0 mm ")
+}
+
+test "wider rows are only shown once she has finished the patch and gone on with the spiral" {
+  set_time_limit(960s)
+  var sitting = Sitting()
+  sitting.drag(:tear, [(390, 230), (890, 230), (390, 505), (890, 505)])
+  sitting.pass(200)
+  expect sitting.text(".activity") == "She patches the hole from her reserve."
+  expect rows_shown(sitting).1 == "Rows 3.8 mm apart"
+  expect sitting.journal()[0].starts_with("Present web Hazel hedge 1 20.00 m 3.8 mm ")
+  sitting.pass(400)
+  expect rows_shown(sitting).1 == "Rows 5.7 mm apart"
+  expect sitting.journal()[0].starts_with("Present web Hazel hedge 1 20.00 m 5.7 mm ")
 }
