@@ -85,7 +85,7 @@ test "a reload goes back to Her choice, and the journal keeps its 20.0 mm row" {
   var sitting = Sitting()
   sitting.set_silk(12)
   sitting.set_rows(:twenty)
-  sitting.pass_until(world => world.orb?.has_begun_spiral == true)
+  sitting.pass_until(world => world.orb?.has_begun_spiral() == true)
   sitting.set_rows(:her_choice)
   sitting.pass(1)
   expect rows_shown(sitting) == ("Her choice", "Rows 7.7 mm apart")

@@ -50,7 +50,6 @@ pub type Orb {
   pub readonly spider: Spider,
   pub readonly errand: Errand = :resting,
   pub readonly flies: Flies = Flies {},
-  pub readonly has_begun_spiral: Bool = false,
   pub readonly meal: Meal? = none,
   lost: List<Strand> = [],
 }
@@ -63,6 +62,7 @@ pub type Orb {
     skeleton.is_whole(@web, @weaver.design)
   }
   claim if @web.torn == 0 { not @weaver.is_short and @lost.is_empty() }
+  claim if @web.torn == 0 { @weaver.is_evenly_spaced() }
   // She takes stock of every tear before she does anything else.
   claim @lost.is_empty() or @errand is :startled(_)
   claim if @meal is none and @lost.is_empty() and not @weaver.is_short {
@@ -110,6 +110,12 @@ pub fn Orb.work(edit self, seconds: F32, time: F32) {
   // Only a tear changes the spacing.
   claim if @web.torn == 0 { identical(@weaver.spacing, old @weaver.spacing) }
 
+  // The spacing that she has wound only changes as she lays a thread of sticky spiral.
+  claim identical(@weaver.wound_spacing, old @weaver.wound_spacing)
+    or (old @errand is :spinning(strand) | :casting(strand, _)
+      and strand.kind == :spiral
+      and strand.repair == 0)
+
   // While she's eating, she lays nothing.
   claim if old @meal is not none { @meal is not none and is_eaten_from(@web, old @web) }
 
@@ -140,7 +146,6 @@ pub fn Orb.work(edit self, seconds: F32, time: F32) {
     }
     :spinning(strand) | :casting(strand, _) => {
       @weaver.lay(edit @web, Strand { ..strand, laid_at_ms: (time * 1000).to_int_clamped() })
-      if strand.kind == :spiral { @has_begun_spiral = true }
       @choose_errand()
     }
   }
@@ -187,6 +192,8 @@ fn Orb.start_spinning(edit self, strand: Strand) {
   }
 }
 
+pub fn Orb.has_begun_spiral(self) -> Bool { @weaver.wound_spacing is not none }
+
 // The two ends of the line that she's paying out, which isn't part of the web until it's tied.
 pub fn Orb.dragline(self) -> (Vec2, Vec2)? {
   match @errand {
@@ -200,7 +207,7 @@ pub fn Orb.dragline(self) -> (Vec2, Vec2)? {
 
 // If something has just torn it, she takes stock of that first.
 pub fn Orb.begin_eating(edit self) {
-  claim @meal is not none and @is_same_web(old self) and identical(@web, old @web)
+  claim @meal is not none and identical(@weaver, old @weaver) and identical(@web, old @web)
   claim if old @meal is not none { identical(self, old self) }
 
   if @meal is not none { return }
@@ -232,6 +239,7 @@ fn Orb.eat(edit self, seconds: F32) {
 // Tears the silk within `radius` of a place, and returns what came away.
 pub fn Orb.tear(edit self, at: Vec2, radius: F32) -> List<Wisp> {
   claim @is_same_web(old self) and @web.reserve == old @web.reserve
+  claim identical(@weaver, old @weaver)
 
   lost = tearing.rip(edit @web, strand => @sway.distance_to(strand, at) < radius)
   if lost.is_empty() { return [] }

@@ -59,7 +59,12 @@ pub fn Report.of(world: World) -> Report {
   claim result.shares.sum(share => share.centimeters) == result.supply_centimeters
   claim result.supply_centimeters == (world.morning.supply + 50) / 100
   claim if world.orb is some(orb) { result.shares == shares_of(orb.web) }
-  claim identical(result.spacing, world.orb?.weaver.spacing)
+  claim if world.orb is some(orb) and orb.has_begun_spiral() {
+    identical(result.spacing, orb.weaver.wound_spacing)
+  } else {
+    identical(result.spacing, world.orb?.weaver.spacing)
+  }
+
   claim result.morning == world.morning.number and result.flies == (world.orb?.flies else Flies {})
   claim result.put_by_centimeters == 30 * result.flies.caught
   claim if result.sum is some(sum) { sum.today == result.supply_centimeters }
@@ -79,7 +84,7 @@ pub fn Report.of(world: World) -> Report {
     sum,
     supply_centimeters,
     shares: shares_of(orb.web),
-    spacing: orb.weaver.spacing,
+    spacing: orb.weaver.wound_spacing else orb.weaver.spacing,
     turnbacks: orb.weaver.winding.turnbacks,
     repairs: orb.weaver.repairs,
     flies: orb.flies,

@@ -10,16 +10,20 @@ import ./web { Silk, Spot, Strand, Web }
 // `queue` has all that's left to lay, in order, apart from the sticky spiral, which comes last and
 // is worked out a thread at a time. `has_run_out` says that she had to leave a thread out.
 // `is_short` says that, when she last planned, the reserve didn't cover the frame and spokes.
-// `rows` is what she was asked for, and `spacing` is what she winds.
+// `rows` is what she was asked for, and `spacing` is what she plans to wind. `wound_spacing` is
+// that of the latest thread of sticky spiral that she laid. A thread keeps its `queued_spacing`
+// even if a tear changes her plan before it's laid.
 pub type Weaver {
   pub readonly design: Design,
   pub readonly winding: Winding,
   pub readonly rows: Rows,
   pub readonly spacing: F32,
+  pub readonly wound_spacing: F32? = none,
   pub readonly has_run_out: Bool = false,
   pub readonly repairs: Int = 0,
   pub readonly is_short: ProofOnly<Bool> = proof_only(false),
   queue: List<Thread>,
+  queued_spacing: F32,
 }
   claim every thread in @queue { @design.allows(thread) }
   // The frame and spokes always come before any other silk, after a tear too.
@@ -30,10 +34,16 @@ pub spec fn Weaver.is_on_course(self, web: Web) -> Bool {
   is_plan(@queue, web, @design) and owed_to_skeleton(@queue) <= web.reserve
 }
 
+// Whether all of the spiral so far has the spacing that she still plans.
+pub spec fn Weaver.is_evenly_spaced(self) -> Bool {
+  identical(@queued_spacing, @spacing) and identical(@wound_spacing else @spacing, @spacing)
+}
+
 spec fn silk_for(threads: [Thread]) -> Int { threads.sum(thread => thread.length) }
 
 pub fn Weaver.new(take design: Design, web: Web, rows: Rows = :her_choice) -> Weaver {
   claim identical(result.design, old design) and not result.is_short and result.rows == rows
+  claim result.wound_spacing is none and result.is_evenly_spaced()
   claim if result.design.lines.sum(line => line.length) <= web.reserve { result.is_on_course(web) }
 
   // The spiral is allowed three quarters of what the frame, the spokes and the hub leave.
@@ -58,7 +68,7 @@ pub fn Weaver.new(take design: Design, web: Web, rows: Rows = :her_choice) -> We
   owed = cost_of(queue) + cost_of(winding.rest(design, spacing))
   if cost_of(scaffold) <= budget.spare(web.reserve, owed) { queue.append(scaffold) }
 
-  Weaver { design, winding, rows, spacing, queue }
+  Weaver { design, winding, rows, spacing, queue, queued_spacing: spacing }
 }
 
 // The strand to lay next, with a knot made ready at each end, or none if there's nothing to do.
@@ -68,9 +78,10 @@ pub fn Weaver.next(edit self, edit web: Web) -> Strand? {
   claim identical(@design, old @design) and @is_short == old @is_short
   claim if old @is_on_course(web) { @is_on_course(web) }
 
-  // The spiral is only ever wound at her `spacing`, which is what the notebook gives.
-  claim identical(@spacing, old @spacing)
+  // The spiral is only ever worked out at her `spacing`, and no thread counts until it's laid.
+  claim identical(@spacing, old @spacing) and identical(@wound_spacing, old @wound_spacing)
   claim before Winding.advance(_, _, spacing) { identical(spacing, old @spacing) }
+  claim if old @is_evenly_spaced() { @is_evenly_spaced() }
 
   // She neither stops nor turns to other silk until the frame and spokes are whole.
   claim if old @is_on_course(web) and result?.kind is not some(:frame | :spoke) {
@@ -84,7 +95,11 @@ pub fn Weaver.next(edit self, edit web: Web) -> Strand? {
     invariant if old @is_on_course(web) { is_plan(@queue, web, @design) }
     invariant if old @is_on_course(web) { owed_to_skeleton(@queue) <= web.reserve }
 
-    if @queue.is_empty() { @queue.push(try @winding.advance(@design, @spacing)) }
+    if @queue.is_empty() {
+      @queue.push(try @winding.advance(@design, @spacing))
+      @queued_spacing = @spacing
+    }
+
     prove if old @is_on_course(web) and @queue[0].stretch is not none {
       reaches(web, @design, @queue[0].from) and reaches(web, @design, @queue[0].to)
     } by {
@@ -130,11 +145,18 @@ pub fn Weaver.lay(edit self, edit web: Web, strand: Strand) {
   claim identical(@design, old @design) and @is_short == old @is_short
   claim if old @is_on_course(web) { @is_on_course(web) }
 
+  // Only the sticky spiral counts as wound, and not its patches.
+  claim if strand.kind == :spiral and strand.repair == 0 {
+    identical(@wound_spacing, some(old @queued_spacing))
+  } else {
+    identical(@wound_spacing, old @wound_spacing)
+  }
+
   if not web.lay(strand) { panic("the web changed while a strand was being spun") }
   thread = @queue.remove(0)
-  if thread.kind == :spiral and thread.repair == 0 and @design.peg_of(thread.to) is some(peg) {
-    @clear_the_way(edit web, peg)
-  }
+  if thread.kind != :spiral or thread.repair != 0 { return }
+  @wound_spacing = @queued_spacing
+  if @design.peg_of(thread.to) is some(peg) { @clear_the_way(edit web, peg) }
 }
 
 // Eats the scaffold on this spoke that the spiral's next rows would reach.
@@ -169,6 +191,7 @@ fn eat_scaffold(edit web: Web, design: Design, starts_at: fn(Spot) -> Bool) {
 pub fn Weaver.mend(edit self, edit web: Web, lost: [Strand]) {
   proved require follows(web, @design)
   claim follows(web, @design) and keeps(web, old web) and identical(@design, old @design)
+  claim identical((@wound_spacing, @queued_spacing), (old @wound_spacing, old @queued_spacing))
   claim if lost.is_empty() {
     identical(self, old self) and identical(web, old web)
   } else {

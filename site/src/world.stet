@@ -247,7 +247,7 @@ fn World.start_web(edit self) {
 // the spider was. The picture stays where it is.
 fn World.take_web_down(edit self, ending: Ending = :blew_away) -> Vec2 {
   // A web is recorded if she ate it or had begun its spiral, with the figures in its notebook.
-  claim if old @orb is some(orb) and (ending == :eaten or orb.has_begun_spiral) {
+  claim if old @orb is some(orb) and (ending == :eaten or orb.has_begun_spiral()) {
     @ended.last() is some(entry)
       and identical(@ended, old @ended + [entry])
       and entry.ending == ending
@@ -260,7 +260,7 @@ fn World.take_web_down(edit self, ending: Ending = :blew_away) -> Vec2 {
   @began_in = (@viewport, @view)
   if @orb.take() is some(old_orb) {
     @litter.add(old_orb.wisps_of(old_orb.web.strands))
-    if ending == :eaten or old_orb.has_begun_spiral {
+    if ending == :eaten or old_orb.has_begun_spiral() {
       figures = last_shown else panic("a web has no figures")
       @ended.push(Entry { web: @webs_begun, figures, ending })
     }

@@ -644,7 +644,7 @@ test "the figures give the wider rows that short silk or a tear leaves her, and 
 
   world.handle(:start_over(160_000))
   expect spacing_of(world) == "5.0"
-  run_until(edit world, now => orb_of(now).has_begun_spiral)
+  run_until(edit world, now => orb_of(now).has_begun_spiral())
   drag(edit world, :tear, [(-70, -90), (70, -90), (70, 60), (-70, 60), (-70, -90)])
   finish_weaving(edit world)
   expect spacing_of(world) == "9.7" and world.rows == :five
@@ -774,7 +774,7 @@ test "whatever the naturalist does, the mornings and the entries follow the tick
         (number, supply) = (1, slider)
       }
 
-      is_kept = world.webs_begun > before.webs_begun and before.orb?.has_begun_spiral == true
+      is_kept = world.webs_begun > before.webs_begun and before.orb?.has_begun_spiral() == true
       expect_entry(world, before, if is_kept { some(Ending.blew_away) } else { none })
     }
 
