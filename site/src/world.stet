@@ -319,6 +319,11 @@ pub fn World.handle(edit self, input: Input) {
     old @orb is none or @orb is not none
   }
 
+  // Looking for a gap is slow in a crowded scene, so she never does it as the pointer moves, and no
+  // input has her do it more than twice.
+  claim if input is :move(_) { anchors.find never called }
+  claim anchors.find.calls.size <= 2
+
   // The rows never change by themselves.
   claim if input is :ask_for(rows) { @rows == rows } else { @rows == old @rows }
 

@@ -1,5 +1,5 @@
 import random
-import ./helpers { any_viewport, desktop, is_inside, sideways, silk_of, upright }
+import ./helpers { any_viewport, desktop, is_inside, sideways, silk_of, upright, wire }
 import ./orb { Flies }
 import ./spiral { Winding }
 import ./web { Strand }
@@ -81,6 +81,60 @@ test "pruning the wire that blocks a gap lets her begin" {
   expect world.orb is none
   drag(edit world, :prune, [(0, 0)])
   expect world.orb is not none
+}
+
+// Open air, with a bundle of wires that cross or nearly touch.
+fn thicket(edit rng: random.Rng) -> World {
+  drawings = List.filled_by(rng.between(2, 30), _ => {
+    (top, bottom) = (F32(rng.between(-20, 20)), F32(rng.between(-20, 20)))
+    Drawing { scene: :empty, twig: wire(vec2(top, -40), vec2(bottom, 40)) }
+  })
+
+  World(:empty, 120_000, desktop, drawings: drawings)
+}
+
+fn to_vec(point: (Int, Int)) -> Vec2 { vec2(F32(point.0), F32(point.1)) }
+
+fn crosses(from: Vec2, to: Vec2, twig: Twig) -> Bool {
+  (start, end) = (twig.joints[0], twig.joints[twig.joints.size - 1])
+  (to - from).cross(start - from) * (to - from).cross(end - from) < 0
+    and (end - start).cross(from - start) * (end - start).cross(to - start) < 0
+}
+
+test "a swipe of Prune at any speed takes every twig that it crosses, and none that it's far from" (
+  seed: Int,
+) {
+  set_time_limit(240s)
+  var rng = random.new(seed), world = thicket(edit rng)
+  var path: List<(Int, Int)> = [(rng.between(-40, 0), rng.between(-50, 50))]
+  stride = [2, 8, 60][rng.below(3)]
+  while path[path.size - 1].0 < path[0].0 + 25 {
+    (x, y) = path[path.size - 1]
+    path.push((x + rng.between(0, stride), y + rng.between(-stride, stride)))
+  }
+
+  before = copy world.twigs
+  drag(edit world, :prune, path)
+  moves = List.filled_by(path.size - 1, k => (to_vec(path[k]), to_vec(path[k + 1])))
+  for twig in before {
+    if moves.any(((from, to)) => crosses(from, to, twig)) { expect not world.twigs.has(twig) }
+    is_far = moves.all(
+      ((from, to)) => twig.joints.all(joint => geometry.distance_to_segment(joint, from, to) > 7)
+    )
+    if is_far { expect world.twigs.has(twig) }
+  }
+
+  expect world.drawings.map(drawing => drawing.twig) == world.twigs
+}
+
+test "a tap of Prune takes just one twig, even if the finger wobbles" (seed: Int) {
+  set_time_limit(240s)
+  var rng = random.new(seed), world = thicket(edit rng)
+  (count, joint) = (world.twigs.size, world.twigs[0].joints[rng.below(20)])
+  (x, y) = (joint.x.to_int_clamped(), joint.y.to_int_clamped())
+  path = List.filled_by(rng.between(1, 5), _ => (x + rng.between(-2, 2), y + rng.between(-2, 2)))
+  drag(edit world, :prune, path)
+  expect world.twigs.size == count - 1 and world.drawings.size == count - 1
 }
 
 test "a new supply or a new scene begins a whole new web, and a new scene forgets the gap" {
@@ -282,7 +336,7 @@ test "once the phone is turned, a new web is built between the same wires, and t
   world.handle(:start_over(120_000))
   frame = copy (world.orb?.weaver.design.anchors else panic("no web"))
   expect world.view == turned and frame.all(anchor => is_inside(turned, anchor))
-  expect world.twigs.all(wire => hangs_from(frame, wire))
+  expect world.twigs.all(twig => hangs_from(frame, twig))
 
   for (viewport, view) in [(sideways, drawn_in), (upright, turned)] {
     world.resize(viewport)
