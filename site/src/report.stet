@@ -8,6 +8,7 @@ import ./world { World }
 pub table Activity | note: Str {
   wanting_twigs    | "She needs a gap to span. Draw two or three twigs around one."
   wanting_anchors  | "She can't span that gap. Draw twigs around it, or mark another."
+  awaiting_prune   | "She waits until you've finished pruning."
   framing          | "She strings a frame between the anchors."
   laying_spokes    | "Each new spoke goes into the widest angle."
   meshing          | "She knits the hub together."
@@ -72,7 +73,14 @@ pub fn Report.of(world: World) -> Report {
   (number, sum) = (world.morning.number, sum_of(world.morning))
   supply_centimeters = to_centimeters(world.morning.supply)
   orb = world.orb else {
-    activity: Activity = if world.gap is none { :wanting_twigs } else { :wanting_anchors }
+    activity: Activity = if world.waiting_at is not none {
+      :awaiting_prune
+    } else if world.gap is none {
+      :wanting_twigs
+    } else {
+      :wanting_anchors
+    }
+
     shares = shares_of(Web(world.morning.supply, 0))
     return Report { activity, scene: world.scene, morning: number, sum, supply_centimeters, shares }
   }

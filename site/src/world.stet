@@ -18,6 +18,7 @@ import ./web { Silk }
 
 pub const step_seconds: F32 = 1.0 / 60.0
 const fingertip: F32 = 10
+const pruning_reach: F32 = 6
 const seconds_between_visits: F32 = 9
 
 // How long she puts up with a web that she can't mend.
@@ -51,6 +52,8 @@ spec fn Site.is_paid_for(self, supply: Silk) -> Bool {
 // pruned. `began_in` is the window and the view that she last looked for anchors in.
 // `first_supply` and `rows` are what the naturalist chose. `ended` has the journal's entries,
 // oldest first. `site` is her latest web's, until a stroke or a new scene makes her move.
+// `has_pruned` says that this stroke has taken a twig, and `waiting_at` is where she waits for it
+// to end, if that left her with no web.
 pub type World {
   pub readonly view: Camera2d,
   pub readonly scene: Scene,
@@ -66,11 +69,13 @@ pub type World {
   pub readonly insects: List<Insect> = [],
   pub readonly tool: Tool = :twig,
   pub readonly stroke: List<Vec2> = [],
+  pub readonly waiting_at: Vec2? = none,
   pub readonly ended: List<Entry> = [],
   viewport: Viewport,
   began_in: (Viewport, Camera2d),
   site: Site? = none,
   pointer: Vec2? = none,
+  has_pruned: Bool = false,
   webs_begun: Int = 0,
   visits: Int = 0,
   quiet_seconds: F32 = 0,
@@ -78,12 +83,14 @@ pub type World {
   // Whatever the naturalist does, each of the web's anchors is on a twig that's still there.
   claim if @orb is some(orb) { anchors.are_on(orb.weaver.design.anchors, @twigs) }
   claim if @site is some(site) { anchors.are_on(site.anchors, @twigs) }
-  // While a web is up, she knows how to build it again.
+  // While a web is up, that's its site, and she could build it again.
   claim if @orb is some(orb) {
     @site is some(site)
       and identical(site.anchors, orb.weaver.design.anchors)
       and site.is_paid_for(@morning.supply)
   }
+  // She's never left waiting once a stroke of Prune is over, however it ended.
+  claim @waiting_at is none or (@orb is none and @tool == :prune and not @stroke.is_empty())
   // The web's supply is the morning's, and the first morning's is the one that the naturalist
   // chose.
   claim if @orb is some(orb) { orb.web.supply == @morning.supply }
@@ -233,7 +240,8 @@ pub fn World.skip(edit self, seconds: Int) {
 
 // With no web to work on, she dangles from somewhere overhead.
 pub fn World.spider(self) -> Spider {
-  @orb?.spider else Spider(camera.middle(@view) + vec2(sin(F32(@time) * 1.4) * 5, -48))
+  dangling_at = camera.middle(@view) + vec2(sin(F32(@time) * 1.4) * 5, -48)
+  @orb?.spider else Spider(@waiting_at else dangling_at)
 }
 
 // Lets the old web blow away, and begins the same morning again, wherever there's now a gap.
@@ -246,6 +254,8 @@ fn World.start_web(edit self) {
 // This comes before any change to the twigs or the supply that the web relies on. It returns where
 // the spider was. The picture stays where it is.
 fn World.take_web_down(edit self, ending: Ending = :blew_away) -> Vec2 {
+  claim @orb is none and @waiting_at is none
+
   // A web is recorded if she ate it or had begun its spiral, with the figures in its notebook.
   claim if old @orb is some(orb) and (ending == :eaten or orb.has_begun_spiral()) {
     @ended.last() is some(entry)
@@ -257,7 +267,7 @@ fn World.take_web_down(edit self, ending: Ending = :blew_away) -> Vec2 {
   }
 
   (spider_at, last_shown) = (@spider().at, Figures.of(Report.of(self)))
-  @began_in = (@viewport, @view)
+  (@began_in, @waiting_at) = ((@viewport, @view), none)
   if @orb.take() is some(old_orb) {
     @litter.add(old_orb.wisps_of(old_orb.web.strands))
     if ending == :eaten or old_orb.has_begun_spiral() {
@@ -271,7 +281,7 @@ fn World.take_web_down(edit self, ending: Ending = :blew_away) -> Vec2 {
 }
 
 fn World.begin_web(edit self, spider_at: Vec2) {
-  proved require @began_in.0 == @viewport
+  proved require @began_in.0 == @viewport and @waiting_at is none
 
   // What she finds depends on the window, so she falls back on the place where she last built.
   @webs_begun += 1
@@ -319,23 +329,19 @@ pub fn World.handle(edit self, input: Input) {
     old @orb is none or @orb is not none
   }
 
-  // Looking for a gap is slow in a crowded scene, so she never does it as the pointer moves, and no
-  // input has her do it more than twice.
-  claim if input is :move(_) { anchors.find never called }
-  claim anchors.find.calls.size <= 2
-
   // The rows never change by themselves.
   claim if input is :ask_for(rows) { @rows == rows } else { @rows == old @rows }
 
   match input {
     :press(tool, uv) => {
       at = @view.top_left + uv * @view.size
-      (@tool, @stroke, @pointer) = (tool, [], at)
+      @end_stroke()
+      (@tool, @pointer) = (tool, at)
       @drag(at, at)
     }
     :move(uv) => @move_to(@view.top_left + uv * @view.size)
     :release => @finish_stroke()
-    :cancel => @stroke = []
+    :cancel => @end_stroke()
     :choose(scene) => {
       spider_at = @take_web_down()
       (@scene, @twigs, @gap, @site) = (scene, scene.twigs_with(@drawings), none, none)
@@ -359,6 +365,9 @@ fn World.start_over(edit self, supply: Silk, rows: Rows) {
 // A pointer that passes over the web brushes it. It hasn't passed over anything if it was the
 // picture that moved.
 fn World.move_to(edit self, at: Vec2) {
+  // Looking for a gap is slow in a crowded scene, so she never does it as the pointer moves.
+  claim anchors.find never called
+
   from = replace(edit @pointer, at) else at
   sweep = at - from
   if edit @orb is some(orb) { orb.nudge(at, 20, sweep * (14 / max(sweep.length() / 8, 1))) }
@@ -366,15 +375,16 @@ fn World.move_to(edit self, at: Vec2) {
 }
 
 fn World.drag(edit self, from: Vec2, at: Vec2) {
-  path = geometry.resample([from, at], fingertip / 2)
   @stroke.push(at)
-  for point in path {
-    if @tool == :tear { @tear(point) }
-    if @tool == :prune { @prune(point) }
+  if @tool == :prune { @prune_along(from, at) }
+  if @tool == :tear {
+    for point in geometry.resample([from, at], fingertip / 2) { @tear(point) }
   }
 }
 
 fn World.finish_stroke(edit self) {
+  claim @stroke.is_empty()
+
   end = @stroke.last() else return
   is_tap = @stroke.all(point => distance(point, end) <= fingertip)
   match @tool {
@@ -387,7 +397,14 @@ fn World.finish_stroke(edit self) {
     :tear | :prune => {}
   }
 
-  @stroke = []
+  @end_stroke()
+}
+
+fn World.end_stroke(edit self) {
+  claim anchors.find.calls.size <= 1
+
+  if @waiting_at is not none { @start_web() }
+  (@stroke, @has_pruned) = ([], false)
 }
 
 // The twig or wire that's being drawn.
@@ -417,23 +434,56 @@ fn World.tear(edit self, at: Vec2) {
   if edit @orb is some(orb) { @litter.add(orb.tear(at, fingertip)) }
 }
 
-// A web comes down with any twig that it's anchored to.
-fn World.prune(edit self, at: Vec2) {
-  index =
-    @twigs.find_last_where(twig => twig.joints.any(joint => distance(joint, at) < 6)) else return
+// A tap takes the topmost twig in reach, and a swipe takes them all.
+fn World.prune_along(edit self, from: Vec2, at: Vec2) {
+  proved require @tool == :prune and not @stroke.is_empty()
+
+  if is_on_the_spot(@stroke) {
+    if @has_pruned { return }
+    topmost = @twigs.find_last_where(twig => is_in_reach(twig, [from, at])) else return
+    return @prune(topmost)
+  }
+
+  // A swipe began as a tap, which may have spared some of what it crossed.
+  earlier = @stroke[..@stroke.size - 1]
+  start: List<Vec2> = if is_on_the_spot(earlier) { earlier } else { [] }
+  for index in reverse 0..@twigs.size {
+    if is_in_reach(@twigs[index], [from, at]) or is_in_reach(@twigs[index], start) { @prune(index) }
+  }
+}
+
+fn is_on_the_spot(stroke: [Vec2]) -> Bool {
+  stroke.all(point => distance(point, stroke[0]) < pruning_reach)
+}
+
+fn is_in_reach(twig: Twig, path: [Vec2]) -> Bool {
+  for k, to in path {
+    from = path[max(k - 1, 0)]
+    if twig.joints.any(joint => geometry.distance_to_segment(joint, from, to) < pruning_reach) {
+      return true
+    }
+  }
+
+  false
+}
+
+// A web comes down with any twig that it's anchored to. Looking for a gap is slow, and the stroke
+// may take more twigs yet, so she waits until it ends.
+fn World.prune(edit self, index: Size) {
+  proved require @tool == :prune and not @stroke.is_empty()
+
   if @drawings.find(Drawing { scene: @scene, twig: @twigs[index] }) is some(drawn) {
     _ = @drawings.remove(drawn)
   }
 
-  if @orb is some(orb) and not hangs_from(orb.weaver.design.anchors, @twigs[index]) {
-    _ = @twigs.remove(index)
-    return
+  is_spared = @orb is some(orb) and not hangs_from(orb.weaver.design.anchors, @twigs[index])
+  if not is_spared {
+    spider_at = @take_web_down()
+    (@site, @waiting_at) = (none, spider_at)
   }
 
-  spider_at = @take_web_down()
-  @site = none
   _ = @twigs.remove(index)
-  @begin_web(spider_at)
+  @has_pruned = true
 }
 
 fn hangs_from(frame: [Vec2], twig: Twig) -> Bool { frame.any(anchor => twig.joints.has(anchor)) }

@@ -137,6 +137,19 @@ test "a tap of Prune takes just one twig, even if the finger wobbles" (seed: Int
   expect world.twigs.size == count - 1 and world.drawings.size == count - 1
 }
 
+test "she waits where she is until a stroke of Prune ends, however it ends, and then begins again" {
+  var world = hedge(200_000)
+  spider_at = world.spider().at
+  world.handle(:press(:prune, (vec2(118, 84) - world.view.top_left) / world.view.size))
+  world.step()
+  expect Report.of(world).activity == :awaiting_prune and world.spider().at == spider_at
+  world.handle(
+    each(Input.release, Input.cancel, Input.press(:gap, Vec2.zero()), Input.start_over(90_000))
+  )
+  expect Report.of(world).activity == :framing and world.spider().at == spider_at
+  expect world.twigs.size == 6 and endings(world) == [:blew_away]
+}
+
 test "a new supply or a new scene begins a whole new web, and a new scene forgets the gap" {
   var world = between_two_twigs()
   world.handle(:start_over(90_000))
@@ -211,7 +224,8 @@ test "a new twig only moves her if it's in her frame, or she anchors the next we
     var rng = random.new(seed), world = World(Scene.all[seed % 3], 120_000, desktop)
     for _ in 0..8 {
       drag(edit world, :wire, [anywhere(edit rng), anywhere(edit rng)])
-      world.prune(world.twigs[rng.below(world.twigs.size)].joints[2])
+      tapped = world.twigs[rng.below(world.twigs.size)].joints[2]
+      drag(edit world, :prune, [(tapped.x.to_int_clamped(), tapped.y.to_int_clamped())])
       world.resize(Viewport { width: rng.between(5, 20) * 80, height: 800 })
 
       (frame, webs) = (copy (world.orb?.weaver.design.anchors else continue), world.webs_begun)
