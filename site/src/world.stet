@@ -180,7 +180,9 @@ pub fn World.step(edit self) {
   }
 
   claim @first_supply == old @first_supply and @rows == old @rows
-  claim if old @orb is not none { @has_not_lost_out(old self) }
+
+  // No morning costs her a web that she could pay for, and she never forgets her site with time.
+  claim if old @orb is none { identical(@site, old @site) } else { @has_not_lost_out(old self) }
 
   @greet_the_morning()
   @time += step_seconds
