@@ -3,7 +3,7 @@ import shading { direction }
 import ./helpers { scribbles, window, wire }
 import ./scenes { Scene }
 
-fn upright(x: F32) -> Twig { wire(vec2(x, -120), vec2(x, 120)) }
+fn vertical_wire(x: F32) -> Twig { wire(vec2(x, -120), vec2(x, 120)) }
 
 test "every scene but the empty one has a gap" {
   for scene in Scene.all {
@@ -12,13 +12,13 @@ test "every scene but the empty one has a gap" {
 }
 
 test "one straight wire can't hold a frame, and two can, even far apart" {
-  expect find([upright(0)], window, none) is none
-  expect find([upright(-50), upright(50)], window, none) is not none
-  expect find([upright(-220), upright(220)], window, none) is not none
+  expect find([vertical_wire(0)], window, none) is none
+  expect find([vertical_wire(-50), vertical_wire(50)], window, none) is not none
+  expect find([vertical_wire(-220), vertical_wire(220)], window, none) is not none
 }
 
 test "the roomiest gap is chosen, unless another is asked for" {
-  fence = [upright(-200), upright(-100), upright(120)]
+  fence = [vertical_wire(-200), vertical_wire(-100), vertical_wire(120)]
   chosen = find(fence, window, none) else panic("no frame")
   expect chosen.all(anchor => anchor.x > -101)
 
@@ -37,13 +37,13 @@ test "anchors are on twigs, and no twig pokes far into the frame" {
 }
 
 test "a frame between two wires takes nearly all the room between them" {
-  frame = find([upright(-90), upright(90)], window, none) else panic("no frame")
+  frame = find([vertical_wire(-90), vertical_wire(90)], window, none) else panic("no frame")
   expect area(frame) > 180 * 240 * 0.85
 }
 
 test "a gap of 7 centimeters is found wherever it is" {
   for x in [F32(-75), -55] {
-    expect find([upright(x), upright(x + 70)], window, none) is not none
+    expect find([vertical_wire(x), vertical_wire(x + 70)], window, none) is not none
   }
 }
 
@@ -73,7 +73,7 @@ test "if she can span a place unasked, she spans it when it's marked" (seed: Int
 }
 
 test "she ties a frame clear of what's hidden, unless she couldn't then span the gap" {
-  pair = [upright(-90), upright(90)]
+  pair = [vertical_wire(-90), vertical_wire(90)]
   frame = find(pair, window, none, hidden: [below(80)]) else panic("no frame")
   expect frame.all(anchor => anchor.y <= 80) and area(frame) > 180 * 200 * 0.85
   expect find(pair, window, none, hidden: [below(-100)]) == find(pair, window, none)

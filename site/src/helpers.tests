@@ -5,8 +5,7 @@ import ./camera { Viewport }
 import ./design { Design }
 import ./orb { Orb }
 import ./twigs { Twig }
-import ./weaver { Weaver }
-import ./web { Kind, Web }
+import ./web { Kind, Strand, Web }
 
 pub const window = Camera2d { top_left: vec2(-240, -150), size: vec2(480, 300) }
 
@@ -48,36 +47,36 @@ pub fn square_design(supply: Size = 200_000) -> Design {
   Design.fitted(square, supply, 1) else panic("too little silk")
 }
 
-// Lays strands until there's nothing left to do, or `most` have been laid.
-pub fn weave(edit weaver: Weaver, edit web: Web, most: Int = 100_000) {
-  for _ in 0..most {
-    strand = weaver.next(edit web) else return
-    weaver.lay(edit web, strand)
-  }
-}
-
-// Finishes the work, and returns each run of one kind of strand that she laid.
-pub fn stages(edit weaver: Weaver, edit web: Web) -> List<Kind> {
-  var kinds = List<Kind>()
-  while weaver.next(edit web) is some(strand) {
-    if kinds.last() != strand.kind { kinds.push(strand.kind) }
-    weaver.lay(edit web, strand)
-  }
-
-  kinds
-}
-
 pub fn silk_of(web: Web, kind: Kind) -> Int {
   web.strands.filter(strand => strand.kind == kind).sum(strand => strand.length)
+}
+
+// Whether the frame and spokes have all the silk that the design gives them.
+pub fn has_whole_skeleton(web: Web, design: Design) -> Bool {
+  silk_of(web, :frame) + silk_of(web, :spoke) == design.cost()
 }
 
 pub fn run_orb(edit orb: Orb, seconds: Int) {
   for _ in 0..seconds * 60 { orb.step(1.0 / 60.0, 0) }
 }
 
+// Lets her work in steps of this many seconds, with the silk held still.
+pub fn work_until_she_rests(edit orb: Orb, step: F32) {
+  while orb.errand is not :resting { orb.work(step, 0) }
+}
+
+pub fn middle_of(orb: Orb, strand: Strand) -> Vec2 {
+  orb.sway.at(strand.from).mix(orb.sway.at(strand.to), 0.5)
+}
+
+// Makes a tiny tear in the middle of a strand.
+pub fn snip(edit orb: Orb, strand: Strand, radius: F32 = 0.5) {
+  _ = orb.tear(middle_of(orb, strand), radius)
+}
+
 pub fn finished_orb() -> Orb {
   var orb = Orb(square_design(), 160_000, Vec2.zero())
-  while orb.errand is not :resting { orb.work(1.0 / 60.0, 0) }
+  work_until_she_rests(edit orb, 1.0 / 60.0)
   run_orb(edit orb, 3)
   orb
 }

@@ -2,7 +2,9 @@ import random
 import shading { vec2 }
 import ./design { Design }
 import ./geometry { distance }
-import ./helpers { finished_orb, run_orb, silk_of, square, square_design, strands_adrift }
+import ./helpers {
+  finished_orb, run_orb, silk_of, snip, square, square_design, strands_adrift, work_until_she_rests,
+}
 import ./look/dew
 import ./orb { Orb }
 
@@ -53,7 +55,7 @@ test "a finished web takes 10 to 20 seconds, whatever its size and supply" {
   anchors = square[..each(3, 4)].map(corner => corner * scale)
   design = Design.fitted(anchors, supply, 1) else panic("too little silk")
   var orb = Orb(design, supply, Vec2.zero())
-  while orb.errand is not :resting { orb.work(1, 0) }
+  work_until_she_rests(edit orb, 1)
   orb.begin_eating()
   expect 10 < eat_up(edit orb) < 20
 }
@@ -116,7 +118,7 @@ test "as she eats, a torn scaffold still isn't counted as a tear" {
   orb.begin_eating()
   scaffold =
     orb.web.strands.last_where(strand => strand.kind == :scaffold) else panic("no scaffold")
-  _ = orb.tear(orb.sway.at(scaffold.from).mix(orb.sway.at(scaffold.to), 0.5), 0.1)
+  snip(edit orb, scaffold, radius: 0.1)
   _ = eat_up(edit orb)
   expect (orb.web.torn, orb.weaver.repairs) == (scaffold.length, 0)
 }

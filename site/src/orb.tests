@@ -3,7 +3,10 @@ import shading { direction, mix, vec2 }
 import ./design { cost_of, to_silk }
 import ./spiral
 import ./geometry { distance }
-import ./helpers { desktop, finished_orb, run_orb, silk_of, square_design, strands_adrift }
+import ./helpers {
+  desktop, finished_orb, has_whole_skeleton, run_orb, silk_of, snip, square_design, strands_adrift,
+  work_until_she_rests,
+}
 import ./web { Kind }
 import ./world { World }
 
@@ -60,13 +63,9 @@ test "a spoke is still mended if the scaffold that she meant to tie it to is tor
   snip(edit orb, scaffold)
   expect not orb.web.holds(scaffold.to) and orb.lost.all(strand => strand.kind == :scaffold)
 
-  while orb.errand is not :resting { orb.work(1.0 / 60.0, 0) }
-  expect silk_of(orb.web, :frame) + silk_of(orb.web, :spoke) == square_design().cost()
+  work_until_she_rests(edit orb, 1.0 / 60.0)
+  expect has_whole_skeleton(orb.web, square_design())
   expect not orb.weaver.has_run_out and orb.weaver.repairs == 1
-}
-
-fn snip(edit orb: Orb, strand: Strand) {
-  _ = orb.tear(orb.sway.at(strand.from).mix(orb.sway.at(strand.to), 0.5), 0.5)
 }
 
 test "through any small tears, each strand is charged its span, and she finishes" (seed: Int) {
@@ -82,9 +81,9 @@ test "through any small tears, each strand is charged its span, and she finishes
     if nearby.get(rng.below(8)) is some(strand) { snip(edit orb, strand) }
   }
 
-  while orb.errand is not :resting { orb.work(1, 0) }
+  work_until_she_rests(edit orb, 1)
   expect not orb.weaver.has_run_out and silk_of(orb.web, :spiral) > 0
-  expect silk_of(orb.web, :frame) + silk_of(orb.web, :spoke) == design.cost()
+  expect has_whole_skeleton(orb.web, design)
   expect silk_of(orb.web, :hub) == cost_of(spiral.hub_mesh(design))
   for strand in orb.web.strands {
     ends = [strand.from, strand.to].map(end => design.place(orb.web.knots[end].spot))
@@ -92,10 +91,11 @@ test "through any small tears, each strand is charged its span, and she finishes
   }
 }
 
-// The hedge's web on 12 meters, when the scaffold is up and the spiral has just been begun.
-fn scaffolded_orb() -> Orb {
+// The hedge's web on 12 meters, some seconds after her first strand of a kind.
+fn hedge_orb(seconds: Int, into: Kind) -> Orb {
   var orb = World(:hedge, 120_000, desktop).orb else panic("no web")
-  while silk_of(orb.web, :spiral) == 0 { orb.work(0.05, 0) }
+  while silk_of(orb.web, into) == 0 { orb.step(1.0 / 60.0, 0) }
+  run_orb(edit orb, seconds)
   orb
 }
 
@@ -108,7 +108,7 @@ fn swipe(edit orb: Orb, start: F32, steps: Int, inner: F32, outer: F32) {
 }
 
 test "she doesn't eat a scaffold that the middle of the web is hanging from" {
-  var orb = scaffolded_orb()
+  var orb = hedge_orb(0, :spiral)
   swipe(edit orb, 2.8, 54, 71, 96)
   swipe(edit orb, 4, 55, 30, 39)
   while orb.errand is :startled(_) { orb.work(0.05, 0) }
@@ -118,14 +118,6 @@ test "she doesn't eat a scaffold that the middle of the web is hanging from" {
 
 // ## Counting on the scaffold
 
-// The hedge's web on 12 meters, some seconds after her first strand of a kind.
-fn hedge_orb(seconds: Int, into: Kind) -> Orb {
-  var orb = World(:hedge, 120_000, desktop).orb else panic("no web")
-  while silk_of(orb.web, into) == 0 { orb.step(1.0 / 60.0, 0) }
-  run_orb(edit orb, seconds)
-  orb
-}
-
 fn tap_hub(edit orb: Orb) {
   knot = orb.sway.nearest_hold(orb.weaver.design.hub) else panic("no hub")
   _ = orb.tear(orb.sway.at(knot), 10)
@@ -133,10 +125,10 @@ fn tap_hub(edit orb: Orb) {
 
 // Lets her finish, which has to leave a whole web, no scaffold, and her at the hub.
 fn finish_web(edit orb: Orb) {
-  while orb.errand is not :resting { orb.work(0.05, 0) }
+  work_until_she_rests(edit orb, 0.05)
   run_orb(edit orb, 3)
   design = orb.weaver.design
-  expect silk_of(orb.web, :frame) + silk_of(orb.web, :spoke) == design.cost()
+  expect has_whole_skeleton(orb.web, design)
   expect not orb.weaver.has_run_out and silk_of(orb.web, :spiral) > 0
   expect silk_of(orb.web, :scaffold) == 0 and distance(orb.spider.at, design.hub) < 15
 }

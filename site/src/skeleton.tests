@@ -1,7 +1,7 @@
 import random
 import ./design { cost_of }
-import ./helpers { silk_of, square_design, weave }
-import ./weaver { Weaver }
+import ./helpers { silk_of, square_design }
+import ./loom { woven }
 
 test "nothing can be tied to an anchor that the design doesn't have" {
   var web = Web(1000, 4)
@@ -12,9 +12,8 @@ test "nothing can be tied to an anchor that the design doesn't have" {
 
 test "what's missing and what's standing add up to the frame and spokes" (seed: Int) {
   design = square_design()
-  var rng = random.new(seed), web = Web(80_000, 4)
-  var weaver = Weaver(design, web)
-  weave(edit weaver, edit web, most: rng.below(300))
+  var rng = random.new(seed)
+  var web = woven(design, 80_000, most: rng.below(300)).web
   for _ in 0..20 {
     expect cost_of(missing(web, design)) + silk_of(web, :frame) + silk_of(web, :spoke)
       == design.cost()

@@ -1,15 +1,14 @@
-import ./helpers { square_design, weave }
-import ./weaver { Weaver }
+import ./helpers { square_design }
+import ./loom { woven }
 
 fn run(edit sway: Sway, steps: Int) {
   for _ in 0..steps { sway.step(1.0 / 60.0, 0) }
 }
 
 fn settled() -> Sway {
-  var web = Web(120_000, 4), sway = Sway()
-  var weaver = Weaver(square_design(), web)
-  weave(edit weaver, edit web)
-  sway.follow(web, weaver.design)
+  loom = woven(square_design(), 120_000)
+  var sway = Sway()
+  sway.follow(loom.web, loom.weaver.design)
   run(edit sway, 240)
   sway
 }
