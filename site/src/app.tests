@@ -1,36 +1,14 @@
 import shading { direction }
-import test_tabs { BoundingBox, BrowserTab, TestColor, css, open_tab, wait }
+import test_tabs { BoundingBox, BrowserTab, css, open_tab, wait }
 import ./geometry
 import ./helpers { desktop, is_inside, sideways, upright }
-import ./look/dew
-import ./look/threads { Filament }
+import ./look/threads
 import ./report { Activity }
 import ./scenes { Scene }
-import ./sitting { Sitting }
+import ./sitting { Sitting, is_brown, press_and_move }
 import ./web { Kind }
 
 with test_tabs
-
-fn is_brown(color: TestColor) -> Bool { color.r > color.g > color.b }
-
-// Whether the side of the spider's orange back is where it should be.
-fn shows_spider(sitting: Sitting) -> Bool {
-  spider = sitting.twin.spider()
-  color = sitting.color(spider.at + vec2(-5, 3).rotate(direction(spider.heading)))
-  is_brown(color) and color.r > color.b + 80
-}
-
-// How many of ten long strands of a kind show where they hang.
-fn strands_seen(sitting: Sitting, kind: Kind) -> Int {
-  orb = sitting.orb()
-  orb.web.strands
-    .filter(strand => strand.kind == kind and strand.length > 90)[..10]
-    .count(strand => {
-      filament = Filament.of(strand, orb.sway, F32(sitting.twin.time))
-      aside = (filament.to - filament.from).normalize_or_zero().perpendicular() * 1.4
-      sitting.stands_out(filament.point_at(0.5), aside)
-    })
-}
 
 test "without WebGPU, the page says so" {
   expect open_tab("/").is_visible("This page needs WebGPU.")
@@ -46,8 +24,8 @@ test "the first screen shows the sunlit hedge, the spider and each kind of silk"
   leaf = sitting.color(vec2(156, -123))
   expect leaf.g > leaf.r and leaf.g > leaf.b + 60
 
-  expect shows_spider(sitting)
-  for kind in [Kind.frame, :spoke, :scaffold, :spiral] { expect strands_seen(sitting, kind) == 10 }
+  expect sitting.shows_spider()
+  for kind in [Kind.frame, :spoke, :scaffold, :spiral] { expect sitting.strands_seen(kind) == 10 }
 }
 
 test "the notebook accounts for the whole supply, and less silk widens the rows" {
@@ -78,7 +56,7 @@ test "the notebook accounts for the whole supply, and less silk widens the rows"
 test "a tear throws off wisps, and its patch is paid from the reserve and beaded with dew" {
   set_time_limit(960s)
   var sitting = Sitting()
-  sitting.pass_until(world => world.orb?.errand is some(:resting))
+  sitting.pass_until_she_rests()
   reserve = sitting.centimeters(".silk-reserve")
   sitting.hold(:tear, [vec2(-60, 0), vec2(-40, 20)])
   sitting.let_go()
@@ -103,8 +81,7 @@ test "a tear throws off wisps, and its patch is paid from the reserve and beaded
   expect sitting.centimeters(".ledger > :not(.total)") == 2000
 
   // The first repair's beads glow amber at the rim that's away from the sun.
-  beads = dew.on_repairs(sitting.orb(), F32(sitting.twin.time)).sorted_by(bead => -bead.radius)
-  for bead in beads[..8] {
+  for bead in sitting.largest_beads(8) {
     glow = sitting.color(bead.at + vec2(-0.8, 0.4) * bead.radius)
     expect glow.r > 170 and glow.r > glow.b + 25
   }
@@ -119,7 +96,7 @@ test "in open air she dangles, until a twig and a wire are drawn around a gap" {
 
   sitting.hold(:gap, [vec2(-60, 20), vec2(60, 20)])
   sitting.look()
-  expect shows_spider(sitting) and sitting.stands_out(vec2(-58, 20), vec2(0, 4))
+  expect sitting.shows_spider() and sitting.stands_out(vec2(-58, 20), vec2(0, 4))
   expect not is_brown(sitting.color(vec2(-80, 50)))
   meadow = sitting.color(vec2(80, 0))
   sitting.let_go()
@@ -247,14 +224,13 @@ test "drawn twigs are still there after a look at another scene, and after a rel
   sitting.pass(1)
   expect sitting.text(".activity") == Activity.framing.note
 
-  sitting.tab.reload()
-  sitting.tab.set_gpu_drawing(false)
+  sitting.reload()
   expect sitting.tab.value("Scene") == "empty" and sitting.centimeters(".silk-frame") > 0
 
   // A twig that's pruned stays away.
   sitting.hold(:prune, [vec2(60, 0), vec2(100, 0)])
   sitting.let_go()
-  sitting.tab.reload()
+  sitting.reload()
   expect sitting.text(".activity") == Activity.wanting_twigs.note
 }
 
@@ -274,8 +250,7 @@ test "one swipe of Prune clears 121 twigs, and they stay away" {
     "sketchbook",
     `{"scene":"hedge","sketches":[` + sketches.join(",") + "]}",
   )
-  sitting.tab.reload()
-  sitting.tab.set_gpu_drawing(false)
+  sitting.reload()
   sitting.tab.click("Prune")
   press_and_move(sitting.tab, (10, 400), (70, 400))
   for x in 130..=1270 by 60 {
@@ -286,7 +261,7 @@ test "one swipe of Prune clears 121 twigs, and they stay away" {
   sitting.tab.pointer_up()
   wait(100ms)
   expect sitting.sketchbook() == `{"scene":"hedge","sketches":[]}`
-  sitting.tab.reload()
+  sitting.reload()
   expect sitting.text(".tally li:first-child") == "Rows 3.8 mm apart"
 }
 
@@ -312,7 +287,7 @@ test "two tabs don't erase each other's twigs" {
     expect sitting.centimeters(".silk-frame") == 0
   }
 
-  sittings[0].tab.reload()
+  sittings[0].reload()
   expect sittings[0].centimeters(".silk-frame") > 0
 }
 
@@ -325,20 +300,19 @@ test "turning a phone keeps the web in sight, and the tools under the finger" {
     sitting.let_go()
   }
 
-  sitting.pass_until(world => world.orb?.errand is some(:resting))
+  sitting.pass_until_she_rests()
   hub = sitting.orb().weaver.design.hub
   sitting.hold(:tear, [hub + vec2(30, 50)])
   sitting.let_go()
-  sitting.pass_until(world => world.orb?.errand is some(:resting))
+  sitting.pass_until_she_rests()
   sitting.pass(40)
   before = Report.of(sitting.twin)
 
   sitting.resize(upright)
   expect sitting.orb().weaver.design.anchors.all(anchor => 0 < sitting.pixel_of(anchor).x < 380)
   sitting.look()
-  expect shows_spider(sitting)
-  beads = dew.on_repairs(sitting.orb(), F32(sitting.twin.time)).sorted_by(bead => -bead.radius)
-  for bead in beads[..4] { expect sitting.stands_out(bead.at, vec2(0, 3)) }
+  expect sitting.shows_spider()
+  for bead in sitting.largest_beads(4) { expect sitting.stands_out(bead.at, vec2(0, 3)) }
   expect sitting.text(".tally li:last-child") == "1 tear"
   for share in before.shares {
     expect sitting.centimeters(".silk-{share.use.name}") == share.centimeters
@@ -365,7 +339,7 @@ test "turning a phone keeps the web in sight, and the tools under the finger" {
   sitting.pass(150)
   sitting.look()
   expect sitting.centimeters(".silk-torn") == 0 and sitting.centimeters(".silk-frame") > 50
-  expect shows_spider(sitting)
+  expect sitting.shows_spider()
 }
 
 test "after the phone is turned, Next morning, New web and Rows each span the same two wires" {
@@ -373,7 +347,7 @@ test "after the phone is turned, Next morning, New web and Rows each span the sa
   var sitting = Sitting(viewport: sideways)
   sitting.choose(:empty)
   for y in [40, 140] { sitting.drag(:wire, [(120, y), (300, y)]) }
-  sitting.pass_until(world => world.orb?.errand is some(:resting))
+  sitting.pass_until_she_rests()
   sitting.resize(upright)
   sitting.next_morning()
   expect sitting.text(".morning") == "Morning 2"
@@ -390,7 +364,7 @@ test "after the phone is turned, Next morning, New web and Rows each span the sa
     == "Morning 1 | Supply 20.00 m | Rows 8.0 mm apart"
   sitting.pass(100)
   sitting.look()
-  expect shows_spider(sitting)
+  expect sitting.shows_spider()
 }
 
 fn expect_a_web_between_the_wires(edit sitting: Sitting) {
@@ -402,12 +376,6 @@ fn expect_a_web_between_the_wires(edit sitting: Sitting) {
 }
 
 // ## While there's no picture
-
-fn press_and_move(tab: BrowserTab, from: (F64, F64), to: (F64, F64)) {
-  tab.point_at(css("canvas"), from.0, from.1)
-  tab.pointer_down()
-  tab.point_at(css("canvas"), to.0, to.1)
-}
 
 test "Prune leaves a wire alone while the GPU is away, and takes it once the picture is back" {
   set_time_limit(960s)
@@ -423,7 +391,7 @@ test "Prune leaves a wire alone while the GPU is away, and takes it once the pic
   wait(4s)
   expect sitting.tab.is_visible("Prune") and sitting.sketchbook() == with_wire
 
-  sitting.tab.reload()
+  sitting.reload()
   sitting.look()
   (steel, meadow) = (sitting.color(vec2(204, -32)), sitting.color(vec2(204, -27)))
   expect steel.b > steel.g and meadow.b < meadow.g
@@ -527,7 +495,7 @@ test "she's seen to eat her web, as the notebook says, until the reserve is the 
   set_time_limit(960s)
   var sitting = Sitting()
   sitting.set_silk(12)
-  sitting.pass_until(world => world.orb?.errand is some(:resting))
+  sitting.pass_until_she_rests()
   expect sitting.text(".morning") == "Morning 1" and sitting.text(".sum") == ""
   (spiral, frame) = (sitting.centimeters(".silk-spiral"), sitting.centimeters(".silk-frame"))
   sitting.tab.press_in("Next morning", "enter")
@@ -541,7 +509,7 @@ test "she's seen to eat her web, as the notebook says, until the reserve is the 
   sitting.look()
   expect sitting.text(".activity") == "She reels in the spokes, and eats them."
   expect (sitting.centimeters(".silk-spiral"), sitting.centimeters(".silk-frame")) == (0, frame)
-  expect shows_spider(sitting) and strands_seen(sitting, :frame) == 10
+  expect sitting.shows_spider() and sitting.strands_seen(:frame) == 10
   sitting.pass(40)
   expect sitting.text(".activity") == "Last of all, she eats the frame."
   expect sitting.centimeters(".silk-spokes") == 0
@@ -651,7 +619,7 @@ fn with_a_full_notebook() -> Sitting {
   expect (sitting.orb().web.torn + 50) / 100 == 176
   sitting.next_morning()
   swipe_the_finished_web(edit sitting)
-  sitting.pass_until(world => world.orb?.errand is some(:resting))
+  sitting.pass_until_she_rests()
   sitting.tab.click("Twig")
   expect sitting.text(".activity") == Activity.spent.note
   expect sitting.text(".sum li")
@@ -660,7 +628,7 @@ fn with_a_full_notebook() -> Sitting {
 }
 
 fn swipe_the_finished_web(edit sitting: Sitting) {
-  sitting.pass_until(world => world.orb?.errand is some(:resting))
+  sitting.pass_until_she_rests()
   sitting.hold(:tear, [vec2(-120, -20), vec2(120, -20)])
   sitting.let_go()
 }

@@ -2,9 +2,8 @@ import shading { vec2 }
 import test_tabs { css, role, wait }
 import ./camera { Viewport }
 import ./helpers { sideways, upright }
-import ./look/dew
 import ./report { Activity, Report }
-import ./sitting { Sitting }
+import ./sitting { Sitting, press_and_move }
 
 with test_tabs
 
@@ -26,17 +25,16 @@ test "the page opens on Her choice, and 8 mm holds through a patch and the next 
     "Blew away Hazel hedge 1 20.00 m 3.8 mm 0 0 0 0.00 m",
   ]
 
-  sitting.pass_until(world => world.orb?.errand is some(:resting))
+  sitting.pass_until_she_rests()
   expect sitting.text(".ledger dd")
     == "1.31 m | 4.06 m | 0.00 m | 4.76 m | 0.00 m | 0.00 m | 9.87 m | 20.00 m"
 
   sitting.hold(:twig, [vec2(-50, 10)])
   sitting.let_go()
-  sitting.pass_until(world => world.orb?.errand is some(:resting))
+  sitting.pass_until_she_rests()
   sitting.pass(40)
   sitting.look()
-  beads = dew.on_repairs(sitting.orb(), F32(sitting.twin.time)).sorted_by(bead => -bead.radius)
-  for bead in beads[..3] { expect sitting.stands_out(bead.at, vec2(0, 3)) }
+  for bead in sitting.largest_beads(3) { expect sitting.stands_out(bead.at, vec2(0, 3)) }
   expect rows_shown(sitting) == ("8 mm", "Rows 8.0 mm apart")
 
   sitting.next_morning()
@@ -92,9 +90,7 @@ test "a reload goes back to Her choice, and the journal keeps its 20.0 mm row" {
 
   sitting.set_rows(:twenty)
   sitting.pass(5)
-  sitting.tab.reload()
-  sitting.tab.set_gpu_drawing(false)
-  wait(500ms)
+  sitting.reload()
   expect rows_shown(sitting) == ("Her choice", "Rows 3.8 mm apart")
   expect sitting.journal()[1] == "Blew away Hazel hedge 1 12.00 m 20.0 mm 0 0 0 0.00 m"
 }
@@ -149,9 +145,7 @@ test "a tool's key works just after a scene or Rows is chosen, but not in the op
   expect sitting.tab.is_focused("Scene")
   sitting.tab.press("4")
   expect tool_chosen(sitting) == "Tear"
-  sitting.tab.point_at(css("canvas"), 500, 300)
-  sitting.tab.pointer_down()
-  sitting.tab.point_at(css("canvas"), 600, 400)
+  press_and_move(sitting.tab, (500, 300), (600, 400))
   sitting.tab.pointer_up()
   wait(3s)
   expect sitting.tab.value("Scene") == "fence" and sitting.journal().size == 2

@@ -11,20 +11,6 @@ fn end_web(sitting: Sitting) {
   wait(1s)
 }
 
-// One column of the journal.
-fn column(sitting: Sitting, position: Int) -> List<Text> {
-  sitting.tab.click("Journal")
-  cells = sitting.tab.texts(css(".journal tbody tr > :nth-child({position})"))
-  sitting.tab.press("escape")
-  cells
-}
-
-fn reload(sitting: Sitting) {
-  sitting.tab.reload()
-  sitting.tab.set_gpu_drawing(false)
-  wait(500ms)
-}
-
 test "the browser keeps the latest 30 webs, and clearing them leaves the present web and the twigs" {
   set_time_limit(960s)
   var sitting = Sitting()
@@ -36,11 +22,11 @@ test "the browser keeps the latest 30 webs, and clearing them leaves the present
 
   for _ in 0..31 { end_web(sitting) }
   expect sitting.text(".morning") == "Morning 32"
-  reload(sitting)
+  sitting.reload()
   expect sitting.text(".morning") == "Morning 1" and sitting.centimeters(".silk-frame") > 0
-  expect column(sitting, 1)
+  expect sitting.journal(column: 1)
     == List<Text>.filled_by(31, k => if k == 0 { "Present web" } else { "Eaten" })
-  expect column(sitting, 3) == ["1"] + List.filled_by(30, k => "{31 - k}")
+  expect sitting.journal(column: 3) == ["1"] + List.filled_by(30, k => "{31 - k}")
 
   // On a phone, the keyboard can scroll down to the oldest.
   sitting.resize(sideways)
@@ -55,7 +41,7 @@ test "the browser keeps the latest 30 webs, and clearing them leaves the present
   expect sitting.tab.texts(css(".journal tbody tr")) == present
   sitting.resize(desktop)
   wait(500ms)
-  reload(sitting)
+  sitting.reload()
   expect sitting.journal().size == 1 and sitting.centimeters(".silk-frame") > 0
 }
 
@@ -66,10 +52,10 @@ test "two tabs that end their webs at the same moment keep each other's rows" {
   wait(100ms)
   for sitting in sittings { sitting.tab.click("Next morning") }
   wait(1s)
-  reload(sittings[0])
+  sittings[0].reload()
   for sitting in sittings {
-    expect column(sitting, 1) == ["Present web", "Eaten", "Eaten", "Blew away", "Blew away"]
-    expect column(sitting, 4)[1..].sorted() == ["10.00 m", "11.00 m", "20.00 m", "20.00 m"]
+    expect sitting.journal(column: 1) == ["Present web", "Eaten", "Eaten", "Blew away", "Blew away"]
+    expect sitting.journal(column: 4)[1..].sorted() == ["10.00 m", "11.00 m", "20.00 m", "20.00 m"]
   }
 }
 
@@ -82,8 +68,8 @@ test "drawings that were saved before there was a journal still open" {
   })
 
   sitting.tab.store(:local, "sketchbook", `{"scene":"empty","sketches":[` + wires.join(",") + "]}")
-  reload(sitting)
-  expect sitting.centimeters(".silk-frame") > 0 and column(sitting, 2) == ["Open air"]
+  sitting.reload()
+  expect sitting.centimeters(".silk-frame") > 0 and sitting.journal(column: 2) == ["Open air"]
 }
 
 test "the journal fits any screen, opens by keyboard, and holds the world still until Escape" {

@@ -1,5 +1,6 @@
 import shading { vec2 }
 import ./helpers { desktop }
+import ./worlds { skip_until_she_rests }
 
 test "the figures add up to the supply, even where each alone would round the same way" {
   var web = Web(1000, 2)
@@ -47,7 +48,8 @@ test "the notebook follows her through each stage of a web" {
 
 test "the notebook follows her through each course of her meal, and into the next morning" {
   var world = World(:fork, 80_000, desktop), activities = List<Activity>()
-  while Report.of(world).activity != :waiting { world.skip(3) }
+  skip_until_she_rests(edit world, 3)
+  expect Report.of(world).activity == :waiting
   world.handle(:next_morning)
   for _ in 0..16 * 6 {
     activity = Report.of(world).activity
@@ -60,7 +62,8 @@ test "the notebook follows her through each course of her meal, and into the nex
 
 test "the notebook counts a tear, and says for a while that she's spent before she eats the web" {
   var world = World(:fork, 80_000, desktop)
-  while Report.of(world).activity != :waiting { world.skip(3) }
+  skip_until_she_rests(edit world, 3)
+  expect Report.of(world).activity == :waiting
   world.handle(:press(:tear, vec2(0, 0)))
   for row in 0..=40 { world.handle(:move(vec2(F32(row % 2), F32(row) / 40))) }
   world.handle(:release)

@@ -1,13 +1,17 @@
 // Helpers for page tests. A sitting is the page in a tab with a GPU, and a twin of its world that
 // takes the same steps, and so knows where in the picture each thing should be.
-import shading { Vec2, vec2 }
+import shading { Vec2, direction, vec2 }
 import test_tabs { BrowserTab, TestColor, css, open_blank_tab, role, wait }
 import ./camera { Viewport }
 import ./helpers { desktop }
+import ./look/dew { Bead }
+import ./look/threads { Filament }
 import ./orb { Orb }
 import ./rows { Rows }
 import ./scenes { Scene }
+import ./web { Kind }
 import ./world { Tool, World }
+import ./worlds { is_resting, orb_of }
 
 pub data Sitting { tab: BrowserTab, twin: World, viewport: Viewport }
 
@@ -38,6 +42,15 @@ pub fn Sitting.pass_until(edit self, has_happened: fn(World) -> Bool) {
   }
 
   panic("it didn't happen in five minutes")
+}
+
+pub fn Sitting.pass_until_she_rests(edit self) { @pass_until(is_resting) }
+
+// The twin isn't reloaded, so after this it only knows where places are in the window.
+pub fn Sitting.reload(self) {
+  @tab.reload()
+  @tab.set_gpu_drawing(false)
+  wait(500ms)
 }
 
 // Drawing is slow without a real GPU, so it's only on for the frame that a test looks at.
@@ -83,7 +96,7 @@ pub fn Sitting.finish_morning(edit self) {
   @pass(1)
 }
 
-pub fn Sitting.orb(self) -> Orb { @twin.orb else panic("there's no web") }
+pub fn Sitting.orb(self) -> Orb { orb_of(@twin) }
 
 // Presses a tool, and drags it along a path without letting go.
 pub fn Sitting.hold(edit self, tool: Tool, path: [Vec2]) {
@@ -112,6 +125,13 @@ pub fn Sitting.drag(edit self, tool: Tool, pixels: [(Int, Int)]) {
   @let_go()
 }
 
+// Begins a drag between these pixels with the tool that's chosen. The twin knows nothing of it.
+pub fn press_and_move(tab: BrowserTab, from: (F64, F64), to: (F64, F64)) {
+  tab.point_at(css("canvas"), from.0, from.1)
+  tab.pointer_down()
+  tab.point_at(css("canvas"), to.0, to.1)
+}
+
 pub fn Sitting.pixel_of(self, at: Vec2) -> Vec2 {
   (at - @twin.view.top_left) * (F32(@viewport.height) / @twin.view.size.y)
 }
@@ -130,10 +150,37 @@ pub fn Sitting.stands_out(self, at: Vec2, aside: Vec2) -> Bool {
   @color(at).r > min(@color(at + aside).r, @color(at - aside).r) + 12
 }
 
-// Opens the journal, reads its rows, and closes it again. No time passes.
-pub fn Sitting.journal(self) -> List<Text> {
+pub fn is_brown(color: TestColor) -> Bool { color.r > color.g > color.b }
+
+// Whether the side of the spider's orange back is where it should be.
+pub fn Sitting.shows_spider(self) -> Bool {
+  spider = @twin.spider()
+  color = @color(spider.at + vec2(-5, 3).rotate(direction(spider.heading)))
+  is_brown(color) and color.r > color.b + 80
+}
+
+// How many of ten long strands of a kind show where they hang.
+pub fn Sitting.strands_seen(self, kind: Kind) -> Int {
+  orb = @orb()
+  orb.web.strands
+    .filter(strand => strand.kind == kind and strand.length > 90)[..10]
+    .count(strand => {
+      filament = Filament.of(strand, orb.sway, F32(@twin.time))
+      aside = (filament.to - filament.from).normalize_or_zero().perpendicular() * 1.4
+      @stands_out(filament.point_at(0.5), aside)
+    })
+}
+
+// The largest beads of dew on her repairs.
+pub fn Sitting.largest_beads(self, count: Size) -> List<Bead> {
+  dew.on_repairs(@orb(), F32(@twin.time)).sorted_by(bead => -bead.radius)[..count]
+}
+
+// Opens the journal, reads its rows or one column of them, and closes it again. No time passes.
+pub fn Sitting.journal(self, column: Int? = none) -> List<Text> {
   @tab.click("Journal")
-  rows = @tab.texts(css(".journal tbody tr"))
+  cell = if column is some(position) { "> :nth-child({position})" } else { "" }
+  rows = @tab.texts(css(".journal tbody tr {cell}"))
   @tab.press("escape")
   rows
 }

@@ -1,27 +1,13 @@
 import random
-import ./helpers { any_viewport, desktop, is_inside, sideways, silk_of, upright, wire }
+import ./helpers { any_viewport, desktop, is_inside, middle_of, sideways, silk_of, upright, wire }
 import ./orb { Flies }
 import ./spiral { Winding }
 import ./web { Strand }
-
-// Drags a tool through places in the scene.
-fn drag(edit world: World, tool: Tool, path: [(Int, Int)]) {
-  places = path.map(((x, y)) => (vec2(F32(x), F32(y)) - world.view.top_left) / world.view.size)
-  world.handle(:press(tool, places[0]))
-  for place in places[1..] { world.handle(:move(place)) }
-  world.handle(:release)
+import ./worlds {
+  after_one_fly, anywhere, between_two_twigs, catch_a_fly, drag, endings, finish_morning,
+  finished_figures, hedge, in_window, is_resting, morning_of, next_morning, orb_of, run_until,
+  run_until_she_rests, strand_count, to_vec,
 }
-
-fn between_two_twigs() -> World {
-  var world = World(:empty, 120_000, desktop)
-  drag(edit world, :twig, [(-60, 90), (-60, -90)])
-  expect world.orb is none
-  drag(edit world, :wire, [(60, 90), (200, 0), (60, -90)])
-  world.skip(15)
-  world
-}
-
-fn strand_count(world: World) -> Int { world.orb?.web.strands.size else 0 }
 
 test "a web is begun as soon as there's a gap, and a wire is pulled straight" {
   world = between_two_twigs()
@@ -93,8 +79,6 @@ fn thicket(edit rng: random.Rng) -> World {
   World(:empty, 120_000, desktop, drawings: drawings)
 }
 
-fn to_vec(point: (Int, Int)) -> Vec2 { vec2(F32(point.0), F32(point.1)) }
-
 fn crosses(from: Vec2, to: Vec2, twig: Twig) -> Bool {
   (start, end) = (twig.joints[0], twig.joints[twig.joints.size - 1])
   (to - from).cross(start - from) * (to - from).cross(end - from) < 0
@@ -140,7 +124,7 @@ test "a tap of Prune takes just one twig, even if the finger wobbles" (seed: Int
 test "she waits where she is until a stroke of Prune ends, however it ends, and then begins again" {
   var world = hedge(200_000)
   spider_at = world.spider().at
-  world.handle(:press(:prune, (vec2(118, 84) - world.view.top_left) / world.view.size))
+  world.handle(:press(:prune, in_window(world, vec2(118, 84))))
   world.step()
   expect Report.of(world).activity == :awaiting_prune and world.spider().at == spider_at
   world.handle(
@@ -239,8 +223,6 @@ test "a new twig only moves her if it's in her frame, or she anchors the next we
     }
   }
 }
-
-fn anywhere(edit rng: random.Rng) -> (Int, Int) { (rng.between(-250, 250), rng.between(-150, 150)) }
 
 test "a wire that's pulled out and brought back doesn't poke a hole" {
   var world = between_two_twigs()
@@ -441,13 +423,7 @@ fn figures(scene: Scene, supply: Silk) -> (Text, List<Int>) {
   finished_figures(edit world)
 }
 
-fn finished_figures(edit world: World) -> (Text, List<Int>) {
-  while world.orb?.errand is not some(:resting) { world.skip(8) }
-  report = Report.of(world)
-  ((report.spacing else panic("no web")).to_fixed(1), report.shares.map(share => share.centimeters))
-}
-
-test "at 1280 by 800, the ready-made scenes have the figures that the owner knows" {
+test "at 1280 by 800, the ready-made scenes always come out with the same figures" {
   set_time_limit(120s)
   expect figures(:hedge, 200_000) == ("3.8", [130, 405, 0, 1033, 0, 0, 432])
   expect figures(:fence, 200_000) == ("3.4", [126, 388, 0, 1078, 0, 0, 408])
@@ -459,24 +435,6 @@ test "at 1280 by 800, the ready-made scenes have the figures that the owner know
 
 // ## The catch
 
-// The hedge as the page opens it.
-fn hedge(supply: Silk) -> World {
-  var world = World(:hedge, supply, desktop)
-  world.skip(80)
-  world
-}
-
-fn orb_of(world: World) -> read Orb { world.orb else panic("no web") }
-
-fn run_until(edit world: World, has_happened: fn(World) -> Bool) {
-  for _ in 0..30 * 60 * 60 {
-    if has_happened(world) { return }
-    world.step()
-  }
-
-  panic("it didn't happen in half an hour")
-}
-
 test "left alone in the hedge, a web on 8 m catches 3 of 8 flies, and one on 20 m 17 of 18" {
   set_time_limit(240s)
   (supply, caught, missed) = each((80_000, 3, 5), (200_000, 17, 1))
@@ -487,51 +445,16 @@ test "left alone in the hedge, a web on 8 m catches 3 of 8 flies, and one on 20 
 
 // ## From one morning to the next
 
-// Lets the morning run to its end, and returns its web as that last was.
-fn finish_morning(edit world: World) -> Orb {
-  run_until(edit world, now => orb_of(now).is_eaten())
-  last = copy orb_of(world)
-  world.step()
-  last
-}
-
-fn next_morning(edit world: World) -> Orb {
-  world.handle(:next_morning)
-  finish_morning(edit world)
-}
-
-fn finish_weaving(edit world: World) {
-  run_until(edit world, now => orb_of(now).errand is :resting)
-}
-
-fn catch_a_fly(edit world: World) { run_until(edit world, now => orb_of(now).flies.caught == 1) }
-
-// The morning's number, and its supply in centimeters.
-fn morning_of(world: World) -> (Int, Int) {
-  (world.morning.number, (world.morning.supply + 50) / 100)
-}
-
 test "an untorn web that caught nothing gives her the same supply again, between the same twigs" {
   set_time_limit(120s)
   var world = hedge(120_000)
-  finish_weaving(edit world)
+  run_until_she_rests(edit world)
   last = next_morning(edit world)
   expect last.web.reserve == 120_000
     and world.morning.supply == 120_000
     and world.morning.number == 2
   expect orb_of(world).weaver.design.anchors == last.weaver.design.anchors
   expect world.litter.wisps.is_empty()
-}
-
-// Morning 2 in the hedge, after a morning on 20 m that caught one fly.
-fn after_one_fly() -> World {
-  var world = hedge(200_000)
-  finish_weaving(edit world)
-  reserve = orb_of(world).web.reserve
-  catch_a_fly(edit world)
-  expect morning_of(world) == (1, 2000) and orb_of(world).web.reserve == reserve
-  expect (next_morning(edit world).web.torn + 50) / 100 == 11
-  world
 }
 
 test "a fly adds 0.30 m to the next morning's supply, and another scene begins at morning 1" {
@@ -567,7 +490,7 @@ test "a spoke that's torn as she eats isn't mended, and is lost from the next mo
       .filter(strand => strand.kind == :spoke)
       .max_by(strand => strand.length)
     else panic("no spoke")
-  world.tear(orb_of(world).sway.at(spoke.from).mix(orb_of(world).sway.at(spoke.to), 0.5))
+  world.tear(middle_of(orb_of(world), spoke))
   torn = orb_of(world).web.torn
   run_until(edit world, now => {
     expect orb_of(now).web.strands.all(strand => strand.repair == 0)
@@ -648,7 +571,7 @@ fn recorded_spacings(world: World) -> List<Text> {
   world.ended.map(entry => entry.figures.spacing.to_fixed(1))
 }
 
-// Lets her finish, and compares the web with the ticket's, whose lengths are to 10 centimeters.
+// Lets her finish, and checks the spacing, and the spiral and the reserve to within 10 centimeters.
 fn expect_web(edit world: World, spacing: Str, spiral: Int, reserve: Int) {
   (wound, lengths) = finished_figures(edit world)
   expect wound == spacing
@@ -663,7 +586,7 @@ test "8 mm rows hold through a patch and the next morning, and 5 mm begins again
   expect finished_figures(edit world) == ("8.0", [131, 406, 0, 476, 0, 0, 987])
 
   drag(edit world, :twig, [(-50, 10)])
-  finish_weaving(edit world)
+  run_until_she_rests(edit world)
   expect orb_of(world).web.strands.any(strand => strand.kind == :spiral and strand.repair > 0)
   catch_a_fly(edit world)
   _ = next_morning(edit world)
@@ -714,7 +637,7 @@ test "the figures give the wider rows that short silk or a tear leaves her, and 
   expect spacing_of(world) == "5.0"
   run_until(edit world, now => orb_of(now).has_begun_spiral())
   drag(edit world, :tear, [(-70, -90), (70, -90), (70, 60), (-70, 60), (-70, -90)])
-  finish_weaving(edit world)
+  run_until_she_rests(edit world)
   expect spacing_of(world) == "9.7" and world.rows == :five
   world.handle(:start_over(160_000))
   expect spacing_of(world) == "5.0" and recorded_spacings(world) == ["17.4", "9.7"]
@@ -748,7 +671,7 @@ test "however it's torn, the spacing shown is her latest sticky thread's, or els
       drag(edit world, :tear, [anywhere(edit rng), anywhere(edit rng)])
     }
 
-    if orb_of(world).errand is :resting { world.handle(:next_morning) }
+    if is_resting(world) { world.handle(:next_morning) }
     (winding, threads) = (copy orb_of(world).weaver.winding, spiral_of(world).size)
     world.time += 1.0
     if edit world.orb is some(orb) { orb.work(1, F32(world.time)) }
@@ -768,8 +691,6 @@ test "however it's torn, the spacing shown is her latest sticky thread's, or els
 }
 
 // ## The journal's entries
-
-fn endings(world: World) -> List<Ending> { world.ended.map(entry => entry.ending) }
 
 test "a web that she ate and one that blew away are recorded with their own figures" {
   set_time_limit(240s)
@@ -814,7 +735,7 @@ test "a web that blows away is only recorded if its spiral was begun, even if th
     == if has_spiral { [(:fork, :blew_away)] } else { [] }
 }
 
-test "whatever the naturalist does, the mornings and the entries follow the ticket's rules" (
+test "whatever the naturalist does, each morning has the right supply, and each web the right entry" (
   seed: Int,
 ) {
   set_time_limit(480s)
