@@ -112,3 +112,8 @@ pub fn morning_of(world: World) -> (Int, Int) {
 }
 
 pub fn endings(world: World) -> List<Ending> { world.ended.map(entry => entry.ending) }
+
+pub fn is_tied_to_every_twig(world: World) -> Bool {
+  frame = orb_of(world).weaver.design.anchors
+  world.twigs.all(twig => frame.any(anchor => twig.joints.has(anchor)))
+}

@@ -1,0 +1,98 @@
+// What Prune takes away, and what that does to the web.
+import random
+import shading { Vec2, vec2 }
+import ./geometry
+import ./helpers { desktop, wire }
+import ./report { Report }
+import ./scenes { Drawing }
+import ./twigs { Twig }
+import ./world { Input, World }
+import ./worlds { between_two_twigs, drag, endings, hedge, in_window, to_vec }
+
+test "pruning a twig brings down the web that hung from it" {
+  var world = between_two_twigs()
+  drag(edit world, :prune, [(-80, 0), (-40, 0)])
+  expect world.twigs.size == 1 and world.orb is none
+}
+
+test "pruning a twig that holds no anchor leaves the web as it was" {
+  var world = between_two_twigs()
+  (twigs, strands) = (world.twigs, world.orb?.web.strands)
+  drag(edit world, :twig, [(-150, 40), (-150, -40)])
+  expect world.twigs.size == 3
+  drag(edit world, :prune, [(-170, 0), (-130, 0)])
+  expect world.twigs == twigs and world.orb?.web.strands == strands
+}
+
+test "pruning the wire that blocks a gap lets her begin" {
+  var world = World(:empty, 120_000, desktop)
+  for x in [0, -35, 35] { drag(edit world, :wire, [(x, -150), (x, 150)]) }
+  expect world.orb is none
+  drag(edit world, :prune, [(0, 0)])
+  expect world.orb is not none
+}
+
+// Open air, with a bundle of wires that cross or nearly touch.
+fn thicket(edit rng: random.Rng) -> World {
+  drawings = List.filled_by(rng.between(2, 30), _ => {
+    (top, bottom) = (F32(rng.between(-20, 20)), F32(rng.between(-20, 20)))
+    Drawing { scene: :empty, twig: wire(vec2(top, -40), vec2(bottom, 40)) }
+  })
+
+  World(:empty, 120_000, desktop, drawings: drawings)
+}
+
+fn crosses(from: Vec2, to: Vec2, twig: Twig) -> Bool {
+  (start, end) = (twig.joints[0], twig.joints[twig.joints.size - 1])
+  (to - from).cross(start - from) * (to - from).cross(end - from) < 0
+    and (end - start).cross(from - start) * (end - start).cross(to - start) < 0
+}
+
+test "a swipe of Prune at any speed takes every twig that it crosses, and none that it's far from" (
+  seed: Int,
+) {
+  set_time_limit(240s)
+  var rng = random.new(seed), world = thicket(edit rng)
+  var path: List<(Int, Int)> = [(rng.between(-40, 0), rng.between(-50, 50))]
+  stride = [2, 8, 60][rng.below(3)]
+  while path[path.size - 1].0 < path[0].0 + 25 {
+    (x, y) = path[path.size - 1]
+    path.push((x + rng.between(0, stride), y + rng.between(-stride, stride)))
+  }
+
+  before = copy world.twigs
+  drag(edit world, :prune, path)
+  moves = List.filled_by(path.size - 1, k => (to_vec(path[k]), to_vec(path[k + 1])))
+  for twig in before {
+    if moves.any(((from, to)) => crosses(from, to, twig)) { expect not world.twigs.has(twig) }
+    is_far = moves.all(
+      ((from, to)) => twig.joints.all(joint => geometry.distance_to_segment(joint, from, to) > 7)
+    )
+    if is_far { expect world.twigs.has(twig) }
+  }
+
+  expect world.drawings.map(drawing => drawing.twig) == world.twigs
+}
+
+test "a tap of Prune takes just one twig, even if the finger wobbles" (seed: Int) {
+  set_time_limit(240s)
+  var rng = random.new(seed), world = thicket(edit rng)
+  (count, joint) = (world.twigs.size, world.twigs[0].joints[rng.below(20)])
+  (x, y) = (joint.x.to_int_clamped(), joint.y.to_int_clamped())
+  path = List.filled_by(rng.between(1, 5), _ => (x + rng.between(-2, 2), y + rng.between(-2, 2)))
+  drag(edit world, :prune, path)
+  expect world.twigs.size == count - 1 and world.drawings.size == count - 1
+}
+
+test "she waits where she is until a stroke of Prune ends, however it ends, and then begins again" {
+  var world = hedge(200_000)
+  spider_at = world.spider().at
+  world.handle(:press(:prune, in_window(world, vec2(118, 84))))
+  world.step()
+  expect Report.of(world).activity == :awaiting_prune and world.spider().at == spider_at
+  world.handle(
+    each(Input.release, Input.cancel, Input.press(:gap, Vec2.zero()), Input.start_over(90_000))
+  )
+  expect Report.of(world).activity == :framing and world.spider().at == spider_at
+  expect world.twigs.size == 6 and endings(world) == [:blew_away]
+}

@@ -1,0 +1,56 @@
+// Which spacing the notebook shows and the journal records.
+import random
+import ./helpers { desktop }
+import ./orb { Orb }
+import ./report { Report }
+import ./rows { Rows }
+import ./spiral { Winding }
+import ./web { Strand }
+import ./world { World, work_unseen }
+import ./worlds { anywhere, drag, is_resting, orb_of }
+
+fn spiral_of(world: World) -> List<Strand> {
+  orb_of(world).web.strands.filter(strand => strand.kind == :spiral and strand.repair == 0)
+}
+
+// Whether winding on at this spacing would give this very strand.
+fn would_wind(take winding: Winding, spacing: F32, strand: Strand, orb: Orb) -> Bool {
+  ends = (orb.web.knots[strand.from].spot, orb.web.knots[strand.to].spot)
+  while winding.advance(orb.weaver.design, spacing) is some(thread) {
+    if (thread.from, thread.to) == ends { return true }
+  }
+
+  false
+}
+
+test "however it's torn, the spacing shown is her latest sticky thread's, or else her plan" (
+  seed: Int,
+) {
+  set_time_limit(480s)
+  var rng = random.new(seed), world = World(:fork, rng.between(8, 10) * 10_000, desktop)
+  world.handle(:ask_for(Rows.all[rng.between(2, 4)]))
+  var latest: F32? = none, set_out_from = copy orb_of(world).weaver.winding
+  while not orb_of(world).is_eaten() {
+    // She's often caught with a thread begun, which a tear then leaves at the old spacing.
+    is_winding = Report.of(world).activity == :winding
+    if rng.below(if is_winding { 40 } else { 600 }) == 0 {
+      drag(edit world, :tear, [anywhere(edit rng), anywhere(edit rng)])
+    }
+
+    if is_resting(world) { world.handle(:next_morning) }
+    (winding, threads) = (copy orb_of(world).weaver.winding, spiral_of(world).size)
+    work_unseen(edit world, 1)
+    shown = Report.of(world).spacing else panic("no web")
+    if spiral_of(world).size > threads {
+      strand = spiral_of(world).max_by(laid => laid.laid_at_ms) else panic("no spiral")
+      expect would_wind(set_out_from, shown, strand, orb_of(world))
+      latest = shown
+    }
+
+    if orb_of(world).weaver.winding != winding { set_out_from = winding }
+    expect shown == (latest else orb_of(world).weaver.spacing)
+  }
+
+  world.step()
+  expect latest is none or world.ended.map(entry => some(entry.figures.spacing)) == [latest]
+}
