@@ -2,23 +2,44 @@ import shading { vec2 }
 import test_tabs { css, role, wait }
 import ./camera { Viewport }
 import ./helpers { sideways, upright }
-import ./report { Activity, Report }
 import ./sitting { Sitting, press_and_move }
 
 with test_tabs
 
-// What Rows says, and what the notebook says that she's winding.
-fn rows_shown(sitting: Sitting) -> (Text, Text) {
-  (sitting.text(".rows span"), sitting.text(".tally li:first-child"))
+test "tools are chosen by click or key, hurrying speeds her up, and a lost GPU loses no work" {
+  set_time_limit(960s)
+  sitting = Sitting()
+  sitting.tab.click("Prune")
+  expect sitting.text(".hint") == "Drag across a twig or a wire to take it away."
+  for k, label in ["Twig", "Wire", "Gap", "Tear", "Prune"] {
+    sitting.tab.press("{k + 1}")
+    expect sitting.text("[aria-pressed=true]") == label
+  }
+
+  // She has nearly half a minute's work left.
+  sitting.tab.click("Hurry")
+  wait(8s)
+  sitting.tab.click("Hurry")
+  expect sitting.text(".activity") == "She waits at the hub. Try tearing a hole."
+  ledger = sitting.text(".ledger")
+  sitting.tab.lose_gpu()
+  wait(7s)
+  expect sitting.text(".ledger") == ledger
+
+  sitting.tab.click("New web")
+  wait(200ms)
+  expect sitting.centimeters(".silk-reserve") == 2000
 }
+
+// ## Rows
 
 test "the page opens on Her choice, and 8 mm holds through a patch and the next morning" {
   set_time_limit(1920s)
   var sitting = Sitting()
-  expect rows_shown(sitting) == ("Her choice", "Rows 3.8 mm apart")
+  expect sitting.rows_shown() == ("Her choice", "Rows 3.8 mm apart")
   sitting.set_rows(:eight)
   sitting.pass(1)
-  expect rows_shown(sitting) == ("8 mm", "Rows 8.0 mm apart")
+  expect sitting.rows_shown() == ("8 mm", "Rows 8.0 mm apart")
   expect sitting.text(".morning") == "Morning 1" and sitting.text(".total") == "Supply 20.00 m"
   expect sitting.journal() == [
     "Present web Hazel hedge 1 20.00 m 8.0 mm 0 0 0 0.00 m",
@@ -35,11 +56,11 @@ test "the page opens on Her choice, and 8 mm holds through a patch and the next 
   sitting.pass(40)
   sitting.look()
   for bead in sitting.largest_beads(3) { expect sitting.stands_out(bead.at, vec2(0, 3)) }
-  expect rows_shown(sitting) == ("8 mm", "Rows 8.0 mm apart")
+  expect sitting.rows_shown() == ("8 mm", "Rows 8.0 mm apart")
 
   sitting.next_morning()
   expect sitting.journal()[1].starts_with("Eaten Hazel hedge 1 20.00 m 8.0 mm 0 0 1 ")
-  expect rows_shown(sitting) == ("8 mm", "Rows 8.0 mm apart")
+  expect sitting.rows_shown() == ("8 mm", "Rows 8.0 mm apart")
 
   // Picking what's already chosen isn't a change.
   sitting.tab.click("Rows")
@@ -49,7 +70,7 @@ test "the page opens on Her choice, and 8 mm holds through a patch and the next 
 
   sitting.set_rows(:five)
   sitting.pass(1)
-  expect rows_shown(sitting) == ("5 mm", "Rows 5.0 mm apart") and sitting.text(".sum") == ""
+  expect sitting.rows_shown() == ("5 mm", "Rows 5.0 mm apart") and sitting.text(".sum") == ""
   expect sitting.text(".morning") == "Morning 1" and sitting.text(".total") == "Supply 20.00 m"
 }
 
@@ -59,22 +80,22 @@ test "Rows holds for the slider, New web, a scene and a gap, even if she can't p
   sitting.set_rows(:five)
   sitting.set_silk(8)
   sitting.pass(1)
-  expect rows_shown(sitting) == ("5 mm", "Rows 17.4 mm apart")
+  expect sitting.rows_shown() == ("5 mm", "Rows 17.4 mm apart")
   expect sitting.journal()[0] == "Present web Hazel hedge 1 8.00 m 17.4 mm 0 0 0 0.00 m"
   sitting.set_silk(30)
   sitting.pass(1)
-  expect rows_shown(sitting) == ("5 mm", "Rows 5.0 mm apart")
+  expect sitting.rows_shown() == ("5 mm", "Rows 5.0 mm apart")
 
   sitting.set_rows(:twelve)
   sitting.choose(:fence)
   sitting.pass(1)
-  expect rows_shown(sitting) == ("12 mm", "Rows 12.0 mm apart")
+  expect sitting.rows_shown() == ("12 mm", "Rows 12.0 mm apart")
   sitting.hold(:gap, [vec2(0, 0), vec2(1, 0)])
   sitting.let_go()
-  expect rows_shown(sitting) == ("12 mm", "Rows 12.0 mm apart")
+  expect sitting.rows_shown() == ("12 mm", "Rows 12.0 mm apart")
   sitting.tab.click("New web")
   sitting.pass(1)
-  expect rows_shown(sitting) == ("12 mm", "Rows 12.0 mm apart")
+  expect sitting.rows_shown() == ("12 mm", "Rows 12.0 mm apart")
   expect sitting.text(".total") == "Supply 30.00 m"
 }
 
@@ -86,12 +107,12 @@ test "a reload goes back to Her choice, and the journal keeps its 20.0 mm row" {
   sitting.pass_until(world => world.orb?.has_begun_spiral() == true)
   sitting.set_rows(:her_choice)
   sitting.pass(1)
-  expect rows_shown(sitting) == ("Her choice", "Rows 7.7 mm apart")
+  expect sitting.rows_shown() == ("Her choice", "Rows 7.7 mm apart")
 
   sitting.set_rows(:twenty)
   sitting.pass(5)
   sitting.reload()
-  expect rows_shown(sitting) == ("Her choice", "Rows 3.8 mm apart")
+  expect sitting.rows_shown() == ("Her choice", "Rows 3.8 mm apart")
   expect sitting.journal()[1] == "Blew away Hazel hedge 1 12.00 m 20.0 mm 0 0 0 0.00 m"
 }
 
@@ -119,7 +140,7 @@ test "on a phone, 8 mm can be chosen by keyboard alone, or by touch" {
   }
 
   sitting.pass(1)
-  expect rows_shown(sitting) == ("8 mm", "Rows 8.0 mm apart")
+  expect sitting.rows_shown() == ("8 mm", "Rows 8.0 mm apart")
   expect sitting.journal()[0] == "Present web Hazel hedge 1 20.00 m 8.0 mm 0 0 0 0.00 m"
   for part in [".bar :is(button, select, input)", ".hint"] { expect sitting.is_in_view(part) }
 }
@@ -135,8 +156,6 @@ test "typing a number in the list of rows doesn't change the tool" {
 
 // ## The keys that choose a tool
 
-fn tool_chosen(sitting: Sitting) -> Text { sitting.text(".tools [aria-pressed=true]") }
-
 test "a tool's key works just after a scene or Rows is chosen, but not in the open list of rows" {
   set_time_limit(960s)
   var sitting = Sitting()
@@ -144,7 +163,7 @@ test "a tool's key works just after a scene or Rows is chosen, but not in the op
   sitting.pass(600)
   expect sitting.tab.is_focused("Scene")
   sitting.tab.press("4")
-  expect tool_chosen(sitting) == "Tear"
+  expect sitting.tool_chosen() == "Tear"
   press_and_move(sitting.tab, (500, 300), (600, 400))
   sitting.tab.pointer_up()
   wait(3s)
@@ -154,13 +173,13 @@ test "a tool's key works just after a scene or Rows is chosen, but not in the op
   sitting.set_rows(:eight)
   sitting.tab.press("5")
   wait(200ms)
-  expect tool_chosen(sitting) == "Prune" and sitting.text(".rows span") == "8 mm"
+  expect sitting.tool_chosen() == "Prune" and sitting.text(".rows span") == "8 mm"
   expect sitting.tab.is_focused("Rows") and not sitting.tab.is_visible(role(:option, "5 mm"))
 
   sitting.tab.press("enter")
   expect sitting.tab.is_visible(role(:option, "5 mm"))
   for key in ["5", "enter"] { sitting.tab.press(key) }
-  expect tool_chosen(sitting) == "Prune" and sitting.text(".rows span") == "5 mm"
+  expect sitting.tool_chosen() == "Prune" and sitting.text(".rows span") == "5 mm"
 }
 
 // All that the page shows but for the tool and its hint, and where the focus is.
@@ -180,7 +199,7 @@ test "wherever Tab puts the focus, the keys 1 to 5 choose their tool and do noth
     before = all_but_the_tool(sitting)
     for button in Button.all {
       sitting.tab.press(button.shortcut)
-      expect (tool_chosen(sitting), all_but_the_tool(sitting)) == (button.label, before)
+      expect (sitting.tool_chosen(), all_but_the_tool(sitting)) == (button.label, before)
     }
   }
 
@@ -192,37 +211,5 @@ test "wherever Tab puts the focus, the keys 1 to 5 choose their tool and do noth
   expect sitting.tab.value("Scene") == "fork"
   sitting.tab.press_in("Rows", "4")
   for key in ["enter", "5", "enter"] { sitting.tab.press(key) }
-  expect sitting.text(".rows span") == "5 mm" and tool_chosen(sitting) == "Tear"
-}
-
-// ## The spacing that's shown
-
-test "rows that she plans after a tear, and never winds, aren't shown or recorded" {
-  set_time_limit(960s)
-  var sitting = Sitting()
-  sitting.set_silk(8)
-  sitting.set_rows(:twenty)
-  sitting.pass(460)
-  sitting.drag(:tear, [(390, 505), (890, 505), (890, 230), (390, 230)])
-  for activity in [Activity.patching, :spent, :eating_spokes, :fed] {
-    sitting.pass_until(world => Report.of(world).activity == activity)
-    expect rows_shown(sitting) == ("20 mm", "Rows 20.0 mm apart")
-  }
-
-  expect sitting.orb().weaver.spacing.to_fixed(1) == "59.1"
-  sitting.finish_morning()
-  expect sitting.journal()[1].starts_with("Eaten Hazel hedge 1 8.00 m 20.0 mm ")
-}
-
-test "wider rows are only shown once she has finished the patch and gone on with the spiral" {
-  set_time_limit(960s)
-  var sitting = Sitting()
-  sitting.drag(:tear, [(390, 230), (890, 230), (390, 505), (890, 505)])
-  sitting.pass(200)
-  expect sitting.text(".activity") == "She patches the hole from her reserve."
-  expect rows_shown(sitting).1 == "Rows 3.8 mm apart"
-  expect sitting.journal()[0].starts_with("Present web Hazel hedge 1 20.00 m 3.8 mm ")
-  sitting.pass(400)
-  expect rows_shown(sitting).1 == "Rows 5.7 mm apart"
-  expect sitting.journal()[0].starts_with("Present web Hazel hedge 1 20.00 m 5.7 mm ")
+  expect sitting.text(".rows span") == "5 mm" and sitting.tool_chosen() == "Tear"
 }

@@ -1,10 +1,12 @@
 // What Prune takes away, and what that does to the web.
 import random
 import shading { Vec2, vec2 }
+import test_tabs { css, wait }
 import ./geometry
 import ./helpers { desktop, wire }
 import ./report { Report }
 import ./scenes { Drawing }
+import ./sitting { Sitting, press_and_move }
 import ./twigs { Twig }
 import ./world { Input, World }
 import ./worlds { between_two_twigs, drag, endings, hedge, in_window, to_vec }
@@ -95,4 +97,49 @@ test "she waits where she is until a stroke of Prune ends, however it ends, and 
   )
   expect Report.of(world).activity == :framing and world.spider().at == spider_at
   expect world.twigs.size == 6 and endings(world) == [:blew_away]
+}
+
+// ## On the page
+
+test "one swipe of Prune clears 121 twigs, and they stay away" with test_tabs {
+  set_time_limit(960s)
+  var sitting = Sitting()
+
+  // They're stored as if they'd been drawn, which would take much longer.
+  sketches = List.filled_by(121, k => {
+    ends = [F32(20), 700].map(y => sitting.place_at(F32(40 + k * 10), y))
+    joints = geometry.resample(ends, 3).map(joint => "[{joint.x},{joint.y}]").join(",")
+    `{"scene":"hedge","material":"wood","joints":[` + joints + "]}"
+  })
+
+  sitting.tab.store(
+    :local,
+    "sketchbook",
+    `{"scene":"hedge","sketches":[` + sketches.join(",") + "]}",
+  )
+  sitting.reload()
+  sitting.tab.click("Prune")
+  press_and_move(sitting.tab, (10, 400), (70, 400))
+  for x in 130..=1270 by 60 {
+    wait(100ms)
+    sitting.tab.point_at(css("canvas"), F64(x), 400)
+  }
+
+  sitting.tab.pointer_up()
+  wait(100ms)
+  expect sitting.sketchbook() == `{"scene":"hedge","sketches":[]}`
+  sitting.reload()
+  expect sitting.text(".tally li:first-child") == "Rows 3.8 mm apart"
+}
+
+test "a tap of Prune where two wires cross takes just one" with test_tabs {
+  set_time_limit(960s)
+  var sitting = Sitting()
+  sitting.choose(:empty)
+  sitting.drag(:wire, [(400, 400), (800, 400)])
+  with_one_wire = sitting.sketchbook()
+  sitting.drag(:wire, [(600, 200), (600, 600)])
+  expect sitting.sketchbook() != with_one_wire
+  sitting.drag(:prune, [(600, 400)])
+  expect sitting.sketchbook() == with_one_wire
 }

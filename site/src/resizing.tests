@@ -1,13 +1,15 @@
 // What a change of window does to the picture, and what it leaves alone.
 import random
 import shading { vec2 }
+import test_tabs
 import ./camera { Viewport }
 import ./geometry { distance }
 import ./helpers { any_viewport, desktop, is_inside, sideways, upright }
 import ./insects { Insect }
-import ./report { Report }
+import ./report { Activity, Report }
 import ./rows { Rows }
 import ./scenes { Scene }
+import ./sitting { Sitting, is_brown }
 import ./world { Tool, World }
 import ./worlds { anywhere, drag, is_tied_to_every_twig, next_morning, orb_of }
 
@@ -159,4 +161,90 @@ test "wherever the picture is, insects come and go out of sight, and she dangles
 
   drag(edit world, :prune, [(790, 0)])
   expect world.orb is none and is_inside(world.view, world.spider().at)
+}
+
+// ## On the page
+
+test "turning a phone keeps the web in sight, and the tools under the finger" with test_tabs {
+  set_time_limit(960s)
+  var sitting = Sitting(viewport: sideways)
+  sitting.choose(:empty)
+  for x in [F32(560), 770] {
+    sitting.hold(:wire, [sitting.place_at(x, 30), sitting.place_at(x, 280)])
+    sitting.let_go()
+  }
+
+  sitting.pass_until_she_rests()
+  hub = sitting.orb().weaver.design.hub
+  sitting.hold(:tear, [hub + vec2(30, 50)])
+  sitting.let_go()
+  sitting.pass_until_she_rests()
+  sitting.pass(40)
+  before = Report.of(sitting.twin)
+
+  sitting.resize(upright)
+  expect sitting.orb().weaver.design.anchors.all(anchor => 0 < sitting.pixel_of(anchor).x < 380)
+  sitting.look()
+  expect sitting.shows_spider()
+  for bead in sitting.largest_beads(4) { expect sitting.stands_out(bead.at, vec2(0, 3)) }
+  expect sitting.text(".tally li:last-child") == "1 tear"
+  for share in before.shares {
+    expect sitting.centimeters(".silk-{share.use.name}") == share.centimeters
+  }
+
+  // The wires are rusty at this height.
+  sitting.resize(sideways)
+  sitting.look()
+  for x in [F32(560), 770] {
+    expect is_brown(sitting.color(sitting.place_at(x, 200)))
+    expect not is_brown(sitting.color(sitting.place_at(x + 5, 200)))
+  }
+
+  sitting.resize(upright)
+  sitting.hold(:twig, [hub])
+  sitting.let_go()
+  expect sitting.text(".activity") == Activity.startled.note
+  expect not sitting.orb().web.knots
+    .any(knot => knot.spot == sitting.orb().weaver.design.hub_spot() and knot.is_held())
+  expect (sitting.centimeters(".silk-torn") * 100 - sitting.orb().web.torn).abs() < 100
+
+  sitting.tab.click("New web")
+  sitting.twin.handle(:start_over(200_000))
+  sitting.pass(150)
+  sitting.look()
+  expect sitting.centimeters(".silk-torn") == 0 and sitting.centimeters(".silk-frame") > 50
+  expect sitting.shows_spider()
+}
+
+test "after the phone is turned, Next morning, New web and Rows each span the same two wires"
+    with test_tabs {
+  set_time_limit(960s)
+  var sitting = Sitting(viewport: sideways)
+  sitting.choose(:empty)
+  for y in [40, 140] { sitting.drag(:wire, [(120, y), (300, y)]) }
+  sitting.pass_until_she_rests()
+  sitting.resize(upright)
+  sitting.next_morning()
+  expect sitting.text(".morning") == "Morning 2"
+  expect_a_web_between_the_wires(edit sitting)
+
+  sitting.tab.click("New web")
+  sitting.twin.handle(:start_over(200_000))
+  expect_a_web_between_the_wires(edit sitting)
+  expect sitting.text(".morning, .total") == "Morning 1 | Supply 20.00 m"
+
+  sitting.set_rows(:eight)
+  expect_a_web_between_the_wires(edit sitting)
+  expect sitting.text(".morning, .total, .tally li:first-child")
+    == "Morning 1 | Supply 20.00 m | Rows 8.0 mm apart"
+  sitting.pass(100)
+  sitting.look()
+  expect sitting.shows_spider()
+}
+
+fn expect_a_web_between_the_wires(edit sitting: Sitting) {
+  sitting.pass(1)
+  expect sitting.text(".activity") == Activity.framing.note
+  expect is_tied_to_every_twig(sitting.twin)
+  expect sitting.orb().weaver.design.anchors.all(anchor => is_inside(sitting.twin.view, anchor))
 }

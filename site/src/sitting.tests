@@ -205,3 +205,10 @@ pub fn Sitting.centimeters(self, selector: Str) -> Int {
     figure.replace(" m", "").replace(".", "").to_int() else panic("not a length")
   })
 }
+
+// What Rows says, and what the notebook says that she's winding.
+pub fn Sitting.rows_shown(self) -> (Text, Text) {
+  (@text(".rows span"), @text(".tally li:first-child"))
+}
+
+pub fn Sitting.tool_chosen(self) -> Text { @text(".tools [aria-pressed=true]") }

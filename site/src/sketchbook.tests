@@ -1,5 +1,8 @@
 import random
+import test_tabs
 import ./helpers { desktop }
+import ./report { Activity }
+import ./sitting { Sitting }
 import ./world { Tool, World }
 import ./worlds { anywhere, drag }
 
@@ -23,4 +26,44 @@ test "nothing but pruning loses a drawn twig, and each stays in its own scene" {
       expect world.twigs.filter(twig => not own.has(twig)) == drawn[Int(shown)]
     }
   }
+}
+
+// ## On the page
+
+test "drawn twigs are still there after a look at another scene, and after a reload"
+    with test_tabs {
+  set_time_limit(960s)
+  var sitting = Sitting()
+  sitting.tab.type("Scene", "Open air")
+  for x in [F32(-80), 80] {
+    sitting.hold(:twig, [vec2(x, 90), vec2(x + 7, -90)])
+    sitting.let_go()
+  }
+
+  for scene in ["Narrow fork", "Open air"] { sitting.tab.type("Scene", scene) }
+  sitting.pass(1)
+  expect sitting.text(".activity") == Activity.framing.note
+
+  sitting.reload()
+  expect sitting.tab.value("Scene") == "empty" and sitting.centimeters(".silk-frame") > 0
+
+  // A twig that's pruned stays away.
+  sitting.hold(:prune, [vec2(60, 0), vec2(100, 0)])
+  sitting.let_go()
+  sitting.reload()
+  expect sitting.text(".activity") == Activity.wanting_twigs.note
+}
+
+test "two tabs don't erase each other's twigs" with test_tabs {
+  set_time_limit(960s)
+  var sittings: List<Sitting> = [Sitting(), Sitting()]
+  for k, edit sitting in sittings {
+    sitting.tab.type("Scene", "Open air")
+    sitting.hold(:wire, [vec2(F32(k) * 150, 90), vec2(F32(k) * 150, -90)])
+    sitting.let_go()
+    expect sitting.centimeters(".silk-frame") == 0
+  }
+
+  sittings[0].reload()
+  expect sittings[0].centimeters(".silk-frame") > 0
 }

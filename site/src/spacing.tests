@@ -1,9 +1,11 @@
 // Which spacing the notebook shows and the journal records.
 import random
+import test_tabs
 import ./helpers { desktop }
 import ./orb { Orb }
-import ./report { Report }
+import ./report { Activity, Report }
 import ./rows { Rows }
+import ./sitting { Sitting }
 import ./spiral { Winding }
 import ./web { Strand }
 import ./world { World, work_unseen }
@@ -53,4 +55,37 @@ test "however it's torn, the spacing shown is her latest sticky thread's, or els
 
   world.step()
   expect latest is none or world.ended.map(entry => some(entry.figures.spacing)) == [latest]
+}
+
+// ## On the page
+
+test "rows that she plans after a tear, and never winds, aren't shown or recorded" with test_tabs {
+  set_time_limit(960s)
+  var sitting = Sitting()
+  sitting.set_silk(8)
+  sitting.set_rows(:twenty)
+  sitting.pass(460)
+  sitting.drag(:tear, [(390, 505), (890, 505), (890, 230), (390, 230)])
+  for activity in [Activity.patching, :spent, :eating_spokes, :fed] {
+    sitting.pass_until(world => Report.of(world).activity == activity)
+    expect sitting.rows_shown() == ("20 mm", "Rows 20.0 mm apart")
+  }
+
+  expect sitting.orb().weaver.spacing.to_fixed(1) == "59.1"
+  sitting.finish_morning()
+  expect sitting.journal()[1].starts_with("Eaten Hazel hedge 1 8.00 m 20.0 mm ")
+}
+
+test "wider rows are only shown once she has finished the patch and gone on with the spiral"
+    with test_tabs {
+  set_time_limit(960s)
+  var sitting = Sitting()
+  sitting.drag(:tear, [(390, 230), (890, 230), (390, 505), (890, 505)])
+  sitting.pass(200)
+  expect sitting.text(".activity") == "She patches the hole from her reserve."
+  expect sitting.rows_shown().1 == "Rows 3.8 mm apart"
+  expect sitting.journal()[0].starts_with("Present web Hazel hedge 1 20.00 m 3.8 mm ")
+  sitting.pass(400)
+  expect sitting.rows_shown().1 == "Rows 5.7 mm apart"
+  expect sitting.journal()[0].starts_with("Present web Hazel hedge 1 20.00 m 5.7 mm ")
 }
