@@ -213,3 +213,13 @@ test "wherever Tab puts the focus, the keys 1 to 5 choose their tool and do noth
   for key in ["enter", "5", "enter"] { sitting.tab.press(key) }
   expect sitting.text(".rows span") == "5 mm" and sitting.tool_chosen() == "Tear"
 }
+
+test "a tool's key does nothing while the journal is open" {
+  set_time_limit(960s)
+  sitting = Sitting()
+  sitting.tab.click("Journal")
+  for key in ["4", "escape"] { sitting.tab.press(key) }
+  expect sitting.tool_chosen() == "Twig"
+  sitting.tab.press("4")
+  expect sitting.tool_chosen() == "Tear"
+}

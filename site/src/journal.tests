@@ -45,6 +45,38 @@ test "the browser keeps the latest 30 webs, and clearing them leaves the present
   expect sitting.journal().size == 1 and sitting.centimeters(".silk-frame") > 0
 }
 
+test "a web that has only reached its scaffold gets no row" {
+  set_time_limit(960s)
+  var sitting = Sitting()
+  sitting.new_web()
+  sitting.pass(400)
+  expect sitting.text(".activity") == "She winds a scaffold outward, to eat again later."
+  expect sitting.text(".silk-spiral dd") == "0.00 m"
+
+  sitting.new_web()
+  sitting.pass(1)
+  expect sitting.journal(column: 1) == ["Present web", "Blew away"]
+  expect sitting.journal()[1] == "Blew away Hazel hedge 1 20.00 m 3.8 mm 0 0 0 0.00 m"
+}
+
+test "a gap that she can't span leaves no present web, until a reload forgets the mark" {
+  set_time_limit(960s)
+  var sitting = Sitting()
+  refusal = "She can't span that gap. Draw twigs around it, or mark another."
+  sitting.drag(:gap, [(60, 400)])
+  expect sitting.text(".activity") == refusal
+  sitting.new_web()
+  sitting.pass(1)
+  expect sitting.text(".activity") == refusal and sitting.journal(column: 1) == ["Blew away"]
+
+  for label in ["Journal", "Clear journal"] { sitting.tab.click(label) }
+  expect sitting.tab.is_visible("There are no webs yet.")
+  wait(500ms)
+  sitting.reload()
+  expect sitting.text(".activity, .tally li:first-child")
+    == "She winds the sticky spiral inward. | Rows 3.8 mm apart"
+}
+
 test "two tabs that end their webs at the same moment keep each other's rows" {
   set_time_limit(960s)
   sittings: List<Sitting> = [Sitting(), Sitting()]

@@ -49,3 +49,18 @@ test "the keyboard can use every tool, and take a stroke back" {
   drag_by_keys(edit sitting, "3", "left", 10)
   expect sitting.text(".activity") == Activity.wanting_anchors.note
 }
+
+test "Escape ends a tear, and what it had already torn stays torn" {
+  set_time_limit(960s)
+  var sitting = Sitting()
+  sitting.tab.focus(css("canvas"))
+  drag_by_keys(edit sitting, "4", "right", 5, ending: "escape")
+  torn = sitting.centimeters(".silk-torn")
+  expect torn == 49
+
+  steer(sitting, "down", 5)
+  sitting.pass(30)
+  expect sitting.centimeters(".silk-torn") == torn
+  expect sitting.text(".activity, .tally li:last-child")
+    == "She patches the hole from her reserve. | 1 tear"
+}

@@ -143,3 +143,29 @@ test "a tap of Prune where two wires cross takes just one" with test_tabs {
   sitting.drag(:prune, [(600, 400)])
   expect sitting.sketchbook() == with_one_wire
 }
+
+test "a reload grows the hedge's own twigs back, and puts the slider at 20 m" with test_tabs {
+  set_time_limit(960s)
+  var sitting = Sitting()
+  sitting.set_silk(12)
+  sitting.drag(:prune, [(20, 400), (1260, 400)])
+  sitting.pass(600)
+  expect sitting.text(".silk-frame dd, .total dd") == "1.07 m | 12.00 m"
+  sitting.reload()
+  expect sitting.text(".silk-frame dd, .total dd, .supply") == "1.30 m | 20.00 m | 20 m"
+  expect sitting.tab.value("Silk") == "20"
+}
+
+test "the notebook says that she waits while Prune is held, and then she begins" with test_tabs {
+  set_time_limit(960s)
+  var sitting = Sitting()
+  sitting.hold(:prune, [sitting.place_at(935, 590)])
+  sitting.pass(50)
+  expect sitting.text(".activity") == "She waits until you've finished pruning."
+  expect sitting.text(".tally li") == "" and sitting.tab.is_disabled("Next morning")
+
+  sitting.let_go()
+  expect sitting.text(".morning, .activity, .total")
+    == "Morning 1 | She strings a frame between the anchors. | Supply 20.00 m"
+  expect sitting.journal(column: 1) == ["Present web", "Blew away"]
+}

@@ -208,8 +208,7 @@ test "turning a phone keeps the web in sight, and the tools under the finger" wi
     .any(knot => knot.spot == sitting.orb().weaver.design.hub_spot() and knot.is_held())
   expect (sitting.centimeters(".silk-torn") * 100 - sitting.orb().web.torn).abs() < 100
 
-  sitting.tab.click("New web")
-  sitting.twin.handle(:start_over(200_000))
+  sitting.new_web()
   sitting.pass(150)
   sitting.look()
   expect sitting.centimeters(".silk-torn") == 0 and sitting.centimeters(".silk-frame") > 50
@@ -228,8 +227,7 @@ test "after the phone is turned, Next morning, New web and Rows each span the sa
   expect sitting.text(".morning") == "Morning 2"
   expect_a_web_between_the_wires(edit sitting)
 
-  sitting.tab.click("New web")
-  sitting.twin.handle(:start_over(200_000))
+  sitting.new_web()
   expect_a_web_between_the_wires(edit sitting)
   expect sitting.text(".morning, .total") == "Morning 1 | Supply 20.00 m"
 

@@ -83,6 +83,11 @@ pub fn Sitting.set_rows(edit self, rows: Rows) {
   @twin.handle(:ask_for(rows))
 }
 
+pub fn Sitting.new_web(edit self) {
+  @tab.click("New web")
+  @twin.handle(:start_over(@twin.first_supply))
+}
+
 // Presses Next morning, and waits until she has eaten her web and begun another.
 pub fn Sitting.next_morning(edit self) {
   @tab.click("Next morning")

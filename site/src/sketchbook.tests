@@ -1,5 +1,5 @@
 import random
-import test_tabs
+import test_tabs { css }
 import ./helpers { desktop }
 import ./report { Activity }
 import ./sitting { Sitting }
@@ -66,4 +66,26 @@ test "two tabs don't erase each other's twigs" with test_tabs {
 
   sittings[0].reload()
   expect sittings[0].centimeters(".silk-frame") > 0
+}
+
+test "a second finger draws nothing while the first is down" with test_tabs {
+  set_time_limit(960s)
+  var sitting = Sitting(is_touched: true)
+  sitting.choose(:empty)
+  (tab, canvas) = (sitting.tab, css("canvas"))
+  tab.tap("Wire")
+  tab.finger_down(canvas, 400, 250)
+  tab.finger_down(canvas, 800, 250, finger: 2)
+  tab.finger_move(canvas, 800, 550, finger: 2)
+  tab.finger_up(finger: 2)
+  tab.finger_move(canvas, 400, 550)
+  tab.finger_up()
+  sitting.pass(1)
+  expect sitting.text(".activity") == Activity.wanting_twigs.note
+
+  kept = json.decode<Sketchbook>(sitting.sketchbook() else panic("nothing was kept"))
+  [sketch] = kept.sketches[..] else panic("there should be one wire")
+  pixels = sketch.joints.map(((x, y)) => sitting.pixel_of(vec2(x, y)).map(part => part.round()))
+  expect sketch.material == :wire
+  expect (pixels[0], pixels[pixels.size - 1]) == (vec2(400, 250), vec2(400, 550))
 }
