@@ -20,20 +20,23 @@ const hurried_pace = 4
 // How much of the window one press of an arrow key crosses.
 const arrow_step: F32 = 0.02
 
-var screen: HTMLCanvasElement? = none
-var has_gpu: Bool? = none
-var notes: Report? = none
+// The page is `starting` while it asks for a GPU, and `ready` until it has drawn a frame on that.
+// What the naturalist can't see can't be changed, so the tools and the bar need it to be `showing`.
+type Stage = starting | ready | showing | apologizing
 
-// What the naturalist can't see can't be changed, so the tools and the bar wait for a picture.
-var has_picture = false
+var stage = Stage.starting
+var screen: HTMLCanvasElement? = none
+var notes: Report? = none
 
 // A browser may take its GPU away, as after a long sleep, and then have none for a while.
 task find_gpu {
   loop {
-    @has_gpu = await gpu.start()
-    if @has_gpu == true {
+    if await gpu.start() {
+      @stage = :ready
       await gpu.lost()
-      (@has_gpu, @has_picture) = (none, false)
+      @stage = :starting
+    } else {
+      @stage = :apologizing
     }
 
     await sleep(2s)
@@ -51,7 +54,7 @@ task play {
     now = await Window.next_frame()
     elapsed = F32(now - replace(edit last_frame, now)) / 1000
     handle(edit world, controls.take_inputs())
-    if @has_gpu != true { continue }
+    if @stage is :starting | :apologizing { continue }
 
     // Steps are all the same length. A hidden tab gets no frames, so the gap is limited.
     if not journal.is_open { unspent = min(unspent + elapsed, 6.25 * step_seconds) }
@@ -63,7 +66,7 @@ task play {
     for entry in world.ended[replace(edit webs_kept, world.ended.size)..] { journal.keep(entry) }
     world.resize(fit(canvas))
     picture.draw(world, canvas)
-    @has_picture = true
+    @stage = :showing
     latest = Report.of(world)
     if @notes != latest { @notes = latest }
   }
@@ -89,11 +92,11 @@ fn place_of(event: PointerEvent) -> Vec2 {
 view Page() {
   <main class="dark" on.keydown={_ = controls.press_key(event)}>
     <Canvas/>
-    if @has_gpu == false {
+    if @stage == :apologizing {
       <p class="apology">"This page needs WebGPU."</p>
     } else if @notes is some(report) {
       <Notebook report={report}/>
-      if @has_picture { <Controls can_eat={report.can_eat}/> }
+      if @stage == :showing { <Controls can_eat={report.can_eat}/> }
       if journal.is_open { <Journal report={report}/> }
     }
     <Tooltips/>
@@ -111,13 +114,13 @@ view Canvas() {
   var is_steering = false
 
   fn press(hand: Hand, at: Vec2) {
-    if not @has_picture or (@held is some(:pointer(_)) and @held != hand) { return }
+    if @stage != :showing or (@held is some(:pointer(_)) and @held != hand) { return }
     (@held, @is_steering) = (hand, hand == :keyboard)
     controls.send(:press(controls.tool, at))
   }
 
   fn move(hand: Hand, at: Vec2) {
-    if @has_picture and (@held else hand) == hand { controls.send(:move(at)) }
+    if @stage == :showing and (@held else hand) == hand { controls.send(:move(at)) }
   }
 
   fn lift(hand: Hand, ending: Input) {
@@ -128,7 +131,7 @@ view Canvas() {
 
   // A stroke can't go on behind the journal, or without the picture.
   task drop_stroke {
-    run while journal.is_open or not @has_picture
+    run while journal.is_open or @stage != :showing
 
     if @held is some(hand) { lift(hand, :cancel) }
   }
