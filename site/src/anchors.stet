@@ -12,6 +12,10 @@ const least_room: F32 = 20
 const usual_reach: F32 = 175
 const longest_reach: F32 = 300
 
+// She only looks for anchors between these shares of the way down the view.
+pub const highest_hold: F32 = 0.03
+pub const lowest_hold: F32 = 0.95
+
 // A place that the naturalist has asked to have spanned.
 pub data Gap { center: Vec2, radius: F32 }
 
@@ -64,7 +68,7 @@ fn is_in_view(point: Vec2, view: Camera2d) -> Bool {
   claim if result { not point.x.is_nan() and not point.y.is_nan() }
 
   uv = (point - view.top_left) / view.size
-  0 < uv.x < 1 and 0.03 < uv.y < 0.95
+  0 < uv.x < 1 and highest_hold < uv.y < lowest_hold
 }
 
 // Where the lines cross that divide the view into this many columns and rows.

@@ -1,6 +1,16 @@
 // Which part of the scene the window shows.
 import shading { Camera2d, Vec2, vec2 }
+import ./anchors { highest_hold, lowest_hold }
 import ./geometry { Bounds, distance }
+
+// A frame is kept this share of the window's shorter side away from the left and the right.
+const side_margin: F32 = 0.02
+
+// It's kept this share of the height inside the part where she looks for anchors.
+const leeway: F32 = 0.001
+
+// It's only shown between the panels where they leave this share of the width and of the height.
+const least_clearing: F32 = 0.2
 
 pub type Pixels = Int where it > 0
 
@@ -80,8 +90,8 @@ fn in_scene(part: Bounds, view: Camera2d) -> Bounds {
 // Where a frame may be shown. It's just inside the part where she looks for anchors, so that her
 // next web can use the same ones.
 fn Viewport.sight(self) -> Bounds {
-  margin = F32(min(@width, @height)) * 0.02 / F32(@width)
-  Bounds { low: vec2(margin, 0.031), high: vec2(1 - margin, 0.949) }
+  margin = F32(min(@width, @height)) * side_margin / F32(@width)
+  Bounds { low: vec2(margin, highest_hold + leeway), high: vec2(1 - margin, lowest_hold - leeway) }
 }
 
 // The room that style.css gives the notebook, the hint and the tools, when they're at their
@@ -112,5 +122,5 @@ fn Viewport.panels(self) -> List<Bounds> {
 fn Viewport.clearings(self) -> List<Bounds> {
   var parts: List<Bounds> = [@sight()]
   for panel in @panels() { parts = parts.flat_map(part => part.without(panel)) }
-  parts.filter(part => part.size().x > 0.2 and part.size().y > 0.2)
+  parts.filter(part => part.size().x > least_clearing and part.size().y > least_clearing)
 }

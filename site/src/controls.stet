@@ -4,13 +4,14 @@ import icons { Icon }
 import widgets/menus
 import widgets/shortcuts
 import ./journal
+import ./morning { least_meters, most_meters }
 import ./rows { Rows }
 import ./scenes { Scene }
 import ./sketchbook
 import ./web { Silk, silk_per_meter }
 import ./world { Input, Tool }
 
-type Meters = Int where 8 <= it <= 30
+type Meters = Int where least_meters <= it <= most_meters
 
 pub var tool = Tool.twig
 pub var scene = sketchbook.scene
@@ -122,8 +123,8 @@ view Settings() {
         type="range"
         aria-label="Silk"
         data-tip="Begin a web with this much silk"
-        min="8"
-        max="30"
+        min={least_meters}
+        max={most_meters}
         value={edit @supply_meters}
         on.change={send(:start_over(@supply))}
       />

@@ -5,7 +5,7 @@ import shading { Vec2, direction, modulo, vec2 }
 import ./budget
 import ./geometry { distance }
 import ./spiral
-import ./web { Kind, Silk, Spot, Stretch }
+import ./web { Kind, Silk, Spot, Stretch, silk_per_millimeter }
 
 const fewest_spokes = 10
 const most_spokes = 31
@@ -60,7 +60,11 @@ fn is_on(spot: Spot, anchors: Size, lines: [Line], count: Int) -> Bool {
   }
 }
 
-pub fn to_silk(millimeters: F32) -> Silk { (millimeters * 10).round().to_int_clamped(1, 1_000_000) }
+pub fn to_silk(millimeters: F32) -> Silk {
+  (millimeters * F32(silk_per_millimeter)).round().to_int_clamped(1, 1_000_000)
+}
+
+pub fn to_millimeters(silk: Silk) -> F32 { F32(silk) / F32(silk_per_millimeter) }
 
 pub fn cost_of(threads: [Thread]) -> Silk { threads.sum(thread => thread.length) }
 

@@ -2,6 +2,7 @@
 // husk out. A bumblebee blunders straight through. Either way, there's a hole to mend.
 import shading { Camera2d, Vec2, direction, noise, random, sin, vec2 }
 import ./camera
+import ./design { to_millimeters }
 import ./geometry { bearing, distance }
 import ./litter { Litter }
 import ./orb { Orb }
@@ -23,7 +24,8 @@ pub data Insect { species: Species, at: Vec2, heading: F32, fate: Fate }
 pub fn Insect.arriving(n: Int, orb: Orb, view: Camera2d) -> Insect {
   design = orb.weaver.design
   spoke = design.spokes[n * 12 % design.spokes.size]
-  goal = design.hub + direction(spoke.angle) * (F32(spoke.length) / 10 * (0.35 + random(n) * 0.4))
+  radius = to_millimeters(spoke.length) * (0.35 + random(n) * 0.4)
+  goal = design.hub + direction(spoke.angle) * radius
   aside = (view.size.x / 2 + 15) * (if n % 2 == 0 { -1 } else { 1 })
   at = vec2(camera.middle(view).x + aside, random(n + 50) * 160 - 80)
   Insect {

@@ -1,8 +1,12 @@
 // What she lives on from one morning to the next.
 import ./web { Silk, silk_per_meter }
 
-pub const least_supply = 8 * silk_per_meter
-pub const most_supply = 30 * silk_per_meter
+// The slider has the same ends as a morning's supply.
+pub const least_meters = 8
+pub const most_meters = 30
+
+const least_supply = least_meters * silk_per_meter
+const most_supply = most_meters * silk_per_meter
 const silk_per_fly = 30 * silk_per_meter / 100
 
 pub fn put_by(flies_caught: Size) -> Silk { flies_caught * silk_per_fly }

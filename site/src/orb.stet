@@ -10,13 +10,16 @@ import ./spider { Spider }
 import ./sway { Sway }
 import ./tearing
 import ./weaver { Weaver }
-import ./web { Silk, Strand, Web }
+import ./web { Silk, Strand, Web, silk_per_millimeter }
 
 // Speeds are in millimeters a second. A real web takes an hour, so these are far beyond life.
 const running_speed: F32 = 380
 const winding_speed: F32 = 260
 const casting_speed: F32 = 240
 const eating_speed: F32 = 700
+
+// She only carries a line around, or casts it, if it's this long.
+const shortest_carried = 25 * silk_per_millimeter
 
 // To cast is to let a line drift across a gap that she can't walk around.
 pub type Errand =
@@ -141,8 +144,8 @@ pub fn Orb.work(edit self, seconds: F32, time: F32) {
     }
     :going_to(strand) => @start_spinning(strand)
     :casting(strand, progress) if progress < 1 => {
-      @errand =
-        :casting(strand, min(progress + seconds * casting_speed * 10 / F32(strand.length), 1))
+      paid_out = seconds * casting_speed * F32(silk_per_millimeter)
+      @errand = :casting(strand, min(progress + paid_out / F32(strand.length), 1))
     }
     :spinning(strand) | :casting(strand, _) => {
       @weaver.lay(edit @web, Strand { ..strand, laid_at_ms: (time * 1000).to_int_clamped() })
@@ -183,7 +186,7 @@ fn Orb.start_spinning(edit self, strand: Strand) {
   proved require @errand is :going_to(next) and next == strand
 
   @errand = :spinning(strand)
-  if not strand.kind.is_skeleton() or strand.length < 250 {
+  if not strand.kind.is_skeleton() or strand.length < shortest_carried {
     @spider.reach_for(strand.to)
   } else if route.between(@web, strand.from, strand.to) is none {
     @errand = :casting(strand, 0)

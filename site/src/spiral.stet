@@ -4,10 +4,17 @@ import shading { clamp, mix, random }
 import ./budget
 import ./design { Design, Peg, Thread, cost_of, to_silk }
 import ./rows { Rows }
-import ./web { Kind, Silk }
+import ./web { Kind, Silk, silk_per_millimeter }
 
 const hub_turns = 3
 const scaffold_turns = 4
+
+// The free zone takes this share of the shortest spoke, up to a limit.
+const free_zone_share: F32 = 0.35
+const widest_free_zone: F32 = 21
+
+// The sticky spiral reaches this share of the way along each spoke.
+const outline_share: F32 = 0.96
 
 // Her own spacings run from 3.4 mm to about 60.
 const spacings: List<F32> = List.filled_by(50, k => F32(1.06).powi(k) * 3.4)
@@ -18,14 +25,18 @@ pub fn wider_than(spacing: F32) -> F32? {
   spacings.first_where(other => other > spacing)
 }
 
+// How many millimeters out it is to a share of a spoke's length.
+fn radius_at(share: F32, length: Silk) -> F32 { F32(length) * (share / F32(silk_per_millimeter)) }
+
 // The radius of the bare ring around the hub, where the spider sits.
 fn free_zone(design: Design) -> F32 {
-  min(F32(design.spokes.map(spoke => spoke.length).min() else 0) * 0.035, 21)
+  shortest = design.spokes.map(spoke => spoke.length).min() else 0
+  min(radius_at(free_zone_share, shortest), widest_free_zone)
 }
 
 // How far out the sticky spiral reaches on each spoke. It stays out of the frame's sharp corners.
 fn outline(design: Design) -> List<F32> {
-  var radii = design.spokes.map(spoke => F32(spoke.length) * 0.096)
+  var radii = design.spokes.map(spoke => radius_at(outline_share, spoke.length))
   count = radii.size
   for k in 0..count * 4 {
     beside = (radii[(k + count - 1) % count] + radii[(k + 1) % count]) / 2

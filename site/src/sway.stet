@@ -1,7 +1,7 @@
 // Where the knots really hang. Every strand pulls on its two ends, so spokes bow the frame inward,
 // a hole gapes, and a tremor runs through the whole web. None of this changes what's tied to what.
 import shading { Vec2, noise, smoothstep, vec2 }
-import ./design { Design }
+import ./design { Design, to_millimeters }
 import ./geometry { distance, distance_to_segment }
 import ./web { Kind, Strand, Web }
 
@@ -62,7 +62,7 @@ pub fn Sway.follow(edit self, web: Web, design: Design) {
 }
 
 fn spring_for(strand: Strand) -> Spring {
-  (length, pull) = (F32(strand.length) / 10, tension(strand.kind))
+  (length, pull) = (to_millimeters(strand.length), tension(strand.kind))
   Spring {
     from: strand.from,
     to: strand.to,

@@ -5,7 +5,8 @@
 // Silk is measured in tenths of a millimeter.
 pub type Silk = Size
 pub type Length = Silk where it > 0
-pub const silk_per_meter = 10_000
+pub const silk_per_millimeter = 10
+pub const silk_per_meter = 1000 * silk_per_millimeter
 
 // The scaffold is a dry, open spiral, which the spider eats again as the sticky one replaces it.
 pub type Kind = frame | spoke | hub | scaffold | spiral
