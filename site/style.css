@@ -8,9 +8,10 @@ canvas { position: fixed; inset: 0; width: 100%; height: 100%; touch-action: non
 .apology { position: fixed; inset: 45% 0 auto; text-align: center; }
 .glass { background: #06191ca8; backdrop-filter: blur(10px); border: 1px solid #ffffff1c; border-radius: 14px; }
 
-/* `panels` in src/camera.stet says how much room the notebook, the hint and the bar take. */
+/* src/layout.stet says how much room the notebook, the hint and the bar take, so it has to change
+   with their rules. Its name for each layout is given below. */
 
-/* The notebook lets the pointer through, so that twigs can be drawn behind it. */
+/* The `usual` notebook. It lets the pointer through, so that twigs can be drawn behind it. */
 .notebook { position: fixed; top: 16px; left: 16px; width: 224px; padding: 10px 16px; display: grid; gap: 5px; line-height: 1.25; pointer-events: none; }
 .notebook > * { margin: 0; }
 .notebook header { display: flex; flex-wrap: wrap; justify-content: space-between; align-items: baseline; }
@@ -31,7 +32,7 @@ canvas { position: fixed; inset: 0; width: 100%; height: 100%; touch-action: non
 .sum { column-gap: 4px; padding-top: 4px; border-top: 1px solid #ffffff1c; font-variant-numeric: tabular-nums; }
 .sum b { font-weight: inherit; color: #eef4ea; }
 
-/* A tall window has room to set the sum out as a child would. */
+/* The `tall` notebook has room to set the sum out as a child would. */
 @media (min-width: 901px) and (min-height: 760px) and (orientation: landscape) {
   .notebook { padding: 14px 16px; gap: 10px; line-height: 1.45; }
   .sum { display: block; padding-top: 8px; }
@@ -47,6 +48,7 @@ canvas { position: fixed; inset: 0; width: 100%; height: 100%; touch-action: non
 .silk-torn { --silk: #dd7160; }
 .silk-reserve { --silk: #5c9c62; }
 
+/* The hint, and the `usual` bar. */
 .controls { position: fixed; inset: auto 8px 12px; display: grid; justify-items: center; gap: 6px; pointer-events: none; }
 .hint, #key-hint { margin: 0; text-align: center; text-shadow: 0 1px 5px #021012; }
 .bar { display: flex; flex-wrap: wrap; justify-content: center; gap: 6px 18px; padding: 6px; pointer-events: auto; }
@@ -80,6 +82,7 @@ main:has(canvas:focus-visible, canvas.steering:focus) :is(.ring, #key-hint) { di
   #key-hint { justify-self: start; width: 190px; padding-left: 8px; text-align: left; }
 }
 
+/* The `upright` notebook. */
 @media (max-aspect-ratio: 1) {
   .notebook { inset: 8px 8px auto; width: auto; max-width: 440px; gap: 4px; padding: 8px 14px; }
   .activity { min-height: 0; }
@@ -90,7 +93,7 @@ main:has(canvas:focus-visible, canvas.steering:focus) :is(.ring, #key-hint) { di
   .bar .rows { width: 60px; flex-direction: column; justify-content: center; align-items: center; gap: 0; padding: 0; font-size: 11px; line-height: 13px; background-image: none; }
 }
 
-/* The bar has to stay on one row at 780 pixels, and on two on a phone. */
+/* The `compact` bar has to stay on one row at 780 pixels. */
 @media (520px < width < 1100px) {
   .bar { column-gap: 4px; }
   .actions, .tools, .mornings, .settings { gap: 2px; }
@@ -101,6 +104,7 @@ main:has(canvas:focus-visible, canvas.steering:focus) :is(.ring, #key-hint) { di
   .settings input { width: 80px; }
 }
 
+/* The `phone` bar has to stay on two rows. */
 @media (max-width: 520px) {
   .bar { display: grid; grid-template-columns: minmax(0, 1fr); box-sizing: border-box; width: calc(100vw - 16px); }
   .actions { gap: 0; }
@@ -119,7 +123,7 @@ main:has(canvas:focus-visible, canvas.steering:focus) :is(.ring, #key-hint) { di
   .settings select { padding-inline: 5px; background-image: none; }
 }
 
-/* In a small window, the figures would cover the web. */
+/* The `small` notebook leaves out the figures, which would cover the web. */
 @media (max-height: 520px), (max-width: 900px) and (min-aspect-ratio: 3 / 4) {
   .notebook { width: 190px; inset: 8px auto auto 8px; padding: 8px 10px; gap: 4px; }
   .notebook h1 { font-size: 15px; }

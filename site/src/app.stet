@@ -4,9 +4,9 @@ import gpu
 import graphics
 import shading { Vec2, saturate, vec2 }
 import widgets/tooltips { Tooltips }
-import ./camera { Viewport }
 import ./controls { Controls }
 import ./journal { Journal }
+import ./layout { Viewport }
 import ./look/picture
 import ./notebook { Notebook }
 import ./report { Report }

@@ -2,6 +2,7 @@
 import shading { Camera2d, Vec2, vec2 }
 import ./anchors { highest_hold, lowest_hold }
 import ./geometry { Bounds, distance }
+import ./layout { Viewport }
 
 // A frame is kept this share of the window's shorter side away from the left and the right.
 const side_margin: F32 = 0.02
@@ -11,11 +12,6 @@ const leeway: F32 = 0.001
 
 // It's only shown between the panels where they leave this share of the width and of the height.
 const least_clearing: F32 = 0.2
-
-pub type Pixels = Int where it > 0
-
-// The size of the window, as the style sheet measures it.
-pub data Viewport { width: Pixels, height: Pixels }
 
 // The view is a little low, which lifts the scene clear of the tools along the bottom.
 pub fn usual_view(viewport: Viewport) -> Camera2d {
@@ -32,8 +28,9 @@ pub fn middle(view: Camera2d) -> Vec2 { view.top_left + view.size / 2 }
 pub fn view_of(frame: [Vec2], viewport: Viewport) -> Camera2d {
   usual = usual_view(viewport)
   subject = Bounds.around(frame) else return usual
-  views = viewport.clearings().map(part => fitted(usual, subject, part))
-  nearest = views.min_by(view => travel(usual, view)) else fitted(usual, subject, viewport.sight())
+  views = clearings_in(viewport).map(part => fitted(usual, subject, part))
+  nearest =
+    views.min_by(view => travel(usual, view)) else fitted(usual, subject, sight_in(viewport))
 
   // A frame doesn't fill its bounds, so it may be clear before the picture has gone all the way.
   for step in 0..100 {
@@ -50,7 +47,7 @@ pub spec fn is_view_of(view: Camera2d, frame: [Vec2], viewport: Viewport) -> Boo
 }
 
 fn shows(view: Camera2d, frame: [Vec2], viewport: Viewport) -> Bool {
-  sight = in_scene(viewport.sight(), view)
+  sight = in_scene(sight_in(viewport), view)
   frame.all(anchor => sight.overlaps(Bounds { low: anchor, high: anchor }))
     and not hidden(view, viewport).any(part => part.meets_outline(frame))
 }
@@ -89,38 +86,14 @@ fn in_scene(part: Bounds, view: Camera2d) -> Bounds {
 
 // Where a frame may be shown. It's just inside the part where she looks for anchors, so that her
 // next web can use the same ones.
-fn Viewport.sight(self) -> Bounds {
-  margin = F32(min(@width, @height)) * side_margin / F32(@width)
+fn sight_in(viewport: Viewport) -> Bounds {
+  margin = F32(min(viewport.width, viewport.height)) * side_margin / F32(viewport.width)
   Bounds { low: vec2(margin, highest_hold + leeway), high: vec2(1 - margin, lowest_hold - leeway) }
 }
 
-// The room that style.css gives the notebook, the hint and the tools, when they're at their
-// largest. They aren't measured, or the web and the picture would depend on the latest note or
-// tool.
-fn Viewport.panels(self) -> List<Bounds> {
-  size = vec2(F32(@width), F32(@height))
-  is_small = @height <= 520 or (@width <= 900 and size.x / size.y >= 0.75)
-  notebook = if is_small {
-    vec2(200, 214)
-  } else if @width <= @height {
-    vec2(450, if @width < 360 { 282 } else { 246 })
-  } else {
-    vec2(242, if @height < 760 { 415 } else { 530 })
-  }
-
-  center = size.x / 2
-  tools_top = size.y - (if @width <= 520 { 112 } else if @width < 780 { 99 } else { 61 })
-  tools_reach: F32 = if @width < 1100 { 390 } else { 570 }
-  [
-    (Vec2.zero(), notebook),
-    (vec2(center - 160, tools_top - 25), vec2(center + 160, size.y)),
-    (vec2(center - tools_reach, tools_top), vec2(center + tools_reach, size.y)),
-  ].map(((low, high)) => Bounds { low: low / size, high: high / size })
-}
-
 // The rectangles between the panels that are large enough to show a web in. A tiny window has none.
-fn Viewport.clearings(self) -> List<Bounds> {
-  var parts: List<Bounds> = [@sight()]
-  for panel in @panels() { parts = parts.flat_map(part => part.without(panel)) }
+fn clearings_in(viewport: Viewport) -> List<Bounds> {
+  var parts: List<Bounds> = [sight_in(viewport)]
+  for panel in viewport.panels() { parts = parts.flat_map(part => part.without(panel)) }
   parts.filter(part => part.size().x > least_clearing and part.size().y > least_clearing)
 }

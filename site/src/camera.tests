@@ -50,7 +50,7 @@ test "any frame is shown clear of the panels, and if the picture moved, it's up 
   view = view_of(frame, viewport)
 
   // How many millimeters there are between the frame and the nearest panel or margin.
-  sight = in_scene(viewport.sight(), view)
+  sight = in_scene(sight_in(viewport), view)
   room = geometry.sides(frame)
       .flat_map(((from, to)) => geometry.resample([from, to], 1))
       .flat_map(at => {

@@ -1,7 +1,7 @@
 import shading { vec2 }
 import test_tabs { css, role, wait }
-import ./camera { Viewport }
 import ./helpers { sideways, upright }
+import ./layout { Viewport }
 import ./sitting { Sitting, press_and_move }
 
 with test_tabs

@@ -1,8 +1,8 @@
 // What the tests of several modules share.
 import random
 import shading { Camera2d, Vec2, vec2 }
-import ./camera { Viewport }
 import ./design { Design }
+import ./layout { Viewport }
 import ./orb { Orb }
 import ./twigs { Twig }
 import ./web { Kind, Strand, Web }

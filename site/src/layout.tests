@@ -1,7 +1,5 @@
-// Where the notebook, the hints and the bar lie over the picture.
 import shading { vec2 }
 import test_tabs { BoundingBox, css }
-import ./camera { Viewport }
 import ./geometry
 import ./helpers { desktop, sideways, upright }
 import ./report { Activity }

@@ -2,10 +2,10 @@
 import random
 import shading { vec2 }
 import test_tabs
-import ./camera { Viewport }
 import ./geometry { distance }
 import ./helpers { any_viewport, desktop, is_inside, sideways, upright }
 import ./insects { Insect }
+import ./layout { Viewport }
 import ./report { Activity, Report }
 import ./rows { Rows }
 import ./scenes { Scene }

@@ -2,8 +2,8 @@
 // takes the same steps, and so knows where in the picture each thing should be.
 import shading { Vec2, direction, vec2 }
 import test_tabs { BrowserTab, TestColor, css, open_blank_tab, role, wait }
-import ./camera { Viewport }
 import ./helpers { desktop }
+import ./layout { Viewport }
 import ./look/dew { Bead }
 import ./look/threads { Filament }
 import ./orb { Orb }

@@ -1,11 +1,12 @@
 // Mornings in the hedge: the twigs, the web among them, and what the naturalist does to both.
 import shading { Camera2d, Vec2, sin, vec2 }
 import ./anchors { Gap }
-import ./camera { Viewport }
+import ./camera
 import ./design { Design }
 import ./entries { Ending, Entry, Figures }
 import ./geometry { distance }
 import ./insects { Insect }
+import ./layout { Viewport }
 import ./litter { Litter }
 import ./morning { Morning, is_carried_over }
 import ./orb { Orb }
