@@ -5,7 +5,7 @@ import shading { Vec2, direction, modulo, vec2 }
 import ./budget
 import ./geometry { distance }
 import ./spiral
-import ./web { Kind, Silk, Spot, Stretch, silk_per_millimeter }
+import ./web { Kind, Repair, Silk, Spot, Stretch, silk_per_millimeter }
 
 const fewest_spokes = 10
 const most_spokes = 31
@@ -33,8 +33,10 @@ pub data Thread {
   length: Silk,
   kind: Kind,
   stretch: Stretch? = none,
-  repair: Int = 0,
+  repair: Repair? = none,
 }
+
+pub fn Thread.is_repair(self) -> Bool { @repair is not none }
 
 // Whether it's of this kind, and runs across the design's lines and not along one.
 pub spec fn Thread.is_crosswise(self, kind: Kind) -> Bool { @kind == kind and @stretch is none }

@@ -32,7 +32,7 @@ pub fn Figures.of(report: Report) -> Figures? {
     spacing: try report.spacing,
     caught: report.flies.caught,
     missed: report.flies.missed,
-    tears: report.repairs,
+    tears: report.tears,
     torn_centimeters: report.shares
       .filter(share => share.use == :torn)
       .sum(share => share.centimeters),

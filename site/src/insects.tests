@@ -25,7 +25,7 @@ test "a fly gives her no silk" {
   var orb = finished_orb()
   reserve = orb.web.reserve
   expect visit(edit orb, :fly, 14).fate is :eaten
-  patch = orb.web.strands.filter(strand => strand.repair > 0).sum(strand => strand.length)
+  patch = orb.web.strands.filter(strand => strand.is_repair()).sum(strand => strand.length)
   expect orb.web.reserve == reserve - patch and orb.web.supply == 160_000
 }
 

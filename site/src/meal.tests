@@ -88,7 +88,7 @@ test "dew goes with its patch" {
   run_orb(edit orb, 10)
   orb.begin_eating()
   expect not dew.on_repairs(orb, 500).is_empty()
-  while orb.web.strands.any(strand => strand.repair > 0) { orb.step(tick, 0) }
+  while orb.web.strands.any(strand => strand.is_repair()) { orb.step(tick, 0) }
   expect dew.on_repairs(orb, 500).is_empty() and not orb.is_eaten()
 }
 
@@ -108,7 +108,7 @@ test "a swipe just before or during her meal is one tear, which she doesn't mend
   orb.begin_eating()
   torn = orb.web.torn
   _ = eat_up(edit orb)
-  expect torn > 0 and orb.weaver.repairs == 1
+  expect torn > 0 and orb.weaver.tears == 1
   expect (orb.web.reserve, orb.web.torn) == (160_000 - torn, torn)
 }
 
@@ -120,7 +120,7 @@ test "as she eats, a torn scaffold still isn't counted as a tear" {
     orb.web.strands.last_where(strand => strand.kind == :scaffold) else panic("no scaffold")
   snip(edit orb, scaffold, radius: 0.1)
   _ = eat_up(edit orb)
-  expect (orb.web.torn, orb.weaver.repairs) == (scaffold.length, 0)
+  expect (orb.web.torn, orb.weaver.tears) == (scaffold.length, 0)
 }
 
 test "however it's torn, nothing floats as she eats, and she gets back all that's left" (

@@ -19,7 +19,7 @@ test "left alone, insects wear the web out, and she eats it and begins the next 
   set_time_limit(120s)
   var world = World(:fork, 80_000, desktop)
   last = finish_morning(edit world)
-  expect last.weaver.repairs > 3 and world.time < 1200.0
+  expect last.weaver.tears > 3 and world.time < 1200.0
   expect world.orb?.web.reserve == max(80_000 - last.web.torn + 3000 * last.flies.caught, 80_000)
 }
 
@@ -71,12 +71,12 @@ test "a spoke that's torn as she eats isn't mended, and is lost from the next mo
   poke(edit world, middle_of(orb_of(world), spoke))
   torn = orb_of(world).web.torn
   run_until(edit world, now => {
-    expect orb_of(now).web.strands.all(strand => strand.repair == 0)
+    expect orb_of(now).web.strands.all(strand => not strand.is_repair())
     orb_of(now).is_eaten()
   })
 
   // Asking again changes nothing.
-  expect next_morning(edit world).weaver.repairs == 1
+  expect next_morning(edit world).weaver.tears == 1
   expect torn >= spoke.length
     and (world.morning.number, world.morning.supply) == (2, 200_000 - torn)
   expect orb_of(world).meal is none

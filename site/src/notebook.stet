@@ -31,7 +31,7 @@ pub view Notebook(report: Report) {
       <ul class="tally">
         <li>"Rows {spacing.to_fixed(1)} mm apart"</li>
         <li>{report.turnbacks.with_noun("turnback")}</li>
-        <li>{report.repairs.with_noun("tear")}</li>
+        <li>{report.tears.with_noun("tear")}</li>
       </ul>
     }
     <ul class="catch">

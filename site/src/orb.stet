@@ -117,7 +117,7 @@ pub fn Orb.work(edit self, seconds: F32, time: F32) {
   claim identical(@weaver.wound_spacing, old @weaver.wound_spacing)
     or (old @errand is :spinning(strand) | :casting(strand, _)
       and strand.kind == :spiral
-      and strand.repair == 0)
+      and strand.repair is none)
 
   // While she's eating, she lays nothing.
   claim if old @meal is not none { @meal is not none and is_eaten_from(@web, old @web) }

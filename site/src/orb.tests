@@ -33,7 +33,7 @@ test "she waits for the tearing to stop, and mends it all as one repair" {
 
   expect orb.errand is :startled(_) and orb.web.torn > 0
   run_orb(edit orb, 15)
-  expect orb.errand is :resting and orb.weaver.repairs == 1
+  expect orb.errand is :resting and orb.weaver.tears == 1
 }
 
 test "the silk can be torn from under her again and again, at any stage of the work" {
@@ -65,7 +65,7 @@ test "a spoke is still mended if the scaffold that she meant to tie it to is tor
 
   work_until_she_rests(edit orb, 1.0 / 60.0)
   expect has_whole_skeleton(orb.web, square_design())
-  expect not orb.weaver.has_run_out and orb.weaver.repairs == 1
+  expect not orb.weaver.has_run_out and orb.weaver.tears == 1
 }
 
 test "through any small tears, each strand is charged its span, and she finishes" (seed: Int) {
@@ -171,6 +171,6 @@ test "when scaffold alone is torn, she only widens the rows if she needed it" {
 
   expect orb.lost.all(strand => strand.kind == :scaffold)
   finish_web(edit orb)
-  expect orb.weaver.repairs == 1
+  expect orb.weaver.tears == 1
   expect (orb.weaver.spacing.to_fixed(1) == "7.7") == (limit < 17_100)
 }

@@ -50,7 +50,7 @@ pub data Report {
   shares: List<Share>,
   spacing: F32? = none,
   turnbacks: Int = 0,
-  repairs: Int = 0,
+  tears: Int = 0,
   flies: Flies = Flies {},
   put_by_centimeters: Int = 0,
   can_eat: Bool = false,
@@ -94,7 +94,7 @@ pub fn Report.of(world: World) -> Report {
     shares: shares_of(orb.web),
     spacing: orb.weaver.wound_spacing else orb.weaver.spacing,
     turnbacks: orb.weaver.winding.turnbacks,
-    repairs: orb.weaver.repairs,
+    tears: orb.weaver.tears,
     flies: orb.flies,
     put_by_centimeters: to_centimeters(put_by(orb.flies.caught)),
     can_eat: orb.meal is none,
@@ -143,7 +143,7 @@ fn activity_of(orb: Orb) -> Activity {
 }
 
 fn labels(strand: Strand) -> (Activity, Use) {
-  if strand.repair > 0 { return (:patching, :patches) }
+  if strand.is_repair() { return (:patching, :patches) }
   match strand.kind {
     :frame => (:framing, :frame)
     :spoke => (:laying_spokes, :spokes)
@@ -208,11 +208,13 @@ spec fn silk_for(use: Use, web: Web) -> Int {
 }
 
 spec fn first_woven(strands: [Strand], kind: Kind) -> Int {
-  strands.sum(strand => if strand.kind == kind and strand.repair <= 0 { strand.length } else { 0 })
+  strands.sum(strand => {
+    if strand.kind == kind and strand.repair is none { strand.length } else { 0 }
+  })
 }
 
 spec fn repaired(strands: [Strand]) -> Int {
-  strands.sum(strand => if strand.repair > 0 { strand.length } else { 0 })
+  strands.sum(strand => if strand.repair is not none { strand.length } else { 0 })
 }
 
 fn to_centimeters(silk: Int) -> Int { (silk * 100 + silk_per_meter / 2) / silk_per_meter }

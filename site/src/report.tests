@@ -71,11 +71,11 @@ test "the notebook counts a tear, and says for a while that she's spent before s
 
   while Report.of(world).activity is :startled | :patching { world.step() }
   for _ in 0..20 * 60 { world.step() }
-  expect Report.of(world).activity == :spent and Report.of(world).repairs == 1
+  expect Report.of(world).activity == :spent and Report.of(world).tears == 1
   for _ in 0..6 * 60 { world.step() }
-  expect world.orb?.meal is not none and Report.of(world).repairs == 1
+  expect world.orb?.meal is not none and Report.of(world).tears == 1
   while world.morning.number == 1 { world.step() }
-  expect Report.of(world).activity == :framing and Report.of(world).repairs == 0
+  expect Report.of(world).activity == :framing and Report.of(world).tears == 0
 }
 
 // The figures of the next morning's sum, in the order that they're printed.

@@ -145,7 +145,7 @@ test "she finishes a meal even if the window is narrowed meanwhile" {
   world.step()
   world.resize(wide)
   for _ in 0..30 * 60 { world.step() }
-  expect (world.orb?.weaver.repairs else 0) > 0
+  expect (world.orb?.weaver.tears else 0) > 0
 }
 
 test "wherever the picture is, insects come and go out of sight, and she dangles in view" {

@@ -28,7 +28,7 @@ test "8 mm rows hold through a patch and the next morning, and 5 mm begins again
 
   drag(edit world, :twig, [(-50, 10)])
   run_until_she_rests(edit world)
-  expect orb_of(world).web.strands.any(strand => strand.kind == :spiral and strand.repair > 0)
+  expect orb_of(world).web.strands.any(strand => strand.kind == :spiral and strand.is_repair())
   catch_a_fly(edit world)
   _ = next_morning(edit world)
   expect endings(world) == [:blew_away, :eaten] and recorded_spacings(world) == ["3.8", "8.0"]

@@ -12,7 +12,7 @@ import ./world { World, work_unseen }
 import ./worlds { anywhere, drag, is_resting, orb_of }
 
 fn spiral_of(world: World) -> List<Strand> {
-  orb_of(world).web.strands.filter(strand => strand.kind == :spiral and strand.repair == 0)
+  orb_of(world).web.strands.filter(strand => strand.kind == :spiral and not strand.is_repair())
 }
 
 // Whether winding on at this spacing would give this very strand.

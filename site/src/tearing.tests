@@ -8,7 +8,7 @@ import ./patch { plan }
 import ./route
 import ./skeleton { thread_of }
 
-fn is_stitch(strand: Strand) -> Bool { strand.repair > 0 and strand.kind == :spiral }
+fn is_stitch(strand: Strand) -> Bool { strand.is_repair() and strand.kind == :spiral }
 
 fn stitches_in(loom: Loom) -> Int { loom.web.strands.count(is_stitch) }
 
@@ -116,7 +116,7 @@ test "a torn hub is knitted again after its spokes and before the patch, even if
 
   expect loom.stages() == [:spoke, :hub, :spiral]
   expect silk_of(loom.web, :hub) == mesh
-  expect loom.web.strands.all(strand => strand.kind != :hub or strand.repair > 0)
+  expect loom.web.strands.all(strand => strand.kind != :hub or strand.is_repair())
 }
 
 test "a line that's laid again is a repair, and one that she hadn't reached isn't" {
@@ -124,7 +124,7 @@ test "a line that's laid again is a repair, and one that she hadn't reached isn'
   expect loom.tear(vec2(0, -100), 5).size == 1
   loom.weave()
   expect loom.has_whole_skeleton()
-  expect loom.web.strands.filter(strand => strand.repair > 0).sum(strand => strand.length) == 2000
+  expect loom.web.strands.filter(strand => strand.is_repair()).sum(strand => strand.length) == 2000
 }
 
 test "a torn scaffold isn't mended" {
@@ -133,7 +133,7 @@ test "a torn scaffold isn't mended" {
   lost = loom.web.tear(index)
   loom.weaver.mend(edit loom.web, lost)
   loom.weave()
-  expect loom.weaver.repairs == 0 and loom.web.strands.all(strand => strand.repair == 0)
+  expect loom.weaver.tears == 0 and loom.web.strands.all(strand => not strand.is_repair())
 }
 
 test "her last silk goes to the spokes, even if she has to eat the scaffold for it" {

@@ -5,10 +5,11 @@ import ./patch
 import ./rows { Rows }
 import ./skeleton { follows, is_plan, keeps, owed_to_skeleton, reaches, thread_of }
 import ./spiral { Winding }
-import ./web { Silk, Spot, Strand, Web }
+import ./web { Repair, Silk, Spot, Strand, Web }
 
 // `queue` has all that's left to lay, in order, apart from the sticky spiral, which comes last and
 // is worked out a thread at a time. `has_run_out` says that she had to leave a thread out.
+// `tears` counts those that she has taken stock of, whether or not she mends them.
 // `is_short` says that, when she last planned, the reserve didn't cover the frame and spokes.
 // `rows` is what she was asked for, and `spacing` is what she plans to wind. `wound_spacing` is
 // that of the latest thread of sticky spiral that she laid. A thread keeps its `queued_spacing`
@@ -20,7 +21,7 @@ pub type Weaver {
   pub readonly spacing: F32,
   pub readonly wound_spacing: F32? = none,
   pub readonly has_run_out: Bool = false,
-  pub readonly repairs: Int = 0,
+  pub readonly tears: Int = 0,
   pub readonly is_short: ProofOnly<Bool> = proof_only(false),
   queue: List<Thread>,
   queued_spacing: F32,
@@ -146,7 +147,7 @@ pub fn Weaver.lay(edit self, edit web: Web, strand: Strand) {
   claim if old @is_on_course(web) { @is_on_course(web) }
 
   // Only the sticky spiral counts as wound, and not its patches.
-  claim if strand.kind == :spiral and strand.repair == 0 {
+  claim if strand.kind == :spiral and strand.repair is none {
     identical(@wound_spacing, some(old @queued_spacing))
   } else {
     identical(@wound_spacing, old @wound_spacing)
@@ -154,7 +155,7 @@ pub fn Weaver.lay(edit self, edit web: Web, strand: Strand) {
 
   if not web.lay(strand) { panic("the web changed while a strand was being spun") }
   thread = @queue.remove(0)
-  if thread.kind != :spiral or thread.repair != 0 { return }
+  if thread.kind != :spiral or thread.is_repair() { return }
   @wound_spacing = @queued_spacing
   if @design.peg_of(thread.to) is some(peg) { @clear_the_way(edit web, peg) }
 }
@@ -219,13 +220,13 @@ pub fn Weaver.mend(edit self, edit web: Web, lost: [Strand]) {
     return @weigh_spiral(web)
   }
 
-  @repairs += 1
-  holes = threads_of(web, lost) + @queue.filter(thread => thread.repair > 0)
+  @tears += 1
+  holes = threads_of(web, lost) + @queue.filter(thread => thread.is_repair())
   lines = @skeleton_to_lay(web)
   mesh = @as_repair(holes.filter(thread => thread.kind == :hub))
   proof skeleton.other_silk_can_follow(lines, mesh, web, @design)
   first = lines + mesh
-  var last = @queue.filter(thread => thread.repair == 0 and not thread.kind.is_skeleton())
+  var last = @queue.filter(thread => not thread.is_repair() and not thread.kind.is_skeleton())
 
   // When silk is very short, she does without a scaffold.
   if (cost_of(first) + cost_of(last)) * 2 > web.reserve {
@@ -251,9 +252,9 @@ pub fn Weaver.mend(edit self, edit web: Web, lost: [Strand]) {
 
 // Takes stock of a tear that she won't mend, since she's eating the web.
 pub fn Weaver.leave_unmended(edit self, lost: [Strand]) {
-  claim identical(self, Weaver { ..old self, repairs: @repairs })
+  claim identical(self, Weaver { ..old self, tears: @tears })
 
-  if is_a_tear(lost) { @repairs += 1 }
+  if is_a_tear(lost) { @tears += 1 }
 }
 
 // Losing some scaffold doesn't count.
@@ -328,18 +329,21 @@ fn Weaver.skeleton_to_lay(self, web: Web) -> List<Thread> {
   claim is_plan(result, web, @design)
   claim owed_to_skeleton(result) == skeleton.missing(web, @design).sum(thread => thread.length)
 
-  laid =
-    @design.lines.size - @queue.count(thread => thread.repair == 0 and thread.kind.is_skeleton())
+  laid = @design.lines.size
+    - @queue.count(thread => not thread.is_repair() and thread.kind.is_skeleton())
   skeleton.missing(web, @design).map(thread => {
     is_repair = thread.stretch is some(stretch) and stretch.line < laid
-    Thread { ..thread, repair: if is_repair { @repairs } else { 0 } }
+    Thread { ..thread, repair: if is_repair { @latest_repair() } else { none } }
   })
 }
+
+// There's none until the first tear.
+fn Weaver.latest_repair(self) -> Repair? { Repair.of(@tears) }
 
 fn Weaver.as_repair(self, threads: [Thread]) -> List<Thread> {
   claim silk_for(result) == silk_for(threads)
 
-  threads.map(thread => Thread { ..thread, repair: @repairs })
+  threads.map(thread => Thread { ..thread, repair: @latest_repair() })
 }
 
 // These need no stretch, since the frame and spokes are planned afresh from the design.

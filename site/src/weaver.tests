@@ -224,5 +224,5 @@ test "as the scaffold is torn away bit by bit, she widens the rows just when she
     mend_and_judge(edit loom, lost)
   }
 
-  expect loom.weaver.spacing > planned and loom.weaver.repairs == 0
+  expect loom.weaver.spacing > planned and loom.weaver.tears == 0
 }

@@ -27,17 +27,22 @@ pub spec fn covers(stretch: Stretch?, length: Int, line: Int, along: Int) -> Boo
   stretch is some(part) and part.line == line and part.start <= along < part.start + length
 }
 
-// `from` and `to` are positions in the list of knots. `repair` says which repair laid the strand,
-// counting from 1, and is 0 for the first weaving. Only the frame and spokes have a `stretch`.
+// A repair has the number of the tear that it mends. A web's first tear is number 1.
+pub type Repair = Int where it >= 1
+
+// `from` and `to` are positions in the list of knots. Only the frame and spokes have a `stretch`,
+// and the first weaving has no `repair`.
 pub data Strand {
   from: Size,
   to: Size,
   length: Length,
   kind: Kind,
   stretch: Stretch? = none,
-  repair: Int = 0,
+  repair: Repair? = none,
   laid_at_ms: Int = 0,
 }
+
+pub fn Strand.is_repair(self) -> Bool { @repair is not none }
 
 pub fn Strand.ends_at(self, knot: Int) -> Bool { @from == knot or @to == knot }
 

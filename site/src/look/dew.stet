@@ -19,7 +19,7 @@ pub data Bead { at: Vec2, radius: F32, tint: Rgb, sparkle: F32 = 0 }
 pub fn on_repairs(orb: Orb, time: F32) -> List<Bead> {
   var beads = List<Bead>()
   for strand in orb.web.strands {
-    if strand.repair == 0 { continue }
+    repair = strand.repair else continue
     filament = Filament.of(strand, orb.sway, time)
     grown = smoothstep(0.3, 4, threads.age_of(strand, time))
     count = strand.length / 62 + 1
@@ -29,7 +29,7 @@ pub fn on_repairs(orb: Orb, time: F32) -> List<Bead> {
       beads.push(Bead {
         at: filament.point_at((F32(k) + 0.3 + roll.y * 0.4) / F32(count)) + vec2(0, radius * 0.4),
         radius,
-        tint: tints[strand.repair % tints.size],
+        tint: tints[repair % tints.size],
         sparkle: saturate(sin(time * (0.25 + roll.y * 0.3) + roll.z * 60)).powi(160),
       })
     }

@@ -12,7 +12,7 @@ test "dew beads every strand of every repair, old and new, and nothing else" {
   }
 
   beads = on_repairs(orb, 500)
-  for strand in orb.web.strands.filter(strand => strand.repair > 0) {
+  for strand in orb.web.strands.filter(strand => strand.is_repair()) {
     expect beads.any(bead => bead.radius > 0 and orb.sway.distance_to(strand, bead.at) < 2)
   }
 

@@ -50,7 +50,7 @@ pub fn Filament.of(strand: Strand, sway: Sway, time: F32) -> Filament {
     from,
     to,
     width: width_of(strand.kind),
-    color: if strand.repair > 0 { gold } else { silver },
+    color: if strand.is_repair() { gold } else { silver },
     sag: min(abs(to.x - from.x) * 0.055, 2.5) * mist,
     mist,
     droplets: F32(strand.length / 17 + 1),
