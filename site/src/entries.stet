@@ -23,13 +23,13 @@ pub data Entry { web: Int, figures: Figures, ending: Ending }
 
 // These are copied from the notebook, so that the two can't disagree. There are none without a web.
 pub fn Figures.of(report: Report) -> Figures? {
-  claim identical(result?.spacing, report.spacing)
+  claim identical(result?.spacing, report.shown_spacing)
 
   Figures {
     scene: report.scene,
     morning: report.morning,
     supply_centimeters: report.supply_centimeters,
-    spacing: try report.spacing,
+    spacing: try report.shown_spacing,
     caught: report.flies.caught,
     missed: report.flies.missed,
     tears: report.tears,

@@ -28,7 +28,7 @@ test "a web that she ate and one that blew away are recorded with their own figu
   }
 
   expect (second.morning, second.supply_centimeters, second.caught) == (2, 2019, 1)
-  expect second.spacing == last.weaver.spacing
+  expect second.spacing == last.weaver.spacing.planned
     and (second.torn_centimeters * 100 - last.web.torn).abs() < 100
 }
 
@@ -97,7 +97,7 @@ test "whatever the naturalist does, each morning has the right supply, and each 
     expect (world.morning.number, world.morning.supply, world.rows) == (number, supply, rows)
     if world.orb is some(orb) and orb.web.torn == 0 {
       fresh = Orb(orb.weaver.design, supply, Vec2.zero(), rows: rows)
-      expect Report.of(world).spacing == fresh.weaver.spacing
+      expect Report.of(world).shown_spacing == fresh.weaver.spacing.planned
     }
   }
 }

@@ -27,7 +27,7 @@ pub view Notebook(report: Report) {
       }
       <div class="total"><dt>"Supply"</dt><dd>{meters(report.supply_centimeters)}</dd></div>
     </dl>
-    if report.spacing is some(spacing) {
+    if report.shown_spacing is some(spacing) {
       <ul class="tally">
         <li>"Rows {spacing.to_fixed(1)} mm apart"</li>
         <li>{report.turnbacks.with_noun("turnback")}</li>

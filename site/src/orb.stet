@@ -65,7 +65,7 @@ pub type Orb {
     skeleton.is_whole(@web, @weaver.design)
   }
   claim if @web.torn == 0 { not @weaver.is_short and @lost.is_empty() }
-  claim if @web.torn == 0 { @weaver.is_evenly_spaced() }
+  claim if @web.torn == 0 { @weaver.spacing.is_even() }
   // She takes stock of every tear before she does anything else.
   claim @lost.is_empty() or @errand is :startled(_)
   claim if @meal is none and @lost.is_empty() and not @weaver.is_short {
@@ -111,10 +111,12 @@ pub fn Orb.work(edit self, seconds: F32, time: F32) {
   claim @is_same_web(old self) and @web.torn == old @web.torn
 
   // Only a tear changes the spacing.
-  claim if @web.torn == 0 { identical(@weaver.spacing, old @weaver.spacing) }
+  claim if @web.torn == 0 {
+    identical(@weaver.spacing.planned, old @weaver.spacing.planned)
+  }
 
   // The spacing that she has wound only changes as she lays a thread of sticky spiral.
-  claim identical(@weaver.wound_spacing, old @weaver.wound_spacing)
+  claim identical(@weaver.spacing.wound, old @weaver.spacing.wound)
     or (old @errand is :spinning(strand) | :casting(strand, _)
       and strand.kind == :spiral
       and strand.repair is none)
@@ -195,7 +197,7 @@ fn Orb.start_spinning(edit self, strand: Strand) {
   }
 }
 
-pub fn Orb.has_begun_spiral(self) -> Bool { @weaver.wound_spacing is not none }
+pub fn Orb.has_begun_spiral(self) -> Bool { @weaver.spacing.wound is not none }
 
 // The two ends of the line that she's paying out, which isn't part of the web until it's tied.
 pub fn Orb.dragline(self) -> (Vec2, Vec2)? {

@@ -136,7 +136,7 @@ fn finish_web(edit orb: Orb) {
 test "untorn on 12 meters, the hedge's rows are 7.7 mm apart, and 1.71 m is left" {
   var orb = hedge_orb(0, :frame)
   finish_web(edit orb)
-  expect orb.weaver.spacing.to_fixed(1) == "7.7" and (orb.web.reserve + 50) / 100 == 171
+  expect orb.weaver.spacing.planned.to_fixed(1) == "7.7" and (orb.web.reserve + 50) / 100 == 171
 }
 
 test "a tear that she can afford costs her just what tore, and leaves the rows as they were" {
@@ -145,7 +145,7 @@ test "a tear that she can afford costs her just what tore, and leaves the rows a
   expect 5000 < orb.web.torn < 6500
   finish_web(edit orb)
   finish_web(edit untorn)
-  expect orb.weaver.spacing.to_fixed(1) == "7.7"
+  expect orb.weaver.spacing.planned.to_fixed(1) == "7.7"
   expect orb.web.reserve == untorn.web.reserve - orb.web.torn
 }
 
@@ -154,7 +154,7 @@ test "a tear that's more than she has to spare widens the rows, and she still fi
   tap_hub(edit orb)
   expect orb.web.torn > 25_000
   finish_web(edit orb)
-  expect orb.weaver.spacing > 7.8
+  expect orb.weaver.spacing.planned > 7.8
 }
 
 test "when scaffold alone is torn, she only widens the rows if she needed it" {
@@ -172,5 +172,5 @@ test "when scaffold alone is torn, she only widens the rows if she needed it" {
   expect orb.lost.all(strand => strand.kind == :scaffold)
   finish_web(edit orb)
   expect orb.weaver.tears == 1
-  expect (orb.weaver.spacing.to_fixed(1) == "7.7") == (limit < 17_100)
+  expect (orb.weaver.spacing.planned.to_fixed(1) == "7.7") == (limit < 17_100)
 }

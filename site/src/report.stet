@@ -48,7 +48,7 @@ pub data Report {
   sum: Sum?,
   supply_centimeters: Int,
   shares: List<Share>,
-  spacing: F32? = none,
+  shown_spacing: F32? = none,
   turnbacks: Int = 0,
   tears: Int = 0,
   flies: Flies = Flies {},
@@ -61,9 +61,9 @@ pub fn Report.of(world: World) -> Report {
   claim result.supply_centimeters == (world.morning.supply + 50) / 100
   claim if world.orb is some(orb) { result.shares == shares_of(orb.web) }
   claim if world.orb is some(orb) and orb.has_begun_spiral() {
-    identical(result.spacing, orb.weaver.wound_spacing)
+    identical(result.shown_spacing, orb.weaver.spacing.wound)
   } else {
-    identical(result.spacing, world.orb?.weaver.spacing)
+    identical(result.shown_spacing, world.orb?.weaver.spacing.planned)
   }
 
   claim result.morning == world.morning.number and result.flies == (world.orb?.flies else Flies {})
@@ -92,7 +92,7 @@ pub fn Report.of(world: World) -> Report {
     sum,
     supply_centimeters,
     shares: shares_of(orb.web),
-    spacing: orb.weaver.wound_spacing else orb.weaver.spacing,
+    shown_spacing: orb.weaver.spacing.shown(),
     turnbacks: orb.weaver.winding.turnbacks,
     tears: orb.weaver.tears,
     flies: orb.flies,

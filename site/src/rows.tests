@@ -6,7 +6,9 @@ import ./worlds {
   run_until_she_rests, strand_count,
 }
 
-fn spacing_of(world: World) -> Text { (Report.of(world).spacing else panic("no web")).to_fixed(1) }
+fn spacing_of(world: World) -> Text {
+  (Report.of(world).shown_spacing else panic("no web")).to_fixed(1)
+}
 
 fn recorded_spacings(world: World) -> List<Text> {
   world.ended.map(entry => entry.figures.spacing.to_fixed(1))

@@ -1,4 +1,3 @@
-// Which spacing the notebook shows and the journal records.
 import random
 import test_tabs
 import ./helpers { desktop }
@@ -42,7 +41,7 @@ test "however it's torn, the spacing shown is her latest sticky thread's, or els
     if is_resting(world) { world.handle(:next_morning) }
     (winding, threads) = (copy orb_of(world).weaver.winding, spiral_of(world).size)
     work_unseen(edit world, 1)
-    shown = Report.of(world).spacing else panic("no web")
+    shown = Report.of(world).shown_spacing else panic("no web")
     if spiral_of(world).size > threads {
       strand = spiral_of(world).max_by(laid => laid.laid_at_ms) else panic("no spiral")
       expect would_wind(set_out_from, shown, strand, orb_of(world))
@@ -50,7 +49,7 @@ test "however it's torn, the spacing shown is her latest sticky thread's, or els
     }
 
     if orb_of(world).weaver.winding != winding { set_out_from = winding }
-    expect shown == (latest else orb_of(world).weaver.spacing)
+    expect shown == (latest else orb_of(world).weaver.spacing.planned)
   }
 
   world.step()
@@ -71,7 +70,7 @@ test "rows that she plans after a tear, and never winds, aren't shown or recorde
     expect sitting.rows_shown() == ("20 mm", "Rows 20.0 mm apart")
   }
 
-  expect sitting.orb().weaver.spacing.to_fixed(1) == "59.1"
+  expect sitting.orb().weaver.spacing.planned.to_fixed(1) == "59.1"
   sitting.finish_morning()
   expect sitting.journal()[1].starts_with("Eaten Hazel hedge 1 8.00 m 20.0 mm ")
 }

@@ -72,7 +72,7 @@ test "when she can't pay for both, the coarsest patch comes before the rest of t
   lost = loom.rip(vec2(0, 75), 15)
   spokes = lost.filter(strand => strand.kind == :spoke).sum(strand => strand.length)
   coarsest = coarsest_patch(loom, lost)
-  expect not loom.weaver.winding.rest(loom.weaver.design, loom.weaver.spacing).is_empty()
+  expect not loom.weaver.winding.rest(loom.weaver.design, loom.weaver.spacing.planned).is_empty()
   expect patch_for(loom, lost, spokes + coarsest) == coarsest > 0
 }
 
@@ -155,11 +155,11 @@ test "a piece that's cut free on every side falls out" {
 
 test "losing every spoke before the spiral is wound costs the spiral, and not the spokes" {
   var loom = woven(square_design(), 110_000, most: 60)
-  planned = loom.weaver.spacing
+  planned = loom.weaver.spacing.planned
   _ = loom.tear(square_design().hub, 30)
   loom.weave()
   expect loom.has_whole_skeleton() and not loom.weaver.has_run_out
-  expect loom.weaver.spacing > planned * 1.3 and silk_of(loom.web, :spiral) > 0
+  expect loom.weaver.spacing.planned > planned * 1.3 and silk_of(loom.web, :spiral) > 0
 }
 
 test "with too little left to mend a ruined web, she runs out" {

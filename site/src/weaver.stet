@@ -4,27 +4,23 @@ import ./design { Design, Peg, Thread, cost_of, to_silk }
 import ./patch
 import ./rows { Rows }
 import ./skeleton { follows, is_plan, keeps, owed_to_skeleton, reaches, thread_of }
+import ./spacing { Spacing }
 import ./spiral { Winding }
 import ./web { Repair, Silk, Spot, Strand, Web }
 
 // `queue` has all that's left to lay, in order, apart from the sticky spiral, which comes last and
-// is worked out a thread at a time. `has_run_out` says that she had to leave a thread out.
-// `tears` counts those that she has taken stock of, whether or not she mends them.
+// is worked out a thread at a time. `rows` is what she was asked for. `has_run_out` says that she
+// had to leave a thread out. `tears` counts those that she has taken stock of, mended or not.
 // `is_short` says that, when she last planned, the reserve didn't cover the frame and spokes.
-// `rows` is what she was asked for, and `spacing` is what she plans to wind. `wound_spacing` is
-// that of the latest thread of sticky spiral that she laid. A thread keeps its `queued_spacing`
-// even if a tear changes her plan before it's laid.
 pub type Weaver {
   pub readonly design: Design,
   pub readonly winding: Winding,
   pub readonly rows: Rows,
-  pub readonly spacing: F32,
-  pub readonly wound_spacing: F32? = none,
+  pub readonly spacing: Spacing,
   pub readonly has_run_out: Bool = false,
   pub readonly tears: Int = 0,
   pub readonly is_short: ProofOnly<Bool> = proof_only(false),
   queue: List<Thread>,
-  queued_spacing: F32,
 }
   claim every thread in @queue { @design.allows(thread) }
   // The frame and spokes always come before any other silk, after a tear too.
@@ -35,21 +31,21 @@ pub spec fn Weaver.is_on_course(self, web: Web) -> Bool {
   is_plan(@queue, web, @design) and owed_to_skeleton(@queue) <= web.reserve
 }
 
-// Whether all of the spiral so far has the spacing that she still plans.
-pub spec fn Weaver.is_evenly_spaced(self) -> Bool {
-  identical(@queued_spacing, @spacing) and identical(@wound_spacing else @spacing, @spacing)
+// As she'd be if she planned another spacing.
+spec fn Weaver.with_plan(self, planned: F32) -> Weaver {
+  Weaver { ..self, spacing: Spacing { ..@spacing, planned } }
 }
 
 spec fn silk_for(threads: [Thread]) -> Int { threads.sum(thread => thread.length) }
 
 pub fn Weaver.new(take design: Design, web: Web, rows: Rows = :her_choice) -> Weaver {
   claim identical(result.design, old design) and not result.is_short and result.rows == rows
-  claim result.wound_spacing is none and result.is_evenly_spaced()
+  claim result.spacing.wound is none and result.spacing.is_even()
   claim if result.design.lines.sum(line => line.length) <= web.reserve { result.is_on_course(web) }
 
   // The spiral is allowed three quarters of what the frame, the spokes and the hub leave.
   claim any Winding.spacing_for(_, _, allowance, asked) returned spacing {
-    identical(result.spacing, spacing)
+    identical(result.spacing.planned, spacing)
       and asked == rows
       and allowance
         == max(
@@ -69,7 +65,7 @@ pub fn Weaver.new(take design: Design, web: Web, rows: Rows = :her_choice) -> We
   owed = cost_of(queue) + cost_of(winding.rest(design, spacing))
   if cost_of(scaffold) <= budget.spare(web.reserve, owed) { queue.append(scaffold) }
 
-  Weaver { design, winding, rows, spacing, queue, queued_spacing: spacing }
+  Weaver { design, winding, rows, spacing: Spacing(spacing), queue }
 }
 
 // The strand to lay next, with a knot made ready at each end, or none if there's nothing to do.
@@ -79,10 +75,11 @@ pub fn Weaver.next(edit self, edit web: Web) -> Strand? {
   claim identical(@design, old @design) and @is_short == old @is_short
   claim if old @is_on_course(web) { @is_on_course(web) }
 
-  // The spiral is only ever worked out at her `spacing`, and no thread counts until it's laid.
-  claim identical(@spacing, old @spacing) and identical(@wound_spacing, old @wound_spacing)
-  claim before Winding.advance(_, _, spacing) { identical(spacing, old @spacing) }
-  claim if old @is_evenly_spaced() { @is_evenly_spaced() }
+  // The spiral is only ever worked out as she plans it, and no thread counts until it's laid.
+  claim identical(@spacing.planned, old @spacing.planned)
+    and identical(@spacing.wound, old @spacing.wound)
+  claim before Winding.advance(_, _, spacing) { identical(spacing, old @spacing.planned) }
+  claim if old @spacing.is_even() { @spacing.is_even() }
 
   // She neither stops nor turns to other silk until the frame and spokes are whole.
   claim if old @is_on_course(web) and result?.kind is not some(:frame | :spoke) {
@@ -97,8 +94,8 @@ pub fn Weaver.next(edit self, edit web: Web) -> Strand? {
     invariant if old @is_on_course(web) { owed_to_skeleton(@queue) <= web.reserve }
 
     if @queue.is_empty() {
-      @queue.push(try @winding.advance(@design, @spacing))
-      @queued_spacing = @spacing
+      @queue.push(try @winding.advance(@design, @spacing.planned))
+      @spacing.queued = @spacing.planned
     }
 
     prove if old @is_on_course(web) and @queue[0].stretch is not none {
@@ -148,15 +145,15 @@ pub fn Weaver.lay(edit self, edit web: Web, strand: Strand) {
 
   // Only the sticky spiral counts as wound, and not its patches.
   claim if strand.kind == :spiral and strand.repair is none {
-    identical(@wound_spacing, some(old @queued_spacing))
+    identical(@spacing.wound, some(old @spacing.queued))
   } else {
-    identical(@wound_spacing, old @wound_spacing)
+    identical(@spacing.wound, old @spacing.wound)
   }
 
   if not web.lay(strand) { panic("the web changed while a strand was being spun") }
   thread = @queue.remove(0)
   if thread.kind != :spiral or thread.is_repair() { return }
-  @wound_spacing = @queued_spacing
+  @spacing.wound = @spacing.queued
   if @design.peg_of(thread.to) is some(peg) { @clear_the_way(edit web, peg) }
 }
 
@@ -165,11 +162,12 @@ fn Weaver.clear_the_way(self, edit web: Web, reached: Peg) {
   proved require follows(web, @design)
   claim follows(web, @design) and keeps(web, old web) and web.reserve >= old web.reserve
 
-  is_last_row = @winding.is_nearly_done(@spacing)
+  is_last_row = @winding.is_nearly_done(@spacing.planned)
   eat_scaffold(edit web, @design, spot => {
     peg = @design.peg_of(spot) else panic("the scaffold isn't on a spoke")
     is_last_row
-      or (peg.spoke == reached.spoke and peg.radius > reached.radius - to_silk(@spacing * 2))
+      or (peg.spoke == reached.spoke
+        and peg.radius > reached.radius - to_silk(@spacing.planned * 2))
   })
 }
 
@@ -192,7 +190,7 @@ fn eat_scaffold(edit web: Web, design: Design, starts_at: fn(Spot) -> Bool) {
 pub fn Weaver.mend(edit self, edit web: Web, lost: [Strand]) {
   proved require follows(web, @design)
   claim follows(web, @design) and keeps(web, old web) and identical(@design, old @design)
-  claim identical((@wound_spacing, @queued_spacing), (old @wound_spacing, old @queued_spacing))
+  claim identical((@spacing.wound, @spacing.queued), (old @spacing.wound, old @spacing.queued))
   claim if lost.is_empty() {
     identical(self, old self) and identical(web, old web)
   } else {
@@ -207,12 +205,13 @@ pub fn Weaver.mend(edit self, edit web: Web, lost: [Strand]) {
 
   // Whatever was torn, the rows only change if she couldn't finish them as they were, and she never
   // settles on rows that she can't finish while there are wider ones.
-  claim if not lost.is_empty() and Weaver { ..self, spacing: old @spacing }.can_finish(web) {
-    identical(@spacing, old @spacing)
+  claim if not lost.is_empty() and @with_plan(old @spacing.planned).can_finish(web) {
+    identical(@spacing.planned, old @spacing.planned)
   }
 
-  claim lost.is_empty() or @can_finish(web) or spiral.wider_than(@spacing) is none
-  claim lost.is_empty() or (Weaver.weigh_spiral called and not (@spacing < old @spacing))
+  claim lost.is_empty() or @can_finish(web) or spiral.wider_than(@spacing.planned) is none
+  claim lost.is_empty()
+    or (Weaver.weigh_spiral called and not (@spacing.planned < old @spacing.planned))
 
   if lost.is_empty() { return }
   if not is_a_tear(lost) {
@@ -263,33 +262,35 @@ fn is_a_tear(lost: [Strand]) -> Bool { lost.any(strand => strand.kind != :scaffo
 // Widens the rows if she couldn't otherwise finish them.
 fn Weaver.weigh_spiral(edit self, web: Web) {
   proved require follows(web, @design)
-  claim identical(self, Weaver { ..old self, spacing: @spacing })
+  claim identical(self, (old self).with_plan(@spacing.planned))
   claim if old @can_finish(web) { identical(self, old self) }
-  claim @can_finish(web) or spiral.wider_than(@spacing) is none
-  claim not (@spacing < old @spacing)
+  claim @can_finish(web) or spiral.wider_than(@spacing.planned) is none
+  claim not (@spacing.planned < old @spacing.planned)
 
   // The spiral is then allowed three quarters of what her other threads leave, with the scaffold
   // counted as hers.
   claim old @can_finish(web)
     or any Winding.spacing_for(_, _, allowance, rows) returned closest {
-      not (@spacing < closest)
+      not (@spacing.planned < closest)
         and rows == :her_choice
         and allowance == max(web.reserve + scaffold_in(web, @queue) - silk_for(@queue), 0) * 3 / 4
     }
 
   // She goes no wider than that if she can finish it.
   claim every Winding.spacing_for(_, _, _, _) returned closest {
-    if closest > old @spacing and Weaver { ..self, spacing: closest }.can_finish(web) {
-      identical(@spacing, closest)
+    if closest > old @spacing.planned and @with_plan(closest).can_finish(web) {
+      identical(@spacing.planned, closest)
     }
   }
 
   if @can_finish(web) { return }
   allowance = budget.for_spiral(web.reserve + scaffold_in(web, @queue), cost_of(@queue))
-  @spacing = max(@spacing, @winding.spacing_for(@design, allowance))
+  @spacing.planned = max(@spacing.planned, @winding.spacing_for(@design, allowance))
 
   // The scaffold nearest the hub may come back too late to use.
-  while not @can_finish(web) and spiral.wider_than(@spacing) is some(wider) { @spacing = wider }
+  while not @can_finish(web) and spiral.wider_than(@spacing.planned) is some(wider) {
+    @spacing.planned = wider
+  }
 }
 
 // The silk in the scaffold, whether it's laid or still to lay.
@@ -303,7 +304,7 @@ fn scaffold_in(web: Web, queue: [Thread]) -> Silk {
 fn Weaver.can_finish(self, web: Web) -> Bool {
   proved require follows(web, @design)
 
-  (cost, owed) = (cost_of(@winding.rest(@design, @spacing)), cost_of(@queue))
+  (cost, owed) = (cost_of(@winding.rest(@design, @spacing.planned)), cost_of(@queue))
   if cost <= budget.spare(web.reserve, owed) { return true }
   if cost > budget.spare(web.reserve + scaffold_in(web, @queue), owed) { return false }
 

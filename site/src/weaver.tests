@@ -19,8 +19,8 @@ test "short silk widens the spiral, and leaves the frame and spokes as they were
   for supply in [200_000, 120_000, 80_000] {
     loom = woven(square_design(supply: supply), supply)
     expect has_whole_skeleton(loom.web, square_design())
-    expect loom.weaver.spacing > closer * 1.2
-    closer = loom.weaver.spacing
+    expect loom.weaver.spacing.planned > closer * 1.2
+    closer = loom.weaver.spacing.planned
   }
 }
 
@@ -80,7 +80,7 @@ test "she finishes any web that she begins, and widens the spiral before she dro
   full = Design.fitted(frame, 1_000_000, seed) else panic("too little silk")
   supply = full.cost() * rng.between(50, 150) / 100
   fitted = Design.fitted(frame, supply, seed)
-  if full.cost() < supply and Loom(full, supply).weaver.spacing < 50 {
+  if full.cost() < supply and Loom(full, supply).weaver.spacing.planned < 50 {
     expect fitted?.spokes.size == 31
   }
 
@@ -110,7 +110,7 @@ test "the rows are as far apart as was asked, and the silk that's saved stays in
   (rows, millimeters) = each((Rows.five, F32(5)), (:eight, 8), (:twelve, 12), (:twenty, 20))
   hers = woven(square_design(), 200_000).web
   loom = woven(square_design(), 200_000, rows: rows)
-  expect loom.weaver.spacing == millimeters
+  expect loom.weaver.spacing.planned == millimeters
   expect 1 <= measured_spacing(loom.web, loom.weaver.design) / millimeters < 1.2
   expect silk_of(loom.web, :spiral)
     == cost_of(Winding(loom.weaver.design).rest(loom.weaver.design, millimeters))
@@ -121,12 +121,14 @@ test "she grants the rows just when the spiral's share pays for them, and otherw
   design = square_design()
   spiral = cost_of(Winding(design).rest(design, 5))
   enough = design.cost() + cost_of(hub_mesh(design)) + (spiral * 4).ceil_div(3)
-  expect woven(design, enough, rows: :five).weaver.spacing == 5
-  expect woven(design, enough - 1, rows: :five).weaver.spacing.to_fixed(1) == "5.1"
+  expect woven(design, enough, rows: :five).weaver.spacing.planned == 5
+  expect woven(design, enough - 1, rows: :five).weaver.spacing.planned.to_fixed(1) == "5.1"
 
   loom = woven(design, 80_000, rows: :five)
-  expect loom.weaver.spacing == woven(design, 80_000, rows: :her_choice).weaver.spacing > 9
-  expect 1 <= measured_spacing(loom.web, design) / loom.weaver.spacing < 1.2
+  expect loom.weaver.spacing.planned
+    == woven(design, 80_000, rows: :her_choice).weaver.spacing.planned
+    > 9
+  expect 1 <= measured_spacing(loom.web, design) / loom.weaver.spacing.planned < 1.2
 }
 
 test "whatever rows are asked for, the web is finished, with silk kept for repairs" (
@@ -152,7 +154,7 @@ test "a gap with no room for rows 20 mm apart still gets a spiral, as wide as wi
   expect Winding(design).rest(design, 20) == []
 
   loom = woven(design, 200_000, rows: :twenty)
-  expect loom.weaver.spacing.to_fixed(1) == "19.5"
+  expect loom.weaver.spacing.planned.to_fixed(1) == "19.5"
   expect silk_of(loom.web, :spiral) > 0 and silk_of(loom.web, :scaffold) == 0
 }
 
@@ -160,19 +162,19 @@ test "a gap with no room for rows 20 mm apart still gets a spiral, as wide as wi
 
 // Whether she'd lay every thread that's left, if her rows were this far apart.
 fn finishes_at(take loom: Loom, spacing: F32) -> Bool {
-  (loom.weaver.spacing, loom.weaver.has_run_out) = (spacing, false)
+  (loom.weaver.spacing.planned, loom.weaver.has_run_out) = (spacing, false)
   loom.weave()
   not loom.weaver.has_run_out
 }
 
 // Has her plan a repair, and compares her choice with what comes of weaving on.
 fn mend_and_judge(edit loom: Loom, lost: [Strand]) {
-  before = loom.weaver.spacing
+  before = loom.weaver.spacing.planned
   loom.weaver.mend(edit loom.web, lost)
   if finishes_at(loom, before) {
-    expect loom.weaver.spacing == before
+    expect loom.weaver.spacing.planned == before
   } else if finishes_at(loom, 59.1) {
-    expect loom.weaver.spacing > before and finishes_at(loom, loom.weaver.spacing)
+    expect loom.weaver.spacing.planned > before and finishes_at(loom, loom.weaver.spacing.planned)
   }
 }
 
@@ -212,7 +214,7 @@ test "as the scaffold is torn away bit by bit, she widens the rows just when she
   while silk_of(loom.web, :spiral) == 0 { loom.weave(most: 1) }
 
   // Throwing silk away leaves her reserve 30 cm short of the spiral.
-  planned = loom.weaver.spacing
+  planned = loom.weaver.spacing.planned
   waste = loom.web.reserve - cost_of(loom.weaver.winding.rest(loom.weaver.design, planned)) + 3000
   expect loom.web.lay(Strand { from: 0, to: 2, length: waste, kind: :scaffold })
 
@@ -224,5 +226,5 @@ test "as the scaffold is torn away bit by bit, she widens the rows just when she
     mend_and_judge(edit loom, lost)
   }
 
-  expect loom.weaver.spacing > planned and loom.weaver.tears == 0
+  expect loom.weaver.spacing.planned > planned and loom.weaver.tears == 0
 }

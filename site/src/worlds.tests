@@ -95,7 +95,10 @@ pub fn next_morning(edit world: World) -> Orb {
 pub fn finished_figures(edit world: World) -> (Text, List<Int>) {
   skip_until_she_rests(edit world, 8)
   report = Report.of(world)
-  ((report.spacing else panic("no web")).to_fixed(1), report.shares.map(share => share.centimeters))
+  (
+    (report.shown_spacing else panic("no web")).to_fixed(1),
+    report.shares.map(share => share.centimeters),
+  )
 }
 
 // ## Reading a world
