@@ -136,7 +136,7 @@ pub fn Orb.work(edit self, seconds: F32, time: F32) {
     :eating => @eat(seconds)
     :startled(left) if left > 0 => @errand = :startled(left - seconds)
     :startled(_) if @meal is not none => {
-      @weaver.leave_unmended(@lost)
+      @weaver.count_tear(@lost)
       (@lost, @errand) = ([], :eating)
     }
     :startled(_) => {
