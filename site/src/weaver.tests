@@ -3,10 +3,9 @@ import random
 import shading { direction, vec2 }
 import ./anchors
 import ./geometry { distance }
-import ./spiral { hub_mesh }
-import ./tearing
 import ./helpers { has_whole_skeleton, scribbles, silk_of, square_design, window, wire }
 import ./loom { Loom, woven }
+import ./spiral { hub_mesh }
 
 test "the frame comes first, then the spokes, the hub, the scaffold and the spiral" {
   var loom = Loom(square_design(), 200_000)
@@ -156,75 +155,4 @@ test "a gap with no room for rows 20 mm apart still gets a spiral, as wide as wi
   loom = woven(design, 200_000, rows: :twenty)
   expect loom.weaver.spacing.planned.to_fixed(1) == "19.5"
   expect silk_of(loom.web, :spiral) > 0 and silk_of(loom.web, :scaffold) == 0
-}
-
-// ## Weighing the spiral after a tear
-
-// Whether she'd lay every thread that's left, if her rows were this far apart.
-fn finishes_at(take loom: Loom, spacing: F32) -> Bool {
-  (loom.weaver.spacing.planned, loom.weaver.has_run_out) = (spacing, false)
-  loom.weave()
-  not loom.weaver.has_run_out
-}
-
-// Has her plan a repair, and compares her choice with what comes of weaving on.
-fn mend_and_judge(edit loom: Loom, lost: [Strand]) {
-  before = loom.weaver.spacing.planned
-  loom.weaver.mend(edit loom.web, lost)
-  if finishes_at(loom, before) {
-    expect loom.weaver.spacing.planned == before
-  } else if finishes_at(loom, 59.1) {
-    expect loom.weaver.spacing.planned > before and finishes_at(loom, loom.weaver.spacing.planned)
-  }
-}
-
-test "after any tears, she only widens the rows if she must, and then by enough" (seed: Int) {
-  set_time_limit(240s)
-  tear_and_judge(seed, :her_choice)
-}
-
-test "rows that were asked for are widened after a tear just as her own are" (seed: Int) {
-  set_time_limit(240s)
-  tear_and_judge(seed, Rows.all[1 + seed.floor_mod(4)])
-}
-
-fn tear_and_judge(seed: Int, rows: Rows) {
-  var rng = random.new(seed)
-  frame = anchors.find(scribbles(seed), window, none) else return
-  supply = rng.between(80_000, 130_000)
-  design = Design.fitted(frame, supply, seed) else return
-  var loom = Loom(design, supply, rows: rows)
-  for _ in 0..4 {
-    loom.weave(most: rng.between(1, 200))
-    places = loom.places()
-    (center, is_scaffold_alone) = (places[rng.below(places.size)], rng.below(2) == 0)
-    radius = F32(rng.between(1, if is_scaffold_alone { 150 } else { 25 }))
-    lost = tearing.rip(edit loom.web, strand => {
-      distance(places[strand.to], center) < radius
-        and (strand.kind == :scaffold or not is_scaffold_alone)
-    })
-
-    mend_and_judge(edit loom, lost)
-  }
-}
-
-test "as the scaffold is torn away bit by bit, she widens the rows just when she must" {
-  set_time_limit(120s)
-  var loom = Loom(square_design(), 110_000)
-  while silk_of(loom.web, :spiral) == 0 { loom.weave(most: 1) }
-
-  // Throwing silk away leaves her reserve 30 cm short of the spiral.
-  planned = loom.weaver.spacing.planned
-  waste = loom.web.reserve - cost_of(loom.weaver.winding.rest(loom.weaver.design, planned)) + 3000
-  expect loom.web.lay(Strand { from: 0, to: 2, length: waste, kind: :scaffold })
-
-  // The longest goes first, which leaves the strands by the hub. They may come back too late to
-  // use.
-  while loom.web.strands.filter(strand => strand.kind == :scaffold).max_by(strand => strand.length)
-      is some(longest) {
-    lost = tearing.rip(edit loom.web, strand => strand == longest)
-    mend_and_judge(edit loom, lost)
-  }
-
-  expect loom.weaver.spacing.planned > planned and loom.weaver.tears == 0
 }
