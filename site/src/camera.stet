@@ -13,6 +13,48 @@ const leeway: F32 = 0.001
 // It's only shown between the panels where they leave this share of the width and of the height.
 const least_clearing: F32 = 0.2
 
+// A window, and the part of the scene that it shows.
+pub data Shot { viewport: Viewport, view: Camera2d }
+
+// `home` is the shot that she last looked for anchors in.
+pub type Camera {
+  pub readonly viewport: Viewport,
+  pub readonly view: Camera2d,
+  pub readonly home: Shot,
+}
+  // Turning back to that window restores its picture.
+  claim if @viewport == @home.viewport { identical(@view, @home.view) }
+
+pub fn Camera.new(viewport: Viewport) -> Camera {
+  view = usual_view(viewport)
+  Camera { viewport, view, home: Shot { viewport, view } }
+}
+
+pub spec fn Camera.is_home(self) -> Bool { @viewport == @home.viewport }
+
+// Away from home, the picture depends on nothing but the window and the frame that it has to show.
+pub spec fn Camera.is_aimed_at(self, frame: [Vec2]?) -> Bool {
+  if @is_home() { return true }
+  corners = frame else return identical(@view, usual_view(@viewport))
+  is_view_of(@view, corners, @viewport)
+}
+
+pub fn Camera.resize(edit self, viewport: Viewport, frame: [Vec2]?) {
+  claim @viewport == viewport and identical(@home, old @home) and @is_aimed_at(frame)
+
+  @viewport = viewport
+  @view = if viewport == @home.viewport {
+    @home.view
+  } else if frame is some(corners) {
+    view_of(corners, viewport)
+  } else {
+    usual_view(viewport)
+  }
+}
+
+// Makes the present shot its home, so that the frame can change and the picture stay where it is.
+pub fn Camera.settle(edit self) { @home = Shot { viewport: @viewport, view: @view } }
+
 // The view is a little low, which lifts the scene clear of the tools along the bottom.
 pub fn usual_view(viewport: Viewport) -> Camera2d {
   aspect = F32(viewport.width) / F32(viewport.height)
@@ -41,7 +83,7 @@ pub fn view_of(frame: [Vec2], viewport: Viewport) -> Camera2d {
   nearest
 }
 
-pub spec fn is_view_of(view: Camera2d, frame: [Vec2], viewport: Viewport) -> Bool {
+spec fn is_view_of(view: Camera2d, frame: [Vec2], viewport: Viewport) -> Bool {
   opaque
   identical(view, view_of(frame, viewport))
 }

@@ -15,12 +15,13 @@ import ./worlds { anywhere, drag, is_tied_to_every_twig, next_morning, orb_of }
 
 // Drags a tool across the window. The picture has to hold still, and the stroke follow the pointer.
 fn scribble(edit world: World, tool: Tool, edit rng: random.Rng) {
-  view = world.view
+  view = world.camera.view
   for k in 0..3 {
     (x, y) = rng.float32_pair()
     world.handle(if k == 0 { :press(tool, vec2(x, y)) } else { :move(vec2(x, y)) })
     world.step()
-    expect world.view == view and world.stroke.last() == view.top_left + vec2(x, y) * view.size
+    expect world.camera.view == view
+      and world.stroke.last() == view.top_left + vec2(x, y) * view.size
   }
 
   world.handle(:release)
@@ -40,13 +41,15 @@ test "any window shows the whole frame of the same web, and turning back restore
     world.resize(next)
     expect world.orb?.web.strands == before.orb?.web.strands
       and Report.of(world) == Report.of(before)
-    expect (world.orb?.weaver.design.anchors else []).all(anchor => is_inside(world.view, anchor))
-    scale = world.view.size / vec2(F32(next.width), F32(next.height))
+    expect (world.orb?.weaver.design.anchors else []).all(
+      anchor => is_inside(world.camera.view, anchor)
+    )
+    scale = world.camera.view.size / vec2(F32(next.width), F32(next.height))
     expect (scale.x / scale.y - 1).abs() < 0.001
 
     var turned_back = copy world
     turned_back.resize(replace(edit viewport, next))
-    expect turned_back.view == before.view
+    expect turned_back.camera.view == before.camera.view
   }
 }
 
@@ -60,21 +63,21 @@ fn on_the_right() -> World {
 
 test "once the phone is turned, a new web is built between the same wires, and the picture stays" {
   var world = on_the_right()
-  drawn_in = world.view
+  drawn_in = world.camera.view
   world.resize(upright)
-  turned = world.view
+  turned = world.camera.view
   world.handle(:start_over(120_000))
   frame = copy (world.orb?.weaver.design.anchors else panic("no web"))
-  expect world.view == turned and frame.all(anchor => is_inside(turned, anchor))
+  expect world.camera.view == turned and frame.all(anchor => is_inside(turned, anchor))
   expect is_tied_to_every_twig(world)
 
   for (viewport, view) in [(sideways, drawn_in), (upright, turned)] {
     world.resize(viewport)
-    expect world.view == view
+    expect world.camera.view == view
   }
 
   world.handle(:choose(:hedge))
-  expect world.view == World(:hedge, 120_000, upright).view and world.orb is not none
+  expect world.camera.view == World(:hedge, 120_000, upright).camera.view and world.orb is not none
 }
 
 test "once she has had a web, no change of window costs her the next one, or hides it" (seed: Int) {
@@ -85,7 +88,7 @@ test "once she has had a web, no change of window costs her the next one, or hid
 
   // The gaps that are hardest to find are barely large enough.
   while world.orb is none {
-    world = World(:empty, supply, world.viewport)
+    world = World(:empty, supply, world.camera.viewport)
     (x, y) = anywhere(edit rng)
     (length, width, slant) = (rng.between(60, 200), rng.between(45, 90), rng.between(-40, 40))
     for top in [y, y + width] {
@@ -99,14 +102,14 @@ test "once she has had a web, no change of window costs her the next one, or hid
 
   for _ in 0..8 {
     for _ in 0..rng.between(1, 2) { world.resize(any_viewport(edit rng)) }
-    view = world.view
+    view = world.camera.view
     match rng.below(3) {
       0 => _ = next_morning(edit world)
       1 => world.handle(:start_over(rng.between(8, 30) * 10_000))
       else => world.handle(:ask_for(Rows.all[rng.below(5)]))
     }
 
-    expect world.orb is not none and world.view == view
+    expect world.orb is not none and world.camera.view == view
     expect orb_of(world).weaver.design.anchors.all(anchor => is_inside(view, anchor))
   }
 }
@@ -125,7 +128,7 @@ test "a gap that's too large for 8 m stays in view, and is spanned again on 20 m
   world.resize(desktop)
   world.handle(:start_over(200_000))
   expect orb_of(world).weaver.design.anchors == frame
-  expect frame.all(anchor => is_inside(world.view, anchor))
+  expect frame.all(anchor => is_inside(world.camera.view, anchor))
 }
 
 test "turning the phone in the middle of a stroke doesn't drag the tool across the web" {
@@ -154,13 +157,16 @@ test "wherever the picture is, insects come and go out of sight, and she dangles
   world.resize(upright)
   orb = copy (world.orb else panic("no web"))
   for visit in [1, 2] {
-    insect = Insect.arriving(visit, orb, world.view)
-    expect not is_inside(world.view, insect.at) and distance(insect.at, orb.weaver.design.hub) < 350
-    expect not Insect { ..insect, at: orb.weaver.design.hub, fate: :leaving }.is_gone(world.view)
+    insect = Insect.arriving(visit, orb, world.camera.view)
+    expect not is_inside(world.camera.view, insect.at)
+      and distance(insect.at, orb.weaver.design.hub) < 350
+    expect not Insect { ..insect, at: orb.weaver.design.hub, fate: :leaving }.is_gone(
+      world.camera.view
+    )
   }
 
   drag(edit world, :prune, [(790, 0)])
-  expect world.orb is none and is_inside(world.view, world.spider().at)
+  expect world.orb is none and is_inside(world.camera.view, world.spider().at)
 }
 
 // ## On the page
@@ -244,5 +250,6 @@ fn expect_a_web_between_the_wires(edit sitting: Sitting) {
   sitting.pass(1)
   expect sitting.text(".activity") == Activity.framing.note
   expect is_tied_to_every_twig(sitting.twin)
-  expect sitting.orb().weaver.design.anchors.all(anchor => is_inside(sitting.twin.view, anchor))
+  expect sitting.orb().weaver.design.anchors
+    .all(anchor => is_inside(sitting.twin.camera.view, anchor))
 }

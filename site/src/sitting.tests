@@ -138,11 +138,11 @@ pub fn press_and_move(tab: BrowserTab, from: (F64, F64), to: (F64, F64)) {
 }
 
 pub fn Sitting.pixel_of(self, at: Vec2) -> Vec2 {
-  (at - @twin.view.top_left) * (F32(@viewport.height) / @twin.view.size.y)
+  (at - @twin.camera.view.top_left) * (F32(@viewport.height) / @twin.camera.view.size.y)
 }
 
 pub fn Sitting.place_at(self, x: F32, y: F32) -> Vec2 {
-  @twin.view.top_left + vec2(x, y) * (@twin.view.size.y / F32(@viewport.height))
+  @twin.camera.view.top_left + vec2(x, y) * (@twin.camera.view.size.y / F32(@viewport.height))
 }
 
 pub fn Sitting.color(self, at: Vec2) -> TestColor {

@@ -1,7 +1,7 @@
 // Mornings in the hedge: the twigs, the web among them, and what the naturalist does to both.
-import shading { Camera2d, Vec2, sin, vec2 }
+import shading { Vec2, sin, vec2 }
 import ./anchors { Gap }
-import ./camera
+import ./camera { Camera }
 import ./design { Design }
 import ./entries { Ending, Entry, Figures }
 import ./geometry { distance }
@@ -50,13 +50,13 @@ spec fn Site.is_paid_for(self, supply: Silk) -> Bool {
 
 // `stroke` is the path of the pointer since it was pressed, and is empty while it's up. `orb` is
 // none while there's nowhere to build. `drawings` has what was drawn in every scene, and not
-// pruned. `began_in` is the window and the view that she last looked for anchors in.
+// pruned.
 // `first_supply` and `rows` are what the naturalist chose. `ended` has the journal's entries,
 // oldest first. `site` is her latest web's, until a stroke or a new scene makes her move.
 // `has_pruned` says that this stroke has taken a twig, and `waiting_at` is where she waits for it
 // to end, if that left her with no web.
 pub type World {
-  pub readonly view: Camera2d,
+  pub readonly camera: Camera,
   pub readonly scene: Scene,
   pub readonly drawings: List<Drawing>,
   pub readonly twigs: List<Twig>,
@@ -72,8 +72,6 @@ pub type World {
   pub readonly stroke: List<Vec2> = [],
   pub readonly waiting_at: Vec2? = none,
   pub readonly ended: List<Entry> = [],
-  viewport: Viewport,
-  began_in: (Viewport, Camera2d),
   site: Site? = none,
   pointer: Vec2? = none,
   has_pruned: Bool = false,
@@ -106,14 +104,7 @@ pub type World {
     entry.web < @webs_begun or (entry.web == @webs_begun and @orb is none)
   }
   // The picture doesn't depend on which windows the web has been shown in since it was begun.
-  claim if @viewport == @began_in.0 { identical(@view, @began_in.1) }
-  claim if @viewport != @began_in.0 {
-    if @site is some(site) {
-      camera.is_view_of(@view, site.anchors, @viewport)
-    } else {
-      identical(@view, camera.usual_view(@viewport))
-    }
-  }
+  claim @camera.is_aimed_at(@site?.anchors)
 
 pub fn World.new(
   scene: Scene,
@@ -123,11 +114,8 @@ pub fn World.new(
 ) -> World {
   claim result.morning == Morning.first(supply) and result.rows == :her_choice
 
-  view = camera.usual_view(viewport)
   var world = World {
-    view,
-    viewport,
-    began_in: (viewport, view),
+    camera: Camera(viewport),
     scene,
     drawings,
     twigs: scene.twigs_with(drawings),
@@ -143,22 +131,20 @@ pub fn World.new(
 
 pub fn World.resize(edit self, viewport: Viewport) {
   // Changing the window never changes the web, its repairs or its silk.
-  claim identical(self, World { ..old self, viewport, view: @view, pointer: @pointer })
-  claim if viewport == old @viewport { identical(self, old self) }
+  claim identical(self, World { ..old self, camera: @camera, pointer: @pointer })
+  claim @camera.viewport == viewport and identical(@camera.home, old @camera.home)
+  claim if viewport == old @camera.viewport { identical(self, old self) }
 
-  if viewport == @viewport { return }
-  (@viewport, @pointer) = (viewport, none)
-  @view = if viewport == @began_in.0 {
-    @began_in.1
-  } else if @site is some(site) {
-    camera.view_of(site.anchors, viewport)
-  } else {
-    camera.usual_view(viewport)
-  }
+  if viewport == @camera.viewport { return }
+  @pointer = none
+  @camera.resize(viewport, @site?.anchors)
 }
 
 pub proof fn turning_back_restores_the_picture(before: World, other: Viewport) {
-  claim identical(resized(resized(before, other), before.viewport).view, before.view)
+  claim identical(
+    resized(resized(before, other), before.camera.viewport).camera.view,
+    before.camera.view,
+  )
 }
 
 fn resized(take world: World, viewport: Viewport) -> World {
@@ -170,7 +156,7 @@ fn resized(take world: World, viewport: Viewport) -> World {
 
 pub fn World.step(edit self) {
   // The picture never moves by itself.
-  claim identical(@view, old @view)
+  claim identical(@camera.view, old @camera.view)
 
   // The next morning only comes once she has eaten her web, and she lives on what that leaves her.
   claim if old @orb is some(orb) and orb.is_eaten() {
@@ -199,7 +185,7 @@ pub fn World.step(edit self) {
     }
   }
 
-  @insects.retain(insect => not insect.is_gone(@view))
+  @insects.retain(insect => not insect.is_gone(@camera.view))
   @break_the_quiet()
 }
 
@@ -211,7 +197,7 @@ fn World.break_the_quiet(edit self) {
   } else if @quiet_seconds > seconds_between_visits and @orb is some(orb) {
     @quiet_seconds = 0
     @visits += 1
-    @insects.push(Insect.arriving(@visits, orb, @view))
+    @insects.push(Insect.arriving(@visits, orb, @camera.view))
   }
 }
 
@@ -243,7 +229,7 @@ pub fn World.skip(edit self, seconds: Int) {
 
 // With no web to work on, she dangles from somewhere overhead.
 pub fn World.spider(self) -> Spider {
-  dangling_at = camera.middle(@view) + vec2(sin(F32(@time) * 1.4) * 5, -48)
+  dangling_at = camera.middle(@camera.view) + vec2(sin(F32(@time) * 1.4) * 5, -48)
   @orb?.spider else Spider(@waiting_at else dangling_at)
 }
 
@@ -255,9 +241,12 @@ fn World.start_web(edit self) {
 }
 
 // This comes before any change to the twigs or the supply that the web relies on. It returns where
-// the spider was. The picture stays where it is.
+// the spider was.
 fn World.take_web_down(edit self, ending: Ending = :blew_away) -> Vec2 {
   claim @orb is none and @waiting_at is none
+
+  // The picture stays where it is, and becomes the one that turning back restores.
+  claim @camera.is_home() and identical(@camera.view, old @camera.view)
 
   // A web is recorded if she ate it or had begun its spiral, with the figures in its notebook.
   claim if old @orb is some(orb) and (ending == :eaten or orb.has_begun_spiral()) {
@@ -270,7 +259,8 @@ fn World.take_web_down(edit self, ending: Ending = :blew_away) -> Vec2 {
   }
 
   (spider_at, last_shown) = (@spider().at, Figures.of(Report.of(self)))
-  (@began_in, @waiting_at) = ((@viewport, @view), none)
+  @camera.settle()
+  @waiting_at = none
   if @orb.take() is some(old_orb) {
     @litter.add(old_orb.wisps_of(old_orb.web.strands))
     if ending == :eaten or old_orb.has_begun_spiral() {
@@ -284,7 +274,7 @@ fn World.take_web_down(edit self, ending: Ending = :blew_away) -> Vec2 {
 }
 
 fn World.begin_web(edit self, spider_at: Vec2) {
-  proved require @began_in.0 == @viewport and @waiting_at is none
+  proved require @camera.is_home() and @waiting_at is none
 
   // What she finds depends on the window, so she falls back on the place where she last built.
   @webs_begun += 1
@@ -308,14 +298,14 @@ spec fn World.has_not_lost_out(self, before: World) -> Bool {
 }
 
 fn World.best_frame(self) -> List<Vec2>? {
-  anchors.find(@twigs, @view, @gap, hidden: camera.hidden(@view, @viewport))
+  anchors.find(@twigs, @camera.view, @gap, hidden: camera.hidden(@camera.view, @camera.viewport))
 }
 
 // ## The naturalist
 
 pub fn World.handle(edit self, input: Input) {
   // No stroke moves the picture, even one that brings the web down.
-  claim input is :choose(_) or identical(@view, old @view)
+  claim input is :choose(_) or identical(@camera.view, old @camera.view)
 
   // Only a new web, new rows or a new scene goes back to the first morning, and nothing else
   // changes the morning or its supply, even if it makes her move.
@@ -337,19 +327,18 @@ pub fn World.handle(edit self, input: Input) {
 
   match input {
     :press(tool, uv) => {
-      at = @view.top_left + uv * @view.size
+      at = @camera.view.top_left + uv * @camera.view.size
       @end_stroke()
       (@tool, @pointer) = (tool, at)
       @drag(at, at)
     }
-    :move(uv) => @move_to(@view.top_left + uv * @view.size)
+    :move(uv) => @move_to(@camera.view.top_left + uv * @camera.view.size)
     :release => @finish_stroke()
     :cancel => @end_stroke()
     :choose(scene) => {
       spider_at = @take_web_down()
       (@scene, @twigs, @gap, @site) = (scene, scene.twigs_with(@drawings), none, none)
-      (@view, @pointer) = (camera.usual_view(@viewport), none)
-      @began_in = (@viewport, @view)
+      (@camera, @pointer) = (Camera(@camera.viewport), none)
       @morning = Morning.first(@first_supply)
       @begin_web(spider_at)
     }

@@ -52,7 +52,7 @@ pub fn anywhere(edit rng: random.Rng) -> (Int, Int) {
 }
 
 // Where a place in the scene is in the window, as the page would give it.
-pub fn in_window(world: World, at: Vec2) -> Vec2 { (at - world.view.top_left) / world.view.size }
+pub fn in_window(world: World, at: Vec2) -> Vec2 { (at - world.camera.view.top_left) / world.camera.view.size }
 
 pub fn to_vec(point: (Int, Int)) -> Vec2 { vec2(F32(point.0), F32(point.1)) }
 

@@ -21,7 +21,7 @@ const golden_angle: F32 = 2.4
 pub fn draw(world: World, canvas: HTMLCanvasElement) {
   var frame = Frame.new(canvas)
   (width, height) = (frame.width, frame.height)
-  light = Light(F32(world.time), world.view, world.view.size.y / F32(height))
+  light = Light(F32(world.time), world.camera.view, world.camera.view.size.y / F32(height))
 
   // The meadow and the glow are blurred anyway, so they're drawn small.
   (small_width, small_height) = (max(width / 3, 1), max(height / 3, 1))
@@ -65,7 +65,7 @@ fn silk_in(world: World, time: F32) -> List<Filament> {
   wisps = world.litter.wisps.map(threads.adrift)
   if world.orb is some(orb) { return wisps + threads.of_orb(orb, time) }
 
-  overhead = vec2(camera.middle(world.view).x, world.view.top_left.y)
+  overhead = vec2(camera.middle(world.camera.view).x, world.camera.view.top_left.y)
   wisps + [Filament { from: overhead, to: world.spider().at, width: 0.25, color: threads.silver }]
 }
 
