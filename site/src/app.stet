@@ -63,7 +63,8 @@ task play {
       unspent -= step_seconds
     }
 
-    for entry in world.ended[replace(edit webs_kept, world.ended.size)..] { journal.keep(entry) }
+    ended = world.logbook.entries
+    for entry in ended[replace(edit webs_kept, ended.size)..] { journal.keep(entry) }
     world.resize(fit(canvas))
     picture.draw(world, canvas)
     @stage = :showing
@@ -74,9 +75,9 @@ task play {
 
 fn handle(edit world: World, inputs: [Input]) {
   if inputs.is_empty() { return }
-  before = copy world.drawings
+  before = copy world.scenery.drawings
   for input in inputs { world.handle(input) }
-  sketchbook.save_change(before, world.drawings)
+  sketchbook.save_change(before, world.scenery.drawings)
 }
 
 // Sizes the canvas to the window, and returns that size.

@@ -21,6 +21,30 @@ pub data Figures {
 // A web that has ended. `web` tells it from the others that were begun since the page was opened.
 pub data Entry { web: Int, figures: Figures, ending: Ending }
 
+// The webs since the page was opened: how many she has set out to build, and the `entries` of those
+// that have ended, oldest first.
+pub type Logbook { pub readonly webs_begun: Int = 0, pub readonly entries: List<Entry> = [] }
+  // No web is recorded twice, or before it's begun.
+  claim every later in 0..@entries.size {
+    every earlier in 0..later { @entries[earlier].web < @entries[later].web }
+  }
+  claim every entry in @entries { entry.web <= @webs_begun }
+
+pub fn Logbook.new() -> Logbook { Logbook {} }
+
+// Whether the latest web has no entry yet.
+pub spec fn Logbook.is_open(self) -> Bool {
+  every entry in @entries { entry.web < @webs_begun }
+}
+
+pub fn Logbook.begin_web(edit self) { @webs_begun += 1 }
+
+pub fn Logbook.end_web(edit self, figures: Figures, ending: Ending) {
+  proved require @is_open()
+
+  @entries.push(Entry { web: @webs_begun, figures, ending })
+}
+
 // These are copied from the notebook, so that the two can't disagree. There are none without a web.
 pub fn Figures.of(report: Report) -> Figures? {
   claim identical(result?.spacing, report.shown_spacing)

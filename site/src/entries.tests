@@ -14,7 +14,7 @@ test "a web that she ate and one that blew away are recorded with their own figu
   drag(edit world, :prune, [(118, 84), (119, 84)])
   world.handle(:start_over(200_000))
   expect endings(world) == [:eaten, :blew_away]
-  (first, second) = (world.ended[0].figures, world.ended[1].figures)
+  (first, second) = (world.logbook.entries[0].figures, world.logbook.entries[1].figures)
   expect first.spacing.to_fixed(1) == "3.8"
   expect first == Figures {
     scene: :hedge,
@@ -45,7 +45,7 @@ test "a web that blows away is only recorded if its spiral was begun, even if th
   }
 
   world.handle(:choose(:fence))
-  expect world.ended.map(entry => (entry.figures.scene, entry.ending))
+  expect world.logbook.entries.map(entry => (entry.figures.scene, entry.ending))
     == if has_spiral { [(:fork, :blew_away)] } else { [] }
 }
 
@@ -77,7 +77,8 @@ test "whatever the naturalist does, each morning has the right supply, and each 
         (number, supply) = (1, slider)
       }
 
-      is_kept = world.webs_begun > before.webs_begun and before.orb?.has_begun_spiral() == true
+      is_kept = world.logbook.webs_begun > before.logbook.webs_begun
+        and before.orb?.has_begun_spiral() == true
       expect_entry(world, before, if is_kept { some(Ending.blew_away) } else { none })
     }
 
@@ -104,6 +105,8 @@ test "whatever the naturalist does, each morning has the right supply, and each 
 
 // Expects the web of a moment before to have been recorded with this ending, or else nothing.
 fn expect_entry(world: World, before: World, ending: Ending?) {
-  added = world.ended[before.ended.size..].map(entry => (some(entry.figures), entry.ending))
+  added = world.logbook.entries[before.logbook.entries.size..].map(
+    entry => (some(entry.figures), entry.ending)
+  )
   expect added == if ending is some(how) { [(Figures.of(Report.of(before)), how)] } else { [] }
 }

@@ -14,12 +14,15 @@ pub fn put_by(flies_caught: Size) -> Silk { flies_caught * silk_per_fly }
 // What became of the morning before.
 pub data Yesterday { supply: Silk, torn: Silk, put_by: Silk } where torn <= supply
 
+// `first_supply` is the one that the naturalist chose, for morning 1.
 pub type Morning {
   pub readonly number: Int = 1,
   pub readonly supply: Silk,
+  pub readonly first_supply: Silk,
   pub readonly yesterday: Yesterday? = none,
 }
   claim (@yesterday is none) == (@number == 1) and @number >= 1
+  claim if @number == 1 { @supply == @first_supply }
   claim if @yesterday is some(last) {
     is_carried_over(@supply, last.supply - last.torn + last.put_by)
   }
@@ -29,17 +32,17 @@ pub spec fn is_carried_over(supply: Int, silk: Int) -> Bool {
   supply == if silk < 80_000 { 80_000 } else if silk > 300_000 { 300_000 } else { silk }
 }
 
-pub fn Morning.first(supply: Silk) -> Morning { Morning { supply } }
+pub fn Morning.first(supply: Silk) -> Morning { Morning { supply, first_supply: supply } }
 
 pub fn Morning.next(self, torn: Silk, flies_caught: Size) -> Morning {
   require torn <= @supply
-  claim result.number == @number + 1
+  claim result.number == @number + 1 and result.first_supply == @first_supply
   claim is_carried_over(result.supply, @supply - torn + 3000 * flies_caught)
   claim result.yesterday == Yesterday { supply: @supply, torn, put_by: put_by(flies_caught) }
 
   last = Yesterday { supply: @supply, torn, put_by: put_by(flies_caught) }
   supply = (last.supply - last.torn + last.put_by).clamp(least_supply, most_supply)
-  Morning { number: @number + 1, supply, yesterday: last }
+  Morning { ..self, number: @number + 1, supply, yesterday: last }
 }
 
 // She's never the worse for a fly or the better for a tear, and a quiet day costs her nothing.

@@ -14,16 +14,16 @@ import ./worlds { between_two_twigs, drag, endings, hedge, in_window, to_vec }
 test "pruning a twig brings down the web that hung from it" {
   var world = between_two_twigs()
   drag(edit world, :prune, [(-80, 0), (-40, 0)])
-  expect world.twigs.size == 1 and world.orb is none
+  expect world.scenery.twigs.size == 1 and world.orb is none
 }
 
 test "pruning a twig that holds no anchor leaves the web as it was" {
   var world = between_two_twigs()
-  (twigs, strands) = (world.twigs, world.orb?.web.strands)
+  (twigs, strands) = (world.scenery.twigs, world.orb?.web.strands)
   drag(edit world, :twig, [(-150, 40), (-150, -40)])
-  expect world.twigs.size == 3
+  expect world.scenery.twigs.size == 3
   drag(edit world, :prune, [(-170, 0), (-130, 0)])
-  expect world.twigs == twigs and world.orb?.web.strands == strands
+  expect world.scenery.twigs == twigs and world.orb?.web.strands == strands
 }
 
 test "pruning the wire that blocks a gap lets her begin" {
@@ -62,28 +62,31 @@ test "a swipe of Prune at any speed takes every twig that it crosses, and none t
     path.push((x + rng.between(0, stride), y + rng.between(-stride, stride)))
   }
 
-  before = copy world.twigs
+  before = copy world.scenery.twigs
   drag(edit world, :prune, path)
   moves = List.filled_by(path.size - 1, k => (to_vec(path[k]), to_vec(path[k + 1])))
   for twig in before {
-    if moves.any(((from, to)) => crosses(from, to, twig)) { expect not world.twigs.has(twig) }
+    if moves.any(((from, to)) => crosses(from, to, twig)) {
+      expect not world.scenery.twigs.has(twig)
+    }
+
     is_far = moves.all(
       ((from, to)) => twig.joints.all(joint => geometry.distance_to_segment(joint, from, to) > 7)
     )
-    if is_far { expect world.twigs.has(twig) }
+    if is_far { expect world.scenery.twigs.has(twig) }
   }
 
-  expect world.drawings.map(drawing => drawing.twig) == world.twigs
+  expect world.scenery.drawings.map(drawing => drawing.twig) == world.scenery.twigs
 }
 
 test "a tap of Prune takes just one twig, even if the finger wobbles" (seed: Int) {
   set_time_limit(240s)
   var rng = random.new(seed), world = thicket(edit rng)
-  (count, joint) = (world.twigs.size, world.twigs[0].joints[rng.below(20)])
+  (count, joint) = (world.scenery.twigs.size, world.scenery.twigs[0].joints[rng.below(20)])
   (x, y) = (joint.x.to_int_clamped(), joint.y.to_int_clamped())
   path = List.filled_by(rng.between(1, 5), _ => (x + rng.between(-2, 2), y + rng.between(-2, 2)))
   drag(edit world, :prune, path)
-  expect world.twigs.size == count - 1 and world.drawings.size == count - 1
+  expect world.scenery.twigs.size == count - 1 and world.scenery.drawings.size == count - 1
 }
 
 test "she waits where she is until a stroke of Prune ends, however it ends, and then begins again" {
@@ -96,7 +99,7 @@ test "she waits where she is until a stroke of Prune ends, however it ends, and 
     each(Input.release, Input.cancel, Input.press(:gap, Vec2.zero()), Input.start_over(90_000))
   )
   expect Report.of(world).activity == :framing and world.spider().at == spider_at
-  expect world.twigs.size == 6 and endings(world) == [:blew_away]
+  expect world.scenery.twigs.size == 6 and endings(world) == [:blew_away]
 }
 
 // ## On the page

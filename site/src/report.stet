@@ -82,12 +82,19 @@ pub fn Report.of(world: World) -> Report {
     }
 
     shares = shares_of(Web(world.morning.supply, 0))
-    return Report { activity, scene: world.scene, morning: number, sum, supply_centimeters, shares }
+    return Report {
+      activity,
+      scene: world.scenery.scene,
+      morning: number,
+      sum,
+      supply_centimeters,
+      shares,
+    }
   }
 
   Report {
     activity: activity_of(orb),
-    scene: world.scene,
+    scene: world.scenery.scene,
     morning: number,
     sum,
     supply_centimeters,

@@ -136,7 +136,7 @@ test "turning the phone in the middle of a stroke doesn't drag the tool across t
   world.handle(:press(each(Tool.tear, Tool.prune), vec2(0.5, 0.1)))
   world.resize(upright)
   world.handle(:move(vec2(0.9, 0.75)))
-  expect world.twigs.size == 2 and world.orb?.web.torn == 0
+  expect world.scenery.twigs.size == 2 and world.orb?.web.torn == 0
 }
 
 test "she finishes a meal even if the window is narrowed meanwhile" {

@@ -11,7 +11,7 @@ fn spacing_of(world: World) -> Text {
 }
 
 fn recorded_spacings(world: World) -> List<Text> {
-  world.ended.map(entry => entry.figures.spacing.to_fixed(1))
+  world.logbook.entries.map(entry => entry.figures.spacing.to_fixed(1))
 }
 
 // Lets her finish, and checks the spacing, and the spiral and the reserve to within 10 centimeters.

@@ -21,8 +21,34 @@ pub fn Scene.twigs(self) -> List<Twig> {
 // A twig or a wire that the naturalist has added to a scene.
 pub data Drawing { scene: Scene, twig: Twig }
 
-pub fn Scene.twigs_with(self, drawings: [Drawing]) -> List<Twig> {
-  @twigs() + drawings.filter(drawing => drawing.scene == self).map(drawing => drawing.twig)
+// The scene that's open, and its twigs as they now stand. `drawings` has what was drawn in every
+// scene, and not pruned.
+pub type Scenery {
+  pub readonly scene: Scene,
+  pub readonly twigs: List<Twig>,
+  pub readonly drawings: List<Drawing>,
+}
+
+pub fn Scenery.new(scene: Scene, drawings: [Drawing]) -> Scenery {
+  var scenery = Scenery { scene, twigs: [], drawings }
+  scenery.open(scene)
+  scenery
+}
+
+// A scene's own twigs grow back whenever it's opened.
+pub fn Scenery.open(edit self, scene: Scene) {
+  drawn = @drawings.filter(drawing => drawing.scene == scene).map(drawing => drawing.twig)
+  (@scene, @twigs) = (scene, scene.twigs() + drawn)
+}
+
+pub fn Scenery.add(edit self, twig: Twig) {
+  @twigs.push(twig)
+  @drawings.push(Drawing { scene: @scene, twig })
+}
+
+pub fn Scenery.remove(edit self, index: Size) {
+  twig = @twigs.remove(index)
+  if @drawings.find(Drawing { scene: @scene, twig }) is some(drawn) { _ = @drawings.remove(drawn) }
 }
 
 fn hedge() -> List<Twig> {

@@ -85,7 +85,7 @@ pub fn Sitting.set_rows(edit self, rows: Rows) {
 
 pub fn Sitting.new_web(edit self) {
   @tab.click("New web")
-  @twin.handle(:start_over(@twin.first_supply))
+  @twin.handle(:start_over(@twin.morning.first_supply))
 }
 
 // Presses Next morning, and waits until she has eaten her web and begun another.

@@ -53,7 +53,8 @@ test "however it's torn, the spacing shown is her latest sticky thread's, or els
   }
 
   world.step()
-  expect latest is none or world.ended.map(entry => some(entry.figures.spacing)) == [latest]
+  expect latest is none
+    or world.logbook.entries.map(entry => some(entry.figures.spacing)) == [latest]
 }
 
 // ## On the page

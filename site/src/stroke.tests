@@ -10,15 +10,15 @@ test "a tap pokes a hole, and a canceled stroke does nothing" {
     world.handle(input)
   }
 
-  expect world.twigs.size == 2 and world.orb?.web.torn == 0
+  expect world.scenery.twigs.size == 2 and world.orb?.web.torn == 0
   drag(edit world, :twig, [(0, -10)])
-  expect world.twigs.size == 2 and (world.orb?.web.torn else 0) > 0
+  expect world.scenery.twigs.size == 2 and (world.orb?.web.torn else 0) > 0
 }
 
 test "a wire that's pulled out and brought back doesn't poke a hole" {
   var world = between_two_twigs()
   drag(edit world, :wire, [(0, -10), (150, 40), (2, -8)])
-  expect world.twigs.size == 2 and world.orb?.web.torn == 0
+  expect world.scenery.twigs.size == 2 and world.orb?.web.torn == 0
 }
 
 test "only the Tear tool or a tap tears the web" {

@@ -3,7 +3,7 @@ import shading { Vec2, sin, vec2 }
 import ./anchors { Gap }
 import ./camera { Camera }
 import ./design { Design }
-import ./entries { Ending, Entry, Figures }
+import ./entries { Ending, Figures, Logbook }
 import ./geometry { distance }
 import ./insects { Insect }
 import ./layout { Viewport }
@@ -12,7 +12,7 @@ import ./morning { Morning, is_carried_over }
 import ./orb { Orb }
 import ./report { Report }
 import ./rows { Rows }
-import ./scenes { Drawing, Scene }
+import ./scenes { Drawing, Scene, Scenery }
 import ./spider { Spider }
 import ./twigs { Twig }
 import ./web { Silk }
@@ -49,18 +49,12 @@ spec fn Site.is_paid_for(self, supply: Silk) -> Bool {
 }
 
 // `stroke` is the path of the pointer since it was pressed, and is empty while it's up. `orb` is
-// none while there's nowhere to build. `drawings` has what was drawn in every scene, and not
-// pruned.
-// `first_supply` and `rows` are what the naturalist chose. `ended` has the journal's entries,
-// oldest first. `site` is her latest web's, until a stroke or a new scene makes her move.
-// `has_pruned` says that this stroke has taken a twig, and `waiting_at` is where she waits for it
-// to end, if that left her with no web.
+// none while there's nowhere to build. `rows` is what the naturalist chose. `site` is her latest
+// web's, until a stroke or a new scene makes her move. `has_pruned` says that this stroke has taken
+// a twig, and `waiting_at` is where she waits for it to end, if that left her with no web.
 pub type World {
   pub readonly camera: Camera,
-  pub readonly scene: Scene,
-  pub readonly drawings: List<Drawing>,
-  pub readonly twigs: List<Twig>,
-  pub readonly first_supply: Silk,
+  pub readonly scenery: Scenery,
   pub readonly morning: Morning,
   pub readonly rows: Rows = :her_choice,
   pub readonly gap: Gap? = none,
@@ -71,17 +65,16 @@ pub type World {
   pub readonly tool: Tool = :twig,
   pub readonly stroke: List<Vec2> = [],
   pub readonly waiting_at: Vec2? = none,
-  pub readonly ended: List<Entry> = [],
+  pub readonly logbook: Logbook = Logbook(),
   site: Site? = none,
   pointer: Vec2? = none,
   has_pruned: Bool = false,
-  webs_begun: Int = 0,
   visits: Int = 0,
   quiet_seconds: F32 = 0,
 }
   // Whatever the naturalist does, each of the web's anchors is on a twig that's still there.
-  claim if @orb is some(orb) { anchors.are_on(orb.weaver.design.anchors, @twigs) }
-  claim if @site is some(site) { anchors.are_on(site.anchors, @twigs) }
+  claim if @orb is some(orb) { anchors.are_on(orb.weaver.design.anchors, @scenery.twigs) }
+  claim if @site is some(site) { anchors.are_on(site.anchors, @scenery.twigs) }
   // While a web is up, that's its site, and she could build it again.
   claim if @orb is some(orb) {
     @site is some(site)
@@ -90,19 +83,12 @@ pub type World {
   }
   // She's never left waiting once a stroke of Prune is over, however it ended.
   claim @waiting_at is none or (@orb is none and @tool == :prune and not @stroke.is_empty())
-  // The web's supply is the morning's, and the first morning's is the one that the naturalist
-  // chose.
+  // The web's supply is the morning's.
   claim if @orb is some(orb) { orb.web.supply == @morning.supply }
-  claim if @morning.number == 1 { @morning.supply == @first_supply }
   // Every web is asked for the rows that the naturalist chose.
   claim if @orb is some(orb) { orb.weaver.rows == @rows }
-  // No web is recorded twice, or while it's still up.
-  claim every later in 0..@ended.size {
-    every earlier in 0..later { @ended[earlier].web < @ended[later].web }
-  }
-  claim every entry in @ended {
-    entry.web < @webs_begun or (entry.web == @webs_begun and @orb is none)
-  }
+  // No web is recorded while it's still up.
+  claim @orb is none or @logbook.is_open()
   // The picture doesn't depend on which windows the web has been shown in since it was begun.
   claim @camera.is_aimed_at(@site?.anchors)
 
@@ -116,10 +102,7 @@ pub fn World.new(
 
   var world = World {
     camera: Camera(viewport),
-    scene,
-    drawings,
-    twigs: scene.twigs_with(drawings),
-    first_supply: supply,
+    scenery: Scenery(scene, drawings),
     morning: Morning.first(supply),
   }
 
@@ -166,7 +149,7 @@ pub fn World.step(edit self) {
     @morning == old @morning
   }
 
-  claim @first_supply == old @first_supply and @rows == old @rows
+  claim @morning.first_supply == old @morning.first_supply and @rows == old @rows
 
   // No morning costs her a web that she could pay for, and she never forgets her site with time.
   claim if old @orb is none { identical(@site, old @site) } else { @has_not_lost_out(old self) }
@@ -250,12 +233,12 @@ fn World.take_web_down(edit self, ending: Ending = :blew_away) -> Vec2 {
 
   // A web is recorded if she ate it or had begun its spiral, with the figures in its notebook.
   claim if old @orb is some(orb) and (ending == :eaten or orb.has_begun_spiral()) {
-    @ended.last() is some(entry)
-      and identical(@ended, old @ended + [entry])
+    @logbook.entries.last() is some(entry)
+      and identical(@logbook.entries, old @logbook.entries + [entry])
       and entry.ending == ending
       and identical(some(entry.figures), Figures.of(Report.of(old self)))
   } else {
-    identical(@ended, old @ended)
+    identical(@logbook.entries, old @logbook.entries)
   }
 
   (spider_at, last_shown) = (@spider().at, Figures.of(Report.of(self)))
@@ -265,7 +248,7 @@ fn World.take_web_down(edit self, ending: Ending = :blew_away) -> Vec2 {
     @litter.add(old_orb.wisps_of(old_orb.web.strands))
     if ending == :eaten or old_orb.has_begun_spiral() {
       figures = last_shown else panic("a web has no figures")
-      @ended.push(Entry { web: @webs_begun, figures, ending })
+      @logbook.end_web(figures, ending)
     }
   }
 
@@ -277,8 +260,8 @@ fn World.begin_web(edit self, spider_at: Vec2) {
   proved require @camera.is_home() and @waiting_at is none
 
   // What she finds depends on the window, so she falls back on the place where she last built.
-  @webs_begun += 1
-  found = @best_frame().map(frame => Site { anchors: frame, seed: @webs_begun })
+  @logbook.begin_web()
+  found = @best_frame().map(frame => Site { anchors: frame, seed: @logbook.webs_begun })
   (site, design) = plan(found, @morning.supply) else plan(@site, @morning.supply) else return
   (@site, @orb) = (site, Orb(design, @morning.supply, spider_at, rows: @rows))
 }
@@ -298,7 +281,12 @@ spec fn World.has_not_lost_out(self, before: World) -> Bool {
 }
 
 fn World.best_frame(self) -> List<Vec2>? {
-  anchors.find(@twigs, @camera.view, @gap, hidden: camera.hidden(@camera.view, @camera.viewport))
+  anchors.find(
+    @scenery.twigs,
+    @camera.view,
+    @gap,
+    hidden: camera.hidden(@camera.view, @camera.viewport),
+  )
 }
 
 // ## The naturalist
@@ -311,8 +299,8 @@ pub fn World.handle(edit self, input: Input) {
   // changes the morning or its supply, even if it makes her move.
   claim match input {
     :start_over(supply) => @morning == Morning.first(supply)
-    :choose(_) | :ask_for(_) => @morning == Morning.first(old @first_supply)
-    else => @morning == old @morning and @first_supply == old @first_supply
+    :choose(_) | :ask_for(_) => @morning == Morning.first(old @morning.first_supply)
+    else => @morning == old @morning
   }
 
   // Whatever the window, beginning again never costs her a web that she could pay for, and on the
@@ -337,20 +325,21 @@ pub fn World.handle(edit self, input: Input) {
     :cancel => @end_stroke()
     :choose(scene) => {
       spider_at = @take_web_down()
-      (@scene, @twigs, @gap, @site) = (scene, scene.twigs_with(@drawings), none, none)
+      @scenery.open(scene)
+      (@gap, @site) = (none, none)
       (@camera, @pointer) = (Camera(@camera.viewport), none)
-      @morning = Morning.first(@first_supply)
+      @morning = Morning.first(@morning.first_supply)
       @begin_web(spider_at)
     }
     :start_over(supply) => @start_over(supply, @rows)
-    :ask_for(rows) => @start_over(@first_supply, rows)
+    :ask_for(rows) => @start_over(@morning.first_supply, rows)
     :next_morning => @eat_web()
   }
 }
 
 fn World.start_over(edit self, supply: Silk, rows: Rows) {
   spider_at = @take_web_down()
-  (@first_supply, @rows, @morning) = (supply, rows, Morning.first(supply))
+  (@rows, @morning) = (rows, Morning.first(supply))
   @begin_web(spider_at)
 }
 
@@ -409,8 +398,7 @@ pub fn World.sketch(self) -> Twig? {
 }
 
 fn World.add_twig(edit self, twig: Twig) {
-  @twigs.push(twig)
-  @drawings.push(Drawing { scene: @scene, twig })
+  @scenery.add(twig)
   if not @is_web_worth_keeping(twig) { @start_web() }
 }
 
@@ -432,15 +420,17 @@ fn World.prune_along(edit self, from: Vec2, at: Vec2) {
 
   if is_on_the_spot(@stroke) {
     if @has_pruned { return }
-    topmost = @twigs.find_last_where(twig => is_in_reach(twig, [from, at])) else return
+    topmost = @scenery.twigs.find_last_where(twig => is_in_reach(twig, [from, at])) else return
     return @prune(topmost)
   }
 
   // A swipe began as a tap, which may have spared some of what it crossed.
   earlier = @stroke[..@stroke.size - 1]
   start: List<Vec2> = if is_on_the_spot(earlier) { earlier } else { [] }
-  for index in reverse 0..@twigs.size {
-    if is_in_reach(@twigs[index], [from, at]) or is_in_reach(@twigs[index], start) { @prune(index) }
+  for index in reverse 0..@scenery.twigs.size {
+    if is_in_reach(@scenery.twigs[index], [from, at]) or is_in_reach(@scenery.twigs[index], start) {
+      @prune(index)
+    }
   }
 }
 
@@ -464,17 +454,13 @@ fn is_in_reach(twig: Twig, path: [Vec2]) -> Bool {
 fn World.prune(edit self, index: Size) {
   proved require @tool == :prune and not @stroke.is_empty()
 
-  if @drawings.find(Drawing { scene: @scene, twig: @twigs[index] }) is some(drawn) {
-    _ = @drawings.remove(drawn)
-  }
-
-  is_spared = @orb is some(orb) and not hangs_from(orb.weaver.design.anchors, @twigs[index])
+  is_spared = @orb is some(orb) and not hangs_from(orb.weaver.design.anchors, @scenery.twigs[index])
   if not is_spared {
     spider_at = @take_web_down()
     (@site, @waiting_at) = (none, spider_at)
   }
 
-  _ = @twigs.remove(index)
+  @scenery.remove(index)
   @has_pruned = true
 }
 

@@ -5,7 +5,7 @@ import ./worlds { anywhere, between_two_twigs, drag, finished_figures, strand_co
 test "a web is begun as soon as there's a gap, and a wire is pulled straight" {
   world = between_two_twigs()
   expect strand_count(world) > 20
-  expect world.twigs[1].joints.all(joint => joint.x == 60)
+  expect world.scenery.twigs[1].joints.all(joint => joint.x == 60)
 }
 
 test "a twig that's out of the way leaves the web up, and one that runs through it doesn't" {
@@ -47,7 +47,7 @@ test "a new supply or a new scene begins a whole new web, and a new scene forget
   drag(edit world, :gap, [(200, 0)])
   expect world.gap is not none and world.orb is none
   world.handle(:choose(:fork))
-  expect world.twigs == Scene.fork.twigs() and world.gap is none
+  expect world.scenery.twigs == Scene.fork.twigs() and world.gap is none
   expect world.orb?.web.reserve == 90_000
 }
 
@@ -71,7 +71,7 @@ test "whatever the naturalist does, every anchor is on a twig that's still there
       for k, knot in orb.web.knots {
         expect orb.sway.at(k).length() < 500
         if knot.spot is :twig(_) {
-          expect world.twigs.any(twig => twig.joints.has(orb.sway.at(k)))
+          expect world.scenery.twigs.any(twig => twig.joints.has(orb.sway.at(k)))
         }
       }
     }
@@ -94,16 +94,17 @@ test "a new twig only moves her if it's in her frame, or she anchors the next we
     var rng = random.new(seed), world = World(Scene.all[seed % 3], 120_000, desktop)
     for _ in 0..8 {
       drag(edit world, :wire, [anywhere(edit rng), anywhere(edit rng)])
-      tapped = world.twigs[rng.below(world.twigs.size)].joints[2]
+      tapped = world.scenery.twigs[rng.below(world.scenery.twigs.size)].joints[2]
       drag(edit world, :prune, [(tapped.x.to_int_clamped(), tapped.y.to_int_clamped())])
       world.resize(Viewport { width: rng.between(5, 20) * 80, height: 800 })
 
-      (frame, webs) = (copy (world.orb?.weaver.design.anchors else continue), world.webs_begun)
+      (frame, webs) =
+        (copy (world.orb?.weaver.design.anchors else continue), world.logbook.webs_begun)
       (x, y) = anywhere(edit rng)
       drag(edit world, :twig, [(x, y), (x + 20, y)])
-      if world.webs_begun == webs { continue }
+      if world.logbook.webs_begun == webs { continue }
       anchored = world.orb?.weaver.design.anchors else []
-      expect world.twigs[world.twigs.size - 1].joints.any(
+      expect world.scenery.twigs[world.scenery.twigs.size - 1].joints.any(
         joint => geometry.clearance(joint, frame) > 0 or anchored.has(joint)
       )
     }

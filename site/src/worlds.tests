@@ -52,7 +52,9 @@ pub fn anywhere(edit rng: random.Rng) -> (Int, Int) {
 }
 
 // Where a place in the scene is in the window, as the page would give it.
-pub fn in_window(world: World, at: Vec2) -> Vec2 { (at - world.camera.view.top_left) / world.camera.view.size }
+pub fn in_window(world: World, at: Vec2) -> Vec2 {
+  (at - world.camera.view.top_left) / world.camera.view.size
+}
 
 pub fn to_vec(point: (Int, Int)) -> Vec2 { vec2(F32(point.0), F32(point.1)) }
 
@@ -114,9 +116,9 @@ pub fn morning_of(world: World) -> (Int, Int) {
   (world.morning.number, (world.morning.supply + 50) / 100)
 }
 
-pub fn endings(world: World) -> List<Ending> { world.ended.map(entry => entry.ending) }
+pub fn endings(world: World) -> List<Ending> { world.logbook.entries.map(entry => entry.ending) }
 
 pub fn is_tied_to_every_twig(world: World) -> Bool {
   frame = orb_of(world).weaver.design.anchors
-  world.twigs.all(twig => frame.any(anchor => twig.joints.has(anchor)))
+  world.scenery.twigs.all(twig => frame.any(anchor => twig.joints.has(anchor)))
 }

@@ -49,7 +49,7 @@ pub fn draw(world: World, canvas: HTMLCanvasElement) {
 }
 
 fn draw_foreground(edit pass: RenderPass, world: World, backdrop: Texture, light: Light) {
-  var twigs = copy world.twigs, beads = world.litter.drops.map(dew.falling)
+  var twigs = copy world.scenery.twigs, beads = world.litter.drops.map(dew.falling)
   if world.sketch() is some(twig) { twigs.push(twig) }
   if world.orb is some(orb) { beads.append(dew.on_repairs(orb, light.time)) }
 
