@@ -106,7 +106,7 @@ pub fn World.new(
     morning: Morning.first(supply),
   }
 
-  world.start_web()
+  world.begin_web(world.spider().at)
   world
 }
 
@@ -193,11 +193,9 @@ fn World.eat_web(edit self) {
 
 fn World.greet_the_morning(edit self) {
   orb = @orb else return
-  if not orb.is_eaten() { return }
-  next = @morning.next(orb.web.torn, orb.flies.caught)
-  spider_at = @take_web_down(ending: :eaten)
-  @morning = next
-  @begin_web(spider_at)
+  if orb.is_eaten() {
+    @replace_web(:eaten(@morning.next(orb.web.torn, orb.flies.caught)))
+  }
 }
 
 // Lets the spider work unseen. That's quick, since the silk only moves in the last two seconds.
@@ -216,26 +214,57 @@ pub fn World.spider(self) -> Spider {
   @orb?.spider else Spider(@waiting_at else dangling_at)
 }
 
-// Lets the old web blow away, and begins the same morning again, wherever there's now a gap.
-fn World.start_web(edit self) {
-  spider_at = @take_web_down()
-  @site = none
+// ## From one web to the next
+
+// Why a web comes down. She's `moving` if a twig, a prune or a marked gap has her build elsewhere.
+type Cause =
+  | eaten(next: Morning)
+  | starting_over(supply: Silk, rows: Rows)
+  | new_scene(Scene)
+  | moving
+
+// Whether she can still fall back on the place where that web hung.
+table keeps_site(cause: Cause) -> Bool {
+  :eaten(_) or :starting_over(_, _) => true
+  :new_scene(_) or :moving          => false
+}
+
+fn World.morning_after(self, cause: Cause) -> Morning {
+  match cause {
+    :eaten(next) => next
+    :starting_over(supply, _) => Morning.first(supply)
+    :new_scene(_) => Morning.first(@morning.first_supply)
+    :moving => @morning
+  }
+}
+
+// Takes down her web, if she has one, and begins the next, if there's a gap.
+fn World.replace_web(edit self, cause: Cause) {
+  spider_at = @take_web_down(cause)
+  @morning = @morning_after(cause)
+  if cause is :starting_over(_, rows) { @rows = rows }
+  if cause is :new_scene(scene) {
+    @scenery.open(scene)
+    (@gap, @camera, @pointer) = (none, Camera(@camera.viewport), none)
+  }
+
   @begin_web(spider_at)
 }
 
 // This comes before any change to the twigs or the supply that the web relies on. It returns where
 // the spider was.
-fn World.take_web_down(edit self, ending: Ending = :blew_away) -> Vec2 {
+fn World.take_web_down(edit self, cause: Cause) -> Vec2 {
   claim @orb is none and @waiting_at is none
+  claim if keeps_site(cause) { identical(@site, old @site) } else { @site is none }
 
   // The picture stays where it is, and becomes the one that turning back restores.
   claim @camera.is_home() and identical(@camera.view, old @camera.view)
 
   // A web is recorded if she ate it or had begun its spiral, with the figures in its notebook.
-  claim if old @orb is some(orb) and (ending == :eaten or orb.has_begun_spiral()) {
+  claim if old @orb is some(orb) and (cause is :eaten(_) or orb.has_begun_spiral()) {
     @logbook.entries.last() is some(entry)
       and identical(@logbook.entries, old @logbook.entries + [entry])
-      and entry.ending == ending
+      and entry.ending == (if cause is :eaten(_) { Ending.eaten } else { :blew_away })
       and identical(some(entry.figures), Figures.of(Report.of(old self)))
   } else {
     identical(@logbook.entries, old @logbook.entries)
@@ -244,7 +273,9 @@ fn World.take_web_down(edit self, ending: Ending = :blew_away) -> Vec2 {
   (spider_at, last_shown) = (@spider().at, Figures.of(Report.of(self)))
   @camera.settle()
   @waiting_at = none
+  if not keeps_site(cause) { @site = none }
   if @orb.take() is some(old_orb) {
+    ending: Ending = if cause is :eaten(_) { :eaten } else { :blew_away }
     @litter.add(old_orb.wisps_of(old_orb.web.strands))
     if ending == :eaten or old_orb.has_begun_spiral() {
       figures = last_shown else panic("a web has no figures")
@@ -323,24 +354,11 @@ pub fn World.handle(edit self, input: Input) {
     :move(uv) => @move_to(@camera.view.top_left + uv * @camera.view.size)
     :release => @finish_stroke()
     :cancel => @end_stroke()
-    :choose(scene) => {
-      spider_at = @take_web_down()
-      @scenery.open(scene)
-      (@gap, @site) = (none, none)
-      (@camera, @pointer) = (Camera(@camera.viewport), none)
-      @morning = Morning.first(@morning.first_supply)
-      @begin_web(spider_at)
-    }
-    :start_over(supply) => @start_over(supply, @rows)
-    :ask_for(rows) => @start_over(@morning.first_supply, rows)
+    :choose(scene) => @replace_web(:new_scene(scene))
+    :start_over(supply) => @replace_web(:starting_over(supply, @rows))
+    :ask_for(rows) => @replace_web(:starting_over(@morning.first_supply, rows))
     :next_morning => @eat_web()
   }
-}
-
-fn World.start_over(edit self, supply: Silk, rows: Rows) {
-  spider_at = @take_web_down()
-  (@rows, @morning) = (rows, Morning.first(supply))
-  @begin_web(spider_at)
 }
 
 // A pointer that passes over the web brushes it. It hasn't passed over anything if it was the
@@ -373,7 +391,7 @@ fn World.finish_stroke(edit self) {
     :twig | :wire => if @sketch() is some(twig) { @add_twig(twig) } else if is_tap { @tear(end) }
     :gap => {
       @gap = Gap.drawn(@stroke)
-      @start_web()
+      @replace_web(:moving)
     }
     :tear | :prune => {}
   }
@@ -384,7 +402,7 @@ fn World.finish_stroke(edit self) {
 fn World.end_stroke(edit self) {
   claim anchors.find.calls.size <= 1
 
-  if @waiting_at is not none { @start_web() }
+  if @waiting_at is not none { @replace_web(:moving) }
   (@stroke, @has_pruned) = ([], false)
 }
 
@@ -399,7 +417,7 @@ pub fn World.sketch(self) -> Twig? {
 
 fn World.add_twig(edit self, twig: Twig) {
   @scenery.add(twig)
-  if not @is_web_worth_keeping(twig) { @start_web() }
+  if not @is_web_worth_keeping(twig) { @replace_web(:moving) }
 }
 
 // She moves if a new twig runs through her frame, or would anchor a clearly larger one.
@@ -456,8 +474,8 @@ fn World.prune(edit self, index: Size) {
 
   is_spared = @orb is some(orb) and not hangs_from(orb.weaver.design.anchors, @scenery.twigs[index])
   if not is_spared {
-    spider_at = @take_web_down()
-    (@site, @waiting_at) = (none, spider_at)
+    spider_at = @take_web_down(:moving)
+    @waiting_at = spider_at
   }
 
   @scenery.remove(index)
