@@ -52,6 +52,9 @@ pub fn Camera.resize(edit self, viewport: Viewport, frame: [Vec2]?) {
   }
 }
 
+// The place in the scene that's shown at `uv`, which runs from (0, 0) to (1, 1) across the window.
+pub fn Camera.place_of(self, uv: Vec2) -> Vec2 { @view.top_left + uv * @view.size }
+
 // Makes the present shot its home, so that the frame can change and the picture stay where it is.
 pub fn Camera.settle(edit self) { @home = Shot { viewport: @viewport, view: @view } }
 

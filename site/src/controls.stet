@@ -8,8 +8,9 @@ import ./morning { least_meters, most_meters }
 import ./rows { Rows }
 import ./scenes { Scene }
 import ./sketchbook
+import ./stroke { Tool }
 import ./web { Silk, silk_per_meter }
-import ./world { Input, Tool }
+import ./world { Input }
 
 type Meters = Int where least_meters <= it <= most_meters
 

@@ -3,7 +3,8 @@ import shading { Vec2 }
 import ./helpers { desktop, silk_of }
 import ./orb { Orb }
 import ./rows { Rows }
-import ./world { Tool, World, work_unseen }
+import ./stroke { Tool }
+import ./world { World, work_unseen }
 import ./worlds { after_one_fly, catch_a_fly, drag, endings, orb_of, run_until }
 
 test "a web that she ate and one that blew away are recorded with their own figures" {

@@ -1,7 +1,8 @@
 import ./helpers { desktop, middle_of, silk_of }
 import ./orb { Flies }
 import ./report { Report }
-import ./world { Tool, World, poke }
+import ./stroke { Tool }
+import ./world { World, poke }
 import ./worlds {
   after_one_fly, between_two_twigs, catch_a_fly, drag, finish_morning, hedge, morning_of,
   next_morning, orb_of, run_until, run_until_she_rests,

@@ -73,7 +73,7 @@ pub fn Report.of(world: World) -> Report {
   (number, sum) = (world.morning.number, sum_of(world.morning))
   supply_centimeters = to_centimeters(world.morning.supply)
   orb = world.orb else {
-    activity: Activity = if world.waiting_at is not none {
+    activity: Activity = if world.pointer.waiting_at() is not none {
       :awaiting_prune
     } else if world.gap is none {
       :wanting_twigs

@@ -10,7 +10,8 @@ import ./report { Activity, Report }
 import ./rows { Rows }
 import ./scenes { Scene }
 import ./sitting { Sitting, is_brown }
-import ./world { Tool, World }
+import ./stroke { Tool }
+import ./world { World }
 import ./worlds { anywhere, drag, is_tied_to_every_twig, next_morning, orb_of }
 
 // Drags a tool across the window. The picture has to hold still, and the stroke follow the pointer.
@@ -21,7 +22,7 @@ fn scribble(edit world: World, tool: Tool, edit rng: random.Rng) {
     world.handle(if k == 0 { :press(tool, vec2(x, y)) } else { :move(vec2(x, y)) })
     world.step()
     expect world.camera.view == view
-      and world.stroke.last() == view.top_left + vec2(x, y) * view.size
+      and world.pointer.stroke?.path.last() == view.top_left + vec2(x, y) * view.size
   }
 
   world.handle(:release)

@@ -9,8 +9,9 @@ import ./look/threads { Filament }
 import ./orb { Orb }
 import ./rows { Rows }
 import ./scenes { Scene }
+import ./stroke { Tool }
 import ./web { Kind }
-import ./world { Tool, World }
+import ./world { World }
 import ./worlds { is_resting, orb_of }
 
 pub data Sitting { tab: BrowserTab, twin: World, viewport: Viewport }

@@ -3,7 +3,8 @@ import test_tabs { css }
 import ./helpers { desktop }
 import ./report { Activity }
 import ./sitting { Sitting }
-import ./world { Tool, World }
+import ./stroke { Tool }
+import ./world { World }
 import ./worlds { anywhere, drag }
 
 test "nothing but pruning loses a drawn twig, and each stays in its own scene" {

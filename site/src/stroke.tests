@@ -1,7 +1,6 @@
-// Which strokes tear the web.
 import random
 import shading { vec2 }
-import ./world { Input, Tool }
+import ./world { Input }
 import ./worlds { between_two_twigs, drag }
 
 test "a tap pokes a hole, and a canceled stroke does nothing" {

@@ -1,10 +1,10 @@
-// Mornings in the hedge: the twigs, the web among them, and what the naturalist does to both.
+// Mornings in the hedge: the twigs, the web among them, and how one web follows another.
 import shading { Vec2, sin, vec2 }
 import ./anchors { Gap }
 import ./camera { Camera }
 import ./design { Design }
 import ./entries { Ending, Figures, Logbook }
-import ./geometry { distance }
+import ./geometry
 import ./insects { Insect }
 import ./layout { Viewport }
 import ./litter { Litter }
@@ -14,29 +14,17 @@ import ./report { Report }
 import ./rows { Rows }
 import ./scenes { Drawing, Scene, Scenery }
 import ./spider { Spider }
+import ./stroke { Pointer, Tool, fingertip }
 import ./twigs { Twig }
 import ./web { Silk }
 
+part naturalist
+
 pub const step_seconds: F32 = 1.0 / 60.0
-const fingertip: F32 = 10
-const pruning_reach: F32 = 6
 const seconds_between_visits: F32 = 9
 
 // How long she puts up with a web that she can't mend.
 const patience_seconds: F32 = 25
-
-pub type Tool = twig | wire | gap | tear | prune
-
-// Places run from (0, 0) to (1, 1) across the window.
-pub type Input =
-  | press(Tool, Vec2)
-  | move(Vec2)
-  | release
-  | cancel
-  | choose(Scene)
-  | start_over(supply: Silk)
-  | ask_for(Rows)
-  | next_morning
 
 // What a web is planned from. With the same supply, it always gives the same design.
 data Site { anchors: List<Vec2>, seed: Int }
@@ -48,27 +36,21 @@ spec fn Site.is_paid_for(self, supply: Silk) -> Bool {
   @design(supply) is not none
 }
 
-// `stroke` is the path of the pointer since it was pressed, and is empty while it's up. `orb` is
-// none while there's nowhere to build. `rows` is what the naturalist chose. `site` is her latest
-// web's, until a stroke or a new scene makes her move. `has_pruned` says that this stroke has taken
-// a twig, and `waiting_at` is where she waits for it to end, if that left her with no web.
+// `rows` and `gap` are what the naturalist asked for. `orb` is none while there's nowhere to build.
+// `site` is her latest web's, until a stroke or a new scene makes her move.
 pub type World {
   pub readonly camera: Camera,
   pub readonly scenery: Scenery,
+  pub readonly pointer: Pointer = Pointer {},
   pub readonly morning: Morning,
+  pub readonly logbook: Logbook = Logbook(),
   pub readonly rows: Rows = :her_choice,
   pub readonly gap: Gap? = none,
   pub readonly orb: Orb? = none,
+  site: Site? = none,
   pub readonly time: F64 = 0.0,
   pub readonly litter: Litter = Litter {},
   pub readonly insects: List<Insect> = [],
-  pub readonly tool: Tool = :twig,
-  pub readonly stroke: List<Vec2> = [],
-  pub readonly waiting_at: Vec2? = none,
-  pub readonly logbook: Logbook = Logbook(),
-  site: Site? = none,
-  pointer: Vec2? = none,
-  has_pruned: Bool = false,
   visits: Int = 0,
   quiet_seconds: F32 = 0,
 }
@@ -81,8 +63,8 @@ pub type World {
       and identical(site.anchors, orb.weaver.design.anchors)
       and site.is_paid_for(@morning.supply)
   }
-  // She's never left waiting once a stroke of Prune is over, however it ended.
-  claim @waiting_at is none or (@orb is none and @tool == :prune and not @stroke.is_empty())
+  // She only waits while she has no web, and a stroke of Prune is under way.
+  claim @pointer.waiting_at() is none or (@orb is none and @pointer.stroke?.tool == :prune)
   // The web's supply is the morning's.
   claim if @orb is some(orb) { orb.web.supply == @morning.supply }
   // Every web is asked for the rows that the naturalist chose.
@@ -115,11 +97,12 @@ pub fn World.new(
 pub fn World.resize(edit self, viewport: Viewport) {
   // Changing the window never changes the web, its repairs or its silk.
   claim identical(self, World { ..old self, camera: @camera, pointer: @pointer })
+  claim identical(@pointer.stroke, old @pointer.stroke)
   claim @camera.viewport == viewport and identical(@camera.home, old @camera.home)
   claim if viewport == old @camera.viewport { identical(self, old self) }
 
   if viewport == @camera.viewport { return }
-  @pointer = none
+  @pointer.at = none
   @camera.resize(viewport, @site?.anchors)
 }
 
@@ -211,7 +194,7 @@ pub fn World.skip(edit self, seconds: Int) {
 // With no web to work on, she dangles from somewhere overhead.
 pub fn World.spider(self) -> Spider {
   dangling_at = camera.middle(@camera.view) + vec2(sin(F32(@time) * 1.4) * 5, -48)
-  @orb?.spider else Spider(@waiting_at else dangling_at)
+  @orb?.spider else Spider(@pointer.waiting_at() else dangling_at)
 }
 
 // ## From one web to the next
@@ -245,7 +228,7 @@ fn World.replace_web(edit self, cause: Cause) {
   if cause is :starting_over(_, rows) { @rows = rows }
   if cause is :new_scene(scene) {
     @scenery.open(scene)
-    (@gap, @camera, @pointer) = (none, Camera(@camera.viewport), none)
+    (@gap, @camera, @pointer.at) = (none, Camera(@camera.viewport), none)
   }
 
   @begin_web(spider_at)
@@ -254,7 +237,7 @@ fn World.replace_web(edit self, cause: Cause) {
 // This comes before any change to the twigs or the supply that the web relies on. It returns where
 // the spider was.
 fn World.take_web_down(edit self, cause: Cause) -> Vec2 {
-  claim @orb is none and @waiting_at is none
+  claim @orb is none and @pointer.waiting_at() is none
   claim if keeps_site(cause) { identical(@site, old @site) } else { @site is none }
 
   // The picture stays where it is, and becomes the one that turning back restores.
@@ -272,7 +255,7 @@ fn World.take_web_down(edit self, cause: Cause) -> Vec2 {
 
   (spider_at, last_shown) = (@spider().at, Figures.of(Report.of(self)))
   @camera.settle()
-  @waiting_at = none
+  @pointer.set_waiting(none)
   if not keeps_site(cause) { @site = none }
   if @orb.take() is some(old_orb) {
     ending: Ending = if cause is :eaten(_) { :eaten } else { :blew_away }
@@ -288,7 +271,7 @@ fn World.take_web_down(edit self, cause: Cause) -> Vec2 {
 }
 
 fn World.begin_web(edit self, spider_at: Vec2) {
-  proved require @camera.is_home() and @waiting_at is none
+  proved require @camera.is_home() and @pointer.waiting_at() is none
 
   // What she finds depends on the window, so she falls back on the place where she last built.
   @logbook.begin_web()
@@ -319,167 +302,3 @@ fn World.best_frame(self) -> List<Vec2>? {
     hidden: camera.hidden(@camera.view, @camera.viewport),
   )
 }
-
-// ## The naturalist
-
-pub fn World.handle(edit self, input: Input) {
-  // No stroke moves the picture, even one that brings the web down.
-  claim input is :choose(_) or identical(@camera.view, old @camera.view)
-
-  // Only a new web, new rows or a new scene goes back to the first morning, and nothing else
-  // changes the morning or its supply, even if it makes her move.
-  claim match input {
-    :start_over(supply) => @morning == Morning.first(supply)
-    :choose(_) | :ask_for(_) => @morning == Morning.first(old @morning.first_supply)
-    else => @morning == old @morning
-  }
-
-  // Whatever the window, beginning again never costs her a web that she could pay for, and on the
-  // same supply she always can.
-  claim if input is :start_over(_) | :ask_for(_) { @has_not_lost_out(old self) }
-  claim if input is :start_over(_) | :ask_for(_) and @morning.supply == old @morning.supply {
-    old @orb is none or @orb is not none
-  }
-
-  // The rows never change by themselves.
-  claim if input is :ask_for(rows) { @rows == rows } else { @rows == old @rows }
-
-  match input {
-    :press(tool, uv) => {
-      at = @camera.view.top_left + uv * @camera.view.size
-      @end_stroke()
-      (@tool, @pointer) = (tool, at)
-      @drag(at, at)
-    }
-    :move(uv) => @move_to(@camera.view.top_left + uv * @camera.view.size)
-    :release => @finish_stroke()
-    :cancel => @end_stroke()
-    :choose(scene) => @replace_web(:new_scene(scene))
-    :start_over(supply) => @replace_web(:starting_over(supply, @rows))
-    :ask_for(rows) => @replace_web(:starting_over(@morning.first_supply, rows))
-    :next_morning => @eat_web()
-  }
-}
-
-// A pointer that passes over the web brushes it. It hasn't passed over anything if it was the
-// picture that moved.
-fn World.move_to(edit self, at: Vec2) {
-  // Looking for a gap is slow in a crowded scene, so she never does it as the pointer moves.
-  claim anchors.find never called
-
-  from = replace(edit @pointer, at) else at
-  sweep = at - from
-  if edit @orb is some(orb) { orb.nudge(at, 20, sweep * (14 / max(sweep.length() / 8, 1))) }
-  if not @stroke.is_empty() { @drag(from, at) }
-}
-
-fn World.drag(edit self, from: Vec2, at: Vec2) {
-  @stroke.push(at)
-  if @tool == :prune { @prune_along(from, at) }
-  if @tool == :tear {
-    for point in geometry.resample([from, at], fingertip / 2) { @tear(point) }
-  }
-}
-
-fn World.finish_stroke(edit self) {
-  claim @stroke.is_empty()
-
-  end = @stroke.last() else return
-  is_tap = @stroke.all(point => distance(point, end) <= fingertip)
-  match @tool {
-    // A tap is too short to draw anything, so it pokes a hole.
-    :twig | :wire => if @sketch() is some(twig) { @add_twig(twig) } else if is_tap { @tear(end) }
-    :gap => {
-      @gap = Gap.drawn(@stroke)
-      @replace_web(:moving)
-    }
-    :tear | :prune => {}
-  }
-
-  @end_stroke()
-}
-
-fn World.end_stroke(edit self) {
-  claim anchors.find.calls.size <= 1
-
-  if @waiting_at is not none { @replace_web(:moving) }
-  (@stroke, @has_pruned) = ([], false)
-}
-
-// The twig or wire that's being drawn.
-pub fn World.sketch(self) -> Twig? {
-  match @tool {
-    :twig => Twig.drawn(:wood, @stroke)
-    :wire => Twig.drawn(:wire, @stroke)
-    else => none
-  }
-}
-
-fn World.add_twig(edit self, twig: Twig) {
-  @scenery.add(twig)
-  if not @is_web_worth_keeping(twig) { @replace_web(:moving) }
-}
-
-// She moves if a new twig runs through her frame, or would anchor a clearly larger one.
-fn World.is_web_worth_keeping(self, added: Twig) -> Bool {
-  frame = @orb?.weaver.design.anchors else return false
-  if added.joints.any(joint => geometry.clearance(joint, frame) > 4) { return false }
-  best = @best_frame() else return true
-  not hangs_from(best, added) or geometry.area(best) < geometry.area(frame) * 1.15
-}
-
-fn World.tear(edit self, at: Vec2) {
-  if edit @orb is some(orb) { @litter.add(orb.tear(at, fingertip)) }
-}
-
-// A tap takes the topmost twig in reach, and a swipe takes them all.
-fn World.prune_along(edit self, from: Vec2, at: Vec2) {
-  proved require @tool == :prune and not @stroke.is_empty()
-
-  if is_on_the_spot(@stroke) {
-    if @has_pruned { return }
-    topmost = @scenery.twigs.find_last_where(twig => is_in_reach(twig, [from, at])) else return
-    return @prune(topmost)
-  }
-
-  // A swipe began as a tap, which may have spared some of what it crossed.
-  earlier = @stroke[..@stroke.size - 1]
-  start: List<Vec2> = if is_on_the_spot(earlier) { earlier } else { [] }
-  for index in reverse 0..@scenery.twigs.size {
-    if is_in_reach(@scenery.twigs[index], [from, at]) or is_in_reach(@scenery.twigs[index], start) {
-      @prune(index)
-    }
-  }
-}
-
-fn is_on_the_spot(stroke: [Vec2]) -> Bool {
-  stroke.all(point => distance(point, stroke[0]) < pruning_reach)
-}
-
-fn is_in_reach(twig: Twig, path: [Vec2]) -> Bool {
-  for k, to in path {
-    from = path[max(k - 1, 0)]
-    if twig.joints.any(joint => geometry.distance_to_segment(joint, from, to) < pruning_reach) {
-      return true
-    }
-  }
-
-  false
-}
-
-// A web comes down with any twig that it's anchored to. Looking for a gap is slow, and the stroke
-// may take more twigs yet, so she waits until it ends.
-fn World.prune(edit self, index: Size) {
-  proved require @tool == :prune and not @stroke.is_empty()
-
-  is_spared = @orb is some(orb) and not hangs_from(orb.weaver.design.anchors, @scenery.twigs[index])
-  if not is_spared {
-    spider_at = @take_web_down(:moving)
-    @waiting_at = spider_at
-  }
-
-  @scenery.remove(index)
-  @has_pruned = true
-}
-
-fn hangs_from(frame: [Vec2], twig: Twig) -> Bool { frame.any(anchor => twig.joints.has(anchor)) }

@@ -5,8 +5,9 @@ import ./entries { Ending }
 import ./helpers { desktop }
 import ./orb { Orb }
 import ./report { Report }
+import ./stroke { Tool }
 import ./web { Silk }
-import ./world { Tool, World }
+import ./world { World }
 
 // ## Worlds to start from
 

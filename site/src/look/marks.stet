@@ -6,7 +6,7 @@ import ../world { World }
 import ./threads { Filament }
 
 pub fn of_gap(world: World) -> List<Filament> {
-  if world.tool == :gap and not world.stroke.is_empty() { return dashes(world.stroke) }
+  if world.pointer.stroke is some(stroke) and stroke.tool == :gap { return dashes(stroke.path) }
   if world.orb is not none { return [] }
   gap = world.gap else return []
   dashes(List.filled_by(49, k => gap.center + direction(F32(k) / 48 * tau) * min(gap.radius, 60)))

@@ -50,7 +50,7 @@ pub fn draw(world: World, canvas: HTMLCanvasElement) {
 
 fn draw_foreground(edit pass: RenderPass, world: World, backdrop: Texture, light: Light) {
   var twigs = copy world.scenery.twigs, beads = world.litter.drops.map(dew.falling)
-  if world.sketch() is some(twig) { twigs.push(twig) }
+  if world.pointer.stroke?.sketch() is some(twig) { twigs.push(twig) }
   if world.orb is some(orb) { beads.append(dew.on_repairs(orb, light.time)) }
 
   branches.draw_leaves(edit pass, twigs, light)
