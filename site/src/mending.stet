@@ -72,11 +72,19 @@ fn Weaver.skeleton_to_lay(self, web: Web) -> List<Thread> {
   })
 }
 
+// Whether none of them is part of the frame or a spoke.
+spec fn are_crosswise(threads: [Thread]) -> Bool {
+  every thread in threads {
+    thread.stretch is none and thread.kind is not :frame | :spoke
+  }
+}
+
 // All that follows the frame and spokes, which take `for_skeleton`: the hub's mesh, the patch, and
 // her unfinished work. A repair that she hadn't finished is planned again with this one.
 fn Weaver.plan_repair(self, edit web: Web, lost: [Strand], for_skeleton: Silk) -> List<Thread> {
   proved require follows(web, @design)
   claim follows(web, @design) and keeps(web, old web)
+  claim are_crosswise(result)
 
   holes = threads_of(web, lost) + @queue.filter(thread => thread.is_repair())
   mesh = @as_repair(holes.filter(thread => thread.kind == :hub))
@@ -91,6 +99,7 @@ fn Weaver.plan_repair(self, edit web: Web, lost: [Strand], for_skeleton: Silk) -
 fn Weaver.unfinished_work(self, edit web: Web, owed: Silk) -> List<Thread> {
   proved require follows(web, @design)
   claim follows(web, @design) and keeps(web, old web)
+  claim are_crosswise(result)
 
   var threads = @queue.filter(thread => not thread.is_repair() and not thread.kind.is_skeleton())
   if (owed + cost_of(threads)) * 2 > web.reserve {
@@ -103,6 +112,8 @@ fn Weaver.unfinished_work(self, edit web: Web, owed: Silk) -> List<Thread> {
 
 // A patch for the holes in the sticky spiral.
 fn Weaver.darn(self, web: Web, holes: [Thread], allowance: Silk) -> List<Thread> {
+  claim are_crosswise(result)
+
   lost = holes.filter(thread => thread.kind == :spiral)
   standing = threads_of(web, web.strands.filter(strand => strand.kind == :spiral))
   @as_repair(patch.plan(@design, lost, standing, allowance))

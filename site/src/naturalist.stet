@@ -32,7 +32,7 @@ pub fn World.handle(edit self, input: Input) {
   }
 
   // However a stroke ends, she isn't left waiting for it.
-  claim if input is :release | :cancel { @pointer.stroke is none }
+  claim if input is :press(_, _) | :release | :cancel { World.end_stroke called }
 
   // The rows never change by themselves.
   claim if input is :ask_for(rows) { @rows == rows } else { @rows == old @rows }
@@ -75,7 +75,11 @@ fn World.move_to(edit self, at: Vec2) {
 fn World.drag(edit self, from: Vec2, at: Vec2) {
   match @pointer.stroke?.tool {
     some(:tear) => for point in geometry.resample([from, at], fingertip / 2) { @tear(point) }
-    some(:prune) => for index in @pointer.prune(@scenery.twigs, from, at) { @prune(index) }
+    some(:prune) => for index in @pointer.prune(@scenery.twigs, from, at) {
+      invariant @pointer.stroke?.tool == :prune
+
+      @prune(index)
+    }
     else => {}
   }
 }
