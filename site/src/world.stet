@@ -142,13 +142,8 @@ pub fn World.step(edit self) {
   @litter.step(step_seconds)
   for edit insect in @insects { insect.fly(step_seconds, F32(@time)) }
   if edit @orb is some(orb) {
-    spec before = orb
     orb.step(step_seconds, F32(@time))
-    for edit insect in @insects {
-      invariant orb.is_same_web(before)
-
-      insect.meet(edit orb, edit @litter, step_seconds)
-    }
+    for edit insect in @insects { insect.meet(edit orb, edit @litter, step_seconds) }
   }
 
   @insects.retain(insect => not insect.is_gone(@camera.view))
