@@ -4,6 +4,21 @@ import ./sitting { Sitting }
 
 with test_tabs
 
+test "the example in README.md runs as it's shown" {
+  set_time_limit(960s)
+  var sitting = Sitting()
+  sitting.choose(:empty)
+  for x in [450, 830] { sitting.drag(:wire, [(x, 200), (x, 600)]) }
+  sitting.pass(600)
+  expect sitting.text(".activity") == "She waits at the hub. Try tearing a hole."
+
+  sitting.drag(:tear, [(560, 450), (620, 500)])
+  sitting.pass_until_she_rests()
+  expect sitting.text(".tally li:last-child, .total dd") == "20.00 m | 1 tear"
+  expect sitting.text(".silk-patches dd, .silk-torn dd") == "0.65 m | 0.59 m"
+  expect sitting.centimeters(".ledger > :not(.total)") == 2000
+}
+
 test "the notebook accounts for the whole supply, and less silk widens the rows" {
   set_time_limit(960s)
   var sitting = Sitting()
